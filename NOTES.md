@@ -1,0 +1,23 @@
+# Notes
+
+## Open questions about the spec
+Each has the answer that the program gives today.
+
+- **Is "any course in that term" the student's own, or the whole school's?** The student's own. A classmate's missing grade holds nobody else up.
+- **What if the student has no course in that term?** No course lacks a grade, but the recipient would get none of the grades that they're waiting for. So the line waits, and says why.
+- **Is an incomplete (I) a final grade?** No. It's printed, but the line goes on waiting. Changing it is a correction.
+- **Is a first grade a correction of a copy that showed the course in progress?** No, and nor is a new course, a dropped course with no grade, or a newly awarded degree. That copy was true on its day, and the student chose not to wait.
+- **When is a copy sent?** As soon as it's issued. The service mails nothing itself: the mail room follows the list of envelopes. A later hold doesn't call an envelope back.
+- **Who answers an offer, since recipients have no accounts?** The student or the office may accept it. Only the office may record that it was declined, so that a student can't hide a lowered grade.
+- **When is a deadline threatened?** When its line is still waiting and the deadline has passed, is a week away or less, or comes before the day on which the missing grades or degree are expected.
+
+## Rules that must always hold
+1. My line that waits for final grades stays held while any of my courses in that term lacks one, and my line that waits for a degree stays held until it's awarded.
+2. Nothing of mine goes out while I have a hold.
+3. As soon as nothing stands in a line's way, it goes out, once, in one envelope with whatever else is ready for that recipient.
+4. An issued copy's number and contents never change, and no two copies share a number.
+5. A correction offers replacements to exactly those recipients whose copies contained the old entry.
+6. No other student sees my record or orders it, and a department sees and grades only its own courses.
+7. A threatened deadline is on the registrar's list, with the department whose grade is missing.
+
+## Other rules
