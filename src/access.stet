@@ -1,0 +1,66 @@
+// Who is calling, and which rows they may reach. A statement can only take a table from here.
+import error
+import json { Json }
+import keys
+import sql { Row }
+import server/auth
+import server/http { SignedIn }
+import server/tables
+import server/verbs { NoDatabase }
+
+// ## Callers
+
+pub type Role = student | department | clerk | registrar
+pub Role is Json
+pub Role is Row
+
+// The first migration adds this account, which is a registrar's.
+const admin_id: Str = "1"
+
+data Account is Row { id: Int, role: Role }
+
+// The first registrar's token is a setting. Every other is stored, as its hash.
+pub fn sign_in(request: http.SignInRequest, admin_token: keys.Key) -> auth.SignIn<Text> {
+  proof = auth.verify_key("ADMIN_TOKEN", request.bearer(), admin_token) catch e {
+    return auth.key_unavailable(e)
+  }
+
+  if proof is not none {
+    return auth.by_proof_lookup(proof, _ => :found(copy admin_id, Int(Role.registrar)))
+  }
+
+  auth.by_hash(request.bearer(), hash => {
+    owner = Accounts.whole().find_by_token<Account>("token_hash", hash) else return :unknown
+    :found("{owner.id}", Int(owner.role))
+  })
+}
+
+// An account's role never changes, so the one that `sign_in` found is still right.
+fn account_in_role(by: SignedIn<Text>, allowed: [Role]) -> Account {
+  role = allowed.first_where(role => Int(role) == by.role) else fail error.forbidden()
+  Account { id: by.id.to_int() else panic("sign_in gives every caller a number"), role }
+}
+
+fn all_roles_but(allowed: [Role]) -> List<Str> {
+  Role.all.filter(role => not allowed.has(role)).map(role => role.name)
+}
+
+pub check Registrar { pub id: Int }
+
+pub Registrar is verbs.Caller<Text> {
+  checks = all_roles_but([:registrar])
+  fn admit(take by: SignedIn<Text>, _given: (), edit _tx: NoDatabase) -> Registrar {
+    Registrar { id: account_in_role(by, [:registrar]).id }
+  }
+}
+
+// ## Tables
+
+pub type Accounts {}
+
+Accounts is tables.Shared {
+  name = "account"
+  fixed = ["name", "role"]
+}
+
+pub fn Registrar.accounts(self) -> sql.Writable<Accounts, sql.Everyone> { Accounts.rows() }
