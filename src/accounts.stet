@@ -1,5 +1,7 @@
-// The registrar adds accounts. A department has one account, which bears its name.
+// The registrar adds accounts, and hands out their tokens. A department has one account, which
+// bears its name.
 import json { Json }
+import server/auth
 import server/db { Tx }
 import server/http { Created }
 import server/row
@@ -7,7 +9,12 @@ import server/verbs { Verbs }
 import ./access { Registrar, Role }
 import ./fields { Added, Name }
 
-pub fn add_routes(edit router: http.Router<Text>) { router.change("POST /accounts", add_account) }
+pub fn add_routes(edit router: http.Router<Text>) {
+  router.change("POST /accounts", add_account)
+
+  // A token is never stored, so a retry can't be sent the same one. It gets a new one.
+  router.change("POST /accounts/:id/token", replace_token, key: :ignored)
+}
 
 data NewAccount is Json { name: Name, role: Role }
 
@@ -15,4 +22,11 @@ fn add_account(registrar: Registrar, edit tx: Tx, new: NewAccount) -> Created<Ad
   Created(row.required(tx.execute_one<Added>("""
     insert into {registrar.accounts()} (name, role) values ({new.name}, {new.role}) returning id
     """)))
+}
+
+// The account's last token stops working.
+fn replace_token(registrar: Registrar, edit tx: Tx, id: Int) -> http.Response {
+  token = auth.new_token()
+  tx.must_change("update {registrar.accounts()} set token_hash = {token.hash} where id = {id}")
+  http.json_with_token(201, "token", token)
 }

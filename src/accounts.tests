@@ -1,0 +1,35 @@
+import keys
+import server/scenarios { anonymous }
+import ./campus { add_person, registrar, with_server }
+
+with scenarios
+with Keys, keys.KeyChecks = campus.test_keys()
+
+test "the registrar adds accounts" {
+  with_server(() => {
+    ann = `{"name":"Ann","role":"student"}`
+    expect anonymous().post("/accounts", ann).status() == 401
+    expect registrar().post("/accounts", ann).int_at("id") == 2
+    expect registrar().post("/accounts", `{"name":" ","role":"student"}`).status() == 400
+    expect registrar().post("/accounts", `{"name":"Bo","role":"dean"}`).status() == 400
+  })
+}
+
+test "only a registrar adds accounts and hands out tokens" {
+  with_server(() => {
+    for role in ["student", "department", "clerk"] {
+      person = add_person(role, role)
+      expect person.client.post("/accounts", `{"name":"Bo","role":"registrar"}`).status() == 403
+      expect person.client.post("/accounts/1/token", "").status() == 403
+    }
+  })
+}
+
+test "a new token ends the last one" {
+  with_server(() => {
+    deputy = add_person("Deputy", "registrar")
+    expect deputy.client.post("/accounts/99/token", "").status() == 404
+    expect registrar().post("/accounts/{deputy.id}/token", "").status() == 201
+    expect deputy.client.post("/accounts/99/token", "").status() == 401
+  })
+}
