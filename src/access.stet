@@ -54,7 +54,18 @@ pub Registrar is verbs.Caller<Text> {
   }
 }
 
-// ## Tables
+// Whoever posts grades: a department for its own courses, or a registrar for any.
+pub check Grader { pub id: Int, role: Role }
+
+pub Grader is verbs.Caller<Text> {
+  checks = all_roles_but([:department, :registrar])
+  fn admit(take by: SignedIn<Text>, _given: (), edit _tx: NoDatabase) -> Grader {
+    Account { id, role } = account_in_role(by, [:department, :registrar])
+    Grader { id, role }
+  }
+}
+
+// ## Accounts and the catalog
 
 pub type Accounts {}
 
@@ -64,3 +75,23 @@ Accounts is tables.Shared {
 }
 
 pub fn Registrar.accounts(self) -> sql.Writable<Accounts, sql.Everyone> { Accounts.rows() }
+
+pub fn departments() -> sql.Rows<Accounts> {
+  Accounts.rows().where("role = 'department'").read_only()
+}
+
+pub type Terms {}
+Terms is tables.Shared { name = "term" }
+
+pub fn terms() -> sql.Rows<Terms> { Terms.rows().read_only() }
+pub fn Registrar.terms(self) -> sql.Writable<Terms, sql.Everyone> { Terms.rows() }
+
+pub type Courses {}
+Courses is tables.Shared { name = "course" }
+
+pub fn Registrar.courses(self) -> sql.Writable<Courses, sql.Everyone> { Courses.rows() }
+
+pub fn Grader.courses(self) -> sql.Rows<Courses> {
+  if @role is :registrar { return Courses.rows().read_only() }
+  Courses.rows().where("department_id = {@id}").read_only()
+}

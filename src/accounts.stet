@@ -7,7 +7,7 @@ import server/http { Created }
 import server/row
 import server/verbs { Verbs }
 import ./access { Registrar, Role }
-import ./fields { Added, Name }
+import ./fields { RowId, Name }
 
 pub fn add_routes(edit router: http.Router<Text>) {
   router.change("POST /accounts", add_account)
@@ -18,8 +18,8 @@ pub fn add_routes(edit router: http.Router<Text>) {
 
 data NewAccount is Json { name: Name, role: Role }
 
-fn add_account(registrar: Registrar, edit tx: Tx, new: NewAccount) -> Created<Added> {
-  Created(row.required(tx.execute_one<Added>("""
+fn add_account(registrar: Registrar, edit tx: Tx, new: NewAccount) -> Created<RowId> {
+  Created(row.required(tx.execute_one<RowId>("""
     insert into {registrar.accounts()} (name, role) values ({new.name}, {new.role}) returning id
     """)))
 }

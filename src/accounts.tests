@@ -1,9 +1,9 @@
-import keys
+import keys { KeyChecks }
 import server/scenarios { anonymous }
-import ./campus { add_person, registrar, with_server }
+import ./campus { new_person, registrar, with_server }
 
 with scenarios
-with Keys, keys.KeyChecks = campus.test_keys()
+with Keys, KeyChecks = campus.test_keys()
 
 test "the registrar adds accounts" {
   with_server(() => {
@@ -18,7 +18,7 @@ test "the registrar adds accounts" {
 test "only a registrar adds accounts and hands out tokens" {
   with_server(() => {
     for role in ["student", "department", "clerk"] {
-      person = add_person(role, role)
+      person = new_person(role, role)
       expect person.client.post("/accounts", `{"name":"Bo","role":"registrar"}`).status() == 403
       expect person.client.post("/accounts/1/token", "").status() == 403
     }
@@ -27,7 +27,7 @@ test "only a registrar adds accounts and hands out tokens" {
 
 test "a new token ends the last one" {
   with_server(() => {
-    deputy = add_person("Deputy", "registrar")
+    deputy = new_person("Deputy", "registrar")
     expect deputy.client.post("/accounts/99/token", "").status() == 404
     expect registrar().post("/accounts/{deputy.id}/token", "").status() == 201
     expect deputy.client.post("/accounts/99/token", "").status() == 401

@@ -25,9 +25,27 @@ fn with_token(name: Str, token: Str) -> TestClient {
 
 pub fn registrar() -> TestClient { with_token("registrar", admin_token) }
 
-pub fn add_person(name: Str, role: Str) -> Person {
+pub fn new_person(name: Str, role: Str) -> Person {
   body = json.object().put("name", name).put("role", role).finish()
   id = registrar().post("/accounts", body).int_at("id")
   token = registrar().post("/accounts/{id}/token", "").text_at("token")
   Person { id, client: with_token(name, token) }
+}
+
+pub fn new_term(name: Str, grades_due_on: Str = "2027-05-20") -> Int {
+  body = json.object().put("name", name).put("grades_due_on", grades_due_on).finish()
+  registrar().post("/terms", body).int_at("id")
+}
+
+pub fn course_json(term_id: Int, department_id: Int, code: Str) -> Text {
+  json.object()
+    .put("term_id", term_id)
+    .put("department_id", department_id)
+    .put("code", code)
+    .put("title", "All about {code}")
+    .finish()
+}
+
+pub fn new_course(term_id: Int, department: Person, code: Str) -> Int {
+  registrar().post("/courses", course_json(term_id, department.id, code)).int_at("id")
 }

@@ -20,5 +20,22 @@ pub Migrations is db.Schema {
         insert into account (name, role) values ('Registrar', 'registrar')
         """,
     ),
+    db.step(
+      "create_term_and_course",
+      """
+        create table term (
+          id bigserial primary key,
+          name text not null unique,
+          grades_due_on date not null);
+        create table course (
+          id bigserial primary key,
+          term_id bigint not null references term,
+          department_id bigint not null references account,
+          code text not null,
+          title text not null,
+          unique (term_id, code));
+        create index course_by_department on course (department_id, id)
+        """,
+    ),
   ]
 }

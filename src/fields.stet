@@ -1,9 +1,21 @@
 // What the requests and replies of several routes have in common.
+import error
 import json { Json }
 import sql { Row }
 import unicode
+import server/db { Tx }
+import server/owned
 
 pub type Name = Text
   where not unicode.trim(it).is_empty() and it.char_count() <= 200, "must have 1 to 200 characters"
 
-pub data Added is Json, Row { id: Int }
+pub data RowId is Json, Row { id: Int }
+
+// A list's `after` and `limit`, from the query string.
+pub type Paging = owned.Wanted<100>
+
+// Fails with 400 unless the body's `field` names one of `rows`. A 404 would seem to be about the
+// path.
+pub inline fn must_exist(edit tx: Tx, field: Str, rows: any sql.Readable, id: Int) {
+  _ = error.check_field(field, tx.find<RowId>(rows, id), "wasn't found")
+}
