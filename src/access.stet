@@ -4,6 +4,7 @@ import json { Json }
 import keys
 import sql { Row }
 import server/auth
+import server/db { Tx }
 import server/http { SignedIn }
 import server/tables
 import server/verbs { NoDatabase }
@@ -65,6 +66,17 @@ pub Grader is verbs.Caller<Text> {
   }
 }
 
+// Whoever reads records: a student their own, or the office (a clerk or a registrar) everyone's.
+pub check Reader { only_student: Int? }
+
+pub Reader is verbs.Caller<Text> {
+  checks = all_roles_but([:student, :clerk, :registrar])
+  fn admit(take by: SignedIn<Text>, _given: (), edit _tx: NoDatabase) -> Reader {
+    account = account_in_role(by, [:student, :clerk, :registrar])
+    Reader { only_student: if account.role is :student { account.id } else { none } }
+  }
+}
+
 // ## Accounts and the catalog
 
 pub type Accounts {}
@@ -89,9 +101,60 @@ pub fn Registrar.terms(self) -> sql.Writable<Terms, sql.Everyone> { Terms.rows()
 pub type Courses {}
 Courses is tables.Shared { name = "course" }
 
+pub fn courses() -> sql.Rows<Courses> { Courses.rows().read_only() }
 pub fn Registrar.courses(self) -> sql.Writable<Courses, sql.Everyone> { Courses.rows() }
 
 pub fn Grader.courses(self) -> sql.Rows<Courses> {
   if @role is :registrar { return Courses.rows().read_only() }
   Courses.rows().where("department_id = {@id}").read_only()
+}
+
+// ## What belongs to a student
+// These tables are read through a Reader, and can only be written through a Lock.
+
+fn students() -> sql.Writable<Accounts, sql.Everyone> { Accounts.rows().where("role = 'student'") }
+
+pub fn Reader.students(self) -> sql.Rows<Accounts> {
+  id = @only_student else return students().read_only()
+  students().where("id = {id}").read_only()
+}
+
+// The transaction has this student to itself. Only desk.stet may take one.
+pub check Lock { pub student_id: Int }
+
+pub fn lock_student(edit tx: Tx, id: Int) -> Lock {
+  Lock { student_id: error.found(tx.find_for_update<Account>(students(), id)).id }
+}
+
+fn Reader.narrow<T: sql.Named>(self, take rows: sql.Writable<T, sql.Everyone>) -> sql.Rows<T> {
+  id = @only_student else return rows.read_only()
+  rows.where("student_id = {id}").read_only()
+}
+
+fn Lock.narrow<T: sql.Named>(
+  self,
+  take rows: sql.Writable<T, sql.Everyone>,
+) -> sql.Writable<T, sql.Everyone> {
+  rows.restrict_to("student_id = {@student_id}")
+}
+
+pub type Enrollments {}
+
+Enrollments is tables.Shared {
+  name = "enrollment"
+  fixed = ["student_id", "course_id"]
+}
+
+pub fn Reader.enrollments(self) -> sql.Rows<Enrollments> { @narrow(Enrollments.rows()) }
+
+pub fn Lock.enrollments(self) -> sql.Writable<Enrollments, sql.Everyone> {
+  @narrow(Enrollments.rows())
+}
+
+pub fn Grader.enrollments(self) -> sql.Rows<Enrollments> {
+  Enrollments.rows().where("course_id in (select course.id from {@courses()})").read_only()
+}
+
+pub fn Grader.students(self) -> sql.Rows<Accounts> {
+  students().where("id in (select enrollment.student_id from {@enrollments()})").read_only()
 }

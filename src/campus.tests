@@ -49,3 +49,30 @@ pub fn course_json(term_id: Int, department_id: Int, code: Str) -> Text {
 pub fn new_course(term_id: Int, department: Person, code: Str) -> Int {
   registrar().post("/courses", course_json(term_id, department.id, code)).int_at("id")
 }
+
+pub fn enroll(student: Person, course_id: Int) {
+  expect registrar().put("/courses/{course_id}/students/{student.id}", "").status() == 204
+}
+
+// Ann takes two courses in the spring, one from each department.
+pub data Campus {
+  ann: Person,
+  clerk: Person,
+  math: Person,
+  history: Person,
+  spring: Int,
+  algebra: Int,
+  rome: Int,
+}
+
+pub fn with_campus(scene: fn(Campus)) {
+  with_server(() => {
+    (ann, clerk) = (new_person("Ann", "student"), new_person("Cy", "clerk"))
+    (math, history) = (new_person("Mathematics", "department"), new_person("History", "department"))
+    spring = new_term("Spring 2027")
+    (algebra, rome) = (new_course(spring, math, "ALGEBRA"), new_course(spring, history, "ROME"))
+    enroll(ann, algebra)
+    enroll(ann, rome)
+    scene(Campus { ann, clerk, math, history, spring, algebra, rome })
+  })
+}

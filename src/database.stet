@@ -37,5 +37,15 @@ pub Migrations is db.Schema {
         create index course_by_department on course (department_id, id)
         """,
     ),
+    db.step(
+      "create_enrollment",
+      """
+        create table enrollment (
+          student_id bigint not null references account,
+          course_id bigint not null references course,
+          primary key (student_id, course_id));
+        create index enrollment_by_course on enrollment (course_id, student_id)
+        """,
+    ),
   ]
 }

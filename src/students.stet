@@ -1,0 +1,30 @@
+// Reads students' records from the database.
+import error
+import sql { Row }
+import server/db { Tx }
+import server/http
+import server/verbs { Verbs }
+import ./access { Reader }
+import ./record { Course, Record }
+
+pub fn add_routes(edit router: http.Router<Text>) {
+  router.query("GET /students/:student_id", load)
+}
+
+data Named is Row { id: Int, name: Text }
+
+// Fails with 404 if there's no such student, or the reader may not see them.
+pub fn load(reader: Reader, edit tx: Tx, student_id: Int) -> Record {
+  student = error.found(tx.find<Named>(reader.students(), student_id))
+  courses = tx.all<Course>("""
+    select course.id, course.term_id, term.name as term, course.code, course.title,
+      course.department_id, account.name as department, term.grades_due_on
+    from {reader.enrollments()}
+    join {access.courses()} on course.id = enrollment.course_id
+    join {access.terms()} on term.id = course.term_id
+    join {access.departments()} on account.id = course.department_id
+    where enrollment.student_id = {student_id}
+    order by term.grades_due_on, term.id, course.code
+    """)
+  Record { student_id, name: student.name, courses }
+}
