@@ -21,3 +21,4 @@ Each has the answer that the program gives today.
 7. A threatened deadline is on the registrar's list, with the department whose grade is missing.
 
 ## Other rules
+- A course with a posted grade can't be dropped until a correction has removed the grade.

@@ -126,6 +126,8 @@ pub fn lock_student(edit tx: Tx, id: Int) -> Lock {
   Lock { student_id: error.found(tx.find_for_update<Account>(students(), id)).id }
 }
 
+pub fn Lock.reader(self) -> Reader { Reader { only_student: @student_id } }
+
 fn Reader.narrow<T: sql.Named>(self, take rows: sql.Writable<T, sql.Everyone>) -> sql.Rows<T> {
   id = @only_student else return rows.read_only()
   rows.where("student_id = {id}").read_only()

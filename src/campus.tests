@@ -3,7 +3,7 @@
 import json
 import keys { FakeKeys }
 import server/db { Schema }
-import server/scenarios { TestClient, as_user }
+import server/scenarios { Reply, TestClient, as_user }
 import server/test_db
 import ./database
 import ./main
@@ -52,6 +52,11 @@ pub fn new_course(term_id: Int, department: Person, code: Str) -> Int {
 
 pub fn enroll(student: Person, course_id: Int) {
   expect registrar().put("/courses/{course_id}/students/{student.id}", "").status() == 204
+}
+
+pub fn grade(grader: TestClient, student: Person, course_id: Int, letter: Str) -> Reply {
+  body = json.object().put("grade", letter).finish()
+  grader.put("/courses/{course_id}/students/{student.id}/grade", body)
 }
 
 // Ann takes two courses in the spring, one from each department.

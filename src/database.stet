@@ -47,5 +47,6 @@ pub Migrations is db.Schema {
         create index enrollment_by_course on enrollment (course_id, student_id)
         """,
     ),
+    db.step("add_grade", "alter table enrollment add column grade text"),
   ]
 }

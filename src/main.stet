@@ -13,6 +13,7 @@ import ./accounts
 import ./catalog
 import ./database
 import ./enrollments
+import ./grades
 import ./students
 
 fn add_routes(edit router: http.Router<Text>) {
@@ -20,6 +21,7 @@ fn add_routes(edit router: http.Router<Text>) {
   catalog.add_routes(edit router)
   enrollments.add_routes(edit router)
   students.add_routes(edit router)
+  grades.add_routes(edit router)
   router.health("/healthz", () => true)
 }
 

@@ -4,7 +4,7 @@ import sql { Row }
 import server/db { Tx }
 import server/http
 import server/verbs { Verbs }
-import ./access { Reader }
+import ./access { Lock, Reader }
 import ./record { Course, Record }
 
 pub fn add_routes(edit router: http.Router<Text>) {
@@ -18,7 +18,7 @@ pub fn load(reader: Reader, edit tx: Tx, student_id: Int) -> Record {
   student = error.found(tx.find<Named>(reader.students(), student_id))
   courses = tx.all<Course>("""
     select course.id, course.term_id, term.name as term, course.code, course.title,
-      course.department_id, account.name as department, term.grades_due_on
+      course.department_id, account.name as department, term.grades_due_on, enrollment.grade
     from {reader.enrollments()}
     join {access.courses()} on course.id = enrollment.course_id
     join {access.terms()} on term.id = course.term_id
@@ -27,4 +27,13 @@ pub fn load(reader: Reader, edit tx: Tx, student_id: Int) -> Record {
     order by term.grades_due_on, term.id, course.code
     """)
   Record { student_id, name: student.name, courses }
+}
+
+pub fn load_locked(edit tx: Tx, lock: Lock) -> Record {
+  load(lock.reader(), edit tx, lock.student_id)
+}
+
+// Fails with 404 if the student isn't in that course.
+pub fn course_of(edit tx: Tx, lock: Lock, course_id: Int) -> Course {
+  error.found(load_locked(edit tx, lock).courses.first_where(course => course.id == course_id))
 }
