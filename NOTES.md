@@ -22,3 +22,4 @@ Each has the answer that the program gives today.
 
 ## Other rules
 - A course with a posted grade can't be dropped until a correction has removed the grade.
+- Days begin and end in UTC. A degree can't be awarded on a future day.

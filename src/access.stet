@@ -160,3 +160,13 @@ pub fn Grader.enrollments(self) -> sql.Rows<Enrollments> {
 pub fn Grader.students(self) -> sql.Rows<Accounts> {
   students().where("id in (select enrollment.student_id from {@enrollments()})").read_only()
 }
+
+pub type Degrees {}
+
+Degrees is tables.Shared {
+  name = "degree"
+  fixed = ["student_id"]
+}
+
+pub fn Reader.degrees(self) -> sql.Rows<Degrees> { @narrow(Degrees.rows()) }
+pub fn Lock.degrees(self) -> sql.Writable<Degrees, sql.Everyone> { @narrow(Degrees.rows()) }

@@ -59,7 +59,17 @@ pub fn grade(grader: TestClient, student: Person, course_id: Int, letter: Str) -
   grader.put("/courses/{course_id}/students/{student.id}/grade", body)
 }
 
-// Ann takes two courses in the spring, one from each department.
+pub fn new_degree(student: Person, title: Str) -> Int {
+  body = json.object().put("title", title).put("expected_on", "2027-06-10").finish()
+  registrar().post("/students/{student.id}/degrees", body).int_at("id")
+}
+
+pub fn award(student: Person, degree_id: Int, on_day: Str = "2027-03-01") -> Reply {
+  body = json.object().put("awarded_on", on_day).finish()
+  registrar().put("/students/{student.id}/degrees/{degree_id}/award", body)
+}
+
+// Ann takes two courses in the spring, one from each department, and is working toward a degree.
 pub data Campus {
   ann: Person,
   clerk: Person,
@@ -68,6 +78,7 @@ pub data Campus {
   spring: Int,
   algebra: Int,
   rome: Int,
+  degree: Int,
 }
 
 pub fn with_campus(scene: fn(Campus)) {
@@ -78,6 +89,7 @@ pub fn with_campus(scene: fn(Campus)) {
     (algebra, rome) = (new_course(spring, math, "ALGEBRA"), new_course(spring, history, "ROME"))
     enroll(ann, algebra)
     enroll(ann, rome)
-    scene(Campus { ann, clerk, math, history, spring, algebra, rome })
+    degree = new_degree(ann, "Bachelor of Arts")
+    scene(Campus { ann, clerk, math, history, spring, algebra, rome, degree })
   })
 }

@@ -48,5 +48,17 @@ pub Migrations is db.Schema {
         """,
     ),
     db.step("add_grade", "alter table enrollment add column grade text"),
+    db.step(
+      "create_degree",
+      """
+        create table degree (
+          id bigserial primary key,
+          student_id bigint not null references account,
+          title text not null,
+          expected_on date not null,
+          awarded_on date,
+          unique (student_id, id))
+        """,
+    ),
   ]
 }

@@ -12,6 +12,7 @@ import ./access
 import ./accounts
 import ./catalog
 import ./database
+import ./degrees
 import ./enrollments
 import ./grades
 import ./students
@@ -22,6 +23,7 @@ fn add_routes(edit router: http.Router<Text>) {
   enrollments.add_routes(edit router)
   students.add_routes(edit router)
   grades.add_routes(edit router)
+  degrees.add_routes(edit router)
   router.health("/healthz", () => true)
 }
 

@@ -58,4 +58,14 @@ pub data Course {
 pub Course is Row
 pub Course is Json { writes_null = true }
 
-pub data Record is Json { student_id: Int, name: Text, courses: List<Course> }
+// A degree that the student is working toward or has been awarded.
+pub data Degree { id: Int, title: Text, expected_on: Date, awarded_on: Date? }
+pub Degree is Row
+pub Degree is Json { writes_null = true }
+
+pub data Record is Json {
+  student_id: Int,
+  name: Text,
+  courses: List<Course>,
+  degrees: List<Degree>,
+}

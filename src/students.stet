@@ -5,7 +5,7 @@ import server/db { Tx }
 import server/http
 import server/verbs { Verbs }
 import ./access { Lock, Reader }
-import ./record { Course, Record }
+import ./record { Course, Degree, Record }
 
 pub fn add_routes(edit router: http.Router<Text>) {
   router.query("GET /students/:student_id", load)
@@ -26,7 +26,9 @@ pub fn load(reader: Reader, edit tx: Tx, student_id: Int) -> Record {
     where enrollment.student_id = {student_id}
     order by term.grades_due_on, term.id, course.code
     """)
-  Record { student_id, name: student.name, courses }
+  degrees =
+    tx.all<Degree>("select * from {reader.degrees()} where student_id = {student_id} order by id")
+  Record { student_id, name: student.name, courses, degrees }
 }
 
 pub fn load_locked(edit tx: Tx, lock: Lock) -> Record {
