@@ -55,6 +55,16 @@ pub Registrar is verbs.Caller<Text> {
   }
 }
 
+// A clerk or a registrar.
+pub check Office { pub id: Int }
+
+pub Office is verbs.Caller<Text> {
+  checks = all_roles_but([:clerk, :registrar])
+  fn admit(take by: SignedIn<Text>, _given: (), edit _tx: NoDatabase) -> Office {
+    Office { id: account_in_role(by, [:clerk, :registrar]).id }
+  }
+}
+
 // Whoever posts grades: a department for its own courses, or a registrar for any.
 pub check Grader { pub id: Int, role: Role }
 
@@ -66,7 +76,7 @@ pub Grader is verbs.Caller<Text> {
   }
 }
 
-// Whoever reads records: a student their own, or the office (a clerk or a registrar) everyone's.
+// Whoever reads records: a student their own, or the office everyone's.
 pub check Reader { only_student: Int? }
 
 pub Reader is verbs.Caller<Text> {
@@ -170,3 +180,13 @@ Degrees is tables.Shared {
 
 pub fn Reader.degrees(self) -> sql.Rows<Degrees> { @narrow(Degrees.rows()) }
 pub fn Lock.degrees(self) -> sql.Writable<Degrees, sql.Everyone> { @narrow(Degrees.rows()) }
+
+pub type Holds {}
+
+Holds is tables.Shared {
+  name = "hold"
+  fixed = ["student_id"]
+}
+
+pub fn Reader.holds(self) -> sql.Rows<Holds> { @narrow(Holds.rows()) }
+pub fn Lock.holds(self) -> sql.Writable<Holds, sql.Everyone> { @narrow(Holds.rows()) }

@@ -69,6 +69,14 @@ pub fn award(student: Person, degree_id: Int, on_day: Str = "2027-03-01") -> Rep
   registrar().put("/students/{student.id}/degrees/{degree_id}/award", body)
 }
 
+pub fn place_hold(clerk: Person, student: Person) -> Int {
+  clerk.client.post("/students/{student.id}/holds", `{"reason":"Library fine"}`).int_at("id")
+}
+
+pub fn lift_hold(clerk: Person, student: Person, hold_id: Int) -> Reply {
+  clerk.client.delete("/students/{student.id}/holds/{hold_id}")
+}
+
 // Ann takes two courses in the spring, one from each department, and is working toward a degree.
 pub data Campus {
   ann: Person,

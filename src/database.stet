@@ -60,5 +60,20 @@ pub Migrations is db.Schema {
           unique (student_id, id))
         """,
     ),
+    db.step(
+      "create_hold",
+      """
+        create table hold (
+          id bigserial primary key,
+          student_id bigint not null references account,
+          reason text not null,
+          placed_by bigint not null references account,
+          placed_at timestamptz not null default now(),
+          lifted_by bigint references account,
+          lifted_at timestamptz,
+          check ((lifted_by is null) = (lifted_at is null)));
+        create index hold_by_student on hold (student_id, id)
+        """,
+    ),
   ]
 }

@@ -15,6 +15,7 @@ import ./database
 import ./degrees
 import ./enrollments
 import ./grades
+import ./holds
 import ./students
 
 fn add_routes(edit router: http.Router<Text>) {
@@ -24,6 +25,7 @@ fn add_routes(edit router: http.Router<Text>) {
   students.add_routes(edit router)
   grades.add_routes(edit router)
   degrees.add_routes(edit router)
+  holds.add_routes(edit router)
   router.health("/healthz", () => true)
 }
 

@@ -63,9 +63,13 @@ pub data Degree { id: Int, title: Text, expected_on: Date, awarded_on: Date? }
 pub Degree is Row
 pub Degree is Json { writes_null = true }
 
+// A hold that hasn't been lifted.
+pub data Hold is Json, Row { id: Int, reason: Text, placed_at: Moment }
+
 pub data Record is Json {
   student_id: Int,
   name: Text,
   courses: List<Course>,
   degrees: List<Degree>,
+  holds: List<Hold>,
 }

@@ -5,7 +5,7 @@ import server/db { Tx }
 import server/http
 import server/verbs { Verbs }
 import ./access { Lock, Reader }
-import ./record { Course, Degree, Record }
+import ./record { Course, Degree, Hold, Record }
 
 pub fn add_routes(edit router: http.Router<Text>) {
   router.query("GET /students/:student_id", load)
@@ -28,7 +28,10 @@ pub fn load(reader: Reader, edit tx: Tx, student_id: Int) -> Record {
     """)
   degrees =
     tx.all<Degree>("select * from {reader.degrees()} where student_id = {student_id} order by id")
-  Record { student_id, name: student.name, courses, degrees }
+  holds = tx.all<Hold>(
+    "select * from {reader.holds()} where student_id = {student_id} and lifted_at is null order by id"
+  )
+  Record { student_id, name: student.name, courses, degrees, holds }
 }
 
 pub fn load_locked(edit tx: Tx, lock: Lock) -> Record {
