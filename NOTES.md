@@ -23,3 +23,5 @@ Each has the answer that the program gives today.
 ## Other rules
 - A course with a posted grade can't be dropped until a correction has removed the grade.
 - Days begin and end in UTC. A degree can't be awarded on a future day.
+- Two lines have the same recipient if the same student gave the same name and address, apart from case and spacing. The first spelling is kept.
+- A deadline that has already passed is accepted.

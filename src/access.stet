@@ -87,6 +87,17 @@ pub Reader is verbs.Caller<Text> {
   }
 }
 
+pub check Student { pub id: Int }
+
+pub Student is verbs.Caller<Text> {
+  checks = all_roles_but([:student])
+  fn admit(take by: SignedIn<Text>, _given: (), edit _tx: NoDatabase) -> Student {
+    Student { id: account_in_role(by, [:student]).id }
+  }
+}
+
+pub fn Student.reader(self) -> Reader { Reader { only_student: @id } }
+
 // ## Accounts and the catalog
 
 pub type Accounts {}
@@ -190,3 +201,36 @@ Holds is tables.Shared {
 
 pub fn Reader.holds(self) -> sql.Rows<Holds> { @narrow(Holds.rows()) }
 pub fn Lock.holds(self) -> sql.Writable<Holds, sql.Everyone> { @narrow(Holds.rows()) }
+
+pub type Recipients {}
+
+Recipients is tables.Shared {
+  name = "recipient"
+  fixed = ["student_id", "name", "address"]
+}
+
+pub fn Reader.recipients(self) -> sql.Rows<Recipients> { @narrow(Recipients.rows()) }
+
+pub fn Lock.recipients(self) -> sql.Writable<Recipients, sql.Everyone> {
+  @narrow(Recipients.rows())
+}
+
+pub type Orders {}
+
+Orders is tables.Shared {
+  name = "orders"
+  fixed = ["student_id"]
+}
+
+pub fn Reader.orders(self) -> sql.Rows<Orders> { @narrow(Orders.rows()) }
+pub fn Lock.orders(self) -> sql.Writable<Orders, sql.Everyone> { @narrow(Orders.rows()) }
+
+pub type Lines {}
+
+Lines is tables.Shared {
+  name = "line"
+  fixed = ["student_id"]
+}
+
+pub fn Reader.lines(self) -> sql.Rows<Lines> { @narrow(Lines.rows()) }
+pub fn Lock.lines(self) -> sql.Writable<Lines, sql.Everyone> { @narrow(Lines.rows()) }

@@ -77,6 +77,28 @@ pub fn lift_hold(clerk: Person, student: Person, hold_id: Int) -> Reply {
   clerk.client.delete("/students/{student.id}/holds/{hold_id}")
 }
 
+pub const now: Str = `{"when":"now"}`
+pub fn after_grades(term_id: Int) -> Text { "\{\"when\":\"after_grades\",\"term_id\":{term_id}}" }
+
+pub fn after_degree(degree_id: Int) -> Text {
+  "\{\"when\":\"after_degree\",\"degree_id\":{degree_id}}"
+}
+
+// Returns the JSON of an order's line.
+pub fn line(to: Str, send: Str, document: Str = "transcript", deadline: Str? = none) -> Text {
+  json
+    .object()
+    .object("recipient", json.object().put("name", to).put("address", "1 Main St"))
+    .put("document", document)
+    .raw("send", send)
+    .put("deadline", deadline)
+    .finish()
+}
+
+pub fn order(student: Person, lines: [Text]) -> Reply {
+  student.client.post("/orders", "\{\"lines\":[{lines.join(",")}]}")
+}
+
 // Ann takes two courses in the spring, one from each department, and is working toward a degree.
 pub data Campus {
   ann: Person,

@@ -75,5 +75,39 @@ pub Migrations is db.Schema {
         create index hold_by_student on hold (student_id, id)
         """,
     ),
+    db.step(
+      "create_orders",
+      """
+        create table recipient (
+          id bigserial primary key,
+          student_id bigint not null references account,
+          name text not null,
+          address text not null,
+          key text not null,
+          unique (student_id, id));
+        create unique index recipient_once on recipient (student_id, md5(key));
+        create table orders (
+          id bigserial primary key,
+          student_id bigint not null references account,
+          placed_at timestamptz not null default now(),
+          unique (student_id, id));
+        create table line (
+          id bigserial primary key,
+          student_id bigint not null,
+          order_id bigint not null,
+          recipient_id bigint not null,
+          document text not null,
+          term_id bigint references term,
+          degree_id bigint,
+          deadline date,
+          status text not null default 'waiting' check (status in ('waiting', 'released', 'canceled')),
+          check (term_id is null or degree_id is null),
+          foreign key (student_id, order_id) references orders (student_id, id),
+          foreign key (student_id, recipient_id) references recipient (student_id, id),
+          foreign key (student_id, degree_id) references degree (student_id, id),
+          unique (student_id, id));
+        create index line_by_order on line (order_id, id)
+        """,
+    ),
   ]
 }

@@ -9,7 +9,7 @@ import server/owned
 pub type Name = Text
   where not unicode.trim(it).is_empty() and it.char_count() <= 200, "must have 1 to 200 characters"
 
-pub type Reason = Text
+pub type LongText = Text
   where not unicode.trim(it).is_empty() and it.char_count() <= 500, "must have 1 to 500 characters"
 
 pub data RowId is Json, Row { id: Int }

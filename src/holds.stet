@@ -6,14 +6,14 @@ import server/row
 import server/verbs { Verbs }
 import ./access { Office }
 import ./desk
-import ./fields { Reason, RowId }
+import ./fields { LongText, RowId }
 
 pub fn add_routes(edit router: http.Router<Text>) {
   router.change("POST /students/:student_id/holds", place)
   router.change("DELETE /students/:student_id/holds/:id", lift)
 }
 
-data NewHold is Json { reason: Reason }
+data NewHold is Json { reason: LongText }
 
 fn place(office: Office, edit tx: Tx, student_id: Int, new: NewHold) -> Created<RowId> {
   desk.change(edit tx, student_id, (same, lock) => {

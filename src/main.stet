@@ -16,6 +16,7 @@ import ./degrees
 import ./enrollments
 import ./grades
 import ./holds
+import ./orders
 import ./students
 
 fn add_routes(edit router: http.Router<Text>) {
@@ -26,6 +27,7 @@ fn add_routes(edit router: http.Router<Text>) {
   grades.add_routes(edit router)
   degrees.add_routes(edit router)
   holds.add_routes(edit router)
+  orders.add_routes(edit router)
   router.health("/healthz", () => true)
 }
 

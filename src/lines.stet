@@ -1,0 +1,80 @@
+// The lines of orders, as they're stored and shown.
+import json { Json }
+import sql { Row }
+import time { Date }
+import server/db { Tx }
+import ./access { Lock, Reader }
+import ./recipients { Recipient }
+import ./record { Record }
+import ./release { Document, Obstacle, OfDegree, OfTerm, When }
+
+pub type Status = waiting | released | canceled
+pub Status is Json
+pub Status is Row
+
+pub data Stored is Row {
+  id: Int,
+  student_id: Int,
+  order_id: Int,
+  recipient_id: Int,
+  recipient_name: Text,
+  recipient_address: Text,
+  document: Document,
+  term_id: Int?,
+  degree_id: Int?,
+  deadline: Date?,
+  status: Status,
+}
+
+pub fn rows(reader: Reader) -> sql.Rows<Stored> {
+  """
+    select line.*, recipient.name as recipient_name, recipient.address as recipient_address
+    from {reader.lines()} join {reader.recipients()} on recipient.id = line.recipient_id
+    """
+}
+
+// A constraint keeps a line from having both a term and a degree.
+pub fn Stored.send(self) -> When {
+  if @term_id is some(term_id) { return :after_grades(OfTerm { term_id }) }
+  if @degree_id is some(degree_id) { return :after_degree(OfDegree { degree_id }) }
+  :now
+}
+
+pub data Wanted { recipient_id: Int, document: Document, send: When, deadline: Date? = none }
+
+pub fn add(edit tx: Tx, lock: Lock, order_id: Int, wanted: Wanted) {
+  (term_id, degree_id): (Int?, Int?) = match wanted.send {
+    :now => (none, none)
+    :after_grades(term) => (term.term_id, none)
+    :after_degree(degree) => (none, degree.degree_id)
+  }
+
+  tx.execute("""
+    insert into {lock.lines()} (student_id, order_id, recipient_id, document, term_id, degree_id, deadline)
+    values ({lock.student_id}, {order_id}, {wanted.recipient_id}, {wanted.document}, {term_id}, {degree_id}, {wanted.deadline})
+    """)
+}
+
+pub data LineView {
+  id: Int,
+  recipient: Recipient,
+  document: Document,
+  send: When,
+  deadline: Date?,
+  status: Status,
+  waiting_for: List<Obstacle>,
+}
+
+pub LineView is Json { writes_null = true }
+
+pub fn Stored.view(self, student: Record) -> LineView {
+  LineView {
+    id: @id,
+    recipient: Recipient { id: @recipient_id, name: @recipient_name, address: @recipient_address },
+    document: @document,
+    send: @send(),
+    deadline: @deadline,
+    status: @status,
+    waiting_for: if @status is :waiting { release.obstacles(student, @send()) } else { [] },
+  }
+}

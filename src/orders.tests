@@ -1,0 +1,77 @@
+import keys { KeyChecks }
+import server/scenarios
+import ./campus {
+  after_degree, after_grades, grade, line, new_person, now, order, place_hold, with_campus,
+}
+
+with scenarios
+with Keys, KeyChecks = campus.test_keys()
+
+test "each line of an order says what it's waiting for" {
+  with_campus(school => {
+    ann = school.ann
+    _ = grade(school.math.client, ann, school.algebra, "A")
+    _ = place_hold(school.clerk, ann)
+    placed = order(ann, [
+      line("Yale", now),
+      line("YALE", after_grades(school.spring), deadline: "2027-06-01"),
+      line("Acme", after_degree(school.degree)),
+    ])
+    expect placed.status() == 201
+    expect placed.int_at("lines.0.waiting_for.size") == 1
+    expect placed.text_at("lines.0.waiting_for.0.reason") == "Library fine"
+    expect placed.json_at("lines.1.recipient") == placed.json_at("lines.0.recipient")
+    expect placed.text_at("lines.1.deadline") == "2027-06-01"
+    expect placed.int_at("lines.1.waiting_for.size") == 2
+    expect placed.text_at("lines.1.waiting_for.1.department") == "History"
+    expect placed.text_at("lines.2.waiting_for.1.type") == "not_awarded"
+    expect ann.client.get("/orders/{placed.int_at("id")}").body == placed.body
+  })
+}
+
+test "an order with one bad line is refused whole" {
+  with_campus(school => {
+    bo = new_person("Bo", "student")
+    for bad in [
+      line("Yale", after_grades(99)),
+      line("Yale", after_degree(school.degree)),
+      line(" ", now),
+      line("Yale", `{"when":"soon"}`),
+      line("Yale", `{"when":"now","term_id":1}`),
+    ] {
+      expect order(bo, [line("Acme", now), bad]).status() == 400
+    }
+
+    expect order(bo, []).status() == 400
+    expect bo.client.get("/orders").int_at("items.size") == 0
+  })
+}
+
+test "only a student orders, and only they and the office see the order" {
+  with_campus(school => {
+    (bo, clerk) = (new_person("Bo", "student"), school.clerk)
+    expect order(clerk, [line("Yale", now)]).status() == 403
+    id = order(school.ann, [line("Yale", now)]).int_at("id")
+    expect bo.client.get("/orders/{id}").status() == 404
+    expect bo.client.get("/orders?student_id={school.ann.id}").int_at("items.size") == 0
+    expect clerk.client.get("/orders?student_id={bo.id}").int_at("items.size") == 0
+    expect clerk.client.get("/orders?student_id={school.ann.id}").int_at("items.0.id") == id
+  })
+}
+
+test "a student orders up to 300 lines a year" {
+  set_time_limit(120s)
+  with_campus(school => {
+    one = line("Yale", after_grades(school.spring))
+    expect order(school.ann, List.filled(51, one)).status() == 400
+    for _ in 0..6 {
+      expect order(school.ann, List.filled(50, one)).status() == 201
+    }
+
+    expect order(school.ann, [one]).status() == 409
+    scenarios.kill()
+    scenarios.wait(scenarios.day * 367)
+    scenarios.start([])
+    expect order(school.ann, [one]).status() == 201
+  })
+}

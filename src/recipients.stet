@@ -1,0 +1,36 @@
+// Whom documents go to. Each student has recipients of their own, so no envelope mixes students.
+import json { Json }
+import sql { Row }
+import unicode
+import server/db { Tx }
+import server/row
+import ./access { Lock }
+import ./fields { LongText, Name }
+
+pub data Recipient is Json, Row { id: Int, name: Text, address: Text }
+pub data NewRecipient is Json { name: Name, address: LongText }
+
+fn without_case_or_spacing(text: Str) -> Text { unicode.name_key(text).words().list().join(" ") }
+
+// Two spellings are one recipient if they have the same key.
+fn NewRecipient.key(self) -> Text {
+  "{without_case_or_spacing(@name)}\n{without_case_or_spacing(@address)}"
+}
+
+// Returns the recipient's id. One that the student has named before keeps its first spelling.
+pub fn find_or_add(edit tx: Tx, lock: Lock, new: NewRecipient) -> Int {
+  key = new.key()
+  if tx.one<Int>("select id from {lock.recipients()} where key = {key}") is some(id) { return id }
+  row.required(tx.execute_one<Int>("""
+    insert into {lock.recipients()} (student_id, name, address, key)
+    values ({lock.student_id}, {new.name}, {new.address}, {key}) returning id
+    """))
+}
+
+test "a recipient is its name and its address, whatever their case and spacing" {
+  yale = NewRecipient { name: "Yale Law", address: "127 Wall St\nNew Haven" }
+  expect yale.key() == NewRecipient { name: " YALE  law", address: "127 wall st new haven " }.key()
+  expect yale.key() != NewRecipient { ..copy yale, name: "Yale Art" }.key()
+  expect yale.key() != NewRecipient { ..copy yale, address: "128 Wall St\nNew Haven" }.key()
+  expect yale.key() != NewRecipient { name: "Yale", address: "Law 127 Wall St\nNew Haven" }.key()
+}
