@@ -1,25 +1,7 @@
 import ./record { Grade }
+import ./samples { course, some_day, student_with }
 
-const some_day = Date { year: 2027, month: 5, day: 20 }
 const spring: When = :after_grades(OfTerm { term_id: 1 })
-
-fn course(id: Int, term_id: Int, grade: Grade?) -> Course {
-  Course {
-    id,
-    term_id,
-    term: "Term {term_id}",
-    code: "C{id}",
-    title: "Course {id}",
-    department_id: 9,
-    department: "History",
-    grades_due_on: some_day,
-    grade,
-  }
-}
-
-fn student_with(take courses: List<Course>) -> Record {
-  Record { student_id: 2, name: "Ann", courses, degrees: [], holds: [] }
-}
 
 test "a line waits for each course in its term, and for no other" {
   (graded, open, next_term) = (course(1, 1, :f), course(2, 1, none), course(3, 2, none))
