@@ -25,3 +25,4 @@ Each has the answer that the program gives today.
 - Days begin and end in UTC. A degree can't be awarded on a future day.
 - Two lines have the same recipient if the same student gave the same name and address, apart from case and spacing. The first spelling is kept.
 - A deadline that has already passed is accepted.
+- Only lines that become ready in the same request share an envelope, even from different orders. A ready line never waits for another, and two lines for the same document get two copies.

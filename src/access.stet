@@ -144,7 +144,8 @@ pub fn Reader.students(self) -> sql.Rows<Accounts> {
 pub check Lock { pub student_id: Int }
 
 pub fn lock_student(edit tx: Tx, id: Int) -> Lock {
-  Lock { student_id: error.found(tx.find_for_update<Account>(students(), id)).id }
+  _ = error.found(tx.find_for_update<Account>(students(), id))
+  Lock { student_id: id }
 }
 
 pub fn Lock.reader(self) -> Reader { Reader { only_student: @student_id } }
@@ -234,3 +235,29 @@ Lines is tables.Shared {
 
 pub fn Reader.lines(self) -> sql.Rows<Lines> { @narrow(Lines.rows()) }
 pub fn Lock.lines(self) -> sql.Writable<Lines, sql.Everyone> { @narrow(Lines.rows()) }
+
+pub type Envelopes {}
+
+Envelopes is tables.Shared {
+  name = "envelope"
+  fixed = ["number", "student_id", "recipient_id"]
+}
+
+pub fn Reader.envelopes(self) -> sql.Rows<Envelopes> { @narrow(Envelopes.rows()) }
+pub fn Lock.envelopes(self) -> sql.Writable<Envelopes, sql.Everyone> { @narrow(Envelopes.rows()) }
+
+pub type Copies {}
+
+Copies is tables.Shared {
+  name = "issued_copy"
+  fixed = ["number", "student_id", "recipient_id", "contents"]
+}
+
+pub fn Reader.copies(self) -> sql.Rows<Copies> { @narrow(Copies.rows()) }
+pub fn Lock.copies(self) -> sql.Writable<Copies, sql.Everyone> { @narrow(Copies.rows()) }
+
+// The last numbers that were given to an envelope and to a copy.
+pub type Counter {}
+Counter is tables.Shared { name = "counter" }
+
+pub fn Lock.counter(self) -> sql.Writable<Counter, sql.Everyone> { Counter.rows() }

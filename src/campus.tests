@@ -99,6 +99,15 @@ pub fn order(student: Person, lines: [Text]) -> Reply {
   student.client.post("/orders", "\{\"lines\":[{lines.join(",")}]}")
 }
 
+data Sent { recipient_name: Text, copies: List<Int> }
+data Mail is json.Json { items: List<Sent> }
+
+// Returns each envelope that has gone out, as in "Yale: 1 2", where those are its copies' numbers.
+pub fn mail(since: Int = 0) -> List<Text> {
+  json.decode<Mail>(registrar().get("/envelopes?since={since}").body).items
+    .map(sent => "{sent.recipient_name}: {sent.copies.map(number => "{number}").join(" ")}")
+}
+
 // Ann takes two courses in the spring, one from each department, and is working toward a degree.
 pub data Campus {
   ann: Person,

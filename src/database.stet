@@ -109,5 +109,36 @@ pub Migrations is db.Schema {
         create index line_by_order on line (order_id, id)
         """,
     ),
+    db.step(
+      "create_copies",
+      """
+        create table counter (
+          is_the_row boolean primary key default true check (is_the_row),
+          last_envelope bigint not null,
+          last_copy bigint not null);
+        insert into counter (last_envelope, last_copy) values (0, 0);
+        create table envelope (
+          number bigint primary key,
+          student_id bigint not null,
+          recipient_id bigint not null,
+          sent_at timestamptz not null default now(),
+          foreign key (student_id, recipient_id) references recipient (student_id, id),
+          unique (student_id, number, recipient_id));
+        create table issued_copy (
+          number bigint primary key,
+          envelope_number bigint not null,
+          student_id bigint not null,
+          recipient_id bigint not null,
+          line_id bigint not null unique,
+          document text not null,
+          contents jsonb not null,
+          issued_at timestamptz not null default now(),
+          foreign key (student_id, envelope_number, recipient_id)
+            references envelope (student_id, number, recipient_id),
+          foreign key (student_id, line_id) references line (student_id, id),
+          unique (student_id, number));
+        create index copy_by_envelope on issued_copy (envelope_number)
+        """,
+    ),
   ]
 }

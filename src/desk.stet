@@ -2,13 +2,21 @@
 import error
 import server/db { Tx }
 import ./access { Lock }
+import ./issuing
 
-// Changes to one student take turns, so what `action` reads is still true when it commits.
+// Changes to one student take turns, so what `action` reads is still true when it commits. Whatever
+// it leaves ready goes out in the same transaction, so no line is left waiting for nothing.
 pub fn change<T: Owned>(
   edit tx: Tx,
   student_id: Int,
   action: fn(edit Tx, Lock) -> T fails error.Error,
 ) -> T {
+  claim if succeeds {
+    any issuing.release_ready_lines(_, held) returned _ { held.student_id == student_id }
+  }
+
   lock = access.lock_student(edit tx, student_id)
-  action(edit tx, lock)
+  outcome = action(edit tx, lock)
+  issuing.release_ready_lines(edit tx, lock)
+  outcome
 }

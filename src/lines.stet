@@ -6,7 +6,7 @@ import server/db { Tx }
 import ./access { Lock, Reader }
 import ./recipients { Recipient }
 import ./record { Record }
-import ./release { Document, Obstacle, OfDegree, OfTerm, When }
+import ./release { Document, Line, Obstacle, OfDegree, OfTerm, When }
 
 pub type Status = waiting | released | canceled
 pub Status is Json
@@ -24,12 +24,16 @@ pub data Stored is Row {
   degree_id: Int?,
   deadline: Date?,
   status: Status,
+  copy_number: Int?,
 }
 
 pub fn rows(reader: Reader) -> sql.Rows<Stored> {
   """
-    select line.*, recipient.name as recipient_name, recipient.address as recipient_address
-    from {reader.lines()} join {reader.recipients()} on recipient.id = line.recipient_id
+    select line.*, recipient.name as recipient_name, recipient.address as recipient_address,
+      issued_copy.number as copy_number
+    from {reader.lines()}
+    join {reader.recipients()} on recipient.id = line.recipient_id
+    left join {reader.copies()} on issued_copy.line_id = line.id
     """
 }
 
@@ -38,6 +42,16 @@ pub fn Stored.send(self) -> When {
   if @term_id is some(term_id) { return :after_grades(OfTerm { term_id }) }
   if @degree_id is some(degree_id) { return :after_degree(OfDegree { degree_id }) }
   :now
+}
+
+pub fn waiting(edit tx: Tx, lock: Lock) -> List<Line> {
+  tx.all<Stored>("select * from {rows(lock.reader())} line where status = 'waiting' order by id")
+    .map(line => Line {
+      id: line.id,
+      recipient_id: line.recipient_id,
+      document: line.document,
+      send: line.send(),
+    })
 }
 
 pub data Wanted { recipient_id: Int, document: Document, send: When, deadline: Date? = none }
@@ -63,6 +77,7 @@ pub data LineView {
   deadline: Date?,
   status: Status,
   waiting_for: List<Obstacle>,
+  copy_number: Int?,
 }
 
 pub LineView is Json { writes_null = true }
@@ -76,5 +91,6 @@ pub fn Stored.view(self, student: Record) -> LineView {
     deadline: @deadline,
     status: @status,
     waiting_for: if @status is :waiting { release.obstacles(student, @send()) } else { [] },
+    copy_number: @copy_number,
   }
 }

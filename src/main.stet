@@ -17,6 +17,7 @@ import ./enrollments
 import ./grades
 import ./holds
 import ./orders
+import ./sent
 import ./students
 
 fn add_routes(edit router: http.Router<Text>) {
@@ -28,6 +29,7 @@ fn add_routes(edit router: http.Router<Text>) {
   degrees.add_routes(edit router)
   holds.add_routes(edit router)
   orders.add_routes(edit router)
+  sent.add_routes(edit router)
   router.health("/healthz", () => true)
 }
 

@@ -1,7 +1,6 @@
 // Decides which lines go out, and what holds up the others.
 import json { Json }
 import sql { Row }
-import time { Date }
 import ./record { Course, Degree, Hold, Record }
 
 pub type Document = transcript | degree_verification
@@ -14,7 +13,7 @@ pub data OfDegree { degree_id: Int }
 pub When is Json { tag = :member("when") }
 
 // One document for one recipient.
-pub data Line { id: Int, recipient_id: Int, document: Document, send: When, deadline: Date? = none }
+pub data Line { id: Int, recipient_id: Int, document: Document, send: When }
 
 pub type Obstacle = hold(Hold) | missing_grade(Course) | no_courses | not_awarded(Degree)
 pub Obstacle is Json { tag = :member("type") }

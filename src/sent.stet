@@ -1,0 +1,54 @@
+// Shows the envelopes and the copies that have gone out.
+import error
+import json { Json }
+import sql { Row }
+import server/db { Page, Tx }
+import server/http
+import server/verbs { Verbs }
+import ./access { Reader }
+import ./contents { Contents }
+import ./fields { Paging }
+import ./release { Document }
+
+pub fn add_routes(edit router: http.Router<Text>) {
+  router.query("GET /envelopes", list_envelopes)
+  router.query("GET /copies/:number", show_copy)
+}
+
+data Envelope is Json, Row {
+  number: Int,
+  student_id: Int,
+  recipient_id: Int,
+  recipient_name: Text,
+  recipient_address: Text,
+  sent_at: Moment,
+  copies: List<Int>,
+}
+
+// The mail room passes the number of the last envelope that it has dealt with as `since`.
+data Filter is http.Query { since: Int = 0, student_id: Int? = none }
+
+fn list_envelopes(reader: Reader, edit tx: Tx, filter: Filter, paging: Paging) -> Page<Envelope> {
+  var rows: sql.Rows<Envelope> = """
+    select envelope.*, recipient.name as recipient_name, recipient.address as recipient_address,
+      array(select issued_copy.number from {reader.copies()} where issued_copy.envelope_number = envelope.number order by 1) as copies
+    from {reader.envelopes()} join {reader.recipients()} on recipient.id = envelope.recipient_id
+    where envelope.number > {filter.since}
+    """
+  if filter.student_id is some(id) { rows = rows.where("student_id = {id}") }
+  tx.page<Envelope>(rows, "number", paging.page())
+}
+
+data IssuedCopy is Json, Row {
+  number: Int,
+  envelope_number: Int,
+  student_id: Int,
+  recipient_id: Int,
+  document: Document,
+  issued_at: Moment,
+  contents: json.AsText<Contents>,
+}
+
+fn show_copy(reader: Reader, edit tx: Tx, number: Int) -> IssuedCopy {
+  error.found(tx.one<IssuedCopy>("select * from {reader.copies()} where number = {number}"))
+}
