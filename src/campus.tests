@@ -99,6 +99,10 @@ pub fn order(student: Person, lines: [Text]) -> Reply {
   student.client.post("/orders", "\{\"lines\":[{lines.join(",")}]}")
 }
 
+pub fn line_path(placed: Reply, at: Int) -> Text {
+  "/orders/{placed.int_at("id")}/lines/{placed.int_at("lines.{at}.id")}"
+}
+
 data Sent { recipient_name: Text, copies: List<Int> }
 data Mail is json.Json { items: List<Sent> }
 

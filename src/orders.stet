@@ -20,6 +20,7 @@ pub fn add_routes(edit router: http.Router<Text>) {
   router.change("POST /orders", place_order)
   router.query("GET /orders", list_orders)
   router.query("GET /orders/:id", show_order)
+  router.change("DELETE /orders/:order_id/lines/:id", cancel_line)
 }
 
 const max_lines_per_year = 300
@@ -104,4 +105,19 @@ pub fn show_order(reader: Reader, edit tx: Tx, id: Int) -> OrderView {
     placed_at: order.placed_at,
     lines: stored.map(line => line.view(student)),
   }
+}
+
+// A student cancels their own line, and the office anyone's. The line stays in its order.
+fn cancel_line(reader: Reader, edit tx: Tx, order_id: Int, id: Int) {
+  order = error.found(tx.find<Order>(reader.orders(), order_id))
+  desk.change(edit tx, order.student_id, (same, lock) => {
+    status = same.one<lines.Status>(
+      "select status from {lock.lines()} where id = {id} and order_id = {order_id}"
+    )
+    match error.found(status) {
+      :waiting => same.must_change("update {lock.lines()} set status = 'canceled' where id = {id}")
+      :canceled => {}
+      :released => fail error.conflict("That line has gone out.", code: "already_released")
+    }
+  })
 }

@@ -75,3 +75,25 @@ test "a student orders up to 300 lines a year" {
     expect order(school.ann, [one]).status() == 201
   })
 }
+
+test "a canceled line never goes out, and one that has gone can't be canceled" {
+  with_campus(school => {
+    (ann, degree) = (school.ann, after_degree(school.degree))
+    placed = order(ann, [
+      line("Acme", now),
+      line("Yale", degree),
+      line("Duke", degree),
+      line("Bar", degree),
+    ])
+    expect ann.client.delete(campus.line_path(placed, 0)).status() == 409
+    expect new_person("Bo", "student").client.delete(campus.line_path(placed, 3)).status() == 404
+    for _ in 0..2 {
+      expect ann.client.delete(campus.line_path(placed, 1)).status() == 204
+    }
+
+    expect school.clerk.client.delete(campus.line_path(placed, 2)).status() == 204
+    _ = campus.award(ann, school.degree)
+    expect campus.mail() == ["Acme: 1", "Bar: 2"]
+    expect ann.client.get("/orders/{placed.int_at("id")}").text_at("lines.1.status") == "canceled"
+  })
+}
