@@ -1,5 +1,6 @@
 // The tables, and the rules that the database itself enforces.
 import server/db
+import server/db_rules
 import server/idempotency_sql
 
 pub type Migrations {}
@@ -138,6 +139,36 @@ pub Migrations is db.Schema {
           foreign key (student_id, line_id) references line (student_id, id),
           unique (student_id, number));
         create index copy_by_envelope on issued_copy (envelope_number)
+        """,
+    ),
+    db_rules.on_update("copy_never_changes", "issued_copy", "false"),
+    db_rules.on_delete("copy_is_kept", "issued_copy", "false"),
+    db_rules.on_update("envelope_never_changes", "envelope", "false"),
+    db_rules.on_update("recipient_never_changes", "recipient", "false"),
+    db_rules.on_update("line_is_settled_once", "line", "old.status = 'waiting'"),
+    db_rules.on_insert(
+      "copy_waits_for_holds",
+      "issued_copy",
+      "not exists (select 1 from hold where student_id = new.student_id and lifted_at is null)",
+    ),
+    db_rules.on_insert(
+      "copy_waits_for_grades",
+      "issued_copy",
+      """
+        not exists (
+          select 1 from line
+          join enrollment on enrollment.student_id = line.student_id
+          join course on course.id = enrollment.course_id and course.term_id = line.term_id
+          where line.id = new.line_id and (enrollment.grade is null or enrollment.grade = 'incomplete'))
+        """,
+    ),
+    db_rules.on_insert(
+      "copy_waits_for_degree",
+      "issued_copy",
+      """
+        not exists (
+          select 1 from line join degree on degree.id = line.degree_id
+          where line.id = new.line_id and degree.awarded_on is null)
         """,
     ),
   ]
