@@ -1,0 +1,42 @@
+// Decides which sent copies a correction makes outdated.
+import ./contents { Entry }
+import ./record { Record }
+import ./release { Document }
+
+pub data SentCopy { number: Int, recipient_id: Int, document: Document, entries: List<Entry> }
+
+// A replacement for one copy, offered to its recipient.
+pub data Offer { copy_number: Int, recipient_id: Int, document: Document }
+
+pub fn offers(old_entry: Entry, sent: [SentCopy]) -> List<Offer> {
+  // Every copy with the old entry has an offer, and every offer is for such a copy.
+  claim every held in sent {
+    if held.entries.has(old_entry) {
+      any offer in result { is_for(offer, held) }
+    }
+  }
+
+  claim every offer in result {
+    any held in sent { is_for(offer, held) and held.entries.has(old_entry) }
+  }
+
+  // What would hurt: telling a recipient about an entry that they never saw, or leaving one
+  // that did see it untold.
+  claim every recipient_id: Int {
+    (any offer in result { offer.recipient_id == recipient_id }) == any held in sent {
+      held.recipient_id == recipient_id and held.entries.has(old_entry)
+    }
+  }
+
+  sent.filter(held => held.entries.has(old_entry)).map(held => Offer {
+    copy_number: held.number,
+    recipient_id: held.recipient_id,
+    document: held.document,
+  })
+}
+
+spec fn is_for(offer: Offer, held: SentCopy) -> Bool {
+  offer.copy_number == held.number
+    and offer.recipient_id == held.recipient_id
+    and offer.document == held.document
+}

@@ -1,0 +1,22 @@
+import ./record { Grade }
+import ./samples { course }
+
+fn entry(course_id: Int, grade: Grade?) -> Entry {
+  contents.course_entry(course(course_id, 1, grade))
+}
+
+fn sent_with(number: Int, take entries: List<Entry>) -> SentCopy {
+  SentCopy { number, recipient_id: 10 * number, document: :transcript, entries }
+}
+
+test "only a copy with that grade in that course is outdated" {
+  sent = [
+    sent_with(1, []),
+    sent_with(2, [entry(1, none)]),
+    sent_with(3, [entry(1, :b), entry(2, :c)]),
+    sent_with(4, [entry(2, :a), entry(1, :c)]),
+  ]
+  expect offers(entry(1, :c), sent)
+    == [Offer { copy_number: 4, recipient_id: 40, document: :transcript }]
+  expect offers(entry(1, :a), sent) == []
+}
