@@ -261,3 +261,26 @@ pub type Counter {}
 Counter is tables.Shared { name = "counter" }
 
 pub fn Lock.counter(self) -> sql.Writable<Counter, sql.Everyone> { Counter.rows() }
+
+pub type Corrections {}
+
+Corrections is tables.Shared {
+  name = "correction"
+  fixed = ["student_id"]
+}
+
+pub fn Reader.corrections(self) -> sql.Rows<Corrections> { @narrow(Corrections.rows()) }
+
+pub fn Lock.corrections(self) -> sql.Writable<Corrections, sql.Everyone> {
+  @narrow(Corrections.rows())
+}
+
+pub type Offers {}
+
+Offers is tables.Shared {
+  name = "offer"
+  fixed = ["student_id", "correction_id", "copy_number", "recipient_id"]
+}
+
+pub fn Reader.offers(self) -> sql.Rows<Offers> { @narrow(Offers.rows()) }
+pub fn Lock.offers(self) -> sql.Writable<Offers, sql.Everyone> { @narrow(Offers.rows()) }

@@ -59,6 +59,11 @@ pub fn grade(grader: TestClient, student: Person, course_id: Int, letter: Str) -
   grader.put("/courses/{course_id}/students/{student.id}/grade", body)
 }
 
+pub fn correct_grade(grader: TestClient, student: Person, course_id: Int, letter: Str?) -> Reply {
+  body = json.object().raw("grade", json.encode(letter)).put("reason", "Added up wrongly").finish()
+  grader.post("/courses/{course_id}/students/{student.id}/corrections", body)
+}
+
 pub fn new_degree(student: Person, title: Str) -> Int {
   body = json.object().put("title", title).put("expected_on", "2027-06-10").finish()
   registrar().post("/students/{student.id}/degrees", body).int_at("id")
@@ -110,6 +115,15 @@ data Mail is json.Json { items: List<Sent> }
 pub fn mail(since: Int = 0) -> List<Text> {
   json.decode<Mail>(registrar().get("/envelopes?since={since}").body).items
     .map(sent => "{sent.recipient_name}: {sent.copies.map(number => "{number}").join(" ")}")
+}
+
+data Offered { recipient_name: Text, copy_number: Int, status: Text }
+data Offers is json.Json { offers: List<Offered> }
+
+// Returns a correction's offers, as in "Yale 1 open", where that's the outdated copy's number.
+pub fn offers_of(corrected: Reply) -> List<Text> {
+  json.decode<Offers>(registrar().get("/corrections/{corrected.int_at("id")}").body).offers
+    .map(offer => "{offer.recipient_name} {offer.copy_number} {offer.status}")
 }
 
 // Ann takes two courses in the spring, one from each department, and is working toward a degree.

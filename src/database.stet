@@ -171,5 +171,31 @@ pub Migrations is db.Schema {
           where line.id = new.line_id and degree.awarded_on is null)
         """,
     ),
+    db.step(
+      "create_correction_and_offer",
+      """
+        create table correction (
+          id bigserial primary key,
+          student_id bigint not null references account,
+          old_entry jsonb not null,
+          new_entry jsonb,
+          reason text not null,
+          made_by bigint not null references account,
+          made_at timestamptz not null default now(),
+          unique (student_id, id));
+        create table offer (
+          correction_id bigint not null,
+          copy_number bigint not null,
+          student_id bigint not null,
+          recipient_id bigint not null,
+          document text not null,
+          status text not null default 'open',
+          primary key (correction_id, copy_number),
+          foreign key (student_id, correction_id) references correction (student_id, id),
+          foreign key (student_id, copy_number) references issued_copy (student_id, number),
+          foreign key (student_id, recipient_id) references recipient (student_id, id));
+        create index open_offer on offer (student_id, recipient_id) where status = 'open'
+        """,
+    ),
   ]
 }

@@ -4,6 +4,7 @@ import json { Json }
 import sql { Row }
 import unicode
 import server/db { Tx }
+import server/http
 import server/owned
 
 pub type Name = Text
@@ -16,6 +17,8 @@ pub data RowId is Json, Row { id: Int }
 
 // A list's `after` and `limit`, from the query string.
 pub type Paging = owned.Wanted<100>
+
+pub data ByStudent is http.Query { student_id: Int? = none }
 
 // Fails with 400 unless the body's `field` names one of `rows`. A 404 would seem to be about the
 // path.

@@ -11,6 +11,7 @@ import server/http
 import ./access
 import ./accounts
 import ./catalog
+import ./corrections
 import ./database
 import ./degrees
 import ./enrollments
@@ -30,6 +31,7 @@ fn add_routes(edit router: http.Router<Text>) {
   holds.add_routes(edit router)
   orders.add_routes(edit router)
   sent.add_routes(edit router)
+  corrections.add_routes(edit router)
   router.health("/healthz", () => true)
 }
 

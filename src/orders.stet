@@ -10,7 +10,7 @@ import server/row_ids
 import server/verbs { Verbs }
 import ./access { Lock, Reader, Student }
 import ./desk
-import ./fields { Paging }
+import ./fields { ByStudent, Paging }
 import ./lines { LineView, Wanted }
 import ./recipients { NewRecipient }
 import ./release { Document, When }
@@ -85,9 +85,7 @@ pub fn add(edit tx: Tx, lock: Lock, wanted: [Wanted]) -> Int {
   id
 }
 
-data Filter is http.Query { student_id: Int? = none }
-
-fn list_orders(reader: Reader, edit tx: Tx, filter: Filter, paging: Paging) -> Page<Order> {
+fn list_orders(reader: Reader, edit tx: Tx, filter: ByStudent, paging: Paging) -> Page<Order> {
   var rows = reader.orders()
   if filter.student_id is some(id) { rows = rows.where("student_id = {id}") }
   tx.page<Order>(rows, "id", paging.page())

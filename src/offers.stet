@@ -1,0 +1,62 @@
+// Offers to replace outdated copies, as they're stored.
+import json { AsText, Json }
+import sql { Row }
+import server/db { Tx }
+import ./access { Lock, Reader }
+import ./contents { Contents, Entry }
+import ./outdated { SentCopy }
+import ./release { Document }
+
+pub type Status = open
+pub Status is Json
+pub Status is Row
+
+data StoredCopy is Row {
+  number: Int,
+  recipient_id: Int,
+  document: Document,
+  contents: AsText<Contents>,
+}
+
+// A student's copies are read a few at a time, since nothing limits how many there are.
+const copies_at_once = 10
+
+pub fn make(edit tx: Tx, lock: Lock, correction_id: Int, old_entry: Entry) {
+  var last_number = 0
+  loop {
+    sent = tx.all<StoredCopy>("""
+      select * from {lock.reader().copies()} where number > {last_number}
+      order by number limit {copies_at_once}
+      """)
+      .map(stored => SentCopy {
+        number: stored.number,
+        recipient_id: stored.recipient_id,
+        document: stored.document,
+        entries: stored.contents.value.entries,
+      })
+
+    last_number = sent.last()?.number else return
+
+    for offer in outdated.offers(old_entry, sent) {
+      tx.execute("""
+        insert into {lock.offers()} (student_id, correction_id, copy_number, recipient_id, document)
+        values ({lock.student_id}, {correction_id}, {offer.copy_number}, {offer.recipient_id}, {offer.document})
+        """)
+    }
+  }
+}
+
+pub data OfferView is Json, Row {
+  copy_number: Int,
+  recipient_id: Int,
+  recipient_name: Text,
+  status: Status,
+}
+
+pub fn of_correction(edit tx: Tx, reader: Reader, correction_id: Int) -> List<OfferView> {
+  tx.all<OfferView>("""
+    select offer.*, recipient.name as recipient_name
+    from {reader.offers()} join {reader.recipients()} on recipient.id = offer.recipient_id
+    where offer.correction_id = {correction_id} order by offer.copy_number
+    """)
+}
