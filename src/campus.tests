@@ -82,6 +82,15 @@ pub fn lift_hold(clerk: Person, student: Person, hold_id: Int) -> Reply {
   clerk.client.delete("/students/{student.id}/holds/{hold_id}")
 }
 
+pub fn correct_degree(student: Person, degree_id: Int, title: Str, on_day: Str?) -> Reply {
+  body = json.object()
+    .put("title", title)
+    .raw("awarded_on", json.encode(on_day))
+    .put("reason", "Entered wrongly")
+    .finish()
+  registrar().post("/students/{student.id}/degrees/{degree_id}/corrections", body)
+}
+
 pub const now: Str = `{"when":"now"}`
 pub fn after_grades(term_id: Int) -> Text { "\{\"when\":\"after_grades\",\"term_id\":{term_id}}" }
 

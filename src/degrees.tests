@@ -1,6 +1,8 @@
 import keys { KeyChecks }
 import server/scenarios
-import ./campus { new_person, with_campus }
+import ./campus {
+  after_degree, line, mail, new_person, now, offers_of, order, registrar, with_campus,
+}
 
 with scenarios
 with Keys, KeyChecks = campus.test_keys()
@@ -25,5 +27,42 @@ test "only the registrar awards a degree, and only to its own student" {
     }
 
     expect campus.award(new_person("Bo", "student"), school.degree).status() == 404
+  })
+}
+
+test "a degree is amended before its award, and corrected after it" {
+  with_campus(school => {
+    (ann, path) = (school.ann, "/students/{school.ann.id}/degrees/{school.degree}")
+    amended = `{"title":"BSc","expected_on":"2027-09-01"}`
+    expect campus.correct_degree(ann, school.degree, "BSc", "2027-03-01").status() == 409
+    expect ann.client.put(path, amended).status() == 403
+    expect registrar().put(path, amended).status() == 204
+    expect ann.client.get("/students/{ann.id}").text_at("degrees.0.title") == "BSc"
+    _ = campus.award(ann, school.degree)
+    expect registrar().put(path, amended).status() == 409
+    expect campus.correct_degree(ann, school.degree, "BSc", "2027-03-01").status() == 409
+    expect campus.correct_degree(ann, school.degree, "BSc", "2027-03-02").status() == 400
+    expect registrar().post("{path}/corrections", `{"title":"BA","reason":"x"}`).status() == 400
+    expect campus.correct_degree(ann, school.degree, "BSc", "2027-02-01").status() == 201
+  })
+}
+
+test "a corrected degree is offered for both kinds of document, and a revoked one holds lines" {
+  with_campus(school => {
+    (ann, degree) = (school.ann, after_degree(school.degree))
+    _ = order(ann, [
+      line("Early", now),
+      line("Yale", degree),
+      line("Bar", degree, "degree_verification"),
+    ])
+    _ = campus.award(ann, school.degree)
+    renamed = campus.correct_degree(ann, school.degree, "BA with honors", "2027-03-01")
+    expect offers_of(renamed) == ["Yale 2 open", "Bar 3 open"]
+
+    _ = order(ann, [line("Duke", degree)])
+    expect offers_of(campus.correct_degree(ann, school.degree, "BA with honors", none))
+      == ["Duke 4 open"]
+    _ = order(ann, [line("Acme", degree)])
+    expect mail(since: 4) == []
   })
 }
