@@ -26,3 +26,6 @@ Each has the answer that the program gives today.
 - Two lines have the same recipient if the same student gave the same name and address, apart from case and spacing. The first spelling is kept.
 - A deadline that has already passed is accepted.
 - Only lines that become ready in the same request share an envelope, even from different orders. A ready line never waits for another, and two lines for the same document get two copies.
+- An open offer is closed by any later copy of the same document to that recipient, which lists the copies that it replaces.
+- An open offer is withdrawn if its old entry is put back on the record.
+- A copy that has been replaced still counts as one that contained its entries.

@@ -197,5 +197,9 @@ pub Migrations is db.Schema {
         create index open_offer on offer (student_id, recipient_id) where status = 'open'
         """,
     ),
+    db.step(
+      "add_replaces",
+      "alter table issued_copy add column replaces bigint[] not null default array[]::bigint[]",
+    ),
   ]
 }

@@ -6,6 +6,7 @@ import server/row
 import ./access { Lock }
 import ./contents
 import ./lines
+import ./offers
 import ./record { Record }
 import ./release { Line }
 import ./students
@@ -56,9 +57,12 @@ fn issue_copy(edit tx: Tx, lock: Lock, student: Record, line: Line, numbers: Num
   proved require release.is_ready(student, line.send)
 
   printed = json.AsText(contents.of(student, line.document))
+  replaces = offers.replace(edit tx, lock, line.recipient_id, line.document)
   tx.execute("""
-    insert into {lock.copies()} (number, envelope_number, student_id, recipient_id, line_id, document, contents)
-    values ({numbers.copy_number}, {numbers.envelope}, {lock.student_id}, {line.recipient_id}, {line.id}, {line.document}, {printed})
+    insert into {lock.copies()}
+      (number, envelope_number, student_id, recipient_id, line_id, document, contents, replaces)
+    values ({numbers.copy_number}, {numbers.envelope}, {lock.student_id}, {line.recipient_id},
+      {line.id}, {line.document}, {printed}, {replaces}::int8[])
     """)
   tx.must_change("update {lock.lines()} set status = 'released' where id = {line.id}")
 }

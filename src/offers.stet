@@ -6,8 +6,9 @@ import ./access { Lock, Reader }
 import ./contents { Contents, Entry }
 import ./outdated { SentCopy }
 import ./release { Document }
+import ./students
 
-pub type Status = open
+pub type Status = open | replaced | withdrawn
 pub Status is Json
 pub Status is Row
 
@@ -44,6 +45,39 @@ pub fn make(edit tx: Tx, lock: Lock, correction_id: Int, old_entry: Entry) {
         """)
     }
   }
+}
+
+// Closes the offers that a fresh copy of `document` meets, whether or not it was ordered as a
+// replacement. Returns the numbers of the copies that it replaces.
+pub fn replace(edit tx: Tx, lock: Lock, recipient_id: Int, document: Document) -> List<Int> {
+  var numbers = tx.execute_all<Int>("""
+    update {lock.offers()} set status = 'replaced'
+    where status = 'open' and recipient_id = {recipient_id} and document = {document}
+    returning copy_number
+    """)
+    .sorted()
+  numbers.dedup()
+  numbers
+}
+
+data OpenCorrection is Row { id: Int, old_entry: AsText<Entry> }
+
+// Withdraws the offers whose old entry is on the record again, since their copies were right.
+pub fn withdraw_undone(edit tx: Tx, lock: Lock) {
+  open = tx.all<OpenCorrection>("""
+    select id, old_entry from {lock.corrections()}
+    where id in (select offer.correction_id from {lock.offers()} where offer.status = 'open')
+    """)
+  if open.is_empty() { return }
+
+  // A transcript has every entry.
+  current = contents.of(students.load_locked(edit tx, lock), :transcript).entries
+  undone = open
+    .filter(correction => current.has(correction.old_entry.value))
+    .map(correction => correction.id)
+  tx.execute(
+    "update {lock.offers()} set status = 'withdrawn' where status = 'open' and correction_id = any({undone})"
+  )
 }
 
 pub data OfferView is Json, Row {

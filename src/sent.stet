@@ -46,6 +46,7 @@ data IssuedCopy is Json, Row {
   recipient_id: Int,
   document: Document,
   issued_at: Moment,
+  replaces: List<Int>,
   contents: json.AsText<Contents>,
 }
 
