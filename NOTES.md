@@ -29,3 +29,6 @@ Each has the answer that the program gives today.
 - An open offer is closed by any later copy of the same document to that recipient, which lists the copies that it replaces.
 - An open offer is withdrawn if its old entry is put back on the record.
 - A copy that has been replaced still counts as one that contained its entries.
+- Accepting orders one copy of each outdated document, to go now, with the record as it then is. That's so even if the first copy had waited for grades or a degree that has since been taken back, since the recipient has to learn that.
+- A replacement that's waiting for a hold is an ordinary line. It goes out unless it's canceled, even if its offer has been declined or withdrawn.
+- Replacements and canceled lines count toward a student's yearly limit, but a replacement is never refused by it.

@@ -96,6 +96,7 @@ pub Student is verbs.Caller<Text> {
   }
 }
 
+pub fn Office.reader(self) -> Reader { Reader { only_student: none } }
 pub fn Student.reader(self) -> Reader { Reader { only_student: @id } }
 
 // ## Accounts and the catalog

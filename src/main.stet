@@ -18,6 +18,7 @@ import ./enrollments
 import ./grades
 import ./holds
 import ./orders
+import ./replacements
 import ./sent
 import ./students
 
@@ -32,6 +33,7 @@ fn add_routes(edit router: http.Router<Text>) {
   orders.add_routes(edit router)
   sent.add_routes(edit router)
   corrections.add_routes(edit router)
+  replacements.add_routes(edit router)
   router.health("/healthz", () => true)
 }
 

@@ -8,7 +8,7 @@ import ./outdated { SentCopy }
 import ./release { Document }
 import ./students
 
-pub type Status = open | replaced | withdrawn
+pub type Status = open | replaced | withdrawn | declined
 pub Status is Json
 pub Status is Row
 

@@ -1,0 +1,102 @@
+// Which recipients need a replacement, and their answers. One answer covers all of a recipient's
+// open offers, since a fresh copy has every correction in it.
+import error
+import json { Json }
+import sql { Row }
+import server/db { Page, Tx }
+import server/http { Created }
+import server/verbs { Verbs }
+import ./access { Office, Reader }
+import ./desk
+import ./fields { ByStudent, Paging }
+import ./lines { Wanted }
+import ./orders { OrderView }
+import ./release { Document }
+
+pub fn add_routes(edit router: http.Router<Text>) {
+  router.query("GET /replacements", list_needed)
+  router.change("POST /replacements/:recipient_id/accept", accept)
+  router.change("POST /replacements/:recipient_id/decline", decline)
+}
+
+data Needed is Json {
+  recipient_id: Int,
+  recipient_name: Text,
+  recipient_address: Text,
+  student_id: Int,
+  student_name: Text,
+  outdated_copies: List<Int>,
+  corrections: List<Int>,
+  to_order: List<Document>,
+}
+
+Needed is Row { keyed_by = ["recipient_id"] }
+
+// `to_order` leaves out a document that already has a line which only a hold is keeping back.
+fn needed(reader: Reader) -> sql.Rows<Needed> {
+  """
+    select recipient.id as recipient_id, recipient.name as recipient_name,
+      recipient.address as recipient_address, recipient.student_id, account.name as student_name,
+      array_agg(distinct offer.copy_number) as outdated_copies,
+      array_agg(distinct offer.correction_id) as corrections,
+      coalesce(array_agg(distinct offer.document) filter (where not exists (
+        select 1 from {reader.lines()}
+        where line.student_id = offer.student_id and line.recipient_id = offer.recipient_id
+          and line.document = offer.document and line.status = 'waiting'
+          and line.term_id is null and line.degree_id is null
+      )), array[]::text[]) as to_order
+    from {reader.offers()}
+    join {reader.recipients()} on recipient.id = offer.recipient_id
+    join {reader.students()} on account.id = recipient.student_id
+    where offer.status = 'open'
+    group by recipient.id, recipient.name, recipient.address, recipient.student_id, account.name
+    """
+}
+
+fn list_needed(reader: Reader, edit tx: Tx, filter: ByStudent, paging: Paging) -> Page<Needed> {
+  var rows = needed(reader)
+  if filter.student_id is some(id) { rows = rows.where("student_id = {id}") }
+  tx.page<Needed>(rows, "recipient_id", paging.page())
+}
+
+fn student_of(edit tx: Tx, reader: Reader, recipient_id: Int) -> Int {
+  error.found(tx.one<Int>("select student_id from {reader.recipients()} where id = {recipient_id}"))
+}
+
+fn no_offer() -> error.Error {
+  error.conflict("That recipient has no open offer.", code: "no_offer")
+}
+
+// Replacements are the lines of an ordinary order, so holds apply to them too.
+fn accept(reader: Reader, edit tx: Tx, recipient_id: Int) -> Created<OrderView> {
+  student_id = student_of(edit tx, reader, recipient_id)
+  order_id = desk.change(edit tx, student_id, (same, lock) => {
+    documents =
+      (same.find<Needed>(needed(lock.reader()), recipient_id) else fail no_offer()).to_order
+    if documents.is_empty() {
+      fail error.conflict(
+        "The replacements are waiting for a hold to be lifted.",
+        code: "already_ordered",
+      )
+    }
+
+    orders.add(edit same, lock, documents.map(document => Wanted {
+      recipient_id,
+      document,
+      send: :now,
+    }))
+  })
+
+  Created(orders.show_order(reader, edit tx, order_id))
+}
+
+// A student can't decline, or they could take a lowered grade off the registrar's list.
+fn decline(office: Office, edit tx: Tx, recipient_id: Int) {
+  student_id = student_of(edit tx, office.reader(), recipient_id)
+  desk.change(edit tx, student_id, (same, lock) => {
+    declined = same.execute_and_count(
+      "update {lock.offers()} set status = 'declined' where status = 'open' and recipient_id = {recipient_id}"
+    )
+    if declined == 0 { fail no_offer() }
+  })
+}

@@ -1,0 +1,78 @@
+import keys { KeyChecks }
+import server/scenarios
+import ./campus {
+  Campus, correct_grade, grade, lift_hold, line, mail, new_person, now, offers_of, order,
+  place_hold, registrar, with_campus,
+}
+
+with scenarios
+with Keys, KeyChecks = campus.test_keys()
+
+// Yale, which is recipient 1, gets two transcripts and a verification. Duke gets a transcript.
+fn send_copies(school: Campus) {
+  _ = grade(school.math.client, school.ann, school.algebra, "C")
+  _ = campus.award(school.ann, school.degree)
+  _ = order(school.ann, [
+    line("Yale", now),
+    line("Yale", now),
+    line("Yale", now, "degree_verification"),
+    line("Duke", now),
+  ])
+}
+
+test "a recipient gets one envelope for all of its outdated documents" {
+  with_campus(school => {
+    send_copies(school)
+    expect registrar().get("/replacements").int_at("items.size") == 0
+    _ = correct_grade(school.math.client, school.ann, school.algebra, "B")
+    _ = campus.correct_degree(school.ann, school.degree, "BSc", "2027-03-01")
+    listed = registrar().get("/replacements")
+    expect listed.int_at("items.size") == 2 and listed.text_at("items.0.recipient_name") == "Yale"
+    expect listed.json_at("items.0.outdated_copies") == "[1,2,3]"
+    expect listed.json_at("items.0.corrections") == "[1,2]"
+
+    expect school.ann.client.post("/replacements/1/accept", "").status() == 201
+    expect mail(since: 2) == ["Yale: 5 6"]
+    expect registrar().get("/copies/5").json_at("replaces") == "[3]"
+    expect registrar().get("/copies/6").json_at("replaces") == "[1,2]"
+    expect registrar().get("/copies/6").text_at("contents.entries.0.grade") == "B"
+    expect registrar().get("/copies/1").text_at("contents.entries.0.grade") == "C"
+    expect registrar().get("/replacements").text_at("items.0.recipient_name") == "Duke"
+    expect school.ann.client.post("/replacements/1/accept", "").text_at("code") == "no_offer"
+  })
+}
+
+test "a replacement waits for a hold, and is ordered only once" {
+  with_campus(school => {
+    send_copies(school)
+    _ = correct_grade(school.math.client, school.ann, school.algebra, "B")
+    hold = place_hold(school.clerk, school.ann)
+    accepted = registrar().post("/replacements/1/accept", "")
+    expect accepted.text_at("lines.0.waiting_for.0.type") == "hold"
+    expect registrar().post("/replacements/1/accept", "").text_at("code") == "already_ordered"
+    expect registrar().get("/replacements").json_at("items.0.to_order") == "[]"
+
+    // Canceling the line leaves the offer open.
+    _ = school.ann.client.delete(campus.line_path(accepted, 0))
+    expect registrar().get("/replacements").json_at("items.0.to_order") == `["transcript"]`
+    expect registrar().post("/replacements/1/accept", "").status() == 201
+    expect mail(since: 2) == []
+    _ = lift_hold(school.clerk, school.ann, hold)
+    expect mail(since: 2) == ["Yale: 5"]
+  })
+}
+
+test "only the office declines, and another student sees nothing" {
+  with_campus(school => {
+    send_copies(school)
+    corrected = correct_grade(school.math.client, school.ann, school.algebra, "D")
+    bo = new_person("Bo", "student")
+    expect bo.client.get("/replacements").int_at("items.size") == 0
+    expect registrar().get("/replacements?student_id={bo.id}").int_at("items.size") == 0
+    expect bo.client.post("/replacements/1/accept", "").status() == 404
+    expect school.ann.client.post("/replacements/1/decline", "").status() == 403
+    expect school.clerk.client.post("/replacements/1/decline", "").status() == 204
+    expect school.clerk.client.post("/replacements/1/decline", "").status() == 409
+    expect offers_of(corrected) == ["Yale 1 declined", "Yale 2 declined", "Duke 4 open"]
+  })
+}
