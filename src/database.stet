@@ -201,5 +201,9 @@ pub Migrations is db.Schema {
       "add_replaces",
       "alter table issued_copy add column replaces bigint[] not null default array[]::bigint[]",
     ),
+    db.step(
+      "index_deadlines",
+      "create index waiting_line_by_deadline on line (deadline, id) where status = 'waiting'",
+    ),
   ]
 }

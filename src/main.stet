@@ -13,6 +13,7 @@ import ./accounts
 import ./catalog
 import ./corrections
 import ./database
+import ./deadlines
 import ./degrees
 import ./enrollments
 import ./grades
@@ -34,6 +35,7 @@ fn add_routes(edit router: http.Router<Text>) {
   sent.add_routes(edit router)
   corrections.add_routes(edit router)
   replacements.add_routes(edit router)
+  deadlines.add_routes(edit router)
   router.health("/healthz", () => true)
 }
 
