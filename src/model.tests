@@ -1,0 +1,254 @@
+import json
+import keys { KeyChecks }
+import random
+import server/scenarios
+import ./campus { Campus, registrar, with_campus }
+
+with scenarios
+with Keys, KeyChecks = campus.test_keys()
+
+// A plain version of the spec, for one student. It calls none of the server's code.
+
+type Recipient = yale | duke | acme
+type Wait = nothing | spring | degree
+type Letter = a | b | i
+
+data Wanted { to: Recipient, is_transcript: Bool, wait: Wait }
+
+// An entry is a course's position or "degree", and then its grade or title.
+type Entry = (Text, Text)
+
+data Issued { to: Recipient, is_transcript: Bool, entries: List<Entry>, stale: List<Entry> = [] }
+
+data Model {
+  grades: List<Letter?> = [none, none, none],  // The first two courses are in the spring.
+  degree: Text? = none,                        // Its title, while it's awarded.
+  holds: List<Int> = [],
+  waiting: List<(Text, Wanted)> = [],  // Each has the path that cancels it.
+  issued: List<Issued> = [],
+  envelopes: Int = 0,
+}
+
+fn Model.entries(self, is_transcript: Bool) -> List<Entry> {
+  var entries = List<Entry>()
+  for at, grade in @grades {
+    if is_transcript {
+      entries.push(("{at}", grade.map(letter => letter.name.upper_ascii()) else ""))
+    }
+  }
+
+  if @degree is some(title) { entries.push(("degree", title)) }
+  entries
+}
+
+fn Model.is_ready(self, wait: Wait) -> Bool {
+  @holds.is_empty() and match wait {
+    :nothing => true
+    :spring => @grades[..2].all(grade => grade == :a or grade == :b)
+    :degree => @degree is not none
+  }
+}
+
+// Returns the new envelopes, in the form that `campus.mail` has.
+fn Model.send_what_is_ready(edit self) -> List<Text> {
+  ready = @waiting.map(line => line.1).filter(line => @is_ready(line.wait))
+  @waiting = @waiting.filter(line => not @is_ready(line.1.wait))
+  var recipients = List<Recipient>(), mail = List<Text>()
+  for line in ready { recipients.push_unique(line.to) }
+  for to in recipients {
+    var envelope = "{to.name}:"
+    for line in ready.filter(line => line.to == to) {
+      for edit earlier in @issued {
+        if earlier.to == to and earlier.is_transcript == line.is_transcript {
+          earlier.stale.clear()
+        }
+      }
+
+      @issued.push(Issued {
+        to,
+        is_transcript: line.is_transcript,
+        entries: @entries(line.is_transcript),
+      })
+
+      envelope.add(" {@issued.size}")
+    }
+
+    mail.push(envelope)
+  }
+
+  @envelopes += mail.size
+  mail
+}
+
+// Returns the recipient and the number of each copy that has the old entry.
+fn Model.correct(edit self, old_entry: Entry) -> List<Text> {
+  var offered = List<Text>()
+  for at in 0..@issued.size {
+    if not @issued[at].entries.has(old_entry) { continue }
+    @issued[at].stale.push(old_entry)
+    offered.push("{@issued[at].to.name} {at + 1}")
+  }
+
+  offered
+}
+
+fn Model.forget_what_is_true_again(edit self) {
+  current = @entries(is_transcript: true)
+  for edit sent in @issued { sent.stale.retain(entry => not current.has(entry)) }
+}
+
+// ## Each step, on both the server and the model
+
+fn expect_offers(corrected: scenarios.Reply, expected: List<Text>) {
+  expect campus.offers_of(corrected).map(offer => copy offer.cut_last(' ').0) == expected
+}
+
+fn order(edit model: Model, school: Campus, wanted: [Wanted]) {
+  placed = campus.order(school.ann, wanted.map(line => {
+    send = match line.wait {
+      :nothing => copy campus.now
+      :spring => campus.after_grades(school.spring)
+      :degree => campus.after_degree(school.degree)
+    }
+
+    campus.line(
+      line.to.name,
+      send,
+      if line.is_transcript { "transcript" } else { "degree_verification" },
+    )
+  }))
+
+  for at, line in wanted { model.waiting.push((campus.line_path(placed, at), line)) }
+}
+
+fn set_grade(edit model: Model, school: Campus, at: Int, course_id: Int, grade: Letter?) {
+  if grade == model.grades[at] { return }
+  letter = grade.map(letter => letter.name.upper_ascii())
+  if model.grades[at] is some(posted) {
+    corrected = campus.correct_grade(registrar(), school.ann, course_id, letter)
+    expect_offers(corrected, model.correct(("{at}", posted.name.upper_ascii())))
+  } else if letter is some(first) {
+    expect campus.grade(registrar(), school.ann, course_id, first).status() == 204
+  }
+
+  model.grades[at] = grade
+}
+
+// Awards the degree, renames it, and takes it back, in turn.
+fn change_degree(edit model: Model, school: Campus) {
+  title = copy model.degree else {
+    expect campus.award(school.ann, school.degree).status() == 204
+    model.degree = "Bachelor of Arts"
+    return
+  }
+
+  corrected = if title == "BSc" {
+    model.degree = none
+    campus.correct_degree(school.ann, school.degree, "Bachelor of Arts", none)
+  } else {
+    model.degree = "BSc"
+    campus.correct_degree(school.ann, school.degree, "BSc", "2027-03-01")
+  }
+
+  expect_offers(corrected, model.correct(("degree", title)))
+}
+
+data Needing { recipient_id: Int, recipient_name: Text, outdated_copies: List<Int> }
+data Needed is json.Json { items: List<Needing> }
+
+fn needed() -> List<Needing> {
+  json.decode<Needed>(registrar().get("/replacements").body).items
+}
+
+fn answer(edit model: Model, needing: Needing, accepts: Bool) {
+  to = Recipient.from_name(needing.recipient_name) else panic("not a recipient")
+  path = "/replacements/{needing.recipient_id}"
+  if not accepts {
+    expect registrar().post("{path}/decline", "").status() == 204
+    for edit sent in model.issued {
+      if sent.to == to { sent.stale.clear() }
+    }
+
+    return
+  }
+
+  wanted = [false, true]
+    .filter(
+      kind => model.issued.any(
+        sent => sent.to == to and sent.is_transcript == kind and not sent.stale.is_empty()
+      )
+    )
+    .map(is_transcript => Wanted { to, is_transcript, wait: :nothing })
+    .filter(line => not model.waiting.any(other => other.1 == line))
+  placed = registrar().post("{path}/accept", "")
+  expect placed.status() == if wanted.is_empty() { 409 } else { 201 }
+  for at, line in wanted { model.waiting.push((campus.line_path(placed, at), line)) }
+}
+
+fn take_a_step(edit model: Model, edit rng: random.Rng, school: Campus, courses: [Int]) {
+  match rng.below(14) {
+    0..=2 => {
+      wanted = List.filled_by(1 + rng.below(3), _ => Wanted {
+        to: Recipient.all[rng.below(3)],
+        is_transcript: rng.below(4) > 0,
+        wait: Wait.all[rng.below(3)],
+      })
+
+      order(edit model, school, wanted)
+    }
+    3..=7 => {
+      (at, grades): (Int, List<Letter?>) = (rng.below(3), [:a, :a, :b, :b, :i, none])
+      set_grade(edit model, school, at, courses[at], grades[rng.below(6)])
+    }
+    8 => change_degree(edit model, school)
+    9 => model.holds.push(campus.place_hold(school.clerk, school.ann))
+    10 | 11 => if model.holds.pop() is some(id) {
+      _ = campus.lift_hold(school.clerk, school.ann, id)
+    }
+    12 => if model.waiting.pop() is some(line) {
+      expect school.ann.client.delete(line.0).status() == 204
+    }
+    else => if rng.choice(needed()) is some(needing) {
+      answer(edit model, needing, accepts: rng.below(3) > 0)
+    }
+  }
+}
+
+data Printed { grade: Text? = none, title: Text, awarded_on: Text? = none }
+data PrintedEntries { entries: List<Printed> }
+data PrintedCopy is json.Json { contents: PrintedEntries }
+
+test "the server agrees with a plain version" (seed: u64) {
+  set_time_limit(5m)
+  with_campus(school => {
+    autumn = campus.new_course(campus.new_term("Autumn 2027", "2027-12-20"), school.math, "LOGIC")
+    campus.enroll(school.ann, autumn)
+    var model = Model {}, rng = random.new(seed), bodies = List<Text>()
+    for _ in 0..40 {
+      take_a_step(edit model, edit rng, school, [school.algebra, school.rome, autumn])
+      model.forget_what_is_true_again()
+      mail = campus.mail(since: model.envelopes)
+      expect mail == model.send_what_is_ready()
+      while bodies.size < model.issued.size {
+        bodies.push(registrar().get("/copies/{bodies.size + 1}").body)
+      }
+
+      outdated = List
+        .filled_by(model.issued.size, at => at + 1)
+        .filter(number => not model.issued[number - 1].stale.is_empty())
+      expect needed().flat_map(needing => needing.outdated_copies).sorted() == outdated
+    }
+
+    for at, body in bodies {
+      expect registrar().get("/copies/{at + 1}").body == body
+      printed = json.decode<PrintedCopy>(body).contents.entries
+        .map(entry => if entry.awarded_on is none {
+          copy (entry.grade else "")
+        } else {
+          copy entry.title
+        })
+
+      expect printed == model.issued[at].entries.map(entry => entry.1)
+    }
+  })
+}
