@@ -1,0 +1,112 @@
+import keys { KeyChecks }
+import tasks
+import server/scenarios
+import ./campus {
+  after_grades, correct_grade, grade, lift_hold, line, mail, new_person, now, offers_of, order,
+  place_hold, registrar, with_campus,
+}
+
+with scenarios
+with Keys, KeyChecks = campus.test_keys()
+
+// Each of these runs many times, with its requests in another order, or with another fault.
+
+test "when the last two grades and the last hold race, the line goes out once" {
+  with_campus(school => {
+    ann = school.ann
+    hold = place_hold(school.clerk, ann)
+    _ = order(ann, [line("Yale", after_grades(school.spring))])
+    statuses = simulate(only: [], () => tasks.map_index(3, i => match i {
+      0 => grade(school.math.client, ann, school.algebra, "A").status()
+      1 => grade(school.history.client, ann, school.rome, "B").status()
+      else => lift_hold(school.clerk, ann, hold).status()
+    }))
+
+    expect statuses == [204, 204, 204] and mail() == ["Yale: 1"]
+  })
+}
+
+test "a copy that races a correction has either the new grade or an offer" {
+  with_campus(school => {
+    (ann, math) = (school.ann, school.math.client)
+    _ = grade(math, ann, school.algebra, "C")
+    replies = simulate(only: [], () => tasks.map_index(2, i => {
+      if i == 0 {
+        order(ann, [line("Yale", now)])
+      } else {
+        correct_grade(math, ann, school.algebra, "B")
+      }
+    }))
+
+    printed = ann.client.get("/copies/1").text_at("contents.entries.0.grade")
+    expect offers_of(replies[1]).join(", ") == if printed == "B" { "" } else { "Yale 1 open" }
+  })
+}
+
+test "a line that races its cancellation is either sent or canceled" {
+  with_campus(school => {
+    ann = school.ann
+    hold = place_hold(school.clerk, ann)
+    path = campus.line_path(order(ann, [line("Yale", now)]), 0)
+    statuses = simulate(only: [], () => tasks.map_index(2, i => {
+      if i == 0 {
+        ann.client.delete(path).status()
+      } else {
+        lift_hold(school.clerk, ann, hold).status()
+      }
+    }))
+
+    expect (statuses == [204, 204] and mail() == [])
+      or (statuses == [409, 204] and mail() == ["Yale: 1"])
+  })
+}
+
+test "an offer that's accepted twice at once sends one replacement" {
+  with_campus(school => {
+    (ann, math) = (school.ann, school.math.client)
+    _ = grade(math, ann, school.algebra, "C")
+    _ = order(ann, [line("Yale", now)])
+    _ = correct_grade(math, ann, school.algebra, "B")
+    clients = [ann.client, school.clerk.client]
+    statuses = simulate(
+      only: [],
+      () => tasks.map_index(2, i => clients[i].post("/replacements/1/accept", "").status()),
+    )
+    expect statuses.sorted() == [201, 409] and mail() == ["Yale: 1", "Yale: 2"]
+  })
+}
+
+test "students who order at once get numbers with no gap and no repeat" {
+  with_campus(school => {
+    students = [school.ann, new_person("Bo", "student"), new_person("Di", "student")]
+    statuses = simulate(
+      only: [],
+      () => tasks.map_index(
+        3,
+        i => order(students[i], [line("Yale", now), line("Yale", now)]).status(),
+      ),
+    )
+    expect statuses == [201, 201, 201] and mail() == ["Yale: 1 2", "Yale: 3 4", "Yale: 5 6"]
+  })
+}
+
+test "whatever fails, a retried order and a retried grade send each line once" {
+  set_time_limit(5m)
+  with_campus(school => {
+    ann = campus.Person {
+      id: school.ann.id,
+      client: school.ann.client.with_header("idempotency-key", "first order"),
+    }
+
+    wanted = [line("Acme", now), line("Yale", after_grades(school.spring))]
+    _ = grade(registrar(), ann, school.algebra, "A")
+    simulate(() => {
+      _ = order(ann, wanted)
+      _ = grade(registrar(), ann, school.rome, "B")
+    })
+
+    expect order(ann, wanted).status() == 201
+    expect grade(registrar(), ann, school.rome, "B").status() == 204
+    expect mail() == ["Acme: 1", "Yale: 2"]
+  })
+}
