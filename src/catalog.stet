@@ -8,7 +8,7 @@ import server/db { Page, Tx }
 import server/http { Created, SignedIn }
 import server/verbs { Verbs }
 import ./access { Grader, Registrar }
-import ./fields { RowId, Name, Paging }
+import ./fields { Name, Paging, RowId, ShortName }
 
 pub fn add_routes(edit router: http.Router<Text>) {
   router.change("POST /terms", add_term)
@@ -17,7 +17,7 @@ pub fn add_routes(edit router: http.Router<Text>) {
   router.query("GET /courses", list_courses)
 }
 
-data NewTerm is Json { name: Name, grades_due_on: Date }
+data NewTerm is Json { name: ShortName, grades_due_on: Date }
 
 fn add_term(registrar: Registrar, edit tx: Tx, new: NewTerm) -> Created<RowId> {
   added = tx.execute_one<RowId>("""
@@ -33,7 +33,7 @@ fn list_terms(_: SignedIn<Text>, edit tx: Tx, paging: Paging) -> Page<Term> {
   tx.page<Term>(access.terms(), "id", paging.page())
 }
 
-data NewCourse is Json { term_id: Int, department_id: Int, code: Name, title: Name }
+data NewCourse is Json { term_id: Int, department_id: Int, code: ShortName, title: Name }
 
 fn add_course(registrar: Registrar, edit tx: Tx, new: NewCourse) -> Created<RowId> {
   fields.must_exist(edit tx, "term_id", access.terms(), new.term_id)

@@ -13,7 +13,7 @@ import ./students
 import ./threats { Threat, WarningDays }
 
 pub fn add_routes(edit router: http.Router<Text>) {
-  router.query("GET /deadlines", list_threatened)
+  router.with(lines.showing_many, group => group.query("GET /deadlines", list_threatened))
 }
 
 data Warning is http.Query { within_days: WarningDays = 7 }

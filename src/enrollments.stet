@@ -19,7 +19,7 @@ pub fn add_routes(edit router: http.Router<Text>) {
 }
 
 // Every copy of a transcript lists them all, so this bounds its size.
-const max_courses_per_student = 500
+const max_courses_per_student = 300
 
 data Enrolled is Row { student_id: Int, name: Text, grade: Grade? }
 Enrolled is Json { writes_null = true }

@@ -10,6 +10,9 @@ import server/owned
 pub type Name = Text
   where not unicode.trim(it).is_empty() and it.char_count() <= 200, "must have 1 to 200 characters"
 
+pub type ShortName = Text
+  where not unicode.trim(it).is_empty() and it.char_count() <= 40, "must have 1 to 40 characters"
+
 pub type LongText = Text
   where not unicode.trim(it).is_empty() and it.char_count() <= 500, "must have 1 to 500 characters"
 

@@ -3,6 +3,7 @@ import json { Json }
 import sql { Row }
 import time { Date }
 import server/db { Tx }
+import server/http
 import ./access { Lock, Reader }
 import ./recipients { Recipient }
 import ./record { Record }
@@ -68,6 +69,9 @@ pub fn add(edit tx: Tx, lock: Lock, order_id: Int, wanted: Wanted) {
     values ({lock.student_id}, {order_id}, {wanted.recipient_id}, {wanted.document}, {term_id}, {degree_id}, {wanted.deadline})
     """)
 }
+
+// Each line's view may list all of a student's courses, so a long list of them is slow to write.
+pub const showing_many = http.Options { cpu: 2s }
 
 pub data LineView {
   id: Int,

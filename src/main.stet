@@ -49,7 +49,8 @@ pub fn main() {
     fail config.invalid("ADMIN_TOKEN", "it's under 16 bytes, so it could be guessed")
   }
 
-  http_config = http.Config { max_body: 65_536 }
+  // The largest order takes about 150 KB.
+  http_config = http.Config { max_body: 256 << 10 }
 
   // Check the settings first, since a migration can't be undone.
   http_config.validate(host)

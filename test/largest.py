@@ -1,0 +1,150 @@
+#!/usr/bin/env python3
+"""Runs two built servers on one database: first the largest record and orders that the limits
+allow, and then a class whose grades are posted through both servers at once."""
+import json
+import os
+import subprocess
+import time
+import urllib.error
+import urllib.request
+from concurrent.futures import ThreadPoolExecutor
+
+ADMIN = "a token for the registrar in this script"
+PORTS = [int(os.environ["PORT"]), int(os.environ["PORT"]) + 1]
+MAX_COURSES, MAX_LINES_IN_ORDER, MAX_LINES = 300, 50, 300
+slowest = {}
+
+
+def call(method, path, body=None, token=ADMIN, port=PORTS[0]):
+    request = urllib.request.Request(
+        f"http://127.0.0.1:{port}{path}",
+        method=method,
+        data=None if body is None else json.dumps(body, ensure_ascii=False).encode(),
+        headers={"authorization": f"Bearer {token}", "content-type": "application/json"},
+    )
+    began = time.monotonic()
+    with urllib.request.urlopen(request, timeout=60) as response:
+        reply = response.read()
+    route = method + " " + "/".join(":id" if part.isdigit() else part for part in path.split("?")[0].split("/"))
+    slowest[route] = max(slowest.get(route, (0, 0)), (time.monotonic() - began, len(reply)))
+    return json.loads(reply) if reply.startswith(b"{") else None
+
+
+def refusal(*request):
+    try:
+        call(*request)
+    except urllib.error.HTTPError as error:
+        return json.load(error)["code"]
+    raise AssertionError(f"{request[:2]} wasn't refused")
+
+
+def every(path):
+    page = call("GET", path)
+    items = page["items"]
+    while page.get("next"):
+        page = call("GET", f"{path}?after={page['next']}")
+        items += page["items"]
+    return items
+
+
+def wait_for(port):
+    for _ in range(600):
+        try:
+            return call("GET", "/terms", port=port)
+        except OSError:
+            time.sleep(0.1)
+    raise AssertionError("the server didn't start")
+
+
+def longest(start, size):
+    return str(start).ljust(size, "\U0001d538")  # Each of these takes four bytes.
+
+
+def add_account(name, role):
+    id = call("POST", "/accounts", {"name": name, "role": role})["id"]
+    return id, call("POST", f"/accounts/{id}/token")["token"]
+
+
+def add_term(name):
+    return call("POST", "/terms", {"name": name, "grades_due_on": "2999-01-01"})["id"]
+
+
+def add_course(term, department, code, title):
+    body = {"term_id": term, "department_id": department, "code": code, "title": title}
+    return call("POST", "/courses", body)["id"]
+
+
+def line(name, address, term):
+    return {
+        "recipient": {"name": name, "address": address},
+        "document": "transcript",
+        "send": {"when": "after_grades", "term_id": term},
+        "deadline": "2998-01-01",
+    }
+
+
+def largest_student():
+    student, token = add_account(longest("Ann", 200), "student")
+    department, _ = add_account(longest("History", 200), "department")
+    term = add_term(longest("Spring", 40))
+    courses = [add_course(term, department, longest(i, 40), longest(i, 200)) for i in range(MAX_COURSES + 1)]
+    *seats, extra = [f"/courses/{course}/students/{student}" for course in courses]
+    for seat in seats:
+        call("PUT", seat)
+    assert refusal("PUT", extra) == "too_many_courses"
+
+    lines = [line(longest(i, 200), longest(i, 500), term) for i in range(MAX_LINES)]
+    for at in range(0, MAX_LINES, MAX_LINES_IN_ORDER):
+        call("POST", "/orders", {"lines": lines[at : at + MAX_LINES_IN_ORDER]}, token)
+    threatened = every("/deadlines")
+    assert [len(item["line"]["waiting_for"]) for item in threatened] == [MAX_COURSES] * MAX_LINES
+
+    for seat in seats:
+        call("PUT", f"{seat}/grade", {"grade": "B"})
+    assert [envelope["copies"] for envelope in every("/envelopes")] == [[i + 1] for i in range(MAX_LINES)]
+    assert len(call("GET", f"/copies/{MAX_LINES}")["contents"]["entries"]) == MAX_COURSES
+
+    correction = call("POST", f"{seats[-1]}/corrections", {"grade": "A", "reason": longest("", 500)})
+    assert len(call("GET", f"/corrections/{correction['id']}")["offers"]) == MAX_LINES
+    needed = every("/replacements")
+    assert len(needed) == MAX_LINES
+    accepted = call("POST", f"/replacements/{needed[0]['recipient_id']}/accept", token=token)
+    assert accepted["lines"][0]["copy_number"] == MAX_LINES + 1
+
+
+def class_graded_at_once():
+    before = every("/envelopes")
+    department, grader = add_account("Mathematics", "department")
+    term = add_term("Autumn")
+    courses = [add_course(term, department, f"M{i}", "Algebra") for i in range(4)]
+    students = [add_account(f"Student {i}", "student") for i in range(50)]
+    seats = [f"/courses/{course}/students/{id}" for id, _ in students for course in courses]
+    for seat in seats:
+        call("PUT", seat)
+    for _, token in students:
+        call("POST", "/orders", {"lines": [line("Yale", "1 Main St", term)] * 2}, token)
+
+    with ThreadPoolExecutor(16) as pool:
+        list(pool.map(lambda i: call("PUT", f"{seats[i]}/grade", {"grade": "A"}, grader, PORTS[i % 2]), range(len(seats))))
+
+    sent = every("/envelopes")
+    assert sorted(envelope["student_id"] for envelope in sent[len(before) :]) == [id for id, _ in students]
+    numbers = [number for envelope in sent for number in envelope["copies"]]
+    assert numbers == list(range(1, len(before) + 2 * len(students) + 1))
+
+
+servers = [
+    subprocess.Popen([os.environ["PROGRAM"]], env={**os.environ, "PORT": str(port), "ADMIN_TOKEN": ADMIN})
+    for port in PORTS
+]
+try:
+    for port in PORTS:
+        wait_for(port)
+    largest_student()
+    class_graded_at_once()
+    for route, (seconds, size) in slowest.items():
+        print(f"{seconds:6.2f} s {size:10} bytes  {route}")
+finally:
+    for server in servers:
+        server.terminate()
+        server.wait()
