@@ -97,3 +97,21 @@ test "a canceled line never goes out, and one that has gone can't be canceled" {
     expect ann.client.get("/orders/{placed.int_at("id")}").text_at("lines.1.status") == "canceled"
   })
 }
+
+test "a deadline is any date that the database can hold" {
+  with_campus(school => {
+    for (day, status) in [
+      ("0000-01-01", 400),
+      ("0001-01-01", 201),
+      ("9999-12-31", 201),
+      ("2027-02-29", 400),
+    ] {
+      placed = order(school.ann, [line("Yale", after_degree(school.degree), deadline: day)])
+      expect placed.status() == status
+    }
+
+    expect order(school.ann, [line("Ya\u{0}le", now)]).status() == 400
+    expect school.clerk.client.get("/deadlines?limit=1").text_at("items.0.line.deadline")
+      == "0001-01-01"
+  })
+}
