@@ -90,6 +90,11 @@ pub fn envelopes(student: Record, waiting: [Line]) -> Map<Int, List<Line>> {
     }
   }
 
+  // No line is put in twice.
+  claim every _, lines in result {
+    every line in lines { lines.count(other => other == line) <= waiting.count(other => other == line) }
+  }
+
   // What would hurt: anything leaving under a hold, or a "final" transcript with a gap in it.
   claim if not student.holds.is_empty() { result.is_empty() }
   claim every _, lines in result {
