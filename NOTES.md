@@ -32,3 +32,4 @@ Each has the answer that the program gives today.
 - Accepting orders one copy of each outdated document, to go now, with the record as it then is. That's so even if the first copy had waited for grades or a degree that has since been taken back, since the recipient has to learn that.
 - A replacement that's waiting for a hold is an ordinary line. It goes out unless it's canceled, even if its offer has been declined or withdrawn.
 - Replacements and canceled lines count toward a student's yearly limit, but a replacement is never refused by it.
+- A student sees the reasons for their own holds and corrections. A department isn't told who was sent a grade.

@@ -1,3 +1,83 @@
 # Transcript orders that wait
 
-A registrar's HTTP service, on Postgres, that releases each line of a transcript order when its grades or degree are ready, and finds sent copies that later became outdated.
+A registrar's HTTP service, on Postgres. A student orders documents for several recipients, and each line of the order goes out now, after a term's final grades, or once a degree is awarded. Lines that are ready together for one recipient share an envelope, and every copy has a number. The registrar sees which deadlines are threatened, whose grade is missing, and who needs a replacement after a correction. NOTES.md has the rules, and what was decided where the spec is silent.
+
+## Running it
+
+Build it with `stet build`, which writes tmp/main. It needs Postgres 14 or later, and adds its own tables.
+
+    export ADMIN_TOKEN=$(openssl rand -hex 16)
+    kit/bin/with-database tmp/main &
+
+That serves http://127.0.0.1:8080 on a development database. Set `DATABASE_URL` to use your own, `HOST` and `PORT` to listen elsewhere, and `HOSTS` to the names that it's called by. Several servers can share a database. `ADMIN_TOKEN` is the first registrar's token, and only changes with that setting.
+
+On a new database, once it's listening, this orders a transcript, releases it and replaces it:
+
+    api() { curl -s -w '\n' -H "Authorization: Bearer ${TOKEN:-$ADMIN_TOKEN}" -X "$1" "127.0.0.1:8080$2" --json "${3:-}"; }
+    api POST /accounts '{"name": "Ann", "role": "student"}'
+    api POST /accounts '{"name": "History", "role": "department"}'
+    api POST /terms '{"name": "Spring", "grades_due_on": "2030-05-20"}'
+    api POST /courses '{"term_id": 1, "department_id": 3, "code": "H101", "title": "Rome"}'
+    api PUT /courses/1/students/2
+    ANN=$(api POST /accounts/2/token | cut -d '"' -f 4)
+    TOKEN=$ANN api POST /orders '{"lines": [{
+      "recipient": {"name": "Yale Law", "address": "127 Wall St, New Haven"},
+      "document": "transcript", "send": {"when": "after_grades", "term_id": 1}, "deadline": "2030-05-15"}]}'
+    api GET /deadlines                # History's grade isn't due until after the deadline.
+    api PUT /courses/1/students/2/grade '{"grade": "B"}'
+    api GET /copies/1
+    api POST /courses/1/students/2/corrections '{"grade": "A-", "reason": "The exam was added up wrongly"}'
+    api GET /replacements             # Yale Law has the B.
+    api POST /replacements/1/accept   # Copy 2 replaces copy 1.
+
+## Routes
+
+An account is a `student`, a `department`, a `clerk` or a `registrar`. The *office* is the clerks and registrars. A student reaches only what's their own, and a department only its own courses.
+
+| Route | Who | Body, or what it gives |
+|-|-|-|
+| `POST /accounts` | registrar | `name`, `role` |
+| `POST /accounts/:id/token` | registrar | A new token, which ends the last |
+| `POST /terms` | registrar | `name`, `grades_due_on` |
+| `GET /terms` | any account | |
+| `POST /courses` | registrar | `term_id`, `department_id`, `code`, `title` |
+| `GET /courses`, `GET /courses/:id/students` | department, registrar | |
+| `PUT`, `DELETE /courses/:id/students/:id` | registrar | Enrolls, or drops |
+| `PUT /courses/:id/students/:id/grade` | department, registrar | `grade`: A+ to D-, F, P, W or I |
+| `POST /courses/:id/students/:id/corrections` | department, registrar | `grade` (null removes it), `reason` |
+| `GET /students/:id` | student, office | Courses, degrees and holds |
+| `POST /students/:id/degrees`, `PUT …/degrees/:id` | registrar | `title`, `expected_on` |
+| `PUT /students/:id/degrees/:id/award` | registrar | `awarded_on` |
+| `POST /students/:id/degrees/:id/corrections` | registrar | `title`, `awarded_on` (null revokes it), `reason` |
+| `POST /students/:id/holds`, `DELETE …/holds/:id` | office | `reason` |
+| `POST /orders` | student | `lines`, as above |
+| `GET /orders`, `GET /orders/:id` | student, office | Each line of an order has its `status`, `waiting_for` and `copy_number` |
+| `DELETE /orders/:id/lines/:id` | student, office | Cancels a line that's waiting |
+| `GET /envelopes?since=0` | student, office | Envelopes with a higher number, for the mail room to follow |
+| `GET /copies/:number` | student, office | A copy, as it was issued |
+| `GET /deadlines?within_days=7` | office | Lines that are `overdue`, `expected_too_late` or `near`, earliest first |
+| `GET /corrections`, `GET /corrections/:id` | student, office | A correction has its offers |
+| `GET /replacements` | student, office | Recipients who have open offers |
+| `POST /replacements/:recipient_id/accept` | student, office | The order for the replacements |
+| `POST /replacements/:recipient_id/decline` | office | |
+| `GET /healthz` | anyone | |
+
+- A `document` is a `transcript`, or a `degree_verification`, which lists only the awarded degrees. `send` is `{"when": "now"}`, `{"when": "after_grades", "term_id": 1}` or `{"when": "after_degree", "degree_id": 1}`. A `deadline` is optional.
+- A list has up to 100 `items`, or `limit`. Pass its `next` as `after` until there's none, since a page of deadlines can be short or empty. The lists of orders, envelopes, corrections and replacements take a `student_id`.
+- A write that's repeated with the same `Idempotency-Key` header is done once, except that each request for a token makes a new one.
+- An order has up to 50 lines, and a student up to 300 lines a year and 300 courses. Names and titles have up to 200 characters, addresses and reasons 500, and terms' names and courses' codes 40.
+- An account's name, a term and a course can't be edited once they're added.
+
+## What's proved, and what isn't
+
+These are proved of the Stet code, for the records that it's given. The SQL that reads and writes those records is only tested.
+- No copy is issued while the record has a hold, while a course in the line's term lacks a final grade, or before the line's degree is awarded.
+- Every change that's made through src/desk.stet goes on to release that student's lines. Of the waiting lines, exactly those that are ready are chosen, each once, in one envelope for each recipient.
+- The missing grades that a line names are exactly those that it still needs.
+- A transcript has all of the record's courses with their grades, and its awarded degrees, and nothing else. A degree verification has only the degrees.
+- Of the copies that are looked at, exactly those with the old entry get an offer, to their own recipients. Finding all of a student's copies, and which entry a correction changed, are only tested.
+- A line that's looked at is called threatened exactly when NOTES.md says so. Finding those lines is only tested.
+
+The database checks, at every commit, that no issued copy is changed or deleted, that no number is used twice, that no line gets a second copy, and that no copy is issued under a hold or ahead of its grades or degree.
+
+The rest is tested: who may see and do what, that numbers have no gaps, which recipients are the same, and how offers are closed. The tests compare the server with a plain version on random histories, race requests against each other, crash it and retry, and run the largest student and two servers on a real database.
