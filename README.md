@@ -72,7 +72,7 @@ An account is a `student`, a `department`, a `clerk` or a `registrar`. The *offi
 
 These are proved of the Stet code, for the records that it's given. The SQL that reads and writes those records is only tested.
 - No copy is issued while the record has a hold, while a course in the line's term lacks a final grade, or before the line's degree is awarded.
-- Every change that's made through src/desk.stet goes on to release that student's lines. Of the waiting lines, exactly those that are ready are chosen, each once, in one envelope for each recipient.
+- Of a student's waiting lines, exactly those that are ready are chosen, each once, in one envelope for each recipient. Every change through src/desk.stet that succeeds runs that release. That it runs after the change's own writes is only tested.
 - The missing grades that a line names are exactly those that it still needs.
 - A transcript has all of the record's courses with their grades, and its awarded degrees, and nothing else. A degree verification has only the degrees.
 - Of the copies that are looked at, exactly those with the old entry get an offer, to their own recipients. Finding all of a student's copies, and which entry a correction changed, are only tested.
