@@ -27,7 +27,8 @@ pub fn add(edit tx: Tx, lock: Lock, new: NewCorrection) -> RowId {
 
   added = row.required(tx.execute_one<RowId>("""
     insert into {lock.corrections()} (student_id, old_entry, new_entry, reason, made_by)
-    values ({lock.student_id}, {AsText(new.old_entry)}, {new.new_entry.map(entry => AsText(entry))}, {new.reason}, {new.made_by})
+    values ({lock.student_id}, {AsText(new.old_entry)},
+      {new.new_entry.map(entry => AsText(entry))}, {new.reason}, {new.made_by})
     returning id
     """))
   offers.make(edit tx, lock, added.id, new.old_entry)

@@ -33,8 +33,10 @@ fn candidates(reader: Reader, today: Date, warning: WarningDays) -> sql.Rows<lin
     select * from {lines.rows(reader)} line
     where line.status = 'waiting' and line.deadline is not null and (
       line.deadline <= {today}::date + {warning}::int
-      or line.deadline < (select term.grades_due_on from {access.terms()} where term.id = line.term_id)
-      or line.deadline < (select degree.expected_on from {reader.degrees()} where degree.id = line.degree_id))
+      or line.deadline <
+        (select term.grades_due_on from {access.terms()} where term.id = line.term_id)
+      or line.deadline <
+        (select degree.expected_on from {reader.degrees()} where degree.id = line.degree_id))
     """
 }
 

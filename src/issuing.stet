@@ -48,7 +48,8 @@ data Numbers is Row { envelope: Int, copy_number: Int }
 // commit, so nothing may lock a student after this.
 fn take_numbers(edit tx: Tx, lock: Lock, envelopes: Int, copies: Int) -> Numbers {
   row.required(tx.execute_one<Numbers>("""
-    update {lock.counter()} set last_envelope = last_envelope + {envelopes}, last_copy = last_copy + {copies}
+    update {lock.counter()}
+    set last_envelope = last_envelope + {envelopes}, last_copy = last_copy + {copies}
     returning last_envelope - {envelopes} as envelope, last_copy - {copies} as copy_number
     """))
 }

@@ -65,8 +65,10 @@ pub fn add(edit tx: Tx, lock: Lock, order_id: Int, wanted: Wanted) {
   }
 
   tx.execute("""
-    insert into {lock.lines()} (student_id, order_id, recipient_id, document, term_id, degree_id, deadline)
-    values ({lock.student_id}, {order_id}, {wanted.recipient_id}, {wanted.document}, {term_id}, {degree_id}, {wanted.deadline})
+    insert into {lock.lines()}
+      (student_id, order_id, recipient_id, document, term_id, degree_id, deadline)
+    values ({lock.student_id}, {order_id}, {wanted.recipient_id}, {wanted.document},
+      {term_id}, {degree_id}, {wanted.deadline})
     """)
 }
 

@@ -41,7 +41,8 @@ pub fn make(edit tx: Tx, lock: Lock, correction_id: Int, old_entry: Entry) {
     for offer in outdated.offers(old_entry, sent) {
       tx.execute("""
         insert into {lock.offers()} (student_id, correction_id, copy_number, recipient_id, document)
-        values ({lock.student_id}, {correction_id}, {offer.copy_number}, {offer.recipient_id}, {offer.document})
+        values ({lock.student_id}, {correction_id},
+          {offer.copy_number}, {offer.recipient_id}, {offer.document})
         """)
     }
   }

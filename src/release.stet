@@ -92,7 +92,9 @@ pub fn envelopes(student: Record, waiting: [Line]) -> Map<Int, List<Line>> {
 
   // No line is put in twice.
   claim every _, lines in result {
-    every line in lines { lines.count(other => other == line) <= waiting.count(other => other == line) }
+    every line in lines {
+      lines.count(other => other == line) <= waiting.count(other => other == line)
+    }
   }
 
   // What would hurt: anything leaving under a hold, or a "final" transcript with a gap in it.

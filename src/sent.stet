@@ -31,7 +31,8 @@ data Filter is http.Query { since: Int = 0, student_id: Int? = none }
 fn list_envelopes(reader: Reader, edit tx: Tx, filter: Filter, paging: Paging) -> Page<Envelope> {
   var rows: sql.Rows<Envelope> = """
     select envelope.*, recipient.name as recipient_name, recipient.address as recipient_address,
-      array(select issued_copy.number from {reader.copies()} where issued_copy.envelope_number = envelope.number order by 1) as copies
+      array(select issued_copy.number from {reader.copies()}
+        where issued_copy.envelope_number = envelope.number order by 1) as copies
     from {reader.envelopes()} join {reader.recipients()} on recipient.id = envelope.recipient_id
     where envelope.number > {filter.since}
     """
