@@ -21,7 +21,12 @@ pub data Contents { student_name: Text, entries: List<Entry> }
 pub Contents is Json { is_saved = true }
 
 pub fn course_entry(course: Course) -> Entry {
-  claim result is :course(entry) and entry.course_id == course.id and entry.grade == course.grade
+  claim result is :course(entry)
+    and entry.course_id == course.id
+    and entry.term == course.term
+    and entry.code == course.code
+    and entry.title == course.title
+    and entry.grade == course.grade
 
   :course(CourseEntry {
     course_id: course.id,
@@ -66,6 +71,13 @@ pub fn of(student: Record, document: Document) -> Contents {
     (document is :transcript and any course in student.courses { entry == course_entry(course) })
       or any degree in student.degrees { degree_entry(degree) == entry }
   }
+
+  // Nothing is printed twice: the courses come first, in the record's order, and then the degrees.
+  spec courses = if document is :transcript { student.courses.size } else { 0 }
+  claim result.entries.size
+    == courses + student.degrees.count(degree => degree.awarded_on is not none)
+  claim every at in 0..courses { result.entries[at] == course_entry(student.courses[at]) }
+  claim every at in courses..result.entries.size { result.entries[at] is :degree(_) }
 
   degrees = student.degrees.filter_map(degree_entry)
   entries = match document {

@@ -20,6 +20,9 @@ pub fn offers(old_entry: Entry, sent: [SentCopy]) -> List<Offer> {
     any held in sent { is_for(offer, held) and held.entries.has(old_entry) }
   }
 
+  // No copy gets two.
+  claim result.size == sent.count(held => held.entries.has(old_entry))
+
   // What would hurt: telling a recipient about an entry that they never saw, or leaving one
   // that did see it untold.
   claim every recipient_id: Int {
