@@ -49,6 +49,23 @@ pub fn obstacles(student: Record, send: When) -> List<Obstacle> {
         and lacks_final_grade(course))
   }
 
+  // Every hold is named, and so is the line's own degree until it's awarded, but no other.
+  claim every hold: Hold { result.has(:hold(hold)) == student.holds.has(hold) }
+  claim every degree: Degree {
+    if result.has(:not_awarded(degree)) {
+      send is :after_degree(wanted)
+        and degree.id == wanted.degree_id
+        and student.degrees.has(degree)
+        and degree.awarded_on is none
+    }
+  }
+
+  claim if send is :after_degree(wanted) {
+    (any obstacle in result { obstacle is :not_awarded(_) }) == every degree in student.degrees {
+      if degree.id == wanted.degree_id { degree.awarded_on is none }
+    }
+  }
+
   holds = student.holds.map(hold => Obstacle.hold(hold))
   holds + match send {
     :now => []
