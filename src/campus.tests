@@ -64,8 +64,8 @@ pub fn correct_grade(grader: TestClient, student: Person, course_id: Int, letter
   grader.post("/courses/{course_id}/students/{student.id}/corrections", body)
 }
 
-pub fn new_degree(student: Person, title: Str) -> Int {
-  body = json.object().put("title", title).put("expected_on", "2027-06-10").finish()
+pub fn new_degree(student: Person, title: Str, expected_on: Str = "2027-06-10") -> Int {
+  body = json.object().put("title", title).put("expected_on", expected_on).finish()
   registrar().post("/students/{student.id}/degrees", body).int_at("id")
 }
 

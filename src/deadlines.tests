@@ -1,9 +1,11 @@
 import keys { KeyChecks }
 import server/scenarios
 import ./campus {
-  after_degree, after_grades, grade, line, now, order, place_hold, registrar, with_campus,
+  after_degree, after_grades, grade, line, new_person, now, order, place_hold, registrar,
+  with_campus,
 }
 import ./recipients
+import ./release { Obstacle }
 
 with scenarios
 with Keys, KeyChecks = campus.test_keys()
@@ -68,5 +70,73 @@ test "a hold threatens a deadline as it comes near" {
     expect report() == ["Yale overdue", "Duke near"]
     _ = ann.client.delete(campus.line_path(placed, 0))
     expect report() == ["Duke near"]
+  })
+}
+
+// ## The query for candidates, against the rule itself
+
+data ShownLine { id: Int, deadline: Date, status: lines.Status, waiting_for: List<Obstacle> }
+data ShownOrder is Json { lines: List<ShownLine> }
+data Found { threat: Threat, line: ShownLine }
+data FoundPage is Json { items: List<Found>, next: Text? = none }
+
+fn on_every_page(query: Str) -> List<(Int, Threat)> {
+  var found = List<(Int, Threat)>(), after = ""
+  loop {
+    page = json.decode<FoundPage>(registrar().get("/deadlines?{query}&after={after}").body)
+    found.append(page.items.map(item => (item.line.id, item.threat)))
+    after = page.next else return found
+  }
+}
+
+// Returns the ids of orders that wait for each thing, and are due on and beside each day
+// that matters to any student.
+fn order_around_each_day(student: campus.Person, sends: [Text]) -> List<Int> {
+  days = [
+    "2027-02-28", "2027-03-01", "2027-03-02", "2027-03-08", "2027-03-09", "2027-04-09",
+    "2027-04-10", "2027-05-19", "2027-05-20", "2027-06-09", "2027-06-10", "2027-12-19",
+    "2027-12-20", "9999-12-31",
+  ]
+  sends.map(send => order(student, days.map(day => line("Yale", send, deadline: day))).int_at("id"))
+}
+
+fn degree_due(student: campus.Person, day: Str) -> Text {
+  after_degree(campus.new_degree(student, "MA", expected_on: day))
+}
+
+test "the list has just the lines that the rule calls threatened, whoever's they are" {
+  set_time_limit(120s)
+  with_campus(school => {
+    (ann, bo, di) = (school.ann, new_person("Bo", "student"), new_person("Di", "student"))
+    autumn = campus.new_term("Autumn 2027", "2027-12-20")
+    logic = campus.new_course(autumn, school.math, "LOGIC")
+
+    // Ann's grades are in early, but she has a hold. Bo has no spring course. Di has an incomplete.
+    for course in [school.algebra, school.rome] { _ = grade(registrar(), ann, course, "A") }
+    _ = place_hold(school.clerk, ann)
+    for student in [ann, bo] { campus.enroll(student, logic) }
+    campus.enroll(di, school.rome)
+    _ = grade(registrar(), di, school.rome, "I")
+
+    terms = [copy now, after_grades(school.spring), after_grades(autumn)]
+    orders = order_around_each_day(ann, terms + [after_degree(school.degree)])
+      + order_around_each_day(
+        bo,
+        terms[1..] + [degree_due(bo, "2027-04-10"), degree_due(bo, "2027-12-20")],
+      )
+      + order_around_each_day(di, terms[1..] + [degree_due(di, "2027-02-01")])
+    waiting = orders
+      .flat_map(id => json.decode<ShownOrder>(registrar().get("/orders/{id}").body).lines)
+      .filter(shown => shown.status is :waiting)
+      .sorted_by(shown => (shown.deadline, shown.id))
+    expect waiting.size == 11 * 14
+
+    today = Date { year: 2027, month: 3, day: 1 }
+    warnings: List<WarningDays> = [0, 7, 79, 3650]
+    for warning in warnings {
+      expect on_every_page("within_days={warning}&limit=13") == waiting.filter_map(shown => {
+        (shown.id, try threats.threat(shown.deadline, shown.waiting_for, today, warning))
+      })
+    }
   })
 }
