@@ -205,5 +205,53 @@ pub Migrations is db.Schema {
       "index_deadlines",
       "create index waiting_line_by_deadline on line (deadline, id) where status = 'waiting'",
     ),
+
+    // A line goes out as it was ordered, in the commit that makes it ready.
+    db_rules.on_insert("line_begins_waiting", "line", "new.status = 'waiting'"),
+    db_rules.on_update(
+      "line_stays_as_ordered",
+      "line",
+      """
+        (new.order_id, new.recipient_id, new.document, new.term_id, new.degree_id) is not distinct from
+          (old.order_id, old.recipient_id, old.document, old.term_id, old.degree_id)
+        """,
+    ),
+    db_rules.on_delete("line_is_kept", "line", "false"),
+    db_rules.on_update(
+      "released_line_has_copy",
+      "line",
+      """
+        new.status <> 'released' or exists (
+          select 1 from issued_copy where student_id = new.student_id and line_id = new.id)
+        """,
+    ),
+    db_rules.on_insert(
+      "copy_is_as_ordered",
+      "issued_copy",
+      """
+        exists (
+          select 1 from line
+          where student_id = new.student_id and id = new.line_id and status = 'released'
+            and recipient_id = new.recipient_id and document = new.document)
+        """,
+    ),
+    db_rules.always(
+      "ready_line_goes_out",
+      "line",
+      """
+        status <> 'waiting'
+          or exists (
+            select 1 from enrollment join course on course.id = enrollment.course_id
+            where enrollment.student_id = line.student_id and course.term_id = line.term_id
+              and (enrollment.grade is null or enrollment.grade = 'incomplete'))
+          or exists (
+            select 1 from degree
+            where student_id = line.student_id and id = line.degree_id and awarded_on is null)
+          or exists (select 1 from hold where student_id = line.student_id and lifted_at is null)
+          or term_id is not null and not exists (
+            select 1 from enrollment join course on course.id = enrollment.course_id
+            where enrollment.student_id = line.student_id and course.term_id = line.term_id)
+        """,
+    ),
   ]
 }
