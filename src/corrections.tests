@@ -3,6 +3,7 @@ import server/scenarios
 import ./campus {
   after_grades, correct_grade, grade, line, mail, new_person, now, offers_of, order, with_campus,
 }
+import ./record { Grade }
 
 with scenarios
 with Keys, KeyChecks = campus.test_keys()
@@ -73,5 +74,18 @@ test "a removed grade holds a line again, and finishing an incomplete releases i
     expect mail() == []
     expect offers_of(correct_grade(math, ann, school.algebra, "B")) == []
     expect mail() == ["Yale: 1"]
+  })
+}
+
+// The database works out how each grade is printed for itself, so it has to agree about them all.
+test "every grade can be sent, corrected and corrected to" {
+  with_campus(school => {
+    (ann, math) = (school.ann, school.math.client)
+    _ = grade(math, ann, school.algebra, "I")
+    for at, next in Grade.all {
+      _ = order(ann, [line("Yale", now)])
+      letter = json.decode<Text>(json.encode(next))
+      expect offers_of(correct_grade(math, ann, school.algebra, letter)) == ["Yale {at + 1} open"]
+    }
   })
 }

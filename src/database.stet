@@ -253,5 +253,55 @@ pub Migrations is db.Schema {
             where enrollment.student_id = line.student_id and course.term_id = line.term_id)
         """,
     ),
+
+    // What copies quote only changes by a correction in the same transaction, whose start is now().
+    db_rules.on_update("correction_never_changes", "correction", "false"),
+    db_rules.on_delete("correction_is_kept", "correction", "false"),
+    db_rules.on_update(
+      "course_stays_as_quoted",
+      "course",
+      "(new.id, new.term_id, new.code, new.title) = (old.id, old.term_id, old.code, old.title)",
+    ),
+    db_rules.on_update("term_keeps_its_name", "term", "new.name = old.name"),
+    db_rules.on_update(
+      "account_keeps_name_and_role",
+      "account",
+      "new.name = old.name and new.role = old.role",
+    ),
+    db_rules.on_delete("posted_grade_is_kept", "enrollment", "old.grade is null"),
+    // A grade is stored by its name, such as b_plus or pass, and printed as B+ or P.
+    db_rules.on_update(
+      "grade_changes_by_correction",
+      "enrollment",
+      """
+        (new.student_id, new.course_id) = (old.student_id, old.course_id) and (
+          old.grade is null or new.grade = old.grade or exists (
+            select 1 from correction
+            join course on course.id = old.course_id join term on term.id = course.term_id
+            where correction.student_id = old.student_id and correction.made_at = now()
+              and correction.old_entry = jsonb_build_object(
+                'type', 'course', 'course_id', course.id, 'term', term.name, 'code', course.code,
+                'title', course.title, 'grade', upper(left(old.grade, 1))
+                  || case split_part(old.grade, '_', 2) when 'plus' then '+' when 'minus' then '-' else '' end)
+              and correction.new_entry = correction.old_entry || jsonb_build_object(
+                'grade', upper(left(new.grade, 1))
+                  || case split_part(new.grade, '_', 2) when 'plus' then '+' when 'minus' then '-' else '' end)))
+        """,
+    ),
+    db_rules.on_delete("awarded_degree_is_kept", "degree", "old.awarded_on is null"),
+    db_rules.on_update(
+      "award_changes_by_correction",
+      "degree",
+      """
+        (new.student_id, new.id) = (old.student_id, old.id) and (
+          old.awarded_on is null or (new.title, new.awarded_on) = (old.title, old.awarded_on) or exists (
+            select 1 from correction
+            where student_id = old.student_id and made_at = now()
+              and old_entry = jsonb_build_object(
+                'type', 'degree', 'degree_id', old.id, 'title', old.title, 'awarded_on', old.awarded_on)
+              and new_entry is not distinct from case when new.awarded_on is not null then
+                old_entry || jsonb_build_object('title', new.title, 'awarded_on', new.awarded_on) end))
+        """,
+    ),
   ]
 }

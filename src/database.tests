@@ -1,10 +1,14 @@
+import json
 import keys { KeyChecks }
 import sql
+import time { Date }
 import server/scenarios
 import server/test_db
 import ./campus {
   after_degree, after_grades, grade, line, mail, now, order, place_hold, with_campus,
 }
+import ./contents { CourseEntry, DegreeEntry, Entry }
+import ./record { Grade }
 
 with scenarios
 with Keys, KeyChecks = campus.test_keys()
@@ -134,5 +138,85 @@ test "the database refuses a change that leaves a ready line waiting" {
     expect refusal("update hold set lifted_by = 1, lifted_at = now()")
       .contains("ready_line_goes_out")
     expect refusal("delete from hold").contains("ready_line_goes_out")
+  })
+}
+
+// Records a correction of one of Ann's entries, and does nothing else.
+fn correction(old_entry: Entry, new_entry: Entry?) -> Sql {
+  """
+    insert into correction (student_id, old_entry, new_entry, reason, made_by)
+    values (2, {json.AsText(old_entry)}, {new_entry.map(entry => json.AsText(entry))}, 'Forged', 1)
+    """
+}
+
+fn algebra(grade: Grade?, course_id: Int = 1, title: Str = "All about ALGEBRA") -> Entry {
+  :course(CourseEntry { course_id, term: "Spring 2027", code: "ALGEBRA", title, grade })
+}
+
+fn diploma(title: Str, day: Int = 1) -> Entry {
+  :degree(DegreeEntry { degree_id: 1, title, awarded_on: Date { year: 2027, month: 3, day } })
+}
+
+test "the database refuses to change a posted grade without its own correction" {
+  with_campus(school => {
+    (ann, math) = (school.ann, school.math.client)
+    _ = grade(math, ann, school.algebra, "C")
+    raise: Sql = "update enrollment set grade = 'b_plus' where grade = 'c'"
+    remove: Sql = "update enrollment set grade = null where grade = 'c'"
+    expect refusal("delete from enrollment where grade = 'c'").contains("posted_grade_is_kept")
+    expect refusal(raise).contains("grade_changes_by_correction")
+    expect refusal("update enrollment set student_id = 3").contains("grade_changes_by_correction")
+    for wrong in [
+      correction(algebra(:c_plus), algebra(:b_plus)),
+      correction(algebra(:c), algebra(:b_minus)),
+      correction(algebra(:c), none),
+      correction(algebra(:c, course_id: school.rome), algebra(:b_plus, course_id: school.rome)),
+      correction(algebra(:c, title: "Algebra"), algebra(:b_plus, title: "Algebra")),
+    ] {
+      expect refusal_of_all([raise, wrong]).contains("grade_changes_by_correction")
+    }
+
+    // An earlier correction that said the same doesn't count.
+    expect campus.correct_grade(math, ann, school.algebra, none).status() == 201
+    _ = grade(math, ann, school.algebra, "C")
+    scenarios.wait(1s)
+    expect refusal(remove).contains("grade_changes_by_correction")
+    expect refusal_of_all([raise, correction(algebra(:c), algebra(:b_plus))]) == ""
+  })
+}
+
+test "the database refuses to change an awarded degree without its own correction" {
+  with_campus(school => {
+    _ = campus.award(school.ann, school.degree)
+    expect refusal("delete from degree").contains("awarded_degree_is_kept")
+    changes: List<Sql> = ["title = 'BSc'", "awarded_on = '2027-02-01'", "awarded_on = null"]
+    awarded = diploma("Bachelor of Arts")
+    for change in changes {
+      update: Sql = "update degree set {change}"
+      expect refusal(update).contains("award_changes_by_correction")
+      expect refusal_of_all([update, correction(awarded, diploma("MA"))])
+        .contains("award_changes_by_correction")
+    }
+
+    rename: Sql = "update degree set title = 'BSc'"
+    expect refusal_of_all([rename, correction(diploma("Bachelor of Arts", day: 2), diploma("BSc"))])
+      .contains("award_changes_by_correction")
+    expect refusal_of_all([rename, correction(awarded, diploma("BSc"))]) == ""
+    expect refusal("update degree set title = 'Bachelor of Arts'")
+      .contains("award_changes_by_correction")
+  })
+}
+
+test "the database refuses to rewrite a correction, or a name that copies quote" {
+  with_campus(school => {
+    _ = grade(school.math.client, school.ann, school.algebra, "C")
+    _ = campus.correct_grade(school.math.client, school.ann, school.algebra, "B")
+    expect refusal("update correction set reason = 'None'").contains("correction_never_changes")
+    expect refusal("delete from correction").contains("correction_is_kept")
+    expect refusal("update course set title = 'Other'").contains("course_stays_as_quoted")
+    expect refusal("update course set code = lower(code)").contains("course_stays_as_quoted")
+    expect refusal("update term set name = 'Other'").contains("term_keeps_its_name")
+    expect refusal("update account set name = 'Other'").contains("account_keeps_name_and_role")
+    expect refusal("update account set role = 'clerk'").contains("account_keeps_name_and_role")
   })
 }
