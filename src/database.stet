@@ -303,5 +303,53 @@ pub Migrations is db.Schema {
                 old_entry || jsonb_build_object('title', new.title, 'awarded_on', new.awarded_on) end))
         """,
     ),
+
+    // A correction has an offer for just the copies with its old entry, and none is lost.
+    db_rules.on_insert(
+      "correction_finds_every_copy",
+      "correction",
+      """
+        not exists (
+          select 1 from issued_copy
+          where issued_copy.student_id = new.student_id
+            and not exists (
+              select 1 from offer
+              where offer.student_id = new.student_id and offer.correction_id = new.id
+                and offer.copy_number = issued_copy.number)
+            and issued_copy.contents -> 'entries' @> jsonb_build_array(new.old_entry))
+        """,
+    ),
+    db_rules.on_insert(
+      "offer_is_for_outdated_copy",
+      "offer",
+      """
+        new.status = 'open' and exists (
+          select 1 from issued_copy, correction
+          where issued_copy.student_id = new.student_id and issued_copy.number = new.copy_number
+            and correction.student_id = new.student_id and correction.id = new.correction_id
+            and issued_copy.recipient_id = new.recipient_id and issued_copy.document = new.document
+            and issued_copy.contents -> 'entries' @> jsonb_build_array(correction.old_entry))
+        """,
+    ),
+    db_rules.on_delete("offer_is_kept", "offer", "false"),
+    db_rules.on_update(
+      "offer_is_settled_once",
+      "offer",
+      """
+        old.status = 'open' and new.status in ('replaced', 'withdrawn', 'declined')
+          and (new.correction_id, new.copy_number, new.recipient_id, new.document)
+            = (old.correction_id, old.copy_number, old.recipient_id, old.document)
+        """,
+    ),
+    db_rules.on_update(
+      "replaced_offer_has_copy",
+      "offer",
+      """
+        new.status <> 'replaced' or exists (
+          select 1 from issued_copy
+          where student_id = new.student_id and recipient_id = new.recipient_id
+            and document = new.document and issued_at = now() and new.copy_number = any(replaces))
+        """,
+    ),
   ]
 }

@@ -220,3 +220,52 @@ test "the database refuses to rewrite a correction, or a name that copies quote"
     expect refusal("update account set role = 'clerk'").contains("account_keeps_name_and_role")
   })
 }
+
+fn offer(
+  copy_number: Int,
+  recipient_id: Int,
+  document: Str = "transcript",
+  status: Str = "open",
+) -> Sql {
+  """
+    insert into offer (student_id, correction_id, copy_number, recipient_id, document, status)
+    select student_id, id, {copy_number}, {recipient_id}, {document}, {status} from correction
+    """
+}
+
+test "the database refuses a correction that misses a copy, or offers the wrong one" {
+  with_campus(school => {
+    // Each has the copy of its own number, and only Early's doesn't have the C.
+    _ = order(school.ann, [line("Early", now)])
+    _ = grade(school.math.client, school.ann, school.algebra, "C")
+    _ = order(school.ann, [line("Yale", now), line("Duke", now)])
+    raise: Sql = "update enrollment set grade = 'b' where grade = 'c'"
+    to_yale = [raise, correction(algebra(:c), algebra(:b)), offer(2, 2)]
+    expect refusal_of_all(to_yale).contains("correction_finds_every_copy")
+    for wrong in [
+      offer(3, 2),
+      offer(3, 3, "degree_verification"),
+      offer(3, 3, status: "declined"),
+    ] {
+      expect refusal_of_all(to_yale + [wrong]).contains("offer_is_for_outdated_copy")
+    }
+
+    expect refusal_of_all(to_yale + [offer(3, 3), offer(1, 1)])
+      .contains("offer_is_for_outdated_copy")
+    expect refusal_of_all(to_yale + [offer(3, 3)]) == ""
+  })
+}
+
+test "the database refuses to lose an offer, or to call it replaced with no new copy" {
+  with_campus(school => {
+    _ = grade(school.math.client, school.ann, school.algebra, "C")
+    _ = order(school.ann, [line("Yale", now), line("Duke", now)])
+    _ = campus.correct_grade(school.math.client, school.ann, school.algebra, "B")
+    expect refusal("delete from offer").contains("offer_is_kept")
+    expect refusal("update offer set status = 'replaced'").contains("replaced_offer_has_copy")
+    expect refusal("update offer set status = 'declined', recipient_id = 1")
+      .contains("offer_is_settled_once")
+    expect refusal("update offer set status = 'declined'") == ""
+    expect refusal("update offer set status = 'withdrawn'").contains("offer_is_settled_once")
+  })
+}
