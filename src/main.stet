@@ -15,13 +15,32 @@ import ./corrections
 import ./database
 import ./deadlines
 import ./degrees
+import ./desk
 import ./enrollments
 import ./grades
 import ./holds
+import ./issuing
+import ./lines
+import ./offers
 import ./orders
 import ./replacements
 import ./sent
 import ./students
+
+// A student's courses, degrees, holds and new lines are only written inside a change, and before
+// its release, which so sees them all. A statement can only get those tables by these calls.
+claim before access.Lock.enrollments(_) inside desk.change {
+  issuing.release_ready_lines never called
+}
+
+claim before access.Lock.degrees(_) inside desk.change { issuing.release_ready_lines never called }
+claim before access.Lock.holds(_) inside desk.change { issuing.release_ready_lines never called }
+claim before lines.add(_, _, _, _) inside desk.change { issuing.release_ready_lines never called }
+
+// Offers that are no longer needed are withdrawn before a release could call them replaced.
+claim before offers.withdraw_undone(_, _) inside desk.change {
+  issuing.release_ready_lines never called
+}
 
 fn add_routes(edit router: http.Router<Text>) {
   accounts.add_routes(edit router)
