@@ -2,12 +2,12 @@ import json
 import keys { KeyChecks }
 import random
 import server/scenarios
-import ./campus { Campus, registrar, with_campus }
+import ./campus { Campus, Person, registrar, with_campus }
 
 with scenarios
 with Keys, KeyChecks = campus.test_keys()
 
-// A plain version of the spec, for one student. It calls none of the server's code.
+// A plain version of the spec. It calls none of the server's code.
 
 type Recipient = yale | duke | acme
 type Wait = nothing | spring | degree
@@ -18,15 +18,28 @@ data Wanted { to: Recipient, is_transcript: Bool, wait: Wait }
 // An entry is a course's position or "degree", and then its grade or title.
 type Entry = (Text, Text)
 
-data Issued { to: Recipient, is_transcript: Bool, entries: List<Entry>, stale: List<Entry> = [] }
+data Issued {
+  number: Int,
+  to: Recipient,
+  is_transcript: Bool,
+  entries: List<Entry>,
+  replaces: List<Int>,
+  stale: List<Entry> = [],
+}
 
+// How many have gone out. It's all that students share.
+data Totals { envelopes: Int = 0, copies: Int = 0 }
+
+// One student's record, lines and copies.
 data Model {
+  name: Text,
+  student: Person,
+  degree_id: Int,
   grades: List<Letter?> = [none, none, none],  // The first two courses are in the spring.
   degree: Text? = none,                        // Its title, while it's awarded.
   holds: List<Int> = [],
   waiting: List<(Text, Wanted)> = [],  // Each has the path that cancels it.
   issued: List<Issued> = [],
-  envelopes: Int = 0,
 }
 
 fn Model.entries(self, is_transcript: Bool) -> List<Entry> {
@@ -50,7 +63,7 @@ fn Model.is_ready(self, wait: Wait) -> Bool {
 }
 
 // Returns the new envelopes, in the form that `campus.mail` has.
-fn Model.send_what_is_ready(edit self) -> List<Text> {
+fn Model.send_what_is_ready(edit self, edit totals: Totals) -> List<Text> {
   ready = @waiting.map(line => line.1).filter(line => @is_ready(line.wait))
   @waiting = @waiting.filter(line => not @is_ready(line.1.wait))
   var recipients = List<Recipient>(), mail = List<Text>()
@@ -58,35 +71,40 @@ fn Model.send_what_is_ready(edit self) -> List<Text> {
   for to in recipients {
     var envelope = "{to.name}:"
     for line in ready.filter(line => line.to == to) {
+      var replaces = List<Int>()
       for edit earlier in @issued {
         if earlier.to == to and earlier.is_transcript == line.is_transcript {
+          if not earlier.stale.is_empty() { replaces.push(earlier.number) }
           earlier.stale.clear()
         }
       }
 
+      totals.copies += 1
       @issued.push(Issued {
+        number: totals.copies,
         to,
         is_transcript: line.is_transcript,
         entries: @entries(line.is_transcript),
+        replaces,
       })
 
-      envelope.add(" {@issued.size}")
+      envelope.add(" {totals.copies}")
     }
 
     mail.push(envelope)
   }
 
-  @envelopes += mail.size
+  totals.envelopes += mail.size
   mail
 }
 
 // Returns the recipient and the number of each copy that has the old entry.
 fn Model.correct(edit self, old_entry: Entry) -> List<Text> {
   var offered = List<Text>()
-  for at in 0..@issued.size {
-    if not @issued[at].entries.has(old_entry) { continue }
-    @issued[at].stale.push(old_entry)
-    offered.push("{@issued[at].to.name} {at + 1}")
+  for edit sent in @issued {
+    if not sent.entries.has(old_entry) { continue }
+    sent.stale.push(old_entry)
+    offered.push("{sent.to.name} {sent.number}")
   }
 
   offered
@@ -104,11 +122,11 @@ fn expect_offers(corrected: scenarios.Reply, expected: List<Text>) {
 }
 
 fn order(edit model: Model, school: Campus, wanted: [Wanted]) {
-  placed = campus.order(school.ann, wanted.map(line => {
+  placed = campus.order(model.student, wanted.map(line => {
     send = match line.wait {
       :nothing => copy campus.now
       :spring => campus.after_grades(school.spring)
-      :degree => campus.after_degree(school.degree)
+      :degree => campus.after_degree(model.degree_id)
     }
 
     campus.line(
@@ -121,33 +139,33 @@ fn order(edit model: Model, school: Campus, wanted: [Wanted]) {
   for at, line in wanted { model.waiting.push((campus.line_path(placed, at), line)) }
 }
 
-fn set_grade(edit model: Model, school: Campus, at: Int, course_id: Int, grade: Letter?) {
+fn set_grade(edit model: Model, at: Int, course_id: Int, grade: Letter?) {
   if grade == model.grades[at] { return }
   letter = grade.map(letter => letter.name.upper_ascii())
   if model.grades[at] is some(posted) {
-    corrected = campus.correct_grade(registrar(), school.ann, course_id, letter)
+    corrected = campus.correct_grade(registrar(), model.student, course_id, letter)
     expect_offers(corrected, model.correct(("{at}", posted.name.upper_ascii())))
   } else if letter is some(first) {
-    expect campus.grade(registrar(), school.ann, course_id, first).status() == 204
+    expect campus.grade(registrar(), model.student, course_id, first).status() == 204
   }
 
   model.grades[at] = grade
 }
 
 // Awards the degree, renames it, and takes it back, in turn.
-fn change_degree(edit model: Model, school: Campus) {
+fn change_degree(edit model: Model) {
   title = copy model.degree else {
-    expect campus.award(school.ann, school.degree).status() == 204
+    expect campus.award(model.student, model.degree_id).status() == 204
     model.degree = "Bachelor of Arts"
     return
   }
 
   corrected = if title == "BSc" {
     model.degree = none
-    campus.correct_degree(school.ann, school.degree, "Bachelor of Arts", none)
+    campus.correct_degree(model.student, model.degree_id, "Bachelor of Arts", none)
   } else {
     model.degree = "BSc"
-    campus.correct_degree(school.ann, school.degree, "BSc", "2027-03-01")
+    campus.correct_degree(model.student, model.degree_id, "BSc", "2027-03-01")
   }
 
   expect_offers(corrected, model.correct(("degree", title)))
@@ -156,8 +174,8 @@ fn change_degree(edit model: Model, school: Campus) {
 data Needing { recipient_id: Int, recipient_name: Text, outdated_copies: List<Int> }
 data Needed is json.Json { items: List<Needing> }
 
-fn needed() -> List<Needing> {
-  json.decode<Needed>(registrar().get("/replacements").body).items
+fn needed(model: Model) -> List<Needing> {
+  json.decode<Needed>(model.student.client.get("/replacements").body).items
 }
 
 fn answer(edit model: Model, needing: Needing, accepts: Bool) {
@@ -198,57 +216,76 @@ fn take_a_step(edit model: Model, edit rng: random.Rng, school: Campus, courses:
     }
     3..=7 => {
       (at, grades): (Int, List<Letter?>) = (rng.below(3), [:a, :a, :b, :b, :i, none])
-      set_grade(edit model, school, at, courses[at], grades[rng.below(6)])
+      set_grade(edit model, at, courses[at], grades[rng.below(6)])
     }
-    8 => change_degree(edit model, school)
-    9 => model.holds.push(campus.place_hold(school.clerk, school.ann))
+    8 => change_degree(edit model)
+    9 => model.holds.push(campus.place_hold(school.clerk, model.student))
     10 | 11 => if model.holds.pop() is some(id) {
-      _ = campus.lift_hold(school.clerk, school.ann, id)
+      _ = campus.lift_hold(school.clerk, model.student, id)
     }
     12 => if model.waiting.pop() is some(line) {
-      expect school.ann.client.delete(line.0).status() == 204
+      expect model.student.client.delete(line.0).status() == 204
     }
-    else => if rng.choice(needed()) is some(needing) {
+    else => if rng.choice(needed(model)) is some(needing) {
       answer(edit model, needing, accepts: rng.below(3) > 0)
     }
   }
 }
 
-data Printed { grade: Text? = none, title: Text, awarded_on: Text? = none }
-data PrintedEntries { entries: List<Printed> }
-data PrintedCopy is json.Json { contents: PrintedEntries }
+// ## What the server shows
 
+fn expect_outdated(model: Model) {
+  expect needed(model).flat_map(needing => needing.outdated_copies).sorted()
+    == model.issued.filter(sent => not sent.stale.is_empty()).map(sent => sent.number)
+}
+
+data Printed { course_id: Int? = none, grade: Text? = none, title: Text }
+data PrintedContents { student_name: Text, entries: List<Printed> }
+data PrintedCopy is json.Json { contents: PrintedContents, replaces: List<Int> }
+
+fn expect_copy(model: Model, sent: Issued, body: Str) {
+  PrintedCopy { contents, replaces } = json.decode<PrintedCopy>(body)
+  expect contents.student_name == model.name and replaces == sent.replaces
+  expect sent.entries == contents.entries.map(entry => {
+    id = entry.course_id else return (copy "degree", copy entry.title)
+    ("{id - 1}", copy (entry.grade else ""))
+  })
+}
+
+// Two students take the same courses, and write to the same recipients.
 test "the server agrees with a plain version" (seed: u64) {
   set_time_limit(5m)
   with_campus(school => {
     autumn = campus.new_course(campus.new_term("Autumn 2027", "2027-12-20"), school.math, "LOGIC")
-    campus.enroll(school.ann, autumn)
-    var model = Model {}, rng = random.new(seed), bodies = List<Text>()
-    for _ in 0..40 {
-      take_a_step(edit model, edit rng, school, [school.algebra, school.rome, autumn])
+    (bo, courses) = (campus.new_person("Bo", "student"), [school.algebra, school.rome, autumn])
+    var models = [
+      Model { name: "Ann", student: school.ann, degree_id: school.degree },
+      Model { name: "Bo", student: bo, degree_id: campus.new_degree(bo, "Bachelor of Arts") },
+    ]
+    for model in models {
+      for course in courses { campus.enroll(model.student, course) }
+    }
+
+    var totals = Totals {}, rng = random.new(seed), bodies = List<Text>()
+    for _ in 0..80 {
+      edit model = models[rng.below(2)]
+      take_a_step(edit model, edit rng, school, courses)
       model.forget_what_is_true_again()
-      mail = campus.mail(since: model.envelopes)
-      expect mail == model.send_what_is_ready()
-      while bodies.size < model.issued.size {
+      mail = campus.mail(since: totals.envelopes)
+      expect mail == model.send_what_is_ready(edit totals)
+      while bodies.size < totals.copies {
         bodies.push(registrar().get("/copies/{bodies.size + 1}").body)
       }
 
-      outdated = List
-        .filled_by(model.issued.size, at => at + 1)
-        .filter(number => not model.issued[number - 1].stale.is_empty())
-      expect needed().flat_map(needing => needing.outdated_copies).sorted() == outdated
+      for either in models { expect_outdated(either) }
     }
 
-    for at, body in bodies {
-      expect registrar().get("/copies/{at + 1}").body == body
-      printed = json.decode<PrintedCopy>(body).contents.entries
-        .map(entry => if entry.awarded_on is none {
-          copy (entry.grade else "")
-        } else {
-          copy entry.title
-        })
-
-      expect printed == model.issued[at].entries.map(entry => entry.1)
+    for model in models {
+      for sent in model.issued {
+        body = model.student.client.get("/copies/{sent.number}").body
+        expect body == bodies[sent.number - 1]
+        expect_copy(model, sent, body)
+      }
     }
   })
 }
