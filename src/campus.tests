@@ -99,10 +99,16 @@ pub fn after_degree(degree_id: Int) -> Text {
 }
 
 // Returns the JSON of an order's line.
-pub fn line(to: Str, send: Str, document: Str = "transcript", deadline: Str? = none) -> Text {
+pub fn line(
+  to: Str,
+  send: Str,
+  document: Str = "transcript",
+  deadline: Str? = none,
+  address: Str = "1 Main St",
+) -> Text {
   json
     .object()
-    .object("recipient", json.object().put("name", to).put("address", "1 Main St"))
+    .object("recipient", json.object().put("name", to).put("address", address))
     .put("document", document)
     .raw("send", send)
     .put("deadline", deadline)

@@ -9,13 +9,26 @@ with Keys, KeyChecks = campus.test_keys()
 
 // A plain version of the spec. It calls none of the server's code.
 
-type Recipient = yale | duke | acme
-type Wait = nothing | spring | degree
+// Two share a name, and two an address.
+table Recipient | title: Str | address: Str {
+  yale          | "Yale Law" | "1 Main St"
+  annex         | "Yale Law" | "2 Elm St"
+  duke          | "Duke Law" | "1 Main St"
+}
+
+type Wait = nothing | spring | autumn | degree
 type Letter = a | b | i
+
+// These are in the order that a transcript has.
+table Course | id: Int | term: Wait {
+  algebra    | 1       | :spring
+  rome       | 2       | :spring
+  logic      | 3       | :autumn
+}
 
 data Wanted { to: Recipient, is_transcript: Bool, wait: Wait }
 
-// An entry is a course's position or "degree", and then its grade or title.
+// An entry is a course's id or "degree", and then its grade or title.
 type Entry = (Text, Text)
 
 data Issued {
@@ -35,21 +48,30 @@ data Model {
   name: Text,
   student: Person,
   degree_id: Int,
-  grades: List<Letter?> = [none, none, none],  // The first two courses are in the spring.
-  degree: Text? = none,                        // Its title, while it's awarded.
+  taking: Set<Course> = Set.of(Course.all),
+  grades: Map<Course, Letter> = Map(),
+  degree: Text? = none,  // Its title, while it's awarded.
   holds: List<Int> = [],
   waiting: List<(Text, Wanted)> = [],  // Each has the path that cancels it.
   issued: List<Issued> = [],
+  spellings: Map<Recipient, Text> = Map(),  // The first of each name.
+}
+
+fn Letter.printed(self) -> Text { @name.upper_ascii() }
+
+fn Model.entry(self, course: Course) -> Entry {
+  ("{course.id}", @grades.get(course).map(letter => letter.printed()) else "")
+}
+
+fn Model.courses(self) -> List<Course> { Course.all.filter(course => @taking.has(course)) }
+fn Model.name_of(self, to: Recipient) -> Text { @spellings.get(to) else panic("never ordered") }
+
+fn Model.unfinished(self, term: Wait) -> List<Course> {
+  @courses().filter(course => course.term == term and @grades.get(course) is none | some(:i))
 }
 
 fn Model.entries(self, is_transcript: Bool) -> List<Entry> {
-  var entries = List<Entry>()
-  for at, grade in @grades {
-    if is_transcript {
-      entries.push(("{at}", grade.map(letter => letter.name.upper_ascii()) else ""))
-    }
-  }
-
+  var entries = @courses().filter(_ => is_transcript).map(course => @entry(course))
   if @degree is some(title) { entries.push(("degree", title)) }
   entries
 }
@@ -57,7 +79,8 @@ fn Model.entries(self, is_transcript: Bool) -> List<Entry> {
 fn Model.is_ready(self, wait: Wait) -> Bool {
   @holds.is_empty() and match wait {
     :nothing => true
-    :spring => @grades[..2].all(grade => grade == :a or grade == :b)
+    :spring | :autumn =>
+      @courses().any(course => course.term == wait) and @unfinished(wait).is_empty()
     :degree => @degree is not none
   }
 }
@@ -69,7 +92,7 @@ fn Model.send_what_is_ready(edit self, edit totals: Totals) -> List<Text> {
   var recipients = List<Recipient>(), mail = List<Text>()
   for line in ready { recipients.push_unique(line.to) }
   for to in recipients {
-    var envelope = "{to.name}:"
+    var envelope = "{@name_of(to)}:"
     for line in ready.filter(line => line.to == to) {
       var replaces = List<Int>()
       for edit earlier in @issued {
@@ -101,10 +124,10 @@ fn Model.send_what_is_ready(edit self, edit totals: Totals) -> List<Text> {
 // Returns the recipient and the number of each copy that has the old entry.
 fn Model.correct(edit self, old_entry: Entry) -> List<Text> {
   var offered = List<Text>()
-  for edit sent in @issued {
-    if not sent.entries.has(old_entry) { continue }
-    sent.stale.push(old_entry)
-    offered.push("{sent.to.name} {sent.number}")
+  for at in 0..@issued.size {
+    if not @issued[at].entries.has(old_entry) { continue }
+    @issued[at].stale.push(old_entry)
+    offered.push("{@name_of(@issued[at].to)} {@issued[at].number}")
   }
 
   offered
@@ -121,35 +144,68 @@ fn expect_offers(corrected: scenarios.Reply, expected: List<Text>) {
   expect campus.offers_of(corrected).map(offer => copy offer.cut_last(' ').0) == expected
 }
 
-fn order(edit model: Model, school: Campus, wanted: [Wanted]) {
-  placed = campus.order(model.student, wanted.map(line => {
+const autumn_id = 2
+
+fn respell(text: Str, edit rng: random.Rng) -> Text {
+  match rng.below(3) {
+    0 => copy text
+    1 => text.upper_ascii()
+    else => " {text.lower_ascii().replace(" ", " \n")} "
+  }
+}
+
+fn order(edit model: Model, edit rng: random.Rng, school: Campus) {
+  var wanted = List<Wanted>(), lines = List<Text>()
+  for _ in 0..=rng.below(3) {
+    to = Recipient.all[rng.below(3)]
+    line = Wanted { to, is_transcript: rng.below(4) > 0, wait: Wait.all[rng.below(4)] }
     send = match line.wait {
       :nothing => copy campus.now
       :spring => campus.after_grades(school.spring)
+      :autumn => campus.after_grades(autumn_id)
       :degree => campus.after_degree(model.degree_id)
     }
 
-    campus.line(
-      line.to.name,
-      send,
-      if line.is_transcript { "transcript" } else { "degree_verification" },
-    )
-  }))
+    name = respell(to.title, edit rng)
+    if not model.spellings.has(to) { model.spellings[to] = name }
+    document = if line.is_transcript { "transcript" } else { "degree_verification" }
+    lines.push(campus.line(name, send, document, address: respell(to.address, edit rng)))
+    wanted.push(line)
+  }
 
+  placed = campus.order(model.student, lines)
   for at, line in wanted { model.waiting.push((campus.line_path(placed, at), line)) }
 }
 
-fn set_grade(edit model: Model, at: Int, course_id: Int, grade: Letter?) {
-  if grade == model.grades[at] { return }
-  letter = grade.map(letter => letter.name.upper_ascii())
-  if model.grades[at] is some(posted) {
-    corrected = campus.correct_grade(registrar(), model.student, course_id, letter)
-    expect_offers(corrected, model.correct(("{at}", posted.name.upper_ascii())))
-  } else if letter is some(first) {
-    expect campus.grade(registrar(), model.student, course_id, first).status() == 204
+fn set_grade(edit model: Model, school: Campus, course: Course, grade: Letter?) {
+  (student, letter) = (copy model.student, grade.map(letter => letter.printed()))
+  grader = if course is :rome { school.history.client } else { school.math.client }
+  if not model.taking.has(course) {
+    expect campus.grade(grader, student, course.id, "A").status() == 404
+    return
   }
 
-  model.grades[at] = grade
+  if grade == model.grades.get(course) { return }
+  if model.grades.has(course) {
+    expect campus.grade(grader, student, course.id, "F").status() == 409
+    corrected = campus.correct_grade(grader, student, course.id, letter)
+    expect_offers(corrected, model.correct(model.entry(course)))
+  } else if letter is some(first) {
+    expect campus.grade(grader, student, course.id, first).status() == 204
+  }
+
+  if grade is some(posted) {
+    model.grades[course] = posted
+  } else {
+    _ = model.grades.swap_remove(course)
+  }
+}
+
+fn enroll_or_drop(edit model: Model, course: Course) {
+  if model.taking.add(course) { return campus.enroll(model.student, course.id) }
+  dropped = registrar().delete("/courses/{course.id}/students/{model.student.id}")
+  expect dropped.status() == if model.grades.has(course) { 409 } else { 204 }
+  if not model.grades.has(course) { _ = model.taking.swap_remove(course) }
 }
 
 // Awards the degree, renames it, and takes it back, in turn.
@@ -179,7 +235,9 @@ fn needed(model: Model) -> List<Needing> {
 }
 
 fn answer(edit model: Model, needing: Needing, accepts: Bool) {
-  to = Recipient.from_name(needing.recipient_name) else panic("not a recipient")
+  to = (model.issued.first_where(sent => sent.number == needing.outdated_copies[0])
+    else panic("not this student's copy")).to
+  expect needing.recipient_name == model.name_of(to)
   path = "/replacements/{needing.recipient_id}"
   if not accepts {
     expect registrar().post("{path}/decline", "").status() == 204
@@ -203,20 +261,12 @@ fn answer(edit model: Model, needing: Needing, accepts: Bool) {
   for at, line in wanted { model.waiting.push((campus.line_path(placed, at), line)) }
 }
 
-fn take_a_step(edit model: Model, edit rng: random.Rng, school: Campus, courses: [Int]) {
-  match rng.below(14) {
-    0..=2 => {
-      wanted = List.filled_by(1 + rng.below(3), _ => Wanted {
-        to: Recipient.all[rng.below(3)],
-        is_transcript: rng.below(4) > 0,
-        wait: Wait.all[rng.below(3)],
-      })
-
-      order(edit model, school, wanted)
-    }
+fn take_a_step(edit model: Model, edit rng: random.Rng, school: Campus) {
+  match rng.below(16) {
+    0..=2 => order(edit model, edit rng, school)
     3..=7 => {
-      (at, grades): (Int, List<Letter?>) = (rng.below(3), [:a, :a, :b, :b, :i, none])
-      set_grade(edit model, at, courses[at], grades[rng.below(6)])
+      grades: List<Letter?> = [:a, :a, :b, :b, :i, none]
+      set_grade(edit model, school, Course.all[rng.below(3)], grades[rng.below(6)])
     }
     8 => change_degree(edit model)
     9 => model.holds.push(campus.place_hold(school.clerk, model.student))
@@ -226,6 +276,7 @@ fn take_a_step(edit model: Model, edit rng: random.Rng, school: Campus, courses:
     12 => if model.waiting.pop() is some(line) {
       expect model.student.client.delete(line.0).status() == 204
     }
+    13 | 14 => enroll_or_drop(edit model, Course.all[rng.below(3)])
     else => if rng.choice(needed(model)) is some(needing) {
       answer(edit model, needing, accepts: rng.below(3) > 0)
     }
@@ -248,7 +299,7 @@ fn expect_copy(model: Model, sent: Issued, body: Str) {
   expect contents.student_name == model.name and replaces == sent.replaces
   expect sent.entries == contents.entries.map(entry => {
     id = entry.course_id else return (copy "degree", copy entry.title)
-    ("{id - 1}", copy (entry.grade else ""))
+    ("{id}", copy (entry.grade else ""))
   })
 }
 
@@ -256,20 +307,22 @@ fn expect_copy(model: Model, sent: Issued, body: Str) {
 test "the server agrees with a plain version" (seed: u64) {
   set_time_limit(5m)
   with_campus(school => {
-    autumn = campus.new_course(campus.new_term("Autumn 2027", "2027-12-20"), school.math, "LOGIC")
-    (bo, courses) = (campus.new_person("Bo", "student"), [school.algebra, school.rome, autumn])
+    expect campus.new_term("Autumn 2027", "2027-12-20") == autumn_id
+    logic = campus.new_course(autumn_id, school.math, "LOGIC")
+    expect Course.all.map(course => course.id) == [school.algebra, school.rome, logic]
+    bo = campus.new_person("Bo", "student")
     var models = [
       Model { name: "Ann", student: school.ann, degree_id: school.degree },
       Model { name: "Bo", student: bo, degree_id: campus.new_degree(bo, "Bachelor of Arts") },
     ]
     for model in models {
-      for course in courses { campus.enroll(model.student, course) }
+      for course in Course.all { campus.enroll(model.student, course.id) }
     }
 
     var totals = Totals {}, rng = random.new(seed), bodies = List<Text>()
-    for _ in 0..80 {
+    for _ in 0..100 {
       edit model = models[rng.below(2)]
-      take_a_step(edit model, edit rng, school, courses)
+      take_a_step(edit model, edit rng, school)
       model.forget_what_is_true_again()
       mail = campus.mail(since: totals.envelopes)
       expect mail == model.send_what_is_ready(edit totals)
