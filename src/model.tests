@@ -1,6 +1,7 @@
 import json
 import keys { KeyChecks }
 import random
+import time { Date }
 import server/scenarios
 import ./campus { Campus, Person, registrar, with_campus }
 
@@ -20,13 +21,27 @@ type Wait = nothing | spring | autumn | degree
 type Letter = a | b | i
 
 // These are in the order that a transcript has.
-table Course | id: Int | term: Wait {
-  algebra    | 1       | :spring
-  rome       | 2       | :spring
-  logic      | 3       | :autumn
+table Course | id: Int | term: Wait | department: Str | due: Day {
+  algebra    | 1       | :spring    | "Mathematics"   | spring_due
+  rome       | 2       | :spring    | "History"       | spring_due
+  logic      | 3       | :autumn    | "Mathematics"   | autumn_due
+}
+
+// Days are counted from the scene's first.
+type Day = Int
+
+const spring_due = 80
+const autumn_due = 120
+
+fn date_of(day: Day) -> Text {
+  date = Date { year: 2027, month: 3, day: 1 }.plus_days(day) else panic("too far off")
+  "{date}"
 }
 
 data Wanted { to: Recipient, is_transcript: Bool, wait: Wait }
+
+// `path` cancels the line.
+data Waiting { id: Int, path: Text, wanted: Wanted, deadline: Day? }
 
 // An entry is a course's id or "degree", and then its grade or title.
 type Entry = (Text, Text)
@@ -40,7 +55,7 @@ data Issued {
   stale: List<Entry> = [],
 }
 
-// How many have gone out. It's all that students share.
+// How many have gone out.
 data Totals { envelopes: Int = 0, copies: Int = 0 }
 
 // One student's record, lines and copies.
@@ -48,11 +63,12 @@ data Model {
   name: Text,
   student: Person,
   degree_id: Int,
+  degree_due: Day,
   taking: Set<Course> = Set.of(Course.all),
   grades: Map<Course, Letter> = Map(),
   degree: Text? = none,  // Its title, while it's awarded.
   holds: List<Int> = [],
-  waiting: List<(Text, Wanted)> = [],  // Each has the path that cancels it.
+  waiting: List<Waiting> = [],
   issued: List<Issued> = [],
   spellings: Map<Recipient, Text> = Map(),  // The first of each name.
 }
@@ -87,8 +103,8 @@ fn Model.is_ready(self, wait: Wait) -> Bool {
 
 // Returns the new envelopes, in the form that `campus.mail` has.
 fn Model.send_what_is_ready(edit self, edit totals: Totals) -> List<Text> {
-  ready = @waiting.map(line => line.1).filter(line => @is_ready(line.wait))
-  @waiting = @waiting.filter(line => not @is_ready(line.1.wait))
+  ready = @waiting.map(line => line.wanted).filter(line => @is_ready(line.wait))
+  @waiting = @waiting.filter(line => not @is_ready(line.wanted.wait))
   var recipients = List<Recipient>(), mail = List<Text>()
   for line in ready { recipients.push_unique(line.to) }
   for to in recipients {
@@ -138,6 +154,41 @@ fn Model.forget_what_is_true_again(edit self) {
   for edit sent in @issued { sent.stale.retain(entry => not current.has(entry)) }
 }
 
+// A threatened line, with the departments whose grades it lacks.
+data Threatened {
+  deadline: Text,
+  line_id: Int,
+  student: Text,
+  threat: Text,
+  departments: List<Text>,
+}
+
+fn Model.threatened(self, today: Day) -> List<Threatened> {
+  @waiting.filter_map(line => {
+    (deadline, missing) = (try line.deadline, @unfinished(line.wanted.wait))
+    lacks_degree = line.wanted.wait is :degree and @degree is none
+    threat = if deadline < today {
+      "overdue"
+    } else if missing.any(course => course.due > deadline)
+        or (lacks_degree and @degree_due > deadline) {
+      "expected_too_late"
+    } else if deadline <= today + 7 {
+      "near"
+    } else {
+      return none
+    }
+
+    departments = missing.map(course => copy course.department)
+    Threatened {
+      deadline: date_of(deadline),
+      line_id: line.id,
+      student: @name,
+      threat,
+      departments,
+    }
+  })
+}
+
 // ## Each step, on both the server and the model
 
 fn expect_offers(corrected: scenarios.Reply, expected: List<Text>) {
@@ -145,6 +196,17 @@ fn expect_offers(corrected: scenarios.Reply, expected: List<Text>) {
 }
 
 const autumn_id = 2
+
+fn Model.add_line(edit self, placed: scenarios.Reply, at: Int, wanted: Wanted, deadline: Day?) {
+  (id, path) = (placed.int_at("lines.{at}.id"), campus.line_path(placed, at))
+  @waiting.push(Waiting { id, path, wanted, deadline })
+}
+
+// Most are on or beside a day that decides something.
+fn some_deadline(model: Model, edit rng: random.Rng, today: Day) -> Day? {
+  days = [today, today + 7, spring_due, autumn_due, model.degree_due]
+  (try days.get(rng.below(6))) + rng.below(3) - 1
+}
 
 fn respell(text: Str, edit rng: random.Rng) -> Text {
   match rng.below(3) {
@@ -154,8 +216,8 @@ fn respell(text: Str, edit rng: random.Rng) -> Text {
   }
 }
 
-fn order(edit model: Model, edit rng: random.Rng, school: Campus) {
-  var wanted = List<Wanted>(), lines = List<Text>()
+fn order(edit model: Model, edit rng: random.Rng, school: Campus, today: Day) {
+  var wanted = List<(Wanted, Day?)>(), lines = List<Text>()
   for _ in 0..=rng.below(3) {
     to = Recipient.all[rng.below(3)]
     line = Wanted { to, is_transcript: rng.below(4) > 0, wait: Wait.all[rng.below(4)] }
@@ -169,12 +231,14 @@ fn order(edit model: Model, edit rng: random.Rng, school: Campus) {
     name = respell(to.title, edit rng)
     if not model.spellings.has(to) { model.spellings[to] = name }
     document = if line.is_transcript { "transcript" } else { "degree_verification" }
-    lines.push(campus.line(name, send, document, address: respell(to.address, edit rng)))
-    wanted.push(line)
+    (address, deadline) = (respell(to.address, edit rng), some_deadline(model, edit rng, today))
+    day = deadline.map(date_of)
+    lines.push(campus.line(name, send, document, day, address))
+    wanted.push((line, deadline))
   }
 
   placed = campus.order(model.student, lines)
-  for at, line in wanted { model.waiting.push((campus.line_path(placed, at), line)) }
+  for at, (line, deadline) in wanted { model.add_line(placed, at, line, deadline) }
 }
 
 fn set_grade(edit model: Model, school: Campus, course: Course, grade: Letter?) {
@@ -255,15 +319,15 @@ fn answer(edit model: Model, needing: Needing, accepts: Bool) {
       )
     )
     .map(is_transcript => Wanted { to, is_transcript, wait: :nothing })
-    .filter(line => not model.waiting.any(other => other.1 == line))
+    .filter(line => not model.waiting.any(other => other.wanted == line))
   placed = registrar().post("{path}/accept", "")
   expect placed.status() == if wanted.is_empty() { 409 } else { 201 }
-  for at, line in wanted { model.waiting.push((campus.line_path(placed, at), line)) }
+  for at, line in wanted { model.add_line(placed, at, line, deadline: none) }
 }
 
-fn take_a_step(edit model: Model, edit rng: random.Rng, school: Campus) {
-  match rng.below(16) {
-    0..=2 => order(edit model, edit rng, school)
+fn take_a_step(edit model: Model, edit rng: random.Rng, school: Campus, edit today: Day) {
+  match rng.below(17) {
+    0..=2 => order(edit model, edit rng, school, today)
     3..=7 => {
       grades: List<Letter?> = [:a, :a, :b, :b, :i, none]
       set_grade(edit model, school, Course.all[rng.below(3)], grades[rng.below(6)])
@@ -274,9 +338,14 @@ fn take_a_step(edit model: Model, edit rng: random.Rng, school: Campus) {
       _ = campus.lift_hold(school.clerk, model.student, id)
     }
     12 => if model.waiting.pop() is some(line) {
-      expect model.student.client.delete(line.0).status() == 204
+      expect model.student.client.delete(line.path).status() == 204
     }
     13 | 14 => enroll_or_drop(edit model, Course.all[rng.below(3)])
+    15 => {
+      days = [1, 1, 7, 40][rng.below(4)]
+      scenarios.move_clock(scenarios.day * days)
+      today += days
+    }
     else => if rng.choice(needed(model)) is some(needing) {
       answer(edit model, needing, accepts: rng.below(3) > 0)
     }
@@ -288,6 +357,21 @@ fn take_a_step(edit model: Model, edit rng: random.Rng, school: Campus) {
 fn expect_outdated(model: Model) {
   expect needed(model).flat_map(needing => needing.outdated_copies).sorted()
     == model.issued.filter(sent => not sent.stale.is_empty()).map(sent => sent.number)
+}
+
+data Blame { department: Text? = none }
+data ListedLine { id: Int, deadline: Text, waiting_for: List<Blame> }
+data Listed { threat: Text, student_name: Text, line: ListedLine }
+data Deadlines is json.Json { items: List<Listed> }
+
+fn listed_deadlines() -> List<Threatened> {
+  json.decode<Deadlines>(registrar().get("/deadlines").body).items.map(item => Threatened {
+    deadline: item.line.deadline,
+    line_id: item.line.id,
+    student: item.student_name,
+    threat: item.threat,
+    departments: item.line.waiting_for.filter_map(blame => blame.department),
+  })
 }
 
 data Printed { course_id: Int? = none, grade: Text? = none, title: Text }
@@ -307,22 +391,23 @@ fn expect_copy(model: Model, sent: Issued, body: Str) {
 test "the server agrees with a plain version" (seed: u64) {
   set_time_limit(5m)
   with_campus(school => {
-    expect campus.new_term("Autumn 2027", "2027-12-20") == autumn_id
+    expect campus.new_term("Autumn 2027", date_of(autumn_due)) == autumn_id
     logic = campus.new_course(autumn_id, school.math, "LOGIC")
     expect Course.all.map(course => course.id) == [school.algebra, school.rome, logic]
     bo = campus.new_person("Bo", "student")
+    bos_degree = campus.new_degree(bo, "Bachelor of Arts", expected_on: date_of(40))
     var models = [
-      Model { name: "Ann", student: school.ann, degree_id: school.degree },
-      Model { name: "Bo", student: bo, degree_id: campus.new_degree(bo, "Bachelor of Arts") },
+      Model { name: "Ann", student: school.ann, degree_id: school.degree, degree_due: 101 },
+      Model { name: "Bo", student: bo, degree_id: bos_degree, degree_due: 40 },
     ]
     for model in models {
       for course in Course.all { campus.enroll(model.student, course.id) }
     }
 
-    var totals = Totals {}, rng = random.new(seed), bodies = List<Text>()
+    var totals = Totals {}, rng = random.new(seed), bodies = List<Text>(), today = 0
     for _ in 0..100 {
       edit model = models[rng.below(2)]
-      take_a_step(edit model, edit rng, school)
+      take_a_step(edit model, edit rng, school, edit today)
       model.forget_what_is_true_again()
       mail = campus.mail(since: totals.envelopes)
       expect mail == model.send_what_is_ready(edit totals)
@@ -331,6 +416,9 @@ test "the server agrees with a plain version" (seed: u64) {
       }
 
       for either in models { expect_outdated(either) }
+      expect listed_deadlines() == models
+        .flat_map(either => either.threatened(today))
+        .sorted_by(line => (line.deadline[..], line.line_id))
     }
 
     for model in models {
