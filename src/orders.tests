@@ -50,7 +50,7 @@ test "an order with one bad line is refused whole" {
 test "only a student orders, and only they and the office see the order" {
   with_campus(school => {
     (bo, clerk) = (new_person("Bo", "student"), school.clerk)
-    expect order(clerk, [line("Yale", now)]).status() == 403
+    for person in [clerk, school.math] { expect order(person, [line("Yale", now)]).status() == 403 }
     id = order(school.ann, [line("Yale", now)]).int_at("id")
     expect bo.client.get("/orders/{id}").status() == 404
     expect bo.client.get("/orders?student_id={school.ann.id}").int_at("items.size") == 0
