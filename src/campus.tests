@@ -153,15 +153,15 @@ pub data Campus {
   degree: Int,
 }
 
-pub fn with_campus(scene: fn(Campus)) {
-  with_server(() => {
-    (ann, clerk) = (new_person("Ann", "student"), new_person("Cy", "clerk"))
-    (math, history) = (new_person("Mathematics", "department"), new_person("History", "department"))
-    spring = new_term("Spring 2027")
-    (algebra, rome) = (new_course(spring, math, "ALGEBRA"), new_course(spring, history, "ROME"))
-    enroll(ann, algebra)
-    enroll(ann, rome)
-    degree = new_degree(ann, "Bachelor of Arts")
-    scene(Campus { ann, clerk, math, history, spring, algebra, rome, degree })
-  })
+pub fn new_campus() -> Campus {
+  (ann, clerk) = (new_person("Ann", "student"), new_person("Cy", "clerk"))
+  (math, history) = (new_person("Mathematics", "department"), new_person("History", "department"))
+  spring = new_term("Spring 2027")
+  (algebra, rome) = (new_course(spring, math, "ALGEBRA"), new_course(spring, history, "ROME"))
+  enroll(ann, algebra)
+  enroll(ann, rome)
+  degree = new_degree(ann, "Bachelor of Arts")
+  Campus { ann, clerk, math, history, spring, algebra, rome, degree }
 }
+
+pub fn with_campus(scene: fn(Campus)) { with_server(() => scene(new_campus())) }
