@@ -13,10 +13,8 @@ pub fn add_routes(edit router: http.Router<Text>) {
 
 data Named is Row { id: Int, name: Text }
 
-// Fails with 404 if there's no such student, or the reader may not see them.
-pub fn load(reader: Reader, edit tx: Tx, student_id: Int) -> Record {
-  student = error.found(tx.find<Named>(reader.students(), student_id))
-  courses = tx.all<Course>("""
+fn courses_of(reader: Reader, student_id: Int) -> sql.Rows<Course> {
+  """
     select course.id, course.term_id, term.name as term, course.code, course.title,
       course.department_id, account.name as department, term.grades_due_on, enrollment.grade
     from {reader.enrollments()}
@@ -24,8 +22,15 @@ pub fn load(reader: Reader, edit tx: Tx, student_id: Int) -> Record {
     join {access.terms()} on term.id = course.term_id
     join {access.departments()} on account.id = course.department_id
     where enrollment.student_id = {student_id}
-    order by term.grades_due_on, term.id, course.code
-    """)
+    """
+}
+
+// Fails with 404 if there's no such student, or the reader may not see them.
+pub fn load(reader: Reader, edit tx: Tx, student_id: Int) -> Record {
+  student = error.found(tx.find<Named>(reader.students(), student_id))
+  courses = tx.all<Course>(
+    "select * from {courses_of(reader, student_id)} course order by grades_due_on, term_id, code"
+  )
   degrees =
     tx.all<Degree>("select * from {reader.degrees()} where student_id = {student_id} order by id")
   holds = tx.all<Hold>(
@@ -40,5 +45,5 @@ pub fn load_locked(edit tx: Tx, lock: Lock) -> Record {
 
 // Fails with 404 if the student isn't in that course.
 pub fn course_of(edit tx: Tx, lock: Lock, course_id: Int) -> Course {
-  error.found(load_locked(edit tx, lock).courses.first_where(course => course.id == course_id))
+  error.found(tx.find<Course>(courses_of(lock.reader(), lock.student_id), course_id))
 }
