@@ -8,6 +8,7 @@ import ./campus {
   after_degree, after_grades, grade, line, mail, now, order, place_hold, with_campus,
 }
 import ./contents { CourseEntry, DegreeEntry, Entry }
+import ./main
 import ./record { Grade }
 
 with scenarios
@@ -267,5 +268,30 @@ test "the database refuses to lose an offer, or to call it replaced with no new 
       .contains("offer_is_settled_once")
     expect refusal("update offer set status = 'declined'") == ""
     expect refusal("update offer set status = 'withdrawn'").contains("offer_is_settled_once")
+  })
+}
+
+// Adding ready_line_goes_out reads the stored lines, and a server that it refused wouldn't start.
+test "the later rules are added to a database whose lines wait for each thing" {
+  earlier = Migrations.steps[..21]  // The last of these is index_deadlines.
+  inserts: List<Sql> = [
+    "insert into account (name, role) values ('Ann', 'student'), ('Bo', 'student')",
+    "insert into term (name, grades_due_on) values ('Spring', '2027-05-20'), ('Autumn', '2027-12-20')",
+    "insert into course (term_id, department_id, code, title) values (1, 1, 'H1', 'Rome')",
+    "insert into enrollment (student_id, course_id, grade) values (2, 1, 'incomplete')",
+    "insert into degree (student_id, title, expected_on) values (2, 'BA', '2027-06-10')",
+    "insert into hold (student_id, reason, placed_by) values (3, 'Fine', 1)",
+    "insert into recipient (student_id, name, address, key) values (2, 'Yale', '', ''), (3, 'Duke', '', '')",
+    "insert into orders (student_id) values (2), (3)",
+    """
+      insert into line (student_id, order_id, recipient_id, document, term_id, degree_id) values
+        (2, 1, 1, 'transcript', 1, null), (2, 1, 1, 'transcript', 2, null),
+        (2, 1, 1, 'transcript', null, 1), (3, 2, 2, 'transcript', null, null)
+      """,
+  ]
+  test_db.run(main.main, earlier, inserts: inserts, () => {
+    expect refusal("delete from hold").contains("ready_line_goes_out")
+    expect campus.registrar().delete("/students/3/holds/1").status() == 204
+    expect mail() == ["Duke: 1"]
   })
 }

@@ -110,3 +110,42 @@ test "whatever fails, a retried order and a retried grade send each line once" {
     expect mail() == ["Acme: 1", "Yale: 2"]
   })
 }
+
+test "a course that's added as the last grade comes in either holds the line or isn't on it" {
+  with_campus(school => {
+    (ann, math) = (school.ann, school.math.client)
+    late = campus.new_course(school.spring, school.math, "LATE")
+    _ = grade(school.history.client, ann, school.rome, "B")
+    _ = order(ann, [line("Yale", after_grades(school.spring))])
+    statuses = simulate(only: [], () => tasks.map_index(2, i => {
+      if i == 0 {
+        grade(math, ann, school.algebra, "A").status()
+      } else {
+        registrar().put("/courses/{late}/students/{ann.id}", "").status()
+      }
+    }))
+
+    was_held = mail() == []
+    expect statuses == [204, 204] and grade(math, ann, late, "C").status() == 204
+    expect mail() == ["Yale: 1"]
+    expect ann.client.get("/copies/1").int_at("contents.entries.size")
+      == if was_held { 3 } else { 2 }
+  })
+}
+
+test "when two corrections race, the later one corrects what the earlier one left" {
+  with_campus(school => {
+    (ann, graders, letters) = (school.ann, [school.math.client, registrar()], ["A", "B"])
+    _ = grade(registrar(), ann, school.algebra, "C")
+    _ = order(ann, [line("Yale", now)])
+    replies = simulate(
+      only: [],
+      () => tasks.map_index(2, i => correct_grade(graders[i], ann, school.algebra, letters[i])),
+    )
+
+    first = if replies[0].int_at("id") == 1 { 0 } else { 1 }
+    expect offers_of(replies[first]) == ["Yale 1 open"] and offers_of(replies[1 - first]) == []
+    expect registrar().get("/corrections/2").text_at("correction.old_entry.grade") == letters[first]
+    expect ann.client.get("/students/{ann.id}").text_at("courses.0.grade") == letters[1 - first]
+  })
+}
