@@ -27,8 +27,8 @@ import ./replacements
 import ./sent
 import ./students
 
-// A student's courses, degrees, holds and new lines are only written inside a change, and before
-// its release, which so sees them all. A statement can only get those tables by these calls.
+// A student's courses, degrees and holds are only written, and their lines only added, inside a
+// change and before its release begins.
 claim before access.Lock.enrollments(_) inside desk.change {
   issuing.release_ready_lines never called
 }

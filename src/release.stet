@@ -49,6 +49,10 @@ pub fn obstacles(student: Record, send: When) -> List<Obstacle> {
         and lacks_final_grade(course))
   }
 
+  claim result.has(:no_courses)
+    == (send is :after_grades(term)
+      and every course in student.courses { course.term_id != term.term_id })
+
   // Every hold is named, and so is the line's own degree until it's awarded, but no other.
   claim every hold: Hold { result.has(:hold(hold)) == student.holds.has(hold) }
   claim every degree: Degree {
