@@ -9,7 +9,8 @@ Each has the answer that the program gives today.
 - **Is a first grade a correction of a copy that showed the course in progress?** No, and nor is a new course, a dropped course with no grade, or a newly awarded degree. That copy was true on its day, and the student chose not to wait.
 - **When is a copy sent?** As soon as it's issued. The service mails nothing itself: the mail room follows the list of envelopes. A later hold doesn't call an envelope back.
 - **Who answers an offer, since recipients have no accounts?** The student or the office may accept it. Only the office may record that it was declined, so that a student can't hide a lowered grade.
-- **When is a deadline threatened?** When its line is still waiting and the deadline has passed, is a week away or less, or comes before the day on which the missing grades or degree are expected.
+- **When is a deadline threatened?** When its line is still waiting and the deadline has passed, is a week away or less, or comes before the day on which the missing grades or degree are expected. A deadline that has passed is `overdue`. One that hasn't is `expected_too_late` if that applies, and otherwise `near`.
+- **Is a deadline threatened if it comes before a term's grades are due, but the student has no course in that term yet?** Not until it's a week away, since no grade is missing and no department can be named.
 
 ## Rules that must always hold
 1. My line that waits for final grades stays held while any of my courses in that term lacks one, and my line that waits for a degree stays held until it's awarded.
@@ -33,3 +34,4 @@ Each has the answer that the program gives today.
 - A replacement that's waiting for a hold is an ordinary line. It goes out unless it's canceled, even if its offer has been declined or withdrawn.
 - Replacements and canceled lines count toward a student's yearly limit, but a replacement is never refused by it.
 - A student sees the reasons for their own holds and corrections. A department isn't told who was sent a grade.
+- Ids and numbers are the whole school's, so their gaps show how many orders, recipients, copies and corrections others have had, but not whose or what.

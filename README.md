@@ -70,14 +70,27 @@ An account is a `student`, a `department`, a `clerk` or a `registrar`. The *offi
 
 ## What's proved, and what isn't
 
-These are proved of the Stet code, for the records that it's given. The SQL that reads and writes those records is only tested.
+### Proved
+These are proved of the Stet code, for the records that it's given. No proof sees what a SQL statement reads or writes.
 - No copy is issued while the record has a hold, while a course in the line's term lacks a final grade, or before the line's degree is awarded.
-- Of a student's waiting lines, exactly those that are ready are chosen, each once, in one envelope for each recipient. Every change through src/desk.stet that succeeds runs that release. That it runs after the change's own writes is only tested.
-- The missing grades that a line names are exactly those that it still needs.
-- A transcript has all of the record's courses with their grades, and its awarded degrees, and nothing else. A degree verification has only the degrees.
-- Of the copies that are looked at, exactly those with the old entry get an offer, to their own recipients. Finding all of a student's copies, and which entry a correction changed, are only tested.
-- A line that's looked at is called threatened exactly when NOTES.md says so. Finding those lines is only tested.
+- Of a student's waiting lines, exactly those that are ready are chosen, each once, in one envelope for each recipient. Saving what was chosen isn't proved.
+- Every change through src/desk.stet that succeeds runs that release. No route asks to write a student's courses, degrees or holds, or calls `lines.add`, outside a change or once its release has begun. A line that's inserted in another way is left to the database's check.
+- A line says exactly what it's waiting for: each hold, each grade that it still needs, a first course in its term, or its own degree.
+- A transcript has each of the record's courses once, in order, with its own term, code, title and grade. Then it has each awarded degree once, and nothing else. A degree verification has only the degrees.
+- Of the copies that are looked at, exactly those with the old entry get one offer each, to their own recipients. Finding a student's copies, and which entry a correction changed, are left to the database's checks.
+- A line that's looked at is called `overdue`, `expected_too_late`, `near` or nothing exactly as NOTES.md says, for the warning that's asked for. Finding those lines is only tested.
 
-The database checks, at every commit, that no issued copy is changed or deleted, that no number is used twice, that no line gets a second copy, and that no copy is issued under a hold or ahead of its grades or degree.
+### Checked by the database
+It checks these at every commit, whichever route or program made it. A request that would break one gets a 500, and changes nothing. The tests break each on purpose, except the keys that keep numbers apart.
+- No issued copy is changed or deleted, no number is used twice, and no line gets a second copy.
+- No copy is issued under a hold, or ahead of its grades or degree.
+- No line is left waiting once it's ready. A released line has its copy, and a copy has its line's recipient and document. No line is deleted, or has its recipient, its document or what it waits for changed.
+- A posted grade or an awarded degree is never deleted, and only changes along with a correction that has its old and new entries. "Along with" means that the correction bears the time at which that transaction began. The names, codes and titles that copies quote of students, terms and courses never change.
+- A correction has an offer for every copy with its old entry and for no other, to that copy's recipient. No correction is changed or deleted. An offer is never deleted, is closed only once, and is only called replaced along with a copy that replaces its own.
 
-The rest is tested: who may see and do what, that numbers have no gaps, which recipients are the same, and how offers are closed. The tests compare the server with a plain version on random histories, race requests against each other, crash it and retry, and run the largest student and two servers on a real database.
+### Only tested
+- **Who may see and do what.** Every route is tried by another student, and by another department that teaches the same student. Three scenes are also played with and without a secret, and no reply to an outsider may differ: for a department, who was sent a grade, or another department's grade; for a student, another's grades and recipients. How long a reply takes isn't compared.
+- **The list of deadlines.** Its query is compared with the proved rule, for three students' lines on and beside each day that decides.
+- **The rest:** that a copy is printed from the stored record, that lines which are ready together are saved in one envelope, that numbers have no gaps, which recipients are the same, and when an offer is withdrawn, declined or replaced.
+
+The tests compare the server with a plain version on random histories of two students, with orders, grades, courses that are added and dropped, degrees, holds, corrections, respelled recipients and passing days. They also race requests against each other, crash the server and retry, and run the largest student and two servers on a real database.
