@@ -270,6 +270,7 @@ pub Migrations is db.Schema {
     ),
     db_rules.on_delete("posted_grade_is_kept", "enrollment", "old.grade is null"),
     // A grade is stored by its name, such as b_plus or pass, and printed as B+ or P.
+    // Without the collation, a Turkish database would print an incomplete as İ.
     db_rules.on_update(
       "grade_changes_by_correction",
       "enrollment",
@@ -281,10 +282,10 @@ pub Migrations is db.Schema {
             where correction.student_id = old.student_id and correction.made_at = now()
               and correction.old_entry = jsonb_build_object(
                 'type', 'course', 'course_id', course.id, 'term', term.name, 'code', course.code,
-                'title', course.title, 'grade', upper(left(old.grade, 1))
+                'title', course.title, 'grade', upper(left(old.grade, 1) collate "C")
                   || case split_part(old.grade, '_', 2) when 'plus' then '+' when 'minus' then '-' else '' end)
               and correction.new_entry = correction.old_entry || jsonb_build_object(
-                'grade', upper(left(new.grade, 1))
+                'grade', upper(left(new.grade, 1) collate "C")
                   || case split_part(new.grade, '_', 2) when 'plus' then '+' when 'minus' then '-' else '' end)))
         """,
     ),
