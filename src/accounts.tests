@@ -1,6 +1,6 @@
 import keys { KeyChecks }
 import server/scenarios { anonymous }
-import ./campus { new_person, registrar, with_server }
+import ./campus { new_person, registrar, with_server, with_token }
 
 with scenarios
 with Keys, KeyChecks = campus.test_keys()
@@ -31,5 +31,20 @@ test "a new token ends the last one" {
     expect deputy.client.post("/accounts/99/token", "").status() == 404
     expect registrar().post("/accounts/{deputy.id}/token", "").status() == 201
     expect deputy.client.post("/accounts/99/token", "").status() == 401
+  })
+}
+
+test "whoever had a leaked ADMIN_TOKEN is shut out once it's changed" {
+  with_server(() => {
+    reply = registrar().post("/accounts/1/token", "")
+    Keys.put("ADMIN_TOKEN", "a token that hasn't leaked".bytes)
+    scenarios.start([])
+    expect with_token("registrar", "a token that hasn't leaked").get("/terms").status() == 200
+    expect registrar().get("/terms").status() == 401
+    if reply.status() == 201 {
+      expect with_token("thief", reply.text_at("token")).get("/terms").status() == 401
+    }
+
+    expect reply.status() == 409 and reply.text_at("code") == "token_is_a_setting"
   })
 }
