@@ -1,5 +1,5 @@
 import keys { KeyChecks }
-import server/scenarios { anonymous }
+import server/scenarios { TestClient, anonymous }
 import ./campus { new_person, registrar, with_server, with_token }
 
 with scenarios
@@ -46,5 +46,37 @@ test "whoever had a leaked ADMIN_TOKEN is shut out once it's changed" {
     }
 
     expect reply.status() == 409 and reply.text_at("code") == "token_is_a_setting"
+  })
+}
+
+// The first of these is the first registrar.
+type Holder = first | registrar | clerk | department | student
+type Renewal = by_request(Holder) | by_setting
+
+test "only an account's latest token works, however it was replaced" (renewals: [Renewal; 6]) {
+  set_time_limit(120s)
+  with_server(() => {
+    var latest =
+      [registrar()] + Holder.all[1..].map(role => new_person(role.name, role.name).client)
+    var ended = List<TestClient>()
+    for at, renewal in renewals {
+      (holder, token) = match renewal {
+        :by_request(account) => {
+          reply = latest[0].post("/accounts/{Int(account) + 1}/token", "")
+          if account is :first and reply.status() == 409 { continue }
+          (account, reply.text_at("token"))
+        }
+        :by_setting => {
+          setting = "the setting after change {at}"
+          Keys.put("ADMIN_TOKEN", setting.bytes)
+          scenarios.start([])
+          (Holder.first, setting)
+        }
+      }
+
+      ended.push(replace(edit latest[Int(holder)], with_token(holder.name, token)))
+      for client in latest { expect client.get("/terms").status() == 200 }
+      for client in ended { expect client.get("/terms").status() == 401 }
+    }
   })
 }
