@@ -37,7 +37,7 @@ An account is a `student`, a `department`, a `clerk` or a `registrar`. The *offi
 | Route | Who | Body, or what it gives |
 |-|-|-|
 | `POST /accounts` | registrar | `name`, `role` |
-| `POST /accounts/:id/token` | registrar | A new token, which ends the last |
+| `POST /accounts/:id/token` | registrar | A new token, which ends the last. Not for account 1, whose token is `ADMIN_TOKEN` |
 | `POST /terms` | registrar | `name`, `grades_due_on` |
 | `GET /terms` | any account | |
 | `POST /courses` | registrar | `term_id`, `department_id`, `code`, `title` |

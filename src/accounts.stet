@@ -1,5 +1,6 @@
 // The registrar adds accounts, and hands out their tokens. A department has one account, which
 // bears its name.
+import error
 import json { Json }
 import server/auth
 import server/db { Tx }
@@ -26,6 +27,13 @@ fn add_account(registrar: Registrar, edit tx: Tx, new: NewAccount) -> Created<Ro
 
 // The account's last token stops working.
 fn replace_token(registrar: Registrar, edit tx: Tx, id: Int) -> http.Response {
+  if id == access.admin_id {
+    fail error.conflict(
+      "That account's token only changes with the setting ADMIN_TOKEN.",
+      code: "token_is_a_setting",
+    )
+  }
+
   token = auth.new_token()
   tx.must_change("update {registrar.accounts()} set token_hash = {token.hash} where id = {id}")
   http.json_with_token(201, "token", token)

@@ -37,15 +37,11 @@ test "a new token ends the last one" {
 test "whoever had a leaked ADMIN_TOKEN is shut out once it's changed" {
   with_server(() => {
     reply = registrar().post("/accounts/1/token", "")
+    expect reply.status() == 409 and reply.text_at("code") == "token_is_a_setting"
     Keys.put("ADMIN_TOKEN", "a token that hasn't leaked".bytes)
     scenarios.start([])
     expect with_token("registrar", "a token that hasn't leaked").get("/terms").status() == 200
     expect registrar().get("/terms").status() == 401
-    if reply.status() == 201 {
-      expect with_token("thief", reply.text_at("token")).get("/terms").status() == 401
-    }
-
-    expect reply.status() == 409 and reply.text_at("code") == "token_is_a_setting"
   })
 }
 

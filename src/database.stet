@@ -352,5 +352,12 @@ pub Migrations is db.Schema {
             and document = new.document and issued_at = now() and new.copy_number = any(replaces))
         """,
     ),
+
+    // The first registrar's token is a setting, and a stored one would outlast a change to that.
+    db.step("end_stored_admin_token", "update account set token_hash = null where id = 1"),
+    db.step(
+      "keep_admin_token_unstored",
+      "alter table account add constraint admin_token_is_unstored check (id <> 1 or token_hash is null)",
+    ),
   ]
 }

@@ -21,7 +21,7 @@ fn refusal_of_all(statements: [Sql]) -> Text {
     db.transaction(
       tx => for statement in statements { tx.execute(db.unchecked(statement)) }
     ) catch e {
-      return if e.cause is :duplicate(key) { key } else { "{e}" }
+      return if e.cause is :duplicate(name) | :constraint(name) { name } else { "{e}" }
     }
   }
 
@@ -293,5 +293,18 @@ test "the later rules are added to a database whose lines wait for each thing" {
     expect refusal("delete from hold").contains("ready_line_goes_out")
     expect campus.registrar().delete("/students/3/holds/1").status() == 204
     expect mail() == ["Duke: 1"]
+  })
+}
+
+test "a token that was stored for the first registrar is ended, and no other can be" {
+  earlier = Migrations.steps[..41]  // The last of these is replaced_offer_has_copy.
+  inserts: List<Sql> = [
+    "update account set token_hash = 'first'",
+    "insert into account (name, role, token_hash) values ('Deputy', 'registrar', 'second')",
+  ]
+  test_db.run(main.main, earlier, inserts: inserts, () => {
+    expect test_db.rows("select name from account where token_hash is not null") == [["Deputy"]]
+    expect refusal("update account set token_hash = 'third' where id = 1")
+      .contains("admin_token_is_unstored")
   })
 }
