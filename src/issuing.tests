@@ -79,3 +79,17 @@ test "a student sees only their own envelopes and copies" {
     expect school.math.client.get("/copies/1").status() == 403
   })
 }
+
+// An address that's pasted from a web page often has a no-break space.
+test "a recipient is the same whichever kind of space it's typed with" {
+  with_campus(school => {
+    ann = school.ann
+    _ = grade(school.math.client, ann, school.algebra, "C")
+    _ = order(ann, [line("Yale Law", now), line("Yale\u{a0}Law", now, "degree_verification")])
+    expect mail() == ["Yale Law: 1 2"]
+
+    corrected = campus.correct_grade(school.math.client, ann, school.algebra, "B")
+    _ = order(ann, [line("Yale Law", now, address: "1\u{3000}Main \u{202f}St")])
+    expect campus.offers_of(corrected) == ["Yale Law 1 replaced"]
+  })
+}
