@@ -359,5 +359,24 @@ pub Migrations is db.Schema {
       "keep_admin_token_unstored",
       "alter table account add constraint admin_token_is_unstored check (id <> 1 or token_hash is null)",
     ),
+
+    // Keys count every kind of space as one. Where stored recipients would then share a key, it
+    // goes to the one that has it already, or else to the first. The rest keep their lines and
+    // offers.
+    db_rules.drop("recipient_never_changes"),
+    db.step(
+      "respace_recipient_keys",
+      """
+        update recipient set key = chosen.new_key
+        from (
+          select min(id) as id, new_key
+          from recipient, regexp_replace(
+            key, '[ \\u000b\\u0085\\u00a0\\u1680\\u2000-\\u200a\\u2028\\u2029\\u202f\\u205f\\u3000]+', ' ', 'g'
+          ) as new_key
+          group by student_id, new_key having bool_and(key <> new_key)) chosen
+        where recipient.id = chosen.id
+        """,
+    ),
+    db_rules.on_update("recipient_is_final", "recipient", "false"),
   ]
 }

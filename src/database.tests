@@ -50,7 +50,7 @@ test "the database refuses to change what has gone out" {
     expect refusal("update issued_copy set contents = '[]'").contains("copy_never_changes")
     expect refusal("delete from issued_copy").contains("copy_is_kept")
     expect refusal("update envelope set sent_at = now()").contains("envelope_never_changes")
-    expect refusal("update recipient set name = 'Duke'").contains("recipient_never_changes")
+    expect refusal("update recipient set name = 'Duke'").contains("recipient_is_final")
     expect refusal("update line set status = 'waiting'").contains("line_is_settled_once")
     expect school.ann.client.get("/copies/1").body == before and mail() == ["Yale: 1"]
   })
@@ -306,5 +306,30 @@ test "a token that was stored for the first registrar is ended, and no other can
     expect test_db.rows("select name from account where token_hash is not null") == [["Deputy"]]
     expect refusal("update account set token_hash = 'third' where id = 1")
       .contains("admin_token_is_unstored")
+  })
+}
+
+test "a recipient that was stored with any kind of space is still found" {
+  earlier = Migrations.steps[..43]  // The last of these is keep_admin_token_unstored.
+  var spaces = ""
+  for code in 0..0x10000 {
+    if Char.of(u32(code)) is some(c) and c.is_space() { spaces.push_char(c) }
+  }
+
+  // These are Ann's recipients 1 to 5. Their keys are as they were made, by ASCII's spaces alone.
+  names: List<Text> = ["a{spaces}b", "c\u{a0}d", "c d", "e\u{a0}f", "e\u{3000}f"]
+  var inserts: List<Sql> = ["insert into account (name, role) values ('Ann', 'student')"]
+  for name in names {
+    key = "{name.words().list().join(" ")}\n1 main st"
+    inserts.push(
+      "insert into recipient (student_id, name, address, key) values (2, {name}, '1 Main St', {key})"
+    )
+  }
+
+  test_db.run(main.main, earlier, inserts: inserts, () => {
+    token = campus.registrar().post("/accounts/2/token", "").text_at("token")
+    ann = campus.Person { id: 2, client: campus.with_token("Ann", token) }
+    placed = order(ann, names.map(name => line(name, now)))
+    expect List.filled_by(5, at => placed.int_at("lines.{at}.recipient.id")) == [1, 3, 3, 4, 4]
   })
 }

@@ -10,9 +10,10 @@ import ./fields { LongText, Name }
 pub data Recipient is Json, Row { id: Int, name: Text, address: Text }
 pub data NewRecipient is Json { name: Name, address: LongText }
 
-fn without_case_or_spacing(text: Str) -> Text { unicode.name_key(text).words().list().join(" ") }
+fn without_case_or_spacing(text: Str) -> Text { unicode.words(unicode.name_key(text)).join(" ") }
 
-// Two spellings are one recipient if they have the same key.
+// Two spellings are one recipient if they have the same key. Keys are stored, so a change to this
+// needs a migration.
 fn NewRecipient.key(self) -> Text {
   "{without_case_or_spacing(@name)}\n{without_case_or_spacing(@address)}"
 }
