@@ -15,11 +15,11 @@ MAX_COURSES, MAX_LINES_IN_ORDER, MAX_LINES = 300, 50, 300
 slowest = {}
 
 
-def call(method, path, body=None, token=ADMIN, port=PORTS[0]):
+def call(method, path, body=None, token=ADMIN, port=PORTS[0], escaped=False):
     request = urllib.request.Request(
         f"http://127.0.0.1:{port}{path}",
         method=method,
-        data=None if body is None else json.dumps(body, ensure_ascii=False).encode(),
+        data=None if body is None else json.dumps(body, ensure_ascii=escaped).encode(),
         headers={"authorization": f"Bearer {token}", "content-type": "application/json"},
     )
     began = time.monotonic()
@@ -95,7 +95,7 @@ def largest_student():
 
     lines = [line(longest(i, 200), longest(i, 500), term) for i in range(MAX_LINES)]
     for at in range(0, MAX_LINES, MAX_LINES_IN_ORDER):
-        call("POST", "/orders", {"lines": lines[at : at + MAX_LINES_IN_ORDER]}, token)
+        call("POST", "/orders", {"lines": lines[at : at + MAX_LINES_IN_ORDER]}, token, escaped=at == 0)
     threatened = every("/deadlines")
     assert [len(item["line"]["waiting_for"]) for item in threatened] == [MAX_COURSES] * MAX_LINES
 
