@@ -115,3 +115,29 @@ test "a deadline is any date that the database can hold" {
       == "0001-01-01"
   })
 }
+
+// The most that JSON can spend on one character: `\u` and four digits for each half of it.
+fn escaped(c: Char) -> Text {
+  beyond = Int(c) - 0x10000
+  halves: List<Int> = if beyond < 0 {
+    [Int(c)]
+  } else {
+    [0xd800 + beyond / 0x400, 0xdc00 + beyond % 0x400]
+  }
+
+  halves.map(half => "\\u{half.hex(4)}").join("")
+}
+
+test "an order within the limits is taken, whatever its characters and however they're written" {
+  set_time_limit(120s)
+  (c, is_escaped) = (each('a', 'é', '吉', '𠮷'), each(false, true))
+  written = if is_escaped { escaped(c) } else { "{c}" }
+  with_campus(school => {
+    longest = line("?", after_degree(school.degree), "degree_verification", "2027-06-01", "!")
+      .replace("?", written.repeat(200))
+      .replace("!", written.repeat(500))
+    placed = order(school.ann, List.filled(50, longest))
+    expect placed.status() == 201
+    expect placed.text_at("lines.49.recipient.address") == "{c}".repeat(500)
+  })
+}
