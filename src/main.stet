@@ -68,8 +68,8 @@ pub fn main() {
     fail config.invalid("ADMIN_TOKEN", "it's under 16 bytes, so it could be guessed")
   }
 
-  // The largest order takes about 150 KB.
-  http_config = http.Config { max_body: 256 << 10 }
+  // The largest order takes about 430 KB, if its client escapes every character.
+  http_config = http.Config { max_body: 512 << 10 }
 
   // Check the settings first, since a migration can't be undone.
   http_config.validate(host)
