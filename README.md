@@ -60,7 +60,7 @@ An account is a `student`, a `department`, a `clerk` or a `registrar`. The *offi
 | `GET /replacements` | student, office | Recipients who have open offers |
 | `POST /replacements/:recipient_id/accept` | student, office | The order for the replacements |
 | `POST /replacements/:recipient_id/decline` | office | |
-| `GET /healthz` | anyone | |
+| `GET /healthz` | anyone | Whether the server is up. It doesn't ask the database |
 
 - A `document` is a `transcript`, or a `degree_verification`, which lists only the awarded degrees. `send` is `{"when": "now"}`, `{"when": "after_grades", "term_id": 1}` or `{"when": "after_degree", "degree_id": 1}`. A `deadline` is optional.
 - A list has up to 100 `items`, or `limit`. Pass its `next` as `after` until there's none, since a page of deadlines can be short or empty. The lists of orders, envelopes, corrections and replacements take a `student_id`.
@@ -71,7 +71,7 @@ An account is a `student`, a `department`, a `clerk` or a `registrar`. The *offi
 ## What's proved, and what isn't
 
 ### Proved
-These are proved of the Stet code, for the records that it's given. No proof sees what a SQL statement reads or writes.
+These are proved of the Stet code, for the records that it's given. No proof sees what a SQL statement reads or writes, how a stored line is handed to these rules, or how their answers are put in a reply.
 - No copy is issued while the record has a hold, while a course in the line's term lacks a final grade, or before the line's degree is awarded.
 - Of a student's waiting lines, exactly those that are ready are chosen, each once, in one envelope for each recipient. Saving what was chosen isn't proved.
 - Every change through src/desk.stet that succeeds runs that release. No route asks to write a student's courses, degrees or holds, or calls `lines.add`, outside a change or once its release has begun. A line that's inserted in another way is left to the database's check.
@@ -83,13 +83,14 @@ These are proved of the Stet code, for the records that it's given. No proof see
 ### Checked by the database
 It checks these at every commit, whichever route or program made it. A request that would break one gets a 500, and changes nothing. The tests break each on purpose, except the keys that keep numbers apart.
 - No issued copy is changed or deleted, no number is used twice, and no line gets a second copy.
-- No copy is issued under a hold, or ahead of its grades or degree.
+- No copy is issued under a hold, or ahead of its grades or degree. It's left to the code to hold a line for a term in which the student has no course.
 - No line is left waiting once it's ready. A released line has its copy, and a copy has its line's recipient and document. No line is deleted, or has its recipient, its document or what it waits for changed.
 - A posted grade or an awarded degree is never deleted, and only changes along with a correction that has its old and new entries. "Along with" means that the correction bears the time at which that transaction began. The names, codes and titles that copies quote of students, terms and courses never change.
 - A correction has an offer for every copy with its old entry and for no other, to that copy's recipient. No correction is changed or deleted. An offer is never deleted, is closed only once, and is only called replaced along with a copy that replaces its own.
 
 ### Only tested
 - **Who may see and do what.** Every route is tried by another student, and by another department that teaches the same student. Three scenes are also played with and without a secret, and no reply to an outsider may differ: for a department, who was sent a grade, or another department's grade; for a student, another's grades and recipients. How long a reply takes isn't compared.
+- **Tokens.** Only an account's latest one works, whether it was replaced by a request or by changing `ADMIN_TOKEN`.
 - **The list of deadlines.** Its query is compared with the proved rule, for three students' lines on and beside each day that decides.
 - **The rest:** that a copy is printed from the stored record, that lines which are ready together are saved in one envelope, that numbers have no gaps, which recipients are the same, and when an offer is withdrawn, declined or replaced.
 

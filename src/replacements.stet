@@ -32,7 +32,7 @@ data Needed is Json {
 
 Needed is Row { keyed_by = ["recipient_id"] }
 
-// `to_order` leaves out a document that already has a line which only a hold is keeping back.
+// `to_order` leaves out a document that already has a line to go now, which a hold is keeping back.
 fn needed(reader: Reader) -> sql.Rows<Needed> {
   """
     select recipient.id as recipient_id, recipient.name as recipient_name,
