@@ -3,6 +3,9 @@
 ## Open questions about the spec
 Each has the answer that the program gives today.
 
+- **If a replacement goes out while a grade or a degree is taken back, is its recipient told when one is posted again?** No, and it's no longer on the registrar's list. So a student whose A is removed can accept at once, and the recipient never sees the F that follows. And if a degree is revoked by mistake and awarded again, the recipient's last copy still has none. Instead, accepting could also order a copy that waits for the new grade or award.
+- **Does declining cover a correction that the clerk hasn't seen?** Yes. It closes all of the recipient's open offers, even one that was made since the list was read, and can't be undone. Instead, the request could name the corrections that it declines.
+- **How often may a student accept a replacement and cancel it?** Without limit while they have a hold, and each time stores another order, even past the yearly limit. They can also cancel one that the office accepted, though its offer stays open. Instead, only the office could cancel a replacement.
 - **Is "any course in that term" the student's own, or the whole school's?** The student's own. A classmate's missing grade holds nobody else up.
 - **What if the student has no course in that term?** No course lacks a grade, but the recipient would get none of the grades that they're waiting for. So the line waits, and says why.
 - **Is an incomplete (I) a final grade?** No. It's printed, but the line goes on waiting. Changing it is a correction.
@@ -10,7 +13,9 @@ Each has the answer that the program gives today.
 - **When is a copy sent?** As soon as it's issued. The service mails nothing itself: the mail room follows the list of envelopes. A later hold doesn't call an envelope back.
 - **Who answers an offer, since recipients have no accounts?** The student or the office may accept it. Only the office may record that it was declined, so that a student can't hide a lowered grade.
 - **When is a deadline threatened?** When its line is still waiting and the deadline has passed, is a week away or less, or comes before the day on which the missing grades or degree are expected. A deadline that has passed is `overdue`. One that hasn't is `expected_too_late` if that applies, and otherwise `near`.
-- **Is a deadline threatened if it comes before a term's grades are due, but the student has no course in that term yet?** Not until it's a week away, since no grade is missing and no department can be named.
+- **Is a deadline threatened if it comes before a term's grades are due, but the student has no course in that term yet?** Not until it's a week away, since no grade is missing and no department can be named. Instead, it could be `expected_too_late` from the start.
+- **Is a deadline threatened once a missing grade or degree is past its own day?** Not until the deadline is a week away, however late the grade is. Instead, it could be listed from that day.
+- **Can a student with no degree order a degree verification to go now?** Yes, and it goes out with no entries.
 
 ## Rules that must always hold
 1. My line that waits for final grades stays held while any of my courses in that term lacks one, and my line that waits for a degree stays held until it's awarded.
@@ -24,7 +29,7 @@ Each has the answer that the program gives today.
 ## Other rules
 - A course with a posted grade can't be dropped until a correction has removed the grade.
 - Days begin and end in UTC. A degree can't be awarded on a future day.
-- Two lines have the same recipient if the same student gave the same name and address, apart from case and spacing. The first spelling is kept.
+- Two lines have the same recipient if the same student gave the same name and address, apart from case and spacing. Any run of spaces or line breaks, of any kind, counts as one space, but not as none. The first spelling is kept.
 - A deadline that has already passed is accepted.
 - Only lines that become ready in the same request share an envelope, even from different orders. A ready line never waits for another, and two lines for the same document get two copies.
 - An open offer is closed by any later copy of the same document to that recipient, which lists the copies that it replaces.
@@ -33,5 +38,5 @@ Each has the answer that the program gives today.
 - Accepting orders one copy of each outdated document, to go now, with the record as it then is. That's so even if the first copy had waited for grades or a degree that has since been taken back, since the recipient has to learn that.
 - A replacement that's waiting for a hold is an ordinary line. It goes out unless it's canceled, even if its offer has been declined or withdrawn.
 - Replacements and canceled lines count toward a student's yearly limit, but a replacement is never refused by it.
-- A student sees the reasons for their own holds and corrections. A department isn't told who was sent a grade.
+- A student sees the reasons for their own holds and corrections. A department isn't told who was sent a grade, though one that releases copies takes a few milliseconds longer to post.
 - Ids and numbers are the whole school's, so their gaps show how many orders, recipients, copies and corrections others have had, but not whose or what.
