@@ -141,6 +141,11 @@ pub fn offers_of(corrected: Reply) -> List<Text> {
     .map(offer => "{offer.recipient_name} {offer.copy_number} {offer.status}")
 }
 
+pub fn decline_offers(clerk: TestClient, recipient_id: Int, offers_made: Int) -> Reply {
+  body = json.object().put("offers_made", offers_made).finish()
+  clerk.post("/replacements/{recipient_id}/decline", body)
+}
+
 // Ann takes two courses in the spring, one from each department, and is working toward a degree.
 pub data Campus {
   ann: Person,

@@ -1,8 +1,8 @@
 import keys { KeyChecks }
 import server/scenarios
 import ./campus {
-  Campus, correct_grade, grade, lift_hold, line, mail, new_person, now, offers_of, order,
-  place_hold, registrar, with_campus,
+  Campus, correct_grade, decline_offers, grade, lift_hold, line, mail, new_person, now, offers_of,
+  order, place_hold, registrar, with_campus,
 }
 
 with scenarios
@@ -74,5 +74,32 @@ test "only the office declines, and another student sees nothing" {
     expect school.clerk.client.post("/replacements/1/decline", "").status() == 204
     expect school.clerk.client.post("/replacements/1/decline", "").status() == 409
     expect offers_of(corrected) == ["Yale 1 declined", "Yale 2 declined", "Duke 4 open"]
+  })
+}
+
+test "declining closes nothing if an offer was made after the list was read" {
+  with_campus(school => {
+    (ann, clerk) = (school.ann, school.clerk.client)
+    _ = grade(registrar(), ann, school.algebra, "B")
+    _ = grade(registrar(), ann, school.rome, "A")
+    _ = order(ann, [line("Yale", now)])
+    _ = correct_grade(registrar(), ann, school.algebra, "B+")
+    expect clerk.get("/replacements").json_at("items.0.corrections") == "[1]"
+    lowered = correct_grade(registrar(), ann, school.rome, "F")
+
+    refused = decline_offers(clerk, 1, offers_made: 1)
+    expect offers_of(lowered) == ["Yale 1 open"]
+    expect refused.status() == 409 and refused.text_at("code") == "offers_changed"
+    expect clerk.post("/replacements/1/decline", "").status() == 400
+    listed = clerk.get("/replacements")
+    expect listed.json_at("items.0.outdated_copies") == "[1]"
+    expect listed.json_at("items.0.corrections") == "[1,2]"
+    expect listed.int_at("items.0.offers_made") == 2
+
+    expect decline_offers(clerk, 1, offers_made: 2).status() == 204
+    for offers_made in [1, 2] {
+      again = decline_offers(clerk, 1, offers_made)
+      expect again.status() == 409 and again.text_at("code") == "no_offer"
+    }
   })
 }
