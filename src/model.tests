@@ -58,6 +58,9 @@ data Issued {
 // How many have gone out.
 data Totals { envelopes: Int = 0, copies: Int = 0 }
 
+// A row of the list of replacements, as it was when a clerk read it.
+data Reading { recipient_id: Int, to: Recipient, offers_made: Int }
+
 // One student's record, lines and copies.
 data Model {
   name: Text,
@@ -71,6 +74,8 @@ data Model {
   waiting: List<Waiting> = [],
   issued: List<Issued> = [],
   spellings: Map<Recipient, Text> = Map(),  // The first of each name.
+  offers_made: Map<Recipient, Int> = Map(),
+  unanswered: Reading? = none,
 }
 
 fn Letter.printed(self) -> Text { @name.upper_ascii() }
@@ -143,10 +148,15 @@ fn Model.correct(edit self, old_entry: Entry) -> List<Text> {
   for at in 0..@issued.size {
     if not @issued[at].entries.has(old_entry) { continue }
     @issued[at].stale.push(old_entry)
+    @offers_made.increment(@issued[at].to)
     offered.push("{@name_of(@issued[at].to)} {@issued[at].number}")
   }
 
   offered
+}
+
+fn Model.outdated(self, to: Recipient) -> List<Issued> {
+  @issued.filter(sent => sent.to == to and not sent.stale.is_empty())
 }
 
 fn Model.forget_what_is_true_again(edit self) {
@@ -298,56 +308,83 @@ fn needed(model: Model) -> List<Needing> {
   json.decode<Needed>(model.student.client.get("/replacements").body).items
 }
 
-fn answer(edit model: Model, needing: Needing, accepts: Bool) {
+fn read_a_row(model: Model, edit rng: random.Rng) -> Reading? {
+  needing = try rng.choice(needed(model))
   to = (model.issued.first_where(sent => sent.number == needing.outdated_copies[0])
     else panic("not this student's copy")).to
   expect needing.recipient_name == model.name_of(to)
-  path = "/replacements/{needing.recipient_id}"
-  if not accepts {
-    expect registrar().post("{path}/decline", "").status() == 204
+  Reading { recipient_id: needing.recipient_id, to, offers_made: model.offers_made[to] }
+}
+
+fn decline(edit model: Model, row: Reading) {
+  reply = campus.decline_offers(registrar(), row.recipient_id, row.offers_made)
+  if model.outdated(row.to).is_empty() {
+    expect reply.status() == 409 and reply.text_at("code") == "no_offer"
+  } else if row.offers_made != model.offers_made[row.to] {
+    expect reply.status() == 409 and reply.text_at("code") == "offers_changed"
+  } else {
+    expect reply.status() == 204
     for edit sent in model.issued {
-      if sent.to == to { sent.stale.clear() }
+      if sent.to == row.to { sent.stale.clear() }
     }
-
-    return
   }
+}
 
+fn accept(edit model: Model, row: Reading) {
   wanted = [false, true]
-    .filter(
-      kind => model.issued.any(
-        sent => sent.to == to and sent.is_transcript == kind and not sent.stale.is_empty()
-      )
-    )
-    .map(is_transcript => Wanted { to, is_transcript, wait: :nothing })
+    .filter(kind => model.outdated(row.to).any(sent => sent.is_transcript == kind))
+    .map(is_transcript => Wanted { to: row.to, is_transcript, wait: :nothing })
     .filter(line => not model.waiting.any(other => other.wanted == line))
-  placed = registrar().post("{path}/accept", "")
+  placed = registrar().post("/replacements/{row.recipient_id}/accept", "")
   expect placed.status() == if wanted.is_empty() { 409 } else { 201 }
   for at, line in wanted { model.add_line(placed, at, line, deadline: none) }
 }
 
-fn take_a_step(edit model: Model, edit rng: random.Rng, school: Campus, edit today: Day) {
-  match rng.below(17) {
-    0..=2 => order(edit model, edit rng, school, today)
-    3..=7 => {
+// Each column says how often a kind of history takes the step.
+table Step | usual: Int | around_offers: Int {
+  order    | 3          | 3
+  grade    | 5          | 8
+  degree   | 1          | 3
+  hold     | 1          | 1
+  lift     | 2          | 3
+  cancel   | 1          | 1
+  enroll   | 2          | 1
+  wait     | 1          | 0
+  look     | 1          | 2
+  answer   | 1          | 5
+}
+
+fn take_a_step(
+  edit model: Model,
+  step: Step,
+  edit rng: random.Rng,
+  school: Campus,
+  edit today: Day,
+) {
+  match step {
+    :order => order(edit model, edit rng, school, today)
+    :grade => {
       grades: List<Letter?> = [:a, :a, :b, :b, :i, none]
       set_grade(edit model, school, Course.all[rng.below(3)], grades[rng.below(6)])
     }
-    8 => change_degree(edit model)
-    9 => model.holds.push(campus.place_hold(school.clerk, model.student))
-    10 | 11 => if model.holds.pop() is some(id) {
+    :degree => change_degree(edit model)
+    :hold => model.holds.push(campus.place_hold(school.clerk, model.student))
+    :lift => if model.holds.pop() is some(id) {
       _ = campus.lift_hold(school.clerk, model.student, id)
     }
-    12 => if model.waiting.pop() is some(line) {
+    :cancel => if model.waiting.pop() is some(line) {
       expect model.student.client.delete(line.path).status() == 204
     }
-    13 | 14 => enroll_or_drop(edit model, Course.all[rng.below(3)])
-    15 => {
+    :enroll => enroll_or_drop(edit model, Course.all[rng.below(3)])
+    :wait => {
       days = [1, 1, 7, 40][rng.below(4)]
       scenarios.move_clock(scenarios.day * days)
       today += days
     }
-    else => if rng.choice(needed(model)) is some(needing) {
-      answer(edit model, needing, accepts: rng.below(3) > 0)
+    :look => model.unanswered = read_a_row(model, edit rng)
+    :answer => {
+      row = model.unanswered.take() else read_a_row(model, edit rng) else return
+      if rng.below(3) > 0 { accept(edit model, row) } else { decline(edit model, row) }
     }
   }
 }
@@ -387,9 +424,10 @@ fn expect_copy(model: Model, sent: Issued, body: Str) {
   })
 }
 
-// Two students take the same courses, and write to the same recipients.
-test "the server agrees with a plain version" (seed: u64) {
-  set_time_limit(5m)
+// Two students take the same courses, and write to the same recipients. The first `active` of them
+// take the steps.
+fn compare_on_a_history(seed: u64, active: Int, how_often: fn(Step) -> Int) {
+  steps = Step.all.flat_map(step => List.filled(how_often(step), step))
   with_campus(school => {
     expect campus.new_term("Autumn 2027", date_of(autumn_due)) == autumn_id
     logic = campus.new_course(autumn_id, school.math, "LOGIC")
@@ -406,8 +444,8 @@ test "the server agrees with a plain version" (seed: u64) {
 
     var totals = Totals {}, rng = random.new(seed), bodies = List<Text>(), today = 0
     for _ in 0..100 {
-      edit model = models[rng.below(2)]
-      take_a_step(edit model, edit rng, school, edit today)
+      edit model = models[rng.below(active)]
+      take_a_step(edit model, steps[rng.below(steps.size)], edit rng, school, edit today)
       model.forget_what_is_true_again()
       mail = campus.mail(since: totals.envelopes)
       expect mail == model.send_what_is_ready(edit totals)
@@ -429,4 +467,14 @@ test "the server agrees with a plain version" (seed: u64) {
       }
     }
   })
+}
+
+test "the server agrees with a plain version" (seed: u64) {
+  set_time_limit(5m)
+  compare_on_a_history(seed, active: 2, step => step.usual)
+}
+
+test "the server agrees with a plain version when corrections and answers pile up" (seed: u64) {
+  set_time_limit(5m)
+  compare_on_a_history(seed, active: 1, step => step.around_offers)
 }
