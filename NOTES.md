@@ -4,7 +4,6 @@
 Each has the answer that the program gives today.
 
 - **If a replacement goes out while a grade or a degree is taken back, is its recipient told when one is posted again?** No, and it's no longer on the registrar's list. So a student whose A is removed can accept at once, and the recipient never sees the F that follows. And if a degree is revoked by mistake and awarded again, the recipient's last copy still has none. Instead, accepting could also order a copy that waits for the new grade or award.
-- **Does declining cover a correction that the clerk hasn't seen?** Yes. It closes all of the recipient's open offers, even one that was made since the list was read, and can't be undone. Instead, the request could name the corrections that it declines.
 - **How often may a student accept a replacement and cancel it?** Without limit while they have a hold, and each time stores another order, even past the yearly limit. They can also cancel one that the office accepted, though its offer stays open. Instead, only the office could cancel a replacement.
 - **Is "any course in that term" the student's own, or the whole school's?** The student's own. A classmate's missing grade holds nobody else up.
 - **What if the student has no course in that term?** No course lacks a grade, but the recipient would get none of the grades that they're waiting for. So the line waits, and says why.
@@ -25,6 +24,7 @@ Each has the answer that the program gives today.
 5. A correction offers replacements to exactly those recipients whose copies contained the old entry.
 6. No other student sees my record or orders it, and a department sees and grades only its own courses.
 7. A threatened deadline is on the registrar's list, with the department whose grade is missing.
+8. Declining never closes an offer that was made after the list was read.
 
 ## Other rules
 - A course with a posted grade can't be dropped until a correction has removed the grade.

@@ -378,5 +378,9 @@ pub Migrations is db.Schema {
         """,
     ),
     db_rules.on_update("recipient_is_final", "recipient", "false"),
+    db.step(
+      "index_offers_by_recipient",
+      "create index concurrently if not exists offer_by_recipient on offer (recipient_id)",
+    ),
   ]
 }

@@ -149,3 +149,23 @@ test "when two corrections race, the later one corrects what the earlier one lef
     expect ann.client.get("/students/{ann.id}").text_at("courses.0.grade") == letters[1 - first]
   })
 }
+
+test "a decline that races a correction never closes its offer" {
+  with_campus(school => {
+    ann = school.ann
+    for course in [school.algebra, school.rome] { _ = grade(registrar(), ann, course, "A") }
+    _ = order(ann, [line("Yale", now)])
+    seen = correct_grade(school.math.client, ann, school.algebra, "A+")
+    replies = simulate(only: [], () => tasks.map_index(2, i => {
+      if i == 0 {
+        campus.decline_offers(school.clerk.client, 1, offers_made: 1)
+      } else {
+        correct_grade(school.history.client, ann, school.rome, "F")
+      }
+    }))
+
+    expect offers_of(replies[1]) == ["Yale 1 open"]
+    expect (replies[0].status() == 204 and offers_of(seen) == ["Yale 1 declined"])
+      or (replies[0].status() == 409 and offers_of(seen) == ["Yale 1 open"])
+  })
+}

@@ -58,9 +58,6 @@ data Issued {
 // How many have gone out.
 data Totals { envelopes: Int = 0, copies: Int = 0 }
 
-// A row of the list of replacements, as it was when a clerk read it.
-data Reading { recipient_id: Int, to: Recipient, offers_made: Int }
-
 // One student's record, lines and copies.
 data Model {
   name: Text,
@@ -75,7 +72,7 @@ data Model {
   issued: List<Issued> = [],
   spellings: Map<Recipient, Text> = Map(),  // The first of each name.
   offers_made: Map<Recipient, Int> = Map(),
-  unanswered: Reading? = none,
+  unanswered: Needing? = none,  // A row of the list, as it was when a clerk read it.
 }
 
 fn Letter.printed(self) -> Text { @name.upper_ascii() }
@@ -301,39 +298,44 @@ fn change_degree(edit model: Model) {
   expect_offers(corrected, model.correct(("degree", title)))
 }
 
-data Needing { recipient_id: Int, recipient_name: Text, outdated_copies: List<Int> }
+data Needing {
+  recipient_id: Int,
+  recipient_name: Text,
+  outdated_copies: List<Int>,
+  offers_made: Int,
+}
+
 data Needed is json.Json { items: List<Needing> }
 
 fn needed(model: Model) -> List<Needing> {
   json.decode<Needed>(model.student.client.get("/replacements").body).items
 }
 
-fn read_a_row(model: Model, edit rng: random.Rng) -> Reading? {
-  needing = try rng.choice(needed(model))
-  to = (model.issued.first_where(sent => sent.number == needing.outdated_copies[0])
+fn Model.recipient(self, needing: Needing) -> Recipient {
+  (@issued.first_where(sent => sent.number == needing.outdated_copies[0])
     else panic("not this student's copy")).to
-  expect needing.recipient_name == model.name_of(to)
-  Reading { recipient_id: needing.recipient_id, to, offers_made: model.offers_made[to] }
 }
 
-fn decline(edit model: Model, row: Reading) {
+fn decline(edit model: Model, row: Needing) {
+  to = model.recipient(row)
   reply = campus.decline_offers(registrar(), row.recipient_id, row.offers_made)
-  if model.outdated(row.to).is_empty() {
+  if model.outdated(to).is_empty() {
     expect reply.status() == 409 and reply.text_at("code") == "no_offer"
-  } else if row.offers_made != model.offers_made[row.to] {
+  } else if row.offers_made != model.offers_made[to] {
     expect reply.status() == 409 and reply.text_at("code") == "offers_changed"
   } else {
     expect reply.status() == 204
     for edit sent in model.issued {
-      if sent.to == row.to { sent.stale.clear() }
+      if sent.to == to { sent.stale.clear() }
     }
   }
 }
 
-fn accept(edit model: Model, row: Reading) {
+fn accept(edit model: Model, row: Needing) {
+  to = model.recipient(row)
   wanted = [false, true]
-    .filter(kind => model.outdated(row.to).any(sent => sent.is_transcript == kind))
-    .map(is_transcript => Wanted { to: row.to, is_transcript, wait: :nothing })
+    .filter(kind => model.outdated(to).any(sent => sent.is_transcript == kind))
+    .map(is_transcript => Wanted { to, is_transcript, wait: :nothing })
     .filter(line => not model.waiting.any(other => other.wanted == line))
   placed = registrar().post("/replacements/{row.recipient_id}/accept", "")
   expect placed.status() == if wanted.is_empty() { 409 } else { 201 }
@@ -381,9 +383,9 @@ fn take_a_step(
       scenarios.move_clock(scenarios.day * days)
       today += days
     }
-    :look => model.unanswered = read_a_row(model, edit rng)
+    :look => model.unanswered = rng.choice(needed(model))
     :answer => {
-      row = model.unanswered.take() else read_a_row(model, edit rng) else return
+      row = model.unanswered.take() else rng.choice(needed(model)) else return
       if rng.below(3) > 0 { accept(edit model, row) } else { decline(edit model, row) }
     }
   }
@@ -392,8 +394,13 @@ fn take_a_step(
 // ## What the server shows
 
 fn expect_outdated(model: Model) {
-  expect needed(model).flat_map(needing => needing.outdated_copies).sorted()
+  rows = needed(model)
+  expect rows.flat_map(row => row.outdated_copies).sorted()
     == model.issued.filter(sent => not sent.stale.is_empty()).map(sent => sent.number)
+  for row in rows {
+    to = model.recipient(row)
+    expect row.recipient_name == model.name_of(to) and row.offers_made == model.offers_made[to]
+  }
 }
 
 data Blame { department: Text? = none }

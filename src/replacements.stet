@@ -6,7 +6,7 @@ import sql { Row }
 import server/db { Page, Tx }
 import server/http { Created }
 import server/verbs { Verbs }
-import ./access { Office, Reader }
+import ./access { Lock, Office, Reader }
 import ./desk
 import ./fields { ByStudent, Paging }
 import ./lines { Wanted }
@@ -28,11 +28,13 @@ data Needed is Json {
   outdated_copies: List<Int>,
   corrections: List<Int>,
   to_order: List<Document>,
+  offers_made: Int,
 }
 
 Needed is Row { keyed_by = ["recipient_id"] }
 
 // `to_order` leaves out a document that already has a line to go now, which a hold is keeping back.
+// `offers_made` counts closed offers too, so that it rises with each new one and never falls.
 fn needed(reader: Reader) -> sql.Rows<Needed> {
   """
     select recipient.id as recipient_id, recipient.name as recipient_name,
@@ -44,7 +46,8 @@ fn needed(reader: Reader) -> sql.Rows<Needed> {
         where line.student_id = offer.student_id and line.recipient_id = offer.recipient_id
           and line.document = offer.document and line.status = 'waiting'
           and line.term_id is null and line.degree_id is null
-      )), array[]::text[]) as to_order
+      )), array[]::text[]) as to_order,
+      (select count(*) from {reader.offers()} where offer.recipient_id = recipient.id) as offers_made
     from {reader.offers()}
     join {reader.recipients()} on recipient.id = offer.recipient_id
     join {reader.students()} on account.id = recipient.student_id
@@ -63,16 +66,16 @@ fn student_of(edit tx: Tx, reader: Reader, recipient_id: Int) -> Int {
   error.found(tx.one<Int>("select student_id from {reader.recipients()} where id = {recipient_id}"))
 }
 
-fn no_offer() -> error.Error {
-  error.conflict("That recipient has no open offer.", code: "no_offer")
+fn needed_by(edit tx: Tx, lock: Lock, recipient_id: Int) -> Needed {
+  tx.find<Needed>(needed(lock.reader()), recipient_id)
+    else fail error.conflict("That recipient has no open offer.", code: "no_offer")
 }
 
 // Replacements are the lines of an ordinary order, so holds apply to them too.
 fn accept(reader: Reader, edit tx: Tx, recipient_id: Int) -> Created<OrderView> {
   student_id = student_of(edit tx, reader, recipient_id)
   order_id = desk.change(edit tx, student_id, (same, lock) => {
-    documents =
-      (same.find<Needed>(needed(lock.reader()), recipient_id) else fail no_offer()).to_order
+    documents = needed_by(edit same, lock, recipient_id).to_order
     if documents.is_empty() {
       fail error.conflict(
         "The replacements are waiting for a hold to be lifted.",
@@ -90,13 +93,22 @@ fn accept(reader: Reader, edit tx: Tx, recipient_id: Int) -> Created<OrderView> 
   Created(orders.show_order(reader, edit tx, order_id))
 }
 
+// The count that the clerk read on the list.
+data Seen is Json { offers_made: Int }
+
 // A student can't decline, or they could take a lowered grade off the registrar's list.
-fn decline(office: Office, edit tx: Tx, recipient_id: Int) {
+fn decline(office: Office, edit tx: Tx, recipient_id: Int, seen: Seen) {
   student_id = student_of(edit tx, office.reader(), recipient_id)
   desk.change(edit tx, student_id, (same, lock) => {
-    declined = same.execute_and_count(
+    if needed_by(edit same, lock, recipient_id).offers_made != seen.offers_made {
+      fail error.conflict(
+        "That recipient's offers have changed. Read the list again.",
+        code: "offers_changed",
+      )
+    }
+
+    same.execute(
       "update {lock.offers()} set status = 'declined' where status = 'open' and recipient_id = {recipient_id}"
     )
-    if declined == 0 { fail no_offer() }
   })
 }

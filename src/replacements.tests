@@ -70,9 +70,9 @@ test "only the office declines, and another student sees nothing" {
     expect bo.client.get("/replacements").int_at("items.size") == 0
     expect registrar().get("/replacements?student_id={bo.id}").int_at("items.size") == 0
     expect bo.client.post("/replacements/1/accept", "").status() == 404
-    expect school.ann.client.post("/replacements/1/decline", "").status() == 403
-    expect school.clerk.client.post("/replacements/1/decline", "").status() == 204
-    expect school.clerk.client.post("/replacements/1/decline", "").status() == 409
+    expect decline_offers(school.ann.client, 1, offers_made: 2).status() == 403
+    expect decline_offers(school.clerk.client, 1, offers_made: 2).status() == 204
+    expect decline_offers(school.clerk.client, 1, offers_made: 2).status() == 409
     expect offers_of(corrected) == ["Yale 1 declined", "Yale 2 declined", "Duke 4 open"]
   })
 }
@@ -84,13 +84,17 @@ test "declining closes nothing if an offer was made after the list was read" {
     _ = grade(registrar(), ann, school.rome, "A")
     _ = order(ann, [line("Yale", now)])
     _ = correct_grade(registrar(), ann, school.algebra, "B+")
-    expect clerk.get("/replacements").json_at("items.0.corrections") == "[1]"
+    expect clerk.get("/replacements").int_at("items.0.offers_made") == 1
     lowered = correct_grade(registrar(), ann, school.rome, "F")
 
     refused = decline_offers(clerk, 1, offers_made: 1)
     expect offers_of(lowered) == ["Yale 1 open"]
     expect refused.status() == 409 and refused.text_at("code") == "offers_changed"
-    expect clerk.post("/replacements/1/decline", "").status() == 400
+    expect decline_offers(clerk, 1, offers_made: 3).text_at("code") == "offers_changed"
+    for body in ["", `{}`, `{"offers_made":null}`] {
+      expect clerk.post("/replacements/1/decline", body).status() == 400
+    }
+
     listed = clerk.get("/replacements")
     expect listed.json_at("items.0.outdated_copies") == "[1]"
     expect listed.json_at("items.0.corrections") == "[1,2]"
