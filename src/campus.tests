@@ -141,6 +141,22 @@ pub fn offers_of(corrected: Reply) -> List<Text> {
     .map(offer => "{offer.recipient_name} {offer.copy_number} {offer.status}")
 }
 
+data Needing {
+  recipient_name: Text,
+  outdated_copies: List<Int>,
+  corrections: List<Int>,
+  offers_made: Int,
+}
+
+data Needed is json.Json { items: List<Needing> }
+
+// Returns each recipient who needs a replacement, as in "Yale copies [3] corrections [1] made 2".
+pub fn replacements() -> List<Text> {
+  json.decode<Needed>(registrar().get("/replacements").body).items.map(row => {
+    "{row.recipient_name} copies {row.outdated_copies} corrections {row.corrections} made {row.offers_made}"
+  })
+}
+
 pub fn decline_offers(clerk: TestClient, recipient_id: Int, offers_made: Int) -> Reply {
   body = json.object().put("offers_made", offers_made).finish()
   clerk.post("/replacements/{recipient_id}/decline", body)
@@ -170,3 +186,11 @@ pub fn new_campus() -> Campus {
 }
 
 pub fn with_campus(scene: fn(Campus)) { with_server(() => scene(new_campus())) }
+
+// The same, except that Ann only takes History's course.
+pub fn with_one_course(scene: fn(Campus)) {
+  with_campus(school => {
+    expect registrar().delete("/courses/{school.algebra}/students/{school.ann.id}").status() == 204
+    scene(school)
+  })
+}

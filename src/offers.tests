@@ -1,6 +1,9 @@
 import keys { KeyChecks }
 import server/scenarios
-import ./campus { correct_grade, grade, line, now, offers_of, order, with_campus }
+import ./campus {
+  after_grades, correct_grade, grade, line, mail, now, offers_of, order, registrar, replacements,
+  with_campus, with_one_course,
+}
 
 with scenarios
 with Keys, KeyChecks = campus.test_keys()
@@ -38,5 +41,86 @@ test "putting the old grade back withdraws its offers" {
     expect offers_of(removed) == ["Yale 1 open"]
     _ = grade(math, ann, school.algebra, "C")
     expect offers_of(removed) == ["Yale 1 withdrawn"] and offers_of(lowered) == ["Duke 2 open"]
+  })
+}
+
+// ## Follow-ups
+
+test "a recipient whose replacement went out blank is offered the grade that follows" {
+  with_one_course(school => {
+    (ann, history) = (school.ann, school.history.client)
+    _ = order(ann, [line("Duke", now), line("Yale", after_grades(school.spring))])
+    _ = grade(history, ann, school.rome, "A")
+    expect mail() == ["Duke: 1", "Yale: 2"] and replacements() == []
+    removed = correct_grade(history, ann, school.rome, none)
+    _ = ann.client.post("/replacements/2/accept", "")
+    _ = order(ann, [line("Duke", now)])
+    expect mail(since: 2) == ["Yale: 3", "Duke: 4"]
+    expect ann.client.get("/copies/3").json_at("contents.entries.0.grade") == "null"
+    expect ann.client.get("/copies/3").json_at("replaces") == "[2]"
+
+    _ = grade(history, ann, school.rome, "F")
+    expect replacements() == ["Yale copies [3] corrections [] made 2"]
+    expect registrar().get("/replacements").json_at("items.0.to_order") == `["transcript"]`
+    expect offers_of(removed) == ["Yale 2 replaced"]
+
+    expect ann.client.post("/replacements/2/accept", "").status() == 201
+    expect ann.client.get("/copies/5").text_at("contents.entries.0.grade") == "F"
+    expect ann.client.get("/copies/5").json_at("replaces") == "[3]"
+    expect replacements() == []
+  })
+}
+
+test "a line that the same grade releases replaces the blank copy" {
+  with_one_course(school => {
+    (ann, history) = (school.ann, school.history.client)
+    _ = grade(history, ann, school.rome, "A")
+    _ = order(ann, [line("Yale", now)])
+    _ = correct_grade(history, ann, school.rome, none)
+    _ = order(ann, [line("Yale", now), line("Yale", after_grades(school.spring))])
+    expect ann.client.get("/copies/2").json_at("replaces") == "[1]"
+
+    _ = grade(history, ann, school.rome, "F")
+    expect ann.client.get("/copies/3").text_at("contents.entries.0.grade") == "F"
+    expect ann.client.get("/copies/3").json_at("replaces") == "[2]"
+    expect replacements() == []
+  })
+}
+
+test "a degree is followed up each time that it's awarded again" {
+  with_one_course(school => {
+    (ann, degree) = (school.ann, school.degree)
+    _ = campus.award(ann, degree)
+    _ = order(ann, [line("Yale", now, "degree_verification")])
+    _ = campus.correct_degree(ann, degree, "Bachelor of Arts", none)
+    _ = school.clerk.client.post("/replacements/1/accept", "")
+    expect ann.client.get("/copies/2").json_at("contents.entries") == "[]"
+
+    _ = campus.award(ann, degree)
+    expect replacements() == ["Yale copies [2] corrections [] made 2"]
+    revoked = campus.correct_degree(ann, degree, "Bachelor of Arts", none)
+    expect replacements() == ["Yale copies [1] corrections [2] made 3"]
+    for _ in 0..2 {
+      expect campus.award(ann, degree).status() == 204
+      expect offers_of(revoked) == ["Yale 1 withdrawn"]
+      expect replacements() == ["Yale copies [2] corrections [] made 4"]
+    }
+  })
+}
+
+test "any earlier grade calls for a follow-up, and posting the same one twice makes no second" {
+  with_one_course(school => {
+    (ann, history) = (school.ann, school.history.client)
+    _ = grade(history, ann, school.rome, "A")
+    _ = order(ann, [line("Yale", now)])
+    _ = correct_grade(history, ann, school.rome, "B")
+    expect offers_of(correct_grade(history, ann, school.rome, none)) == []
+    _ = ann.client.post("/replacements/1/accept", "")
+
+    _ = grade(history, ann, school.rome, "I")
+    expect replacements() == ["Yale copies [2] corrections [] made 2"]
+    expect campus.decline_offers(school.clerk.client, 1, offers_made: 2).status() == 204
+    expect grade(history, ann, school.rome, "I").status() == 204
+    expect replacements() == []
   })
 }
