@@ -53,6 +53,18 @@ data Issued {
   entries: List<Entry>,
   replaces: List<Int>,
   stale: List<Entry> = [],
+  follow_ups: List<Text> = [],  // Each is a course's id or "degree".
+}
+
+fn Issued.has_offer(self) -> Bool { not @stale.is_empty() or not @follow_ups.is_empty() }
+
+fn Issued.close_offers(edit self) {
+  @stale.clear()
+  @follow_ups.clear()
+}
+
+fn has_posted(entries: [Entry], subject: Str) -> Bool {
+  entries.any(entry => entry.0 == subject and entry.1 != "")
 }
 
 // How many have gone out.
@@ -115,8 +127,8 @@ fn Model.send_what_is_ready(edit self, edit totals: Totals) -> List<Text> {
       var replaces = List<Int>()
       for edit earlier in @issued {
         if earlier.to == to and earlier.is_transcript == line.is_transcript {
-          if not earlier.stale.is_empty() { replaces.push(earlier.number) }
-          earlier.stale.clear()
+          if earlier.has_offer() { replaces.push(earlier.number) }
+          earlier.close_offers()
         }
       }
 
@@ -152,13 +164,33 @@ fn Model.correct(edit self, old_entry: Entry) -> List<Text> {
   offered
 }
 
+// A course with no grade has got one, or the degree has been awarded.
+fn Model.follow_up(edit self, subject: Str) {
+  for to in Recipient.all {
+    for kind in [false, true] {
+      at = @issued.find_last_where(sent => sent.to == to and sent.is_transcript == kind)
+        else continue
+      was_told = @issued[..at].any(
+        sent => sent.to == to and sent.is_transcript == kind and has_posted(sent.entries, subject)
+      )
+      if was_told and not has_posted(@issued[at].entries, subject) {
+        @issued[at].follow_ups.push(subject)
+        @offers_made.increment(to)
+      }
+    }
+  }
+}
+
 fn Model.outdated(self, to: Recipient) -> List<Issued> {
-  @issued.filter(sent => sent.to == to and not sent.stale.is_empty())
+  @issued.filter(sent => sent.to == to and sent.has_offer())
 }
 
 fn Model.forget_what_is_true_again(edit self) {
   current = @entries(is_transcript: true)
-  for edit sent in @issued { sent.stale.retain(entry => not current.has(entry)) }
+  for edit sent in @issued {
+    sent.stale.retain(entry => not current.has(entry))
+    sent.follow_ups.retain(subject => has_posted(current, subject))
+  }
 }
 
 // A threatened line, with the departments whose grades it lacks.
@@ -263,6 +295,7 @@ fn set_grade(edit model: Model, school: Campus, course: Course, grade: Letter?) 
     expect_offers(corrected, model.correct(model.entry(course)))
   } else if letter is some(first) {
     expect campus.grade(grader, student, course.id, first).status() == 204
+    model.follow_up("{course.id}")
   }
 
   if grade is some(posted) {
@@ -284,6 +317,7 @@ fn change_degree(edit model: Model) {
   title = copy model.degree else {
     expect campus.award(model.student, model.degree_id).status() == 204
     model.degree = "Bachelor of Arts"
+    model.follow_up("degree")
     return
   }
 
@@ -326,7 +360,7 @@ fn decline(edit model: Model, row: Needing) {
   } else {
     expect reply.status() == 204
     for edit sent in model.issued {
-      if sent.to == to { sent.stale.clear() }
+      if sent.to == to { sent.close_offers() }
     }
   }
 }
@@ -396,7 +430,7 @@ fn take_a_step(
 fn expect_outdated(model: Model) {
   rows = needed(model)
   expect rows.flat_map(row => row.outdated_copies).sorted()
-    == model.issued.filter(sent => not sent.stale.is_empty()).map(sent => sent.number)
+    == model.issued.filter(sent => sent.has_offer()).map(sent => sent.number)
   for row in rows {
     to = model.recipient(row)
     expect row.recipient_name == model.name_of(to) and row.offers_made == model.offers_made[to]
