@@ -3,7 +3,7 @@
 ## Open questions about the spec
 Each has the answer that the program gives today.
 
-- **If a replacement goes out while a grade or a degree is taken back, is its recipient told when one is posted again?** No, and it's no longer on the registrar's list. So a student whose A is removed can accept at once, and the recipient never sees the F that follows. And if a degree is revoked by mistake and awarded again, the recipient's last copy still has none. Instead, accepting could also order a copy that waits for the new grade or award.
+- **Does a latest copy that shows an older grade "lack" the one that's posted?** No. Only a copy with no grade for that course gets a follow-up. One with an older grade already has a correction's offer, which stays open. But if a clerk declined that offer while the grade was blank, the recipient isn't listed again for the new grade. Instead, any latest copy without the new grade could get a follow-up.
 - **How often may a student accept a replacement and cancel it?** Without limit while they have a hold, and each time stores another order, even past the yearly limit. They can also cancel one that the office accepted, though its offer stays open. Instead, only the office could cancel a replacement.
 - **Is "any course in that term" the student's own, or the whole school's?** The student's own. A classmate's missing grade holds nobody else up.
 - **What if the student has no course in that term?** No course lacks a grade, but the recipient would get none of the grades that they're waiting for. So the line waits, and says why.
@@ -25,6 +25,7 @@ Each has the answer that the program gives today.
 6. No other student sees my record or orders it, and a department sees and grades only its own courses.
 7. A threatened deadline is on the registrar's list, with the department whose grade is missing.
 8. Declining never closes an offer that was made after the list was read.
+9. A recipient who was sent my grade or degree, and then that document without it, is offered a replacement when it's posted again.
 
 ## Other rules
 - A course with a posted grade can't be dropped until a correction has removed the grade.
@@ -33,7 +34,9 @@ Each has the answer that the program gives today.
 - A deadline that has already passed is accepted.
 - Only lines that become ready in the same request share an envelope, even from different orders. A ready line never waits for another, and two lines for the same document get two copies.
 - An open offer is closed by any later copy of the same document to that recipient, which lists the copies that it replaces.
-- An open offer is withdrawn if its old entry is put back on the record.
+- A correction's open offer is withdrawn if its old entry is put back on the record.
+- When a course with no grade gets one (an I too), or an unawarded degree is awarded, each recipient's latest copy of each document gets a *follow-up* offer if it has no grade for that course, or lacks that degree, and an earlier one had. That's so even if the same grade or award comes back. No other copy gets one, and postings from before there were follow-ups aren't revisited.
+- A follow-up belongs to no correction. It's accepted, declined and replaced like any offer, even by a line that the same request releases. It's withdrawn if the grade or degree is taken back again, and only then.
 - A copy that has been replaced still counts as one that contained its entries.
 - Accepting orders one copy of each outdated document, to go now, with the record as it then is. That's so even if the first copy had waited for grades or a degree that has since been taken back, since the recipient has to learn that.
 - A replacement that's waiting for a hold is an ordinary line. It goes out unless it's canceled, even if its offer has been declined or withdrawn.

@@ -57,7 +57,7 @@ An account is a `student`, a `department`, a `clerk` or a `registrar`. The *offi
 | `GET /copies/:number` | student, office | A copy, as it was issued |
 | `GET /deadlines?within_days=7` | office | Lines that are `overdue`, `expected_too_late` or `near`, earliest first |
 | `GET /corrections`, `GET /corrections/:id` | student, office | A correction has its offers |
-| `GET /replacements` | student, office | Recipients who have open offers. `offers_made` counts all that each has ever had |
+| `GET /replacements` | student, office | Recipients who have open offers, from a correction or as a follow-up to a grade or degree that's posted again. `offers_made` counts all that each has ever had |
 | `POST /replacements/:recipient_id/accept` | student, office | The order for the replacements |
 | `POST /replacements/:recipient_id/decline` | office | `offers_made`, from the list. Closes the open offers, or gets 409 `offers_changed` if that isn't the count now, or `no_offer` if none is open |
 | `GET /healthz` | anyone | Whether the server is up. It doesn't ask the database |

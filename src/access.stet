@@ -280,7 +280,7 @@ pub type Offers {}
 
 Offers is tables.Shared {
   name = "offer"
-  fixed = ["student_id", "correction_id", "copy_number", "recipient_id"]
+  fixed = ["student_id", "correction_id", "course_id", "degree_id", "copy_number", "recipient_id"]
 }
 
 pub fn Reader.offers(self) -> sql.Rows<Offers> { @narrow(Offers.rows()) }

@@ -19,7 +19,7 @@ pub fn add_routes(edit router: http.Router<Text>) {
 // `new_entry` is none if the entry is no longer printed.
 pub data NewCorrection { old_entry: Entry, new_entry: Entry?, reason: Text, made_by: Int }
 
-// Call this with each change to an entry that copies may show as posted.
+// Call this after each change to an entry that copies may show as posted.
 pub fn add(edit tx: Tx, lock: Lock, new: NewCorrection) -> RowId {
   if new.new_entry == new.old_entry {
     fail error.conflict("That's what the record says.", code: "no_change")
@@ -32,6 +32,7 @@ pub fn add(edit tx: Tx, lock: Lock, new: NewCorrection) -> RowId {
     returning id
     """))
   offers.make(edit tx, lock, added.id, new.old_entry)
+  offers.withdraw_follow_ups(edit tx, lock)
   added
 }
 

@@ -382,5 +382,47 @@ pub Migrations is db.Schema {
       "index_offers_by_recipient",
       "create index concurrently if not exists offer_by_recipient on offer (recipient_id)",
     ),
+
+    // A follow-up is an offer that has a course or a degree in place of a correction.
+    db.step(
+      "add_follow_ups",
+      """
+        alter table offer
+          add column course_id bigint references course,
+          add column degree_id bigint,
+          add foreign key (student_id, degree_id) references degree (student_id, id),
+          add constraint offer_has_one_cause check (num_nonnulls(correction_id, course_id, degree_id) = 1),
+          add constraint offer_once_per_correction unique (correction_id, copy_number),
+          drop constraint offer_pkey;
+        alter table offer alter correction_id drop not null, alter copy_number set not null
+        """,
+    ),
+    db_rules.on_insert(
+      "offer_fits_its_copy",
+      "offer",
+      """
+        new.status = 'open' and exists (
+          select 1 from issued_copy
+          where issued_copy.student_id = new.student_id and issued_copy.number = new.copy_number
+            and issued_copy.recipient_id = new.recipient_id and issued_copy.document = new.document
+            and (new.correction_id is null or exists (
+              select 1 from correction
+              where correction.student_id = new.student_id and correction.id = new.correction_id
+                and issued_copy.contents -> 'entries' @> jsonb_build_array(correction.old_entry))))
+        """,
+    ),
+    db_rules.drop("offer_is_for_outdated_copy"),
+    db_rules.on_update(
+      "offer_is_closed_once",
+      "offer",
+      """
+        old.status = 'open' and new.status in ('replaced', 'withdrawn', 'declined')
+          and (new.correction_id, new.course_id, new.degree_id) is not distinct from
+            (old.correction_id, old.course_id, old.degree_id)
+          and (new.copy_number, new.recipient_id, new.document)
+            = (old.copy_number, old.recipient_id, old.document)
+        """,
+    ),
+    db_rules.drop("offer_is_settled_once"),
   ]
 }

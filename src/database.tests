@@ -248,11 +248,10 @@ test "the database refuses a correction that misses a copy, or offers the wrong 
       offer(3, 3, "degree_verification"),
       offer(3, 3, status: "declined"),
     ] {
-      expect refusal_of_all(to_yale + [wrong]).contains("offer_is_for_outdated_copy")
+      expect refusal_of_all(to_yale + [wrong]).contains("offer_fits_its_copy")
     }
 
-    expect refusal_of_all(to_yale + [offer(3, 3), offer(1, 1)])
-      .contains("offer_is_for_outdated_copy")
+    expect refusal_of_all(to_yale + [offer(3, 3), offer(1, 1)]).contains("offer_fits_its_copy")
     expect refusal_of_all(to_yale + [offer(3, 3)]) == ""
   })
 }
@@ -265,9 +264,9 @@ test "the database refuses to lose an offer, or to call it replaced with no new 
     expect refusal("delete from offer").contains("offer_is_kept")
     expect refusal("update offer set status = 'replaced'").contains("replaced_offer_has_copy")
     expect refusal("update offer set status = 'declined', recipient_id = 1")
-      .contains("offer_is_settled_once")
+      .contains("offer_is_closed_once")
     expect refusal("update offer set status = 'declined'") == ""
-    expect refusal("update offer set status = 'withdrawn'").contains("offer_is_settled_once")
+    expect refusal("update offer set status = 'withdrawn'").contains("offer_is_closed_once")
   })
 }
 

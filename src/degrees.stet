@@ -11,6 +11,7 @@ import ./contents
 import ./corrections { NewCorrection }
 import ./desk
 import ./fields { LongText, Name, RowId }
+import ./offers
 import ./record { Degree }
 
 pub fn add_routes(edit router: http.Router<Text>) {
@@ -62,9 +63,11 @@ fn award(_: Registrar, edit tx: Tx, student_id: Int, id: Int, new: Award) {
   check_not_ahead(new.awarded_on)
   desk.change(edit tx, student_id, (same, lock) => {
     degree = error.found(same.find<Degree>(lock.degrees(), id))
-    if degree.awarded_on is some(day) and day != new.awarded_on { fail already_awarded() }
+    if degree.awarded_on == new.awarded_on { return }
+    if degree.awarded_on is not none { fail already_awarded() }
 
     same.must_change("update {lock.degrees()} set awarded_on = {new.awarded_on} where id = {id}")
+    offers.follow_up(edit same, lock, :degree(id))
   })
 }
 

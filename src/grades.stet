@@ -9,6 +9,7 @@ import ./contents
 import ./corrections { NewCorrection }
 import ./desk
 import ./fields { LongText, RowId }
+import ./offers
 import ./record { Course, Grade }
 import ./students
 
@@ -22,14 +23,15 @@ data NewGrade is Json { grade: Grade }
 fn post_grade(grader: Grader, edit tx: Tx, course_id: Int, student_id: Int, new: NewGrade) {
   _ = error.found(tx.find<RowId>(grader.courses(), course_id))
   desk.change(edit tx, student_id, (same, lock) => {
-    if students.course_of(edit same, lock, course_id).grade is some(posted)
-        and posted != new.grade {
+    if students.course_of(edit same, lock, course_id).grade is some(posted) {
+      if posted == new.grade { return }
       fail error.conflict("A posted grade only changes by a correction.", code: "already_graded")
     }
 
     same.must_change(
       "update {lock.enrollments()} set grade = {new.grade} where course_id = {course_id}"
     )
+    offers.follow_up(edit same, lock, :grade(course_id))
   })
 }
 

@@ -1,10 +1,10 @@
-// Offers to replace outdated copies, as they're stored.
+// Offers to replace outdated copies, as they're stored. Each is a correction's, or a follow-up.
 import json { AsText, Json }
 import sql { Row }
 import server/db { Tx }
 import ./access { Lock, Reader }
 import ./contents { Contents, Entry }
-import ./outdated { SentCopy }
+import ./outdated { SentCopy, Subject }
 import ./release { Document }
 import ./students
 
@@ -46,6 +46,51 @@ pub fn make(edit tx: Tx, lock: Lock, correction_id: Int, old_entry: Entry) {
         """)
     }
   }
+}
+
+// A copy with only its entry about one subject, if it has one.
+data Excerpt is Row { number: Int, recipient_id: Int, document: Document, entry: AsText<Entry>? }
+
+// Call this when a course with no grade gets one, or an unawarded degree is awarded.
+pub fn follow_up(edit tx: Tx, lock: Lock, subject: Subject) {
+  // No copy can have shown it unless a correction took it back, so most postings read none.
+  sent = tx.all<Excerpt>("""
+    select number, recipient_id, document, (
+      select entry from jsonb_array_elements(issued_copy.contents -> 'entries') entry
+      where entry @> {AsText(subject)}) as entry
+    from {lock.reader().copies()}
+    where exists (select 1 from {lock.corrections()} where correction.old_entry @> {AsText(subject)})
+    """)
+    .map(excerpt => SentCopy {
+      number: excerpt.number,
+      recipient_id: excerpt.recipient_id,
+      document: excerpt.document,
+      entries: if excerpt.entry is some(entry) { [entry.value] } else { [] },
+    })
+
+  (course_id, degree_id): (Int?, Int?) = match subject {
+    :grade(id) => (id, none)
+    :degree(id) => (none, id)
+  }
+
+  for offer in outdated.follow_ups(subject, sent) {
+    tx.execute("""
+      insert into {lock.offers()}
+        (student_id, course_id, degree_id, copy_number, recipient_id, document)
+      values ({lock.student_id}, {course_id}, {degree_id},
+        {offer.copy_number}, {offer.recipient_id}, {offer.document})
+      """)
+  }
+}
+
+// Withdraws the follow-ups whose grade or degree has been taken back again.
+pub fn withdraw_follow_ups(edit tx: Tx, lock: Lock) {
+  tx.execute("""
+    update {lock.offers()} set status = 'withdrawn'
+    where status = 'open' and (
+      course_id in (select enrollment.course_id from {lock.reader().enrollments()} where enrollment.grade is null)
+      or degree_id in (select degree.id from {lock.reader().degrees()} where degree.awarded_on is null))
+    """)
 }
 
 // Closes the offers that a fresh copy of `document` meets, whether or not it was ordered as a

@@ -124,3 +124,36 @@ test "any earlier grade calls for a follow-up, and posting the same one twice ma
     expect replacements() == []
   })
 }
+
+test "a follow-up is only withdrawn by taking back its own grade" {
+  with_campus(school => {
+    (ann, courses) = (school.ann, [school.algebra, school.rome])
+    for course in courses { _ = grade(registrar(), ann, course, "A") }
+    _ = order(ann, [line("Yale", now)])
+    for course in courses { _ = correct_grade(registrar(), ann, course, none) }
+
+    // The second copy doesn't even list Rome.
+    _ = registrar().delete("/courses/{school.rome}/students/{ann.id}")
+    _ = order(ann, [line("Yale", now)])
+    campus.enroll(ann, school.rome)
+    for course in courses { _ = grade(registrar(), ann, course, "F") }
+    expect replacements() == ["Yale copies [2] corrections [] made 4"]
+
+    _ = correct_grade(registrar(), ann, school.algebra, none)
+    _ = correct_grade(registrar(), ann, school.rome, "D")
+    expect replacements() == ["Yale copies [2] corrections [] made 4"]
+    _ = correct_grade(registrar(), ann, school.rome, none)
+    expect replacements() == []
+  })
+}
+
+test "a latest copy that shows an older grade has its correction's offer, and no follow-up" {
+  with_one_course(school => {
+    (ann, history) = (school.ann, school.history.client)
+    _ = grade(history, ann, school.rome, "A")
+    _ = order(ann, [line("Yale", now), line("Yale", now)])
+    _ = correct_grade(history, ann, school.rome, none)
+    _ = grade(history, ann, school.rome, "F")
+    expect replacements() == ["Yale copies [1, 2] corrections [1] made 2"]
+  })
+}

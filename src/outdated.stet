@@ -1,4 +1,5 @@
-// Decides which sent copies a correction makes outdated.
+// Decides which sent copies a correction or a posting makes outdated.
+import json { Json }
 import ./contents { Entry }
 import ./record { Record }
 import ./release { Document }
@@ -31,15 +32,48 @@ pub fn offers(old_entry: Entry, sent: [SentCopy]) -> List<Offer> {
     }
   }
 
-  sent.filter(held => held.entries.has(old_entry)).map(held => Offer {
-    copy_number: held.number,
-    recipient_id: held.recipient_id,
-    document: held.document,
-  })
+  sent.filter(held => held.entries.has(old_entry)).map(offer_for)
+}
+
+fn offer_for(held: SentCopy) -> Offer {
+  Offer { copy_number: held.number, recipient_id: held.recipient_id, document: held.document }
 }
 
 spec fn is_for(offer: Offer, held: SentCopy) -> Bool {
   offer.copy_number == held.number
     and offer.recipient_id == held.recipient_id
     and offer.document == held.document
+}
+
+// What's posted: a course's grade, or a degree. Its JSON is a part of each entry about it.
+pub type Subject = grade(Int) | degree(Int)
+
+pub Subject is Json {
+  grade as "course_id"
+  degree as "degree_id"
+}
+
+// Any grade for the course counts, and the degree under any title or day.
+fn shows(held: SentCopy, subject: Subject) -> Bool {
+  held.entries.any(entry => match entry {
+    :course(course) => subject == :grade(course.course_id) and course.grade is not none
+    :degree(degree) => subject == :degree(degree.degree_id)
+  })
+}
+
+fn supersedes(later: SentCopy, earlier: SentCopy) -> Bool {
+  later.number > earlier.number
+    and later.recipient_id == earlier.recipient_id
+    and later.document == earlier.document
+}
+
+// Returns the offers to make when `subject` goes from missing to posted.
+pub fn follow_ups(subject: Subject, sent: [SentCopy]) -> List<Offer> {
+  sent
+    .filter(held => {
+      not shows(held, subject)
+        and not sent.any(other => supersedes(other, held))
+        and sent.any(other => supersedes(held, other) and shows(other, subject))
+    })
+    .map(offer_for)
 }

@@ -40,7 +40,7 @@ fn needed(reader: Reader) -> sql.Rows<Needed> {
     select recipient.id as recipient_id, recipient.name as recipient_name,
       recipient.address as recipient_address, recipient.student_id, account.name as student_name,
       array_agg(distinct offer.copy_number) as outdated_copies,
-      array_agg(distinct offer.correction_id) as corrections,
+      array_remove(array_agg(distinct offer.correction_id), null) as corrections,
       coalesce(array_agg(distinct offer.document) filter (where not exists (
         select 1 from {reader.lines()}
         where line.student_id = offer.student_id and line.recipient_id = offer.recipient_id
