@@ -69,6 +69,26 @@ fn supersedes(later: SentCopy, earlier: SentCopy) -> Bool {
 
 // Returns the offers to make when `subject` goes from missing to posted.
 pub fn follow_ups(subject: Subject, sent: [SentCopy]) -> List<Offer> {
+  // Just the copies that need one get a follow-up, and each gets one.
+  claim every held in sent {
+    if needs_follow_up(held, subject, sent) {
+      any offer in result { is_for(offer, held) }
+    }
+  }
+
+  claim every offer in result {
+    any held in sent { is_for(offer, held) and needs_follow_up(held, subject, sent) }
+  }
+
+  claim result.size == sent.count(held => needs_follow_up(held, subject, sent))
+
+  // What would hurt: telling a recipient about a grade or a degree that they were never sent.
+  claim every offer in result {
+    any held in sent {
+      held.recipient_id == offer.recipient_id and has_posted(held, subject)
+    }
+  }
+
   sent
     .filter(held => {
       not shows(held, subject)
@@ -76,4 +96,29 @@ pub fn follow_ups(subject: Subject, sent: [SentCopy]) -> List<Offer> {
         and sent.any(other => supersedes(held, other) and shows(other, subject))
     })
     .map(offer_for)
+}
+
+spec fn has_posted(held: SentCopy, subject: Subject) -> Bool {
+  match subject {
+    :grade(id) => any entry in held.entries {
+      entry is :course(course) and course.course_id == id and course.grade is not none
+    }
+    :degree(id) => any entry in held.entries { entry is :degree(degree) and degree.degree_id == id }
+  }
+}
+
+// It's the recipient's latest copy of its document, and lacks what another of those showed.
+spec fn needs_follow_up(held: SentCopy, subject: Subject, sent: [SentCopy]) -> Bool {
+  not has_posted(held, subject)
+    and (every other in sent {
+      if other.recipient_id == held.recipient_id and other.document == held.document {
+        other.number <= held.number
+      }
+    })
+    and any other in sent {
+      other.recipient_id == held.recipient_id
+        and other.document == held.document
+        and other.number < held.number
+        and has_posted(other, subject)
+    }
 }

@@ -20,3 +20,23 @@ test "only a copy with that grade in that course is outdated" {
     == [Offer { copy_number: 4, recipient_id: 40, document: :transcript }]
   expect offers(entry(1, :a), sent) == []
 }
+
+// Each of these is for the same recipient, and has the given grade in course 1.
+fn followed_up(copies: List<(Int, Grade?)>) -> List<Int> {
+  sent = copies.map(((number, grade)) => SentCopy {
+    ..sent_with(number, [entry(1, grade), entry(2, :b)]),
+    recipient_id: 1,
+  })
+
+  follow_ups(:grade(1), sent).map(offer => offer.copy_number)
+}
+
+test followed_up {
+  []                              => []
+  [(1, none), (2, none)]          => []
+  [(1, none), (2, :a)]            => []
+  [(1, :a), (2, :b)]              => []
+  [(1, :incomplete), (2, none)]   => [2]
+  [(1, :a), (2, none), (3, :b)]   => []
+  [(3, none), (1, :a), (2, none)] => [3]
+}
