@@ -270,6 +270,26 @@ test "the database refuses to lose an offer, or to call it replaced with no new 
   })
 }
 
+// Offers copy 1 to a recipient, for the given course and degree.
+fn follow_up(recipient_id: Int, course_id: Int?, degree_id: Int?) -> Sql {
+  """
+    insert into offer (student_id, course_id, degree_id, copy_number, recipient_id, document)
+    values (2, {course_id}, {degree_id}, 1, {recipient_id}, 'transcript')
+    """
+}
+
+test "the database refuses a follow-up with no cause, for the wrong recipient, or that changes" {
+  with_campus(school => {
+    _ = order(school.ann, [line("Yale", now), line("Duke", now)])
+    expect refusal(follow_up(1, none, none)).contains("offer_has_one_cause")
+    expect refusal(follow_up(1, school.rome, school.degree)).contains("offer_has_one_cause")
+    expect refusal(follow_up(2, school.rome, none)).contains("offer_fits_its_copy")
+    expect refusal(follow_up(1, school.rome, none)) == ""
+    expect refusal("update offer set status = 'declined', course_id = {school.algebra}")
+      .contains("offer_is_closed_once")
+  })
+}
+
 // Adding ready_line_goes_out reads the stored lines, and a server that it refused wouldn't start.
 test "the later rules are added to a database whose lines wait for each thing" {
   earlier = Migrations.steps[..21]  // The last of these is index_deadlines.
@@ -330,5 +350,43 @@ test "a recipient that was stored with any kind of space is still found" {
     ann = campus.Person { id: 2, client: campus.with_token("Ann", token) }
     placed = order(ann, names.map(name => line(name, now)))
     expect List.filled_by(5, at => placed.int_at("lines.{at}.recipient.id")) == [1, 3, 3, 4, 4]
+  })
+}
+
+fn stored_copy(number: Int, grade: Grade?, take degrees: List<Entry>) -> Sql {
+  printed = contents.Contents { student_name: "Ann", entries: [algebra(grade)] + degrees }
+  """
+    insert into issued_copy (number, envelope_number, student_id, recipient_id, line_id, document, contents)
+    values ({number}, 1, 2, 1, {number}, 'transcript', {json.AsText(printed)})
+    """
+}
+
+// Yale was sent a grade and a degree, and then neither. The degree has been awarded again since.
+test "copies from before there were follow-ups count, but past postings aren't revisited" {
+  earlier = Migrations.steps[..21]  // The last of these is index_deadlines.
+  inserts: List<Sql> = [
+    "insert into account (name, role) values ('Ann', 'student'), ('Mathematics', 'department')",
+    "insert into term (name, grades_due_on) values ('Spring 2027', '2027-05-20')",
+    "insert into course (term_id, department_id, code, title) values (1, 3, 'ALGEBRA', 'All about ALGEBRA')",
+    "insert into enrollment (student_id, course_id) values (2, 1)",
+    "insert into degree (student_id, title, expected_on, awarded_on) values (2, 'BA', '2027-03-01', '2027-03-01')",
+    "insert into recipient (student_id, name, address, key) values (2, 'Yale', '', '')",
+    "insert into orders (student_id) values (2)",
+    """
+      insert into line (student_id, order_id, recipient_id, document, status)
+      values (2, 1, 1, 'transcript', 'released'), (2, 1, 1, 'transcript', 'released')
+      """,
+    "insert into envelope (number, student_id, recipient_id) values (1, 2, 1)",
+    stored_copy(1, :a, [diploma("BA")]),
+    correction(algebra(:a), algebra(none)),
+    correction(diploma("BA"), none),
+    offer(1, 1, status: "replaced"),
+    stored_copy(2, none, []),
+  ]
+  test_db.run(main.main, earlier, inserts: inserts, () => {
+    ann = campus.Person { id: 2, client: campus.registrar() }
+    expect campus.award(ann, 1).status() == 204 and campus.replacements() == []
+    expect grade(campus.registrar(), ann, 1, "F").status() == 204
+    expect campus.replacements() == ["Yale copies [2] corrections [] made 3"]
   })
 }

@@ -169,3 +169,24 @@ test "a decline that races a correction never closes its offer" {
       or (replies[0].status() == 409 and offers_of(seen) == ["Yale 1 open"])
   })
 }
+
+test "a replacement that races a grade has either the grade or a follow-up" {
+  with_campus(school => {
+    (ann, math) = (school.ann, school.math.client)
+    _ = grade(math, ann, school.algebra, "A")
+    _ = order(ann, [line("Yale", now)])
+    _ = correct_grade(math, ann, school.algebra, none)
+    statuses = simulate(only: [], () => tasks.map_index(2, i => {
+      if i == 0 {
+        ann.client.post("/replacements/1/accept", "").status()
+      } else {
+        grade(math, ann, school.algebra, "F").status()
+      }
+    }))
+
+    is_blank = ann.client.get("/copies/2").json_at("contents.entries.0.grade") == "null"
+    expect statuses == [201, 204]
+    expect campus.replacements().join("")
+      == if is_blank { "Yale copies [2] corrections [] made 2" } else { "" }
+  })
+}

@@ -25,10 +25,12 @@ test "a department can't tell who was sent a grade, or who is waiting for one" {
     ]))
 
     // In one world, these make an offer, withdraw it, release a line, and make two more.
+    // The last makes a follow-up, once Yale has been sent a blank.
     _ = correct_grade(math, ann, school.algebra, "B")
     _ = correct_grade(math, ann, school.algebra, "C")
     _ = grade(history, ann, school.rome, "A")
     _ = correct_grade(math, ann, school.algebra, none)
+    _ = ann.client.post("/replacements/1/accept", "")
     _ = grade(math, ann, school.algebra, "D")
     for department in [math, history] { _ = department.delete("/orders/1/lines/3") }
   })
