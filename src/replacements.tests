@@ -107,3 +107,30 @@ test "declining closes nothing if an offer was made after the list was read" {
     }
   })
 }
+
+test "only the office cancels a line that accepting ordered" {
+  campus.with_one_course(school => {
+    (ann, clerk) = (school.ann, school.clerk.client)
+    _ = grade(school.history.client, ann, school.rome, "A")
+    _ = order(ann, [line("Yale", now)])
+    _ = correct_grade(school.history.client, ann, school.rome, "F")
+    hold = place_hold(school.clerk, ann)
+    path = campus.line_path(ann.client.post("/replacements/1/accept", ""), 0)
+    expect ann.client.delete(path).status() == 403
+    expect new_person("Bo", "student").client.delete(path).status() == 404
+    again = ann.client.post("/replacements/1/accept", "")
+    expect again.status() == 409 and again.text_at("code") == "already_ordered"
+
+    expect clerk.delete(path).status() == 204
+    expect clerk.get("/replacements").json_at("items.0.to_order") == `["transcript"]`
+    expect ann.client.delete(path).status() == 403
+    ordinary = campus.line_path(order(ann, [line("Yale", now)]), 0)
+    expect ann.client.delete(ordinary).status() == 204
+
+    by_office = campus.line_path(clerk.post("/replacements/1/accept", ""), 0)
+    expect ann.client.delete(by_office).status() == 403
+    _ = lift_hold(school.clerk, ann, hold)
+    expect mail() == ["Yale: 1", "Yale: 2"]
+    expect ann.client.delete(by_office).status() == 403 and clerk.delete(by_office).status() == 409
+  })
+}
