@@ -41,7 +41,7 @@ fn date_of(day: Day) -> Text {
 data Wanted { to: Recipient, is_transcript: Bool, wait: Wait }
 
 // `path` cancels the line.
-data Waiting { id: Int, path: Text, wanted: Wanted, deadline: Day? }
+data Waiting { id: Int, path: Text, wanted: Wanted, deadline: Day?, was_accepted: Bool }
 
 // An entry is a course's id or "degree", and then its grade or title.
 type Entry = (Text, Text)
@@ -236,9 +236,16 @@ fn expect_offers(corrected: scenarios.Reply, expected: List<Text>) {
 
 const autumn_id = 2
 
-fn Model.add_line(edit self, placed: scenarios.Reply, at: Int, wanted: Wanted, deadline: Day?) {
+fn Model.add_line(
+  edit self,
+  placed: scenarios.Reply,
+  at: Int,
+  wanted: Wanted,
+  deadline: Day?,
+  was_accepted: Bool = false,
+) {
   (id, path) = (placed.int_at("lines.{at}.id"), campus.line_path(placed, at))
-  @waiting.push(Waiting { id, path, wanted, deadline })
+  @waiting.push(Waiting { id, path, wanted, deadline, was_accepted })
 }
 
 // Most are on or beside a day that decides something.
@@ -365,15 +372,29 @@ fn decline(edit model: Model, row: Needing) {
   }
 }
 
-fn accept(edit model: Model, row: Needing) {
+fn accept(edit model: Model, row: Needing, by: scenarios.TestClient) {
   to = model.recipient(row)
   wanted = [false, true]
     .filter(kind => model.outdated(to).any(sent => sent.is_transcript == kind))
     .map(is_transcript => Wanted { to, is_transcript, wait: :nothing })
     .filter(line => not model.waiting.any(other => other.wanted == line))
-  placed = registrar().post("/replacements/{row.recipient_id}/accept", "")
+  placed = by.post("/replacements/{row.recipient_id}/accept", "")
   expect placed.status() == if wanted.is_empty() { 409 } else { 201 }
-  for at, line in wanted { model.add_line(placed, at, line, deadline: none) }
+  for at, line in wanted {
+    model.add_line(placed, at, line, deadline: none, was_accepted: true)
+  }
+}
+
+fn either_party(model: Model, edit rng: random.Rng) -> scenarios.TestClient {
+  if rng.below(2) == 0 { model.student.client } else { registrar() }
+}
+
+fn cancel(edit model: Model, is_by_student: Bool) {
+  line = model.waiting.last() else return
+  client = if is_by_student { model.student.client } else { registrar() }
+  is_refused = is_by_student and line.was_accepted
+  expect client.delete(line.path).status() == if is_refused { 403 } else { 204 }
+  if not is_refused { _ = model.waiting.pop() }
 }
 
 // Each column says how often a kind of history takes the step.
@@ -381,9 +402,9 @@ table Step | usual: Int | around_offers: Int {
   order    | 3          | 3
   grade    | 5          | 8
   degree   | 1          | 3
-  hold     | 1          | 1
+  hold     | 1          | 2
   lift     | 2          | 3
-  cancel   | 1          | 1
+  cancel   | 1          | 2
   enroll   | 2          | 1
   wait     | 1          | 0
   look     | 1          | 2
@@ -408,9 +429,7 @@ fn take_a_step(
     :lift => if model.holds.pop() is some(id) {
       _ = campus.lift_hold(school.clerk, model.student, id)
     }
-    :cancel => if model.waiting.pop() is some(line) {
-      expect model.student.client.delete(line.path).status() == 204
-    }
+    :cancel => cancel(edit model, is_by_student: rng.below(3) > 0)
     :enroll => enroll_or_drop(edit model, Course.all[rng.below(3)])
     :wait => {
       days = [1, 1, 7, 40][rng.below(4)]
@@ -420,7 +439,14 @@ fn take_a_step(
     :look => model.unanswered = rng.choice(needed(model))
     :answer => {
       row = model.unanswered.take() else rng.choice(needed(model)) else return
-      if rng.below(3) > 0 { accept(edit model, row) } else { decline(edit model, row) }
+      if rng.below(3) > 0 {
+        accept(edit model, row, by: either_party(model, edit rng))
+
+        // A replacement seldom waits long enough for another step to cancel it.
+        if rng.below(2) == 0 { cancel(edit model, is_by_student: rng.below(3) > 0) }
+      } else {
+        decline(edit model, row)
+      }
     }
   }
 }
