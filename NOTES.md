@@ -4,7 +4,6 @@
 Each has the answer that the program gives today.
 
 - **Does a latest copy that shows an older grade "lack" the one that's posted?** No. Only a copy with no grade for that course gets a follow-up. One with an older grade already has a correction's offer, which stays open. But if a clerk declined that offer while the grade was blank, the recipient isn't listed again for the new grade. Instead, any latest copy without the new grade could get a follow-up.
-- **How often may a student accept a replacement and cancel it?** Without limit while they have a hold, and each time stores another order, even past the yearly limit. They can also cancel one that the office accepted, though its offer stays open. Instead, only the office could cancel a replacement.
 - **Is "any course in that term" the student's own, or the whole school's?** The student's own. A classmate's missing grade holds nobody else up.
 - **What if the student has no course in that term?** No course lacks a grade, but the recipient would get none of the grades that they're waiting for. So the line waits, and says why.
 - **Is an incomplete (I) a final grade?** No. It's printed, but the line goes on waiting. Changing it is a correction.
@@ -39,7 +38,7 @@ Each has the answer that the program gives today.
 - A follow-up belongs to no correction. It's accepted, declined and replaced like any offer, even by a line that the same request releases. It's withdrawn if the grade or degree is taken back again, and only then.
 - A copy that has been replaced still counts as one that contained its entries.
 - Accepting orders one copy of each outdated document, to go now, with the record as it then is. That's so even if the first copy had waited for grades or a degree that has since been taken back, since the recipient has to learn that.
-- A replacement that's waiting for a hold is an ordinary line. It goes out unless it's canceled, even if its offer has been declined or withdrawn.
+- A replacement that's waiting for a hold goes out unless it's canceled, even if its offer has been declined or withdrawn. Canceling it leaves its offer open. One that was stored before replacements were marked counts as an ordinary line, which its student may cancel.
 - Replacements and canceled lines count toward a student's yearly limit, but a replacement is never refused by it.
 - A student sees the reasons for their own holds and corrections. A department isn't told who was sent a grade, though one that releases copies takes a few milliseconds longer to post.
 - Ids and numbers are the whole school's, so their gaps show how many orders, recipients, copies and corrections others have had, but not whose or what.

@@ -52,7 +52,7 @@ An account is a `student`, a `department`, a `clerk` or a `registrar`. The *offi
 | `POST /students/:id/holds`, `DELETE …/holds/:id` | office | `reason` |
 | `POST /orders` | student | `lines`, as above |
 | `GET /orders`, `GET /orders/:id` | student, office | Each line of an order has its `status`, `waiting_for` and `copy_number` |
-| `DELETE /orders/:id/lines/:id` | student, office | Cancels a line that's waiting |
+| `DELETE /orders/:id/lines/:id` | student, office | Cancels a line that's waiting. If accepting ordered it, its student gets 403, whatever its status |
 | `GET /envelopes?since=0` | student, office | Envelopes with a higher number, for the mail room to follow |
 | `GET /copies/:number` | student, office | A copy, as it was issued |
 | `GET /deadlines?within_days=7` | office | Lines that are `overdue`, `expected_too_late` or `near`, earliest first |

@@ -87,6 +87,9 @@ pub Reader is verbs.Caller<Text> {
   }
 }
 
+// No yearly limit stops a student accepting, so they mustn't be able to cancel and accept again.
+pub fn Reader.may_cancel_replacements(self) -> Bool { @only_student is none }
+
 pub check Student { pub id: Int }
 
 pub Student is verbs.Caller<Text> {
@@ -231,7 +234,7 @@ pub type Lines {}
 
 Lines is tables.Shared {
   name = "line"
-  fixed = ["student_id"]
+  fixed = ["student_id", "is_replacement"]
 }
 
 pub fn Reader.lines(self) -> sql.Rows<Lines> { @narrow(Lines.rows()) }

@@ -424,5 +424,11 @@ pub Migrations is db.Schema {
         """,
     ),
     db_rules.drop("offer_is_settled_once"),
+
+    // Accepting ordered the line. Those that were already stored count as ordinary ones.
+    db.step(
+      "add_is_replacement",
+      "alter table line add column is_replacement boolean not null default false",
+    ),
   ]
 }

@@ -390,3 +390,18 @@ test "copies from before there were follow-ups count, but past postings aren't r
     expect campus.replacements() == ["Yale copies [2] corrections [] made 3"]
   })
 }
+
+test "a student can still cancel a line that was stored before replacements were marked" {
+  earlier = Migrations.steps[..21]  // The last of these is index_deadlines.
+  inserts: List<Sql> = [
+    "insert into account (name, role) values ('Ann', 'student')",
+    "insert into hold (student_id, reason, placed_by) values (2, 'Fine', 1)",
+    "insert into recipient (student_id, name, address, key) values (2, 'Yale', '', '')",
+    "insert into orders (student_id) values (2)",
+    "insert into line (student_id, order_id, recipient_id, document) values (2, 1, 1, 'transcript')",
+  ]
+  test_db.run(main.main, earlier, inserts: inserts, () => {
+    token = campus.registrar().post("/accounts/2/token", "").text_at("token")
+    expect campus.with_token("Ann", token).delete("/orders/1/lines/1").status() == 204
+  })
+}

@@ -55,7 +55,13 @@ pub fn waiting(edit tx: Tx, lock: Lock) -> List<Line> {
     })
 }
 
-pub data Wanted { recipient_id: Int, document: Document, send: When, deadline: Date? = none }
+pub data Wanted {
+  recipient_id: Int,
+  document: Document,
+  send: When,
+  deadline: Date? = none,
+  is_replacement: Bool = false,
+}
 
 pub fn add(edit tx: Tx, lock: Lock, order_id: Int, wanted: Wanted) {
   (term_id, degree_id): (Int?, Int?) = match wanted.send {
@@ -66,9 +72,9 @@ pub fn add(edit tx: Tx, lock: Lock, order_id: Int, wanted: Wanted) {
 
   tx.execute("""
     insert into {lock.lines()}
-      (student_id, order_id, recipient_id, document, term_id, degree_id, deadline)
+      (student_id, order_id, recipient_id, document, term_id, degree_id, deadline, is_replacement)
     values ({lock.student_id}, {order_id}, {wanted.recipient_id}, {wanted.document},
-      {term_id}, {degree_id}, {wanted.deadline})
+      {term_id}, {degree_id}, {wanted.deadline}, {wanted.is_replacement})
     """)
 }
 

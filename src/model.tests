@@ -442,8 +442,10 @@ fn take_a_step(
       if rng.below(3) > 0 {
         accept(edit model, row, by: either_party(model, edit rng))
 
-        // A replacement seldom waits long enough for another step to cancel it.
-        if rng.below(2) == 0 { cancel(edit model, is_by_student: rng.below(3) > 0) }
+        // A replacement only waits under a hold, and seldom until another step cancels it.
+        if not model.holds.is_empty() and rng.below(2) == 0 {
+          cancel(edit model, is_by_student: rng.below(3) > 0)
+        }
       } else {
         decline(edit model, row)
       }

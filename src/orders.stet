@@ -108,14 +108,23 @@ pub fn show_order(reader: Reader, edit tx: Tx, id: Int) -> OrderView {
   }
 }
 
-// A student cancels their own line, and the office anyone's. The line stays in its order.
+data LineToCancel is Row { status: lines.Status, is_replacement: Bool }
+
+// A student cancels their own line unless it's a replacement, and the office cancels any. The line
+// stays in its order.
 fn cancel_line(reader: Reader, edit tx: Tx, order_id: Int, id: Int) {
   order = error.found(tx.find<Order>(reader.orders(), order_id))
   desk.change(edit tx, order.student_id, (same, lock) => {
-    status = same.one<lines.Status>(
-      "select status from {lock.lines()} where id = {id} and order_id = {order_id}"
+    line = error.found(
+      same.one<LineToCancel>(
+        "select * from {lock.lines()} where id = {id} and order_id = {order_id}"
+      )
     )
-    match error.found(status) {
+    if line.is_replacement and not reader.may_cancel_replacements() {
+      fail error.forbidden("Only the office can cancel a replacement.")
+    }
+
+    match line.status {
       :waiting => same.must_change("update {lock.lines()} set status = 'canceled' where id = {id}")
       :canceled => {}
       :released => fail error.conflict("That line has gone out.", code: "already_released")

@@ -87,6 +87,7 @@ fn accept(reader: Reader, edit tx: Tx, recipient_id: Int) -> Created<OrderView> 
       recipient_id,
       document,
       send: :now,
+      is_replacement: true,
     }))
   })
 

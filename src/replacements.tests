@@ -53,7 +53,7 @@ test "a replacement waits for a hold, and is ordered only once" {
     expect registrar().get("/replacements").json_at("items.0.to_order") == "[]"
 
     // Canceling the line leaves the offer open.
-    _ = school.ann.client.delete(campus.line_path(accepted, 0))
+    _ = school.clerk.client.delete(campus.line_path(accepted, 0))
     expect registrar().get("/replacements").json_at("items.0.to_order") == `["transcript"]`
     expect registrar().post("/replacements/1/accept", "").status() == 201
     expect mail(since: 2) == []
