@@ -73,6 +73,59 @@ test "a hold threatens a deadline as it comes near" {
   })
 }
 
+// Ann's one course is History's. Her deadlines are yesterday, in 7 days, in 8, in 400 and never.
+fn await_grade_due_on(day: Str) -> (campus.Person, Int) {
+  (ann, spring) = (new_person("Ann", "student"), campus.new_term("Spring", day))
+  course = campus.new_course(spring, new_person("History", "department"), "H101")
+  campus.enroll(ann, course)
+  grades = after_grades(spring)
+  _ = order(ann, [
+    line("Past", grades, deadline: "2027-02-28"),
+    line("Week", grades, deadline: "2027-03-08"),
+    line("Later", grades, deadline: "2027-03-09"),
+    line("Far", grades, deadline: "2028-04-04"),
+    line("Open", grades),
+  ])
+  (ann, course)
+}
+
+test "a late grade threatens a deadline however far off it is, until it's posted" {
+  campus.with_server(() => {
+    (ann, course) = await_grade_due_on("2027-02-28")
+    expect report() == [
+      "Past overdue History",
+      "Week near History",
+      "Later running_late History",
+      "Far running_late History",
+    ]
+
+    _ = place_hold(new_person("Cy", "clerk"), ann)
+    _ = grade(registrar(), ann, course, "A")
+    expect report() == ["Past overdue", "Week near"]
+  })
+}
+
+test "a grade that's due today isn't late" {
+  campus.with_server(() => {
+    _ = await_grade_due_on("2027-03-01")
+    expect report() == ["Past overdue History", "Week near History"]
+  })
+}
+
+test "a term with no course yet, and a late degree, threaten a deadline too" {
+  with_campus(school => {
+    fall = after_grades(campus.new_term("Fall", "2027-03-31"))
+    _ = order(school.ann, [
+      line("Early", fall, deadline: "2027-03-30"),
+      line("Safe", fall, deadline: "2027-03-31"),
+      line("Bar", degree_due(school.ann, "2027-02-28"), deadline: "2027-04-30"),
+    ])
+    expect report() == ["Early expected_too_late", "Bar running_late"]
+    expect registrar().get("/deadlines").json_at("items.0.line.waiting_for")
+      == `[{"type":"no_courses"}]`
+  })
+}
+
 // ## The query for candidates, against the rule itself
 
 data ShownLine { id: Int, deadline: Date, status: lines.Status, waiting_for: List<Obstacle> }
