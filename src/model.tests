@@ -21,10 +21,10 @@ type Wait = nothing | spring | autumn | degree
 type Letter = a | b | i
 
 // These are in the order that a transcript has.
-table Course | id: Int | term: Wait | department: Str | due: Day {
-  algebra    | 1       | :spring    | "Mathematics"   | spring_due
-  rome       | 2       | :spring    | "History"       | spring_due
-  logic      | 3       | :autumn    | "Mathematics"   | autumn_due
+table Course | id: Int | term: Wait | department: Str {
+  algebra    | 1       | :spring    | "Mathematics"
+  rome       | 2       | :spring    | "History"
+  logic      | 3       | :autumn    | "Mathematics"
 }
 
 // Days are counted from the scene's first.
@@ -106,8 +106,10 @@ fn Model.entries(self, is_transcript: Bool) -> List<Entry> {
   entries
 }
 
-fn Model.is_ready(self, wait: Wait) -> Bool {
-  @holds.is_empty() and match wait {
+fn Model.is_ready(self, wait: Wait) -> Bool { @holds.is_empty() and @has_results(wait) }
+
+fn Model.has_results(self, wait: Wait) -> Bool {
+  match wait {
     :nothing => true
     :spring | :autumn =>
       @courses().any(course => course.term == wait) and @unfinished(wait).is_empty()
@@ -202,17 +204,28 @@ data Threatened {
   departments: List<Text>,
 }
 
+fn Model.expected_day(self, wait: Wait) -> Day? {
+  if @has_results(wait) { return none }
+  match wait {
+    :nothing => none
+    :spring => spring_due
+    :autumn => autumn_due
+    :degree => @degree_due
+  }
+}
+
 fn Model.threatened(self, today: Day) -> List<Threatened> {
   @waiting.filter_map(line => {
     (deadline, missing) = (try line.deadline, @unfinished(line.wanted.wait))
-    lacks_degree = line.wanted.wait is :degree and @degree is none
+    expected = @expected_day(line.wanted.wait)
     threat = if deadline < today {
       "overdue"
-    } else if missing.any(course => course.due > deadline)
-        or (lacks_degree and @degree_due > deadline) {
+    } else if expected is some(day) and day > deadline {
       "expected_too_late"
     } else if deadline <= today + 7 {
       "near"
+    } else if expected is some(day) and day < today {
+      "running_late"
     } else {
       return none
     }
