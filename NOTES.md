@@ -10,9 +10,6 @@ Each has the answer that the program gives today.
 - **Is a first grade a correction of a copy that showed the course in progress?** No, and nor is a new course, a dropped course with no grade, or a newly awarded degree. That copy was true on its day, and the student chose not to wait.
 - **When is a copy sent?** As soon as it's issued. The service mails nothing itself: the mail room follows the list of envelopes. A later hold doesn't call an envelope back.
 - **Who answers an offer, since recipients have no accounts?** The student or the office may accept it. Only the office may record that it was declined, so that a student can't hide a lowered grade.
-- **When is a deadline threatened?** When its line is still waiting and the deadline has passed, is a week away or less, or comes before the day on which the missing grades or degree are expected. A deadline that has passed is `overdue`. One that hasn't is `expected_too_late` if that applies, and otherwise `near`.
-- **Is a deadline threatened if it comes before a term's grades are due, but the student has no course in that term yet?** Not until it's a week away, since no grade is missing and no department can be named. Instead, it could be `expected_too_late` from the start.
-- **Is a deadline threatened once a missing grade or degree is past its own day?** Not until the deadline is a week away, however late the grade is. Instead, it could be listed from that day.
 - **Can a student with no degree order a degree verification to go now?** Yes, and it goes out with no entries.
 
 ## Rules that must always hold
@@ -31,6 +28,8 @@ Each has the answer that the program gives today.
 - Days begin and end in UTC. A degree can't be awarded on a future day.
 - Two lines have the same recipient if the same student gave the same name and address, apart from case and spacing. Any run of spaces or line breaks, of any kind, counts as one space, but not as none. The first spelling is kept.
 - A deadline that has already passed is accepted.
+- A waiting line's *expected day* is its term's `grades_due_on` while it lacks a final grade or any course there, or its degree's `expected_on` while that's unawarded. Otherwise it has none.
+- A waiting line's deadline gets the first of these that fits: `overdue` if it has passed, `expected_too_late` if the expected day is after it, `near` if it's at most a week away (or `within_days`), and `running_late` if the expected day is before today.
 - Only lines that become ready in the same request share an envelope, even from different orders. A ready line never waits for another, and two lines for the same document get two copies.
 - An open offer is closed by any later copy of the same document to that recipient, which lists the copies that it replaces.
 - A correction's open offer is withdrawn if its old entry is put back on the record.

@@ -55,7 +55,7 @@ An account is a `student`, a `department`, a `clerk` or a `registrar`. The *offi
 | `DELETE /orders/:id/lines/:id` | student, office | Cancels a line that's waiting. If accepting ordered it, its student gets 403, whatever its status |
 | `GET /envelopes?since=0` | student, office | Envelopes with a higher number, for the mail room to follow |
 | `GET /copies/:number` | student, office | A copy, as it was issued |
-| `GET /deadlines?within_days=7` | office | Lines that are `overdue`, `expected_too_late` or `near`, earliest first |
+| `GET /deadlines?within_days=7` | office | Lines that are `overdue`, `expected_too_late`, `near` or `running_late`, earliest first |
 | `GET /corrections`, `GET /corrections/:id` | student, office | A correction has its offers |
 | `GET /replacements` | student, office | Recipients who have open offers, from a correction or as a follow-up to a grade or degree that's posted again. `offers_made` counts all that each has ever had |
 | `POST /replacements/:recipient_id/accept` | student, office | The order for the replacements |
@@ -78,7 +78,7 @@ These are proved of the Stet code, for the records that it's given. No proof see
 - A line says exactly what it's waiting for: each hold, each grade that it still needs, a first course in its term, or its own degree.
 - A transcript has each of the record's courses once, in order, with its own term, code, title and grade. Then it has each awarded degree once, and nothing else. A degree verification has only the degrees.
 - Of the copies that are looked at, exactly those with the old entry get one offer each, to their own recipients. Finding a student's copies, and which entry a correction changed, are left to the database's checks.
-- A line that's looked at is called `overdue`, `expected_too_late`, `near` or nothing exactly as NOTES.md says, for the warning that's asked for. Finding those lines is only tested.
+- A line that's looked at is called `overdue`, `expected_too_late`, `near`, `running_late` or nothing exactly as NOTES.md says, for the warning that's asked for. Finding those lines, and the day on which their term's grades are due, is only tested.
 
 ### Checked by the database
 It checks these at every commit, whichever route or program made it. A request that would break one gets a 500, and changes nothing. The tests break each on purpose, except the keys that keep numbers apart.

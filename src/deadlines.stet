@@ -26,17 +26,18 @@ data Threatened is Json {
   line: LineView,
 }
 
-// These include every threatened line. A few aren't, such as one whose grades came in early but
-// that has a hold, so a page can be short.
-fn candidates(reader: Reader, today: Date, warning: WarningDays) -> sql.Rows<lines.Stored> {
+data Candidate is sql.Row { line: lines.Stored, grades_due_on: Date? }
+
+// These include every threatened line. A few aren't, such as one whose grades are in but that has a
+// hold, so a page can be short.
+fn candidates(reader: Reader, today: Date, warning: WarningDays) -> sql.Rows<Candidate> {
   """
-    select * from {lines.rows(reader)} line
+    select line.*, term.grades_due_on from {lines.rows(reader)} line
+    left join {access.terms()} on term.id = line.term_id
+    left join {reader.degrees()} on degree.id = line.degree_id
     where line.status = 'waiting' and line.deadline is not null and (
       line.deadline <= {today}::date + {warning}::int
-      or line.deadline <
-        (select term.grades_due_on from {access.terms()} where term.id = line.term_id)
-      or line.deadline <
-        (select degree.expected_on from {reader.degrees()} where degree.id = line.degree_id))
+      or coalesce(term.grades_due_on, degree.expected_on) not between {today} and line.deadline)
     """
 }
 
@@ -47,21 +48,23 @@ fn list_threatened(
   paging: Paging,
 ) -> Page<Threatened> {
   (reader, today) = (office.reader(), time.date(Clock.now()))
-  page = tx.page<lines.Stored>(
+  page = tx.page<Candidate>(
     candidates(reader, today, warning.within_days),
     "deadline, id",
     paging.page(),
   )
 
   var items = List<Threatened>(), records = Map<Int, Record>()
-  for stored in page.items {
+  for candidate in page.items {
+    stored = candidate.line
     student = records.get_or_insert_by(
       stored.student_id,
       () => students.load(reader, edit tx, stored.student_id),
     )
     line = stored.view(student)
     deadline = line.deadline else panic("every candidate has a deadline")
-    threat = threats.threat(deadline, line.waiting_for, today, warning.within_days) else continue
+    expected = threats.expected_day(line.waiting_for, candidate.grades_due_on)
+    threat = threats.threat(deadline, expected, today, warning.within_days) else continue
     items.push(Threatened {
       threat,
       student_id: student.student_id,

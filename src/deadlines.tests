@@ -5,7 +5,7 @@ import ./campus {
   with_campus,
 }
 import ./recipients
-import ./release { Obstacle }
+import ./release { Obstacle, When }
 
 with scenarios
 with Keys, KeyChecks = campus.test_keys()
@@ -128,8 +128,17 @@ test "a term with no course yet, and a late degree, threaten a deadline too" {
 
 // ## The query for candidates, against the rule itself
 
-data ShownLine { id: Int, deadline: Date, status: lines.Status, waiting_for: List<Obstacle> }
+data ShownLine {
+  id: Int,
+  send: When,
+  deadline: Date,
+  status: lines.Status,
+  waiting_for: List<Obstacle>,
+}
+
 data ShownOrder is Json { lines: List<ShownLine> }
+data Term { id: Int, grades_due_on: Date }
+data Terms is Json { items: List<Term> }
 data Found { threat: Threat, line: ShownLine }
 data FoundPage is Json { items: List<Found>, next: Text? = none }
 
@@ -171,6 +180,9 @@ test "the list has just the lines that the rule calls threatened, whoever's they
     campus.enroll(di, school.rome)
     _ = grade(registrar(), di, school.rome, "I")
 
+    // Nobody has a course in these, whose grades were due yesterday and are due today.
+    (late, due) = (campus.new_term("Late", "2027-02-28"), campus.new_term("Due", "2027-03-01"))
+
     terms = [copy now, after_grades(school.spring), after_grades(autumn)]
     orders = order_around_each_day(ann, terms + [after_degree(school.degree)])
       + order_around_each_day(
@@ -178,17 +190,33 @@ test "the list has just the lines that the rule calls threatened, whoever's they
         terms[1..] + [degree_due(bo, "2027-04-10"), degree_due(bo, "2027-12-20")],
       )
       + order_around_each_day(di, terms[1..] + [degree_due(di, "2027-02-01")])
+      + order_around_each_day(di, [
+        after_grades(late),
+        after_grades(due),
+        degree_due(di, "2027-03-01"),
+      ])
     waiting = orders
       .flat_map(id => json.decode<ShownOrder>(registrar().get("/orders/{id}").body).lines)
       .filter(shown => shown.status is :waiting)
       .sorted_by(shown => (shown.deadline, shown.id))
-    expect waiting.size == 11 * 14
+    expect waiting.size == 14 * 14
 
+    due_days = Map.of(
+      json.decode<Terms>(registrar().get("/terms").body).items,
+      term => (term.id, term.grades_due_on),
+    )
     today = Date { year: 2027, month: 3, day: 1 }
     warnings: List<WarningDays> = [0, 7, 79, 3650]
     for warning in warnings {
       expect on_every_page("within_days={warning}&limit=13") == waiting.filter_map(shown => {
-        (shown.id, try threats.threat(shown.deadline, shown.waiting_for, today, warning))
+        grades_due_on = if shown.send is :after_grades(term) {
+          due_days.get(term.term_id)
+        } else {
+          none
+        }
+
+        expected = threats.expected_day(shown.waiting_for, grades_due_on)
+        (shown.id, try threats.threat(shown.deadline, expected, today, warning))
       })
     }
   })
