@@ -37,6 +37,7 @@ An account is a `student`, a `department`, a `clerk` or a `registrar`. The *offi
 | Route | Who | Body, or what it gives |
 |-|-|-|
 | `POST /accounts` | registrar | `name`, `role` |
+| `GET /accounts` | registrar | Each one's `id`, `name` and `role`, in order of `id`. It takes a `role`, to list only those |
 | `POST /accounts/:id/token` | registrar | A new token, which ends the last. Not for account 1, whose token is `ADMIN_TOKEN` |
 | `POST /terms` | registrar | `name`, `grades_due_on` |
 | `GET /terms` | any account | |

@@ -40,6 +40,7 @@ fn set_up_student(name: Str) -> Customer {
         clerk.client,
         "POST PUT DELETE /accounts/* /terms /courses/* /students/:student_id/degrees/*",
       ),
+      (clerk.client, "GET /accounts"),
     ],
   }
 }

@@ -15,11 +15,33 @@ test "the registrar adds accounts" {
   })
 }
 
-test "only a registrar adds accounts and hands out tokens" {
+test "a registrar lists the accounts, with no token or hash" {
+  with_server(() => {
+    _ = new_person("Ann", "student")
+    rae = new_person("Rae", "registrar")
+    first = `{"id":1,"name":"Registrar","role":"registrar"}`
+    ann = `{"id":2,"name":"Ann","role":"student"}`
+    second = `{"id":3,"name":"Rae","role":"registrar"}`
+    expect rae.client.get("/accounts").json_at("items") == "[{first},{ann},{second}]"
+    expect registrar().get("/accounts?role=registrar").json_at("items") == "[{first},{second}]"
+
+    page = registrar().get("/accounts?role=registrar&limit=1")
+    expect page.json_at("items") == "[{first}]"
+    expect registrar()
+        .get("/accounts?role=registrar&limit=1&after={page.text_at("next")}")
+        .json_at("items")
+      == "[{second}]"
+    expect registrar().get("/accounts?role=dean").status() == 400
+    expect anonymous().get("/accounts").status() == 401
+  })
+}
+
+test "only a registrar adds and lists accounts, and hands out tokens" {
   with_server(() => {
     for role in ["student", "department", "clerk"] {
       person = new_person(role, role)
       expect person.client.post("/accounts", `{"name":"Bo","role":"registrar"}`).status() == 403
+      expect person.client.get("/accounts").status() == 403
       expect person.client.post("/accounts/1/token", "").status() == 403
     }
   })
