@@ -4,13 +4,6 @@
 Each has the answer that the program gives today.
 
 - **Does a latest copy that shows an older grade "lack" the one that's posted?** No. Only a copy with no grade for that course gets a follow-up. One with an older grade already has a correction's offer, which stays open. But if a clerk declined that offer while the grade was blank, the recipient isn't listed again for the new grade. Instead, any latest copy without the new grade could get a follow-up.
-- **Is "any course in that term" the student's own, or the whole school's?** The student's own. A classmate's missing grade holds nobody else up.
-- **What if the student has no course in that term?** No course lacks a grade, but the recipient would get none of the grades that they're waiting for. So the line waits, and says why.
-- **Is an incomplete (I) a final grade?** No. It's printed, but the line goes on waiting. Changing it is a correction.
-- **Is a first grade a correction of a copy that showed the course in progress?** No, and nor is a new course, a dropped course with no grade, or a newly awarded degree. That copy was true on its day, and the student chose not to wait.
-- **When is a copy sent?** As soon as it's issued. The service mails nothing itself: the mail room follows the list of envelopes. A later hold doesn't call an envelope back.
-- **Who answers an offer, since recipients have no accounts?** The student or the office may accept it. Only the office may record that it was declined, so that a student can't hide a lowered grade.
-- **Can a student with no degree order a degree verification to go now?** Yes, and it goes out with no entries.
 
 ## Rules that must always hold
 1. My line that waits for final grades stays held while any of my courses in that term lacks one, and my line that waits for a degree stays held until it's awarded.
@@ -24,6 +17,11 @@ Each has the answer that the program gives today.
 9. A recipient who was sent my grade or degree, and then that document without it, is offered a replacement when it's posted again.
 
 ## Other rules
+- A line that waits for a term's grades looks only at its student's own courses. If they have none in that term, it waits, and says why.
+- An incomplete (I) is printed, but isn't a final grade. Changing it is a correction.
+- A first grade isn't a correction of a copy that showed the course in progress. Nor is a new course, a dropped course with no grade, or a newly awarded degree.
+- A copy counts as sent as soon as it's issued. The service mails nothing itself: the mail room follows the list of envelopes. A later hold doesn't call an envelope back.
+- A student with no degree can order a degree verification to go now, and it goes out with no entries.
 - A course with a posted grade can't be dropped until a correction has removed the grade.
 - Days begin and end in UTC. A degree can't be awarded on a future day.
 - Two lines have the same recipient if the same student gave the same name and address, apart from case and spacing. Any run of spaces or line breaks, of any kind, counts as one space, but not as none. The first spelling is kept.
