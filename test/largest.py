@@ -111,6 +111,19 @@ def largest_student():
     accepted = call("POST", f"/replacements/{needed[0]['recipient_id']}/accept", token=token)
     assert accepted["lines"][0]["copy_number"] == MAX_LINES + 1
 
+    # The first grade is taken back, every recipient is sent a blank, and it's posted again.
+    call("POST", f"{seats[0]}/corrections", {"grade": None, "reason": "Posted by mistake"})
+    for row in needed:
+        call("POST", f"/replacements/{row['recipient_id']}/accept", token=token)
+    assert every("/replacements") == []
+    call("PUT", f"{seats[0]}/grade", {"grade": "F"})
+    followed = every("/replacements")
+    assert [row["outdated_copies"] for row in followed] == [[MAX_LINES + 2 + i] for i in range(MAX_LINES)]
+    decline = f"/replacements/{followed[-1]['recipient_id']}/decline"
+    assert refusal("POST", decline, {"offers_made": needed[-1]["offers_made"]}) == "offers_changed"
+    call("POST", decline, {"offers_made": 3})
+    assert every("/replacements") == followed[:-1]
+
 
 def class_graded_at_once():
     before = every("/envelopes")
