@@ -9,7 +9,7 @@ Build it with `stet build`, which writes tmp/main. It needs Postgres 14 or later
     export ADMIN_TOKEN=$(openssl rand -hex 16)
     kit/bin/with-database tmp/main &
 
-That serves http://127.0.0.1:8080 on a development database. Set `DATABASE_URL` to use your own, `HOST` and `PORT` to listen elsewhere, and `HOSTS` to the names that it's called by. Several servers can share a database. `ADMIN_TOKEN` is the first registrar's token, and only changes with that setting.
+That serves http://127.0.0.1:8080 on a development database. Set `DATABASE_URL` to use your own, `HOST` and `PORT` to listen elsewhere, and `HOSTS` to the names that it's called by. Several servers can share a database, but stop any whose build has no follow-ups, since it neither makes nor lists them. `ADMIN_TOKEN` is the first registrar's token, and only changes with that setting.
 
 On a new database, once it's listening, this orders a transcript, releases it and replaces it:
 
@@ -79,6 +79,7 @@ These are proved of the Stet code, for the records that it's given. No proof see
 - A line says exactly what it's waiting for: each hold, each grade that it still needs, a first course in its term, or its own degree.
 - A transcript has each of the record's courses once, in order, with its own term, code, title and grade. Then it has each awarded degree once, and nothing else. A degree verification has only the degrees.
 - Of the copies that are looked at, exactly those with the old entry get one offer each, to their own recipients. Finding a student's copies, and which entry a correction changed, are left to the database's checks.
+- Of the copies that are looked at after a posting, one gets a follow-up exactly if it's its recipient's latest of that document, shows no grade for that course or lacks that degree, and an earlier one had it. That each first grade and each award looks, and finds the student's copies, is only tested.
 - A line that's looked at is called `overdue`, `expected_too_late`, `near`, `running_late` or nothing exactly as NOTES.md says, for the warning that's asked for. Finding those lines, and the day on which their term's grades are due, is only tested.
 
 ### Checked by the database
@@ -87,12 +88,12 @@ It checks these at every commit, whichever route or program made it. A request t
 - No copy is issued under a hold, or ahead of its grades or degree. It's left to the code to hold a line for a term in which the student has no course.
 - No line is left waiting once it's ready. A released line has its copy, and a copy has its line's recipient and document. No line is deleted, or has its recipient, its document or what it waits for changed.
 - A posted grade or an awarded degree is never deleted, and only changes along with a correction that has its old and new entries. "Along with" means that the correction bears the time at which that transaction began. The names, codes and titles that copies quote of students, terms and courses never change.
-- A correction has an offer for every copy with its old entry and for no other, to that copy's recipient. No correction is changed or deleted. An offer is never deleted, is closed only once, and is only called replaced along with a copy that replaces its own.
+- A correction has an offer for every copy with its old entry and for no other, to that copy's recipient. A follow-up is to its copy's recipient too, but it's left to the code which copies get one. No correction is changed or deleted. An offer of either kind is never deleted, is closed only once, and is only called replaced along with a copy that replaces its own.
 
 ### Only tested
 - **Who may see and do what.** Every route is tried by another student, and by another department that teaches the same student. Three scenes are also played with and without a secret, and no reply to an outsider may differ: for a department, who was sent a grade, or another department's grade; for a student, another's grades and recipients. How long a reply takes isn't compared.
 - **Tokens.** Only an account's latest one works, whether it was replaced by a request or by changing `ADMIN_TOKEN`.
 - **The list of deadlines.** Its query is compared with the proved rule, for three students' lines on and beside each day that decides.
-- **The rest:** that a copy is printed from the stored record, that lines which are ready together are saved in one envelope, that numbers have no gaps, which recipients are the same, and when an offer is withdrawn, declined or replaced.
+- **The rest:** that a copy is printed from the stored record, that lines which are ready together are saved in one envelope, that numbers have no gaps, which recipients are the same, when an offer is withdrawn, declined or replaced, that declining never closes an offer that was made after the list was read, and who may cancel a replacement.
 
-The tests compare the server with a plain version on random histories of two students, with orders, grades, courses that are added and dropped, degrees, holds, corrections, respelled recipients and passing days. They also race requests against each other, crash the server and retry, and run the largest student and two servers on a real database.
+The tests compare the server with a plain version on random histories of one or two students, with orders, grades, courses that are added and dropped, degrees, holds, corrections, follow-ups, answers from a list that was read earlier, respelled recipients and passing days. They also race requests against each other, crash the server and retry, and run the largest student and two servers on a real database.
