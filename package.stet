@@ -8,6 +8,7 @@ limits src/main.stet
   // One file says which rows a statement can reach.
   only src/access may use server/tables
   only src/desk may use src/access.lock_student
-  only src/issuing may use src/access.Lock.copies, src/access.Lock.envelopes, src/access.Lock.counter
+  only src/issuing may use src/access.Lock.copies, src/access.Lock.counter
+  only src/issuing, src/envelopes may use src/access.Lock.envelopes
   only src/main may use db.all_read_committed
   nobody may use db.unchecked

@@ -33,7 +33,7 @@ fn set_up_student(name: Str) -> Customer {
     staff: [registrar(), clerk.client],
     staff_only: [
       "/accounts/*", "/courses/*", "/deadlines", "POST /terms", "/students/:student_id/degrees/*",
-      "/students/:student_id/holds/*", "/replacements/:recipient_id/decline",
+      "/students/:student_id/holds/*", "/replacements/:recipient_id/decline", "POST /envelopes/*",
     ],
     refused: [
       (

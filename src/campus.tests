@@ -123,13 +123,34 @@ pub fn line_path(placed: Reply, at: Int) -> Text {
   "/orders/{placed.int_at("id")}/lines/{placed.int_at("lines.{at}.id")}"
 }
 
-data Sent { recipient_name: Text, copies: List<Int> }
+data Sent { number: Int, recipient_name: Text, status: Text, copies: List<Int> }
 data Mail is json.Json { items: List<Sent> }
 
-// Returns each envelope that has gone out, as in "Yale: 1 2", where those are its copies' numbers.
+fn list_envelopes(query: Str) -> List<Sent> {
+  json.decode<Mail>(registrar().get("/envelopes?{query}").body).items
+}
+
+// Returns each envelope that has been made, as in "Yale: 1 2", where those are its copies' numbers.
 pub fn mail(since: Int = 0) -> List<Text> {
-  json.decode<Mail>(registrar().get("/envelopes?since={since}").body).items
+  list_envelopes("since={since}")
     .map(sent => "{sent.recipient_name}: {sent.copies.map(number => "{number}").join(" ")}")
+}
+
+pub fn envelope_statuses() -> List<Text> { list_envelopes("").map(sent => sent.status) }
+
+pub fn mail_envelope(clerk: TestClient, number: Int) -> Reply {
+  clerk.post("/envelopes/{number}/mail", "")
+}
+
+// Mails every envelope that's in the mail room.
+pub fn mail_all() {
+  for sent in list_envelopes("status=to_mail") {
+    expect mail_envelope(registrar(), sent.number).status() == 204
+  }
+}
+
+pub fn is_conflict(reply: Reply, code: Str) -> Bool {
+  reply.status() == 409 and reply.text_at("code") == code
 }
 
 data Offered { recipient_name: Text, copy_number: Int, status: Text }

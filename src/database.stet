@@ -430,5 +430,29 @@ pub Migrations is db.Schema {
       "add_is_replacement",
       "alter table line add column is_replacement boolean not null default false",
     ),
+
+    // An envelope waits in the mail room. Those that were already stored count as mailed. An older
+    // build would list void ones for the mail room like any other, so it must not start.
+    db_rules.drop("envelope_never_changes"),
+    db.step(
+      "add_envelope_status",
+      """
+        alter table envelope
+          add column status text not null default 'to_mail' check (status in ('to_mail', 'mailed', 'void')),
+          add column mailed_at timestamptz;
+        update envelope set status = 'mailed', mailed_at = sent_at;
+        alter table envelope
+          add constraint mailed_envelope_has_time check ((status = 'mailed') = (mailed_at is not null));
+        create index envelope_by_status on envelope (status, number)
+        """,
+    ).block_rollback(),
+    db_rules.on_update(
+      "envelope_is_settled_once",
+      "envelope",
+      """
+        old.status = 'to_mail' and (new.number, new.student_id, new.recipient_id, new.sent_at)
+          = (old.number, old.student_id, old.recipient_id, old.sent_at)
+        """,
+    ),
   ]
 }

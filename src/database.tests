@@ -49,10 +49,23 @@ test "the database refuses to change what has gone out" {
     expect refusal("update issued_copy set number = 2").contains("copy_never_changes")
     expect refusal("update issued_copy set contents = '[]'").contains("copy_never_changes")
     expect refusal("delete from issued_copy").contains("copy_is_kept")
-    expect refusal("update envelope set sent_at = now()").contains("envelope_never_changes")
+    expect refusal("update envelope set sent_at = '2027-01-01'")
+      .contains("envelope_is_settled_once")
     expect refusal("update recipient set name = 'Duke'").contains("recipient_is_final")
     expect refusal("update line set status = 'waiting'").contains("line_is_settled_once")
     expect school.ann.client.get("/copies/1").body == before and mail() == ["Yale: 1"]
+  })
+}
+
+test "the database refuses to change an envelope once it's mailed" {
+  with_campus(school => {
+    _ = order(school.ann, [line("Yale", now)])
+    expect refusal("update envelope set status = 'mailed'").contains("mailed_envelope_has_time")
+    campus.mail_all()
+    changes: List<Sql> = ["status = 'to_mail', mailed_at = null", "mailed_at = '2027-01-01'"]
+    for change in changes {
+      expect refusal("update envelope set {change}").contains("envelope_is_settled_once")
+    }
   })
 }
 
@@ -403,5 +416,31 @@ test "a student can still cancel a line that was stored before replacements were
   test_db.run(main.main, earlier, inserts: inserts, () => {
     token = campus.registrar().post("/accounts/2/token", "").text_at("token")
     expect campus.with_token("Ann", token).delete("/orders/1/lines/1").status() == 204
+  })
+}
+
+test "an envelope from before there were statuses was mailed when it was made" {
+  earlier = Migrations.steps[..21]  // The last of these is index_deadlines.
+  inserts: List<Sql> = [
+    "insert into account (name, role) values ('Ann', 'student')",
+    "insert into recipient (student_id, name, address, key) values (2, 'Yale', '', '')",
+    "insert into orders (student_id) values (2)",
+    """
+      insert into line (student_id, order_id, recipient_id, document, deadline, status)
+      values (2, 1, 1, 'transcript', '2027-03-02', 'released')
+      """,
+    "insert into envelope (number, student_id, recipient_id, sent_at) values (1, 2, 1, '2026-12-01')",
+    stored_copy(1, none, []),
+    "update counter set last_envelope = 1, last_copy = 1",
+  ]
+  test_db.run(main.main, earlier, inserts: inserts, () => {
+    office = campus.registrar()
+    expect office.post("/students/2/holds", `{"reason":"Fine"}`).status() == 201
+    listed = office.get("/envelopes?status=mailed")
+    expect listed.text_at("items.0.mailed_at") == listed.text_at("items.0.sent_at")
+    expect listed.text_at("items.0.sent_at").starts_with("2026-12-01")
+    expect campus.is_conflict(campus.mail_envelope(office, 1), "already_mailed")
+    expect office.get("/orders/1").int_at("lines.0.copy_number") == 1
+    expect office.get("/deadlines").int_at("items.size") == 0
   })
 }

@@ -21,6 +21,7 @@ import ./grades
 import ./holds
 import ./issuing
 import ./lines
+import ./mail_room
 import ./offers
 import ./orders
 import ./replacements
@@ -52,6 +53,7 @@ fn add_routes(edit router: http.Router<Text>) {
   holds.add_routes(edit router)
   orders.add_routes(edit router)
   sent.add_routes(edit router)
+  mail_room.add_routes(edit router)
   corrections.add_routes(edit router)
   replacements.add_routes(edit router)
   deadlines.add_routes(edit router)

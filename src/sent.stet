@@ -1,4 +1,4 @@
-// Shows the envelopes and the copies that have gone out.
+// Shows the envelopes and the copies that have been issued.
 import error
 import json { Json }
 import sql { Row }
@@ -7,6 +7,7 @@ import server/http
 import server/verbs { Verbs }
 import ./access { Reader }
 import ./contents { Contents }
+import ./envelopes
 import ./fields { Paging }
 import ./release { Document }
 
@@ -15,18 +16,26 @@ pub fn add_routes(edit router: http.Router<Text>) {
   router.query("GET /copies/:number", show_copy)
 }
 
-data Envelope is Json, Row {
+data Envelope is Row {
   number: Int,
   student_id: Int,
   recipient_id: Int,
   recipient_name: Text,
   recipient_address: Text,
   sent_at: Moment,
+  status: envelopes.Status,
+  mailed_at: Moment?,
   copies: List<Int>,
 }
 
+Envelope is Json { writes_null = true }
+
 // The mail room passes the number of the last envelope that it has dealt with as `since`.
-data Filter is http.Query { since: Int = 0, student_id: Int? = none }
+data Filter is http.Query {
+  since: Int = 0,
+  student_id: Int? = none,
+  status: envelopes.Status? = none,
+}
 
 fn list_envelopes(reader: Reader, edit tx: Tx, filter: Filter, paging: Paging) -> Page<Envelope> {
   var rows: sql.Rows<Envelope> = """
@@ -37,12 +46,14 @@ fn list_envelopes(reader: Reader, edit tx: Tx, filter: Filter, paging: Paging) -
     where envelope.number > {filter.since}
     """
   if filter.student_id is some(id) { rows = rows.where("student_id = {id}") }
+  if filter.status is some(status) { rows = rows.where("status = {status}") }
   tx.page<Envelope>(rows, "number", paging.page())
 }
 
 data IssuedCopy is Json, Row {
   number: Int,
   envelope_number: Int,
+  envelope_status: envelopes.Status,
   student_id: Int,
   recipient_id: Int,
   document: Document,
@@ -52,5 +63,9 @@ data IssuedCopy is Json, Row {
 }
 
 fn show_copy(reader: Reader, edit tx: Tx, number: Int) -> IssuedCopy {
-  error.found(tx.one<IssuedCopy>("select * from {reader.copies()} where number = {number}"))
+  error.found(tx.one<IssuedCopy>("""
+    select issued_copy.*, envelope.status as envelope_status
+    from {reader.copies()} join {reader.envelopes()} on envelope.number = issued_copy.envelope_number
+    where issued_copy.number = {number}
+    """))
 }
