@@ -2,7 +2,7 @@ import keys { KeyChecks }
 import server/access_test { Customer }
 import server/scenarios
 import server/test_db
-import ./campus { Person, line, new_person, now, order, registrar, with_server }
+import ./campus { Person, line, new_person, now, order, order_and_mail, registrar, with_server }
 
 with scenarios
 with Keys, KeyChecks = campus.test_keys()
@@ -21,7 +21,7 @@ fn set_up_student(name: Str) -> Customer {
   campus.enroll(student, course)
   _ = campus.grade(department.client, student, course, "C")
   degree = campus.new_degree(student, "Degree of {name}")
-  _ = order(student, List.filled_by(4, i => line("School {i} of {name}", now)))
+  _ = order_and_mail(student, List.filled_by(4, i => line("School {i} of {name}", now)))
   waiting = line("Board of {name}", campus.after_degree(degree), deadline: "2027-03-02")
   _ = order(student, [waiting])
   _ = campus.correct_grade(department.client, student, course, "B")
@@ -84,7 +84,10 @@ fn set_up_department(name: Str) -> Customer {
   campus.enroll(classmate, course)
   waiting =
     line("A board far away", campus.after_degree(campus.new_degree(own_student, "Master of Arts")))
-  _ = order(own_student, [waiting] + List.filled_by(3, i => line("School {i}, far away", now)))
+  _ = order_and_mail(
+    own_student,
+    [waiting] + List.filled_by(3, i => line("School {i}, far away", now)),
+  )
   _ = campus.correct_grade(department.client, own_student, course, "D")
   _ = campus.place_hold(Person { id: 1, client: registrar() }, own_student)
   Customer {

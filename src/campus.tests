@@ -123,7 +123,7 @@ pub fn line_path(placed: Reply, at: Int) -> Text {
   "/orders/{placed.int_at("id")}/lines/{placed.int_at("lines.{at}.id")}"
 }
 
-data Sent { number: Int, recipient_name: Text, status: Text, copies: List<Int> }
+data Sent { recipient_name: Text, status: Text, copies: List<Int> }
 data Mail is json.Json { items: List<Sent> }
 
 fn list_envelopes(query: Str) -> List<Sent> {
@@ -142,11 +142,20 @@ pub fn mail_envelope(clerk: TestClient, number: Int) -> Reply {
   clerk.post("/envelopes/{number}/mail", "")
 }
 
-// Mails every envelope that's in the mail room.
-pub fn mail_all() {
-  for sent in list_envelopes("status=to_mail") {
-    expect mail_envelope(registrar(), sent.number).status() == 204
+fn mail_all_seen_by(reader: TestClient) {
+  listed = reader.get("/envelopes?status=to_mail")
+  for at in 0..listed.int_at("items.size") {
+    expect mail_envelope(registrar(), listed.int_at("items.{at}.number")).status() == 204
   }
+}
+
+// Mails every envelope that's in the mail room.
+pub fn mail_all() { mail_all_seen_by(registrar()) }
+
+pub fn order_and_mail(student: Person, lines: [Text]) -> Reply {
+  placed = order(student, lines)
+  mail_all_seen_by(student.client)
+  placed
 }
 
 pub fn is_conflict(reply: Reply, code: Str) -> Bool {

@@ -1,7 +1,8 @@
 import keys { KeyChecks }
 import server/scenarios
 import ./campus {
-  after_grades, correct_grade, grade, line, mail, new_person, now, offers_of, order, with_campus,
+  after_grades, correct_grade, grade, line, mail, mail_all, new_person, now, offers_of,
+  order_and_mail, with_campus,
 }
 import ./record { Grade }
 
@@ -12,14 +13,14 @@ test "a corrected grade is offered to just those who were sent it, whose copies 
   with_campus(school => {
     (ann, bo, math) = (school.ann, new_person("Bo", "student"), school.math.client)
     campus.enroll(bo, school.algebra)
-    _ = order(ann, [line("Early", now)])
+    _ = order_and_mail(ann, [line("Early", now)])
     for student in [ann, bo] { _ = grade(math, student, school.algebra, "C") }
-    _ = order(ann, [
+    _ = order_and_mail(ann, [
       line("Yale", now),
       line("Bar", now, "degree_verification"),
       line("Later", after_grades(school.spring)),
     ])
-    _ = order(bo, [line("Yale", now)])
+    _ = order_and_mail(bo, [line("Yale", now)])
     before = ann.client.get("/copies/2").body
 
     first = correct_grade(math, ann, school.algebra, "B")
@@ -29,6 +30,7 @@ test "a corrected grade is offered to just those who were sent it, whose copies 
 
     // Yale never saw the B.
     _ = grade(school.history.client, ann, school.rome, "B")
+    mail_all()
     expect offers_of(correct_grade(math, ann, school.algebra, "A")) == ["Later 5 open"]
 
     listed = ann.client.get("/corrections")
@@ -42,7 +44,7 @@ test "a corrected grade is offered to just those who were sent it, whose copies 
 test "a correction finds every copy, however many there are" {
   with_campus(school => {
     _ = grade(school.math.client, school.ann, school.algebra, "C")
-    _ = order(school.ann, List.filled(21, line("Yale", now)))
+    _ = order_and_mail(school.ann, List.filled(21, line("Yale", now)))
     corrected = correct_grade(school.math.client, school.ann, school.algebra, "B")
     expect offers_of(corrected) == List.filled_by(21, i => "Yale {i + 1} open")
   })
@@ -66,7 +68,7 @@ test "a correction needs a posted grade, a different one, and the course's own d
 test "a removed grade holds a line again, and finishing an incomplete releases it" {
   with_campus(school => {
     (ann, math) = (school.ann, school.math.client)
-    _ = order(ann, [line("Yale", after_grades(school.spring))])
+    _ = order_and_mail(ann, [line("Yale", after_grades(school.spring))])
     _ = grade(math, ann, school.algebra, "A")
     expect correct_grade(math, ann, school.algebra, none).status() == 201
     _ = grade(school.history.client, ann, school.rome, "B")
@@ -83,7 +85,7 @@ test "every grade can be sent, corrected and corrected to" {
     (ann, math) = (school.ann, school.math.client)
     _ = grade(math, ann, school.algebra, "I")
     for at, next in Grade.all {
-      _ = order(ann, [line("Yale", now)])
+      _ = order_and_mail(ann, [line("Yale", now)])
       letter = json.decode<Text>(json.encode(next))
       expect offers_of(correct_grade(math, ann, school.algebra, letter)) == ["Yale {at + 1} open"]
     }

@@ -5,7 +5,8 @@ import time { Date }
 import server/scenarios
 import server/test_db
 import ./campus {
-  after_degree, after_grades, grade, line, mail, now, order, place_hold, with_campus,
+  after_degree, after_grades, grade, line, mail, now, order, order_and_mail, place_hold,
+  with_campus,
 }
 import ./contents { CourseEntry, DegreeEntry, Entry }
 import ./main
@@ -44,7 +45,7 @@ fn forge_copy(line_id: Int) -> Text { refusal_of_all([copy_for(line_id), mark_re
 
 test "the database refuses to change what has gone out" {
   with_campus(school => {
-    _ = order(school.ann, [line("Yale", now)])
+    _ = order_and_mail(school.ann, [line("Yale", now)])
     before = school.ann.client.get("/copies/1").body
     expect refusal("update issued_copy set number = 2").contains("copy_never_changes")
     expect refusal("update issued_copy set contents = '[]'").contains("copy_never_changes")
@@ -252,7 +253,7 @@ test "the database refuses a correction that misses a copy, or offers the wrong 
     // Each has the copy of its own number, and only Early's doesn't have the C.
     _ = order(school.ann, [line("Early", now)])
     _ = grade(school.math.client, school.ann, school.algebra, "C")
-    _ = order(school.ann, [line("Yale", now), line("Duke", now)])
+    _ = order_and_mail(school.ann, [line("Yale", now), line("Duke", now)])
     raise: Sql = "update enrollment set grade = 'b' where grade = 'c'"
     to_yale = [raise, correction(algebra(:c), algebra(:b)), offer(2, 2)]
     expect refusal_of_all(to_yale).contains("correction_finds_every_copy")
@@ -272,7 +273,7 @@ test "the database refuses a correction that misses a copy, or offers the wrong 
 test "the database refuses to lose an offer, or to call it replaced with no new copy" {
   with_campus(school => {
     _ = grade(school.math.client, school.ann, school.algebra, "C")
-    _ = order(school.ann, [line("Yale", now), line("Duke", now)])
+    _ = order_and_mail(school.ann, [line("Yale", now), line("Duke", now)])
     _ = campus.correct_grade(school.math.client, school.ann, school.algebra, "B")
     expect refusal("delete from offer").contains("offer_is_kept")
     expect refusal("update offer set status = 'replaced'").contains("replaced_offer_has_copy")
@@ -293,7 +294,7 @@ fn follow_up(recipient_id: Int, course_id: Int?, degree_id: Int?) -> Sql {
 
 test "the database refuses a follow-up with no cause, for the wrong recipient, or that changes" {
   with_campus(school => {
-    _ = order(school.ann, [line("Yale", now), line("Duke", now)])
+    _ = order_and_mail(school.ann, [line("Yale", now), line("Duke", now)])
     expect refusal(follow_up(1, none, none)).contains("offer_has_one_cause")
     expect refusal(follow_up(1, school.rome, school.degree)).contains("offer_has_one_cause")
     expect refusal(follow_up(2, school.rome, none)).contains("offer_fits_its_copy")

@@ -35,6 +35,7 @@ test "the registrar sees which deadlines are threatened, and whose grade is miss
       line("Yale", grades, deadline: "2027-05-19"),
       line("Duke", grades, deadline: "2027-02-28"),
     ])
+    campus.mail_all()
     expect report() == [
       "Duke overdue Mathematics History",
       "Yale expected_too_late Mathematics History",
@@ -47,6 +48,7 @@ test "the registrar sees which deadlines are threatened, and whose grade is miss
     expect report("?limit=1&after={registrar().get("/deadlines?limit=1").text_at("next")}")
       == ["Yale expected_too_late History"]
     _ = grade(school.history.client, ann, school.rome, "A")
+    campus.mail_all()
     expect report() == ["Bar expected_too_late"]
 
     for person in [ann, school.math] { expect person.client.get("/deadlines").status() == 403 }
@@ -195,6 +197,7 @@ test "the list has just the lines that the rule calls threatened, whoever's they
         after_grades(due),
         degree_due(di, "2027-03-01"),
       ])
+    campus.mail_all()
     waiting = orders
       .flat_map(id => json.decode<ShownOrder>(registrar().get("/orders/{id}").body).lines)
       .filter(shown => shown.status is :waiting)

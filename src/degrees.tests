@@ -1,7 +1,8 @@
 import keys { KeyChecks }
 import server/scenarios
 import ./campus {
-  after_degree, line, mail, new_person, now, offers_of, order, registrar, with_campus,
+  after_degree, line, mail, mail_all, new_person, now, offers_of, order_and_mail, registrar,
+  with_campus,
 }
 
 with scenarios
@@ -50,19 +51,20 @@ test "a degree is amended before its award, and corrected after it" {
 test "a corrected degree is offered for both kinds of document, and a revoked one holds lines" {
   with_campus(school => {
     (ann, degree) = (school.ann, after_degree(school.degree))
-    _ = order(ann, [
+    _ = order_and_mail(ann, [
       line("Early", now),
       line("Yale", degree),
       line("Bar", degree, "degree_verification"),
     ])
     _ = campus.award(ann, school.degree)
+    mail_all()
     renamed = campus.correct_degree(ann, school.degree, "BA with honors", "2027-03-01")
     expect offers_of(renamed) == ["Yale 2 open", "Bar 3 open"]
 
-    _ = order(ann, [line("Duke", degree)])
+    _ = order_and_mail(ann, [line("Duke", degree)])
     expect offers_of(campus.correct_degree(ann, school.degree, "BA with honors", none))
       == ["Duke 4 open"]
-    _ = order(ann, [line("Acme", degree)])
+    _ = order_and_mail(ann, [line("Acme", degree)])
     expect mail(since: 4) == []
   })
 }

@@ -3,7 +3,7 @@ import tasks
 import server/scenarios
 import ./campus {
   after_grades, correct_grade, grade, lift_hold, line, mail, new_person, now, offers_of, order,
-  place_hold, registrar, with_campus,
+  order_and_mail, place_hold, registrar, with_campus,
 }
 
 with scenarios
@@ -65,7 +65,7 @@ test "an offer that's accepted twice at once sends one replacement" {
   with_campus(school => {
     (ann, math) = (school.ann, school.math.client)
     _ = grade(math, ann, school.algebra, "C")
-    _ = order(ann, [line("Yale", now)])
+    _ = order_and_mail(ann, [line("Yale", now)])
     _ = correct_grade(math, ann, school.algebra, "B")
     clients = [ann.client, school.clerk.client]
     statuses = simulate(
@@ -137,7 +137,7 @@ test "when two corrections race, the later one corrects what the earlier one lef
   with_campus(school => {
     (ann, graders, letters) = (school.ann, [school.math.client, registrar()], ["A", "B"])
     _ = grade(registrar(), ann, school.algebra, "C")
-    _ = order(ann, [line("Yale", now)])
+    _ = order_and_mail(ann, [line("Yale", now)])
     replies = simulate(
       only: [],
       () => tasks.map_index(2, i => correct_grade(graders[i], ann, school.algebra, letters[i])),
@@ -154,7 +154,7 @@ test "a decline that races a correction never closes its offer" {
   with_campus(school => {
     ann = school.ann
     for course in [school.algebra, school.rome] { _ = grade(registrar(), ann, course, "A") }
-    _ = order(ann, [line("Yale", now)])
+    _ = order_and_mail(ann, [line("Yale", now)])
     seen = correct_grade(school.math.client, ann, school.algebra, "A+")
     replies = simulate(only: [], () => tasks.map_index(2, i => {
       if i == 0 {
@@ -174,7 +174,7 @@ test "a replacement that races a grade has either the grade or a follow-up" {
   with_campus(school => {
     (ann, math) = (school.ann, school.math.client)
     _ = grade(math, ann, school.algebra, "A")
-    _ = order(ann, [line("Yale", now)])
+    _ = order_and_mail(ann, [line("Yale", now)])
     _ = correct_grade(math, ann, school.algebra, none)
     statuses = simulate(only: [], () => tasks.map_index(2, i => {
       if i == 0 {

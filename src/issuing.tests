@@ -2,7 +2,7 @@ import keys { KeyChecks }
 import server/scenarios
 import ./campus {
   after_degree, after_grades, award, grade, lift_hold, line, mail, new_person, now, order,
-  place_hold, registrar, with_campus,
+  order_and_mail, place_hold, registrar, with_campus,
 }
 
 with scenarios
@@ -85,11 +85,14 @@ test "a recipient is the same whichever kind of space it's typed with" {
   with_campus(school => {
     ann = school.ann
     _ = grade(school.math.client, ann, school.algebra, "C")
-    _ = order(ann, [line("Yale Law", now), line("Yale\u{a0}Law", now, "degree_verification")])
+    _ = order_and_mail(ann, [
+      line("Yale Law", now),
+      line("Yale\u{a0}Law", now, "degree_verification"),
+    ])
     expect mail() == ["Yale Law: 1 2"]
 
     corrected = campus.correct_grade(school.math.client, ann, school.algebra, "B")
-    _ = order(ann, [line("Yale Law", now, address: "1\u{3000}Main \u{202f}St")])
+    _ = order_and_mail(ann, [line("Yale Law", now, address: "1\u{3000}Main \u{202f}St")])
     expect campus.offers_of(corrected) == ["Yale Law 1 replaced"]
   })
 }

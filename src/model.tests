@@ -529,6 +529,7 @@ fn compare_on_a_history(seed: u64, active: Int, how_often: fn(Step) -> Int) {
       edit model = models[rng.below(active)]
       take_a_step(edit model, steps[rng.below(steps.size)], edit rng, school, edit today)
       model.forget_what_is_true_again()
+      campus.mail_all()
       mail = campus.mail(since: totals.envelopes)
       expect mail == model.send_what_is_ready(edit totals)
       while bodies.size < totals.copies {

@@ -1,8 +1,8 @@
 import keys { KeyChecks }
 import server/scenarios
 import ./campus {
-  after_grades, correct_grade, grade, line, mail, now, offers_of, order, registrar, replacements,
-  with_campus, with_one_course,
+  after_grades, correct_grade, grade, line, mail, mail_all, now, offers_of, order_and_mail,
+  registrar, replacements, with_campus, with_one_course,
 }
 
 with scenarios
@@ -13,11 +13,11 @@ test "a fresh copy closes its recipient's offers for that document" {
     (ann, math, history) = (school.ann, school.math.client, school.history.client)
     _ = grade(math, ann, school.algebra, "C")
     _ = grade(history, ann, school.rome, "C")
-    _ = order(ann, [line("Yale", now), line("Duke", now)])
+    _ = order_and_mail(ann, [line("Yale", now), line("Duke", now)])
     first = correct_grade(math, ann, school.algebra, "B")
     second = correct_grade(history, ann, school.rome, "B")
 
-    _ = order(ann, [line("Duke", now, "degree_verification"), line("Yale", now)])
+    _ = order_and_mail(ann, [line("Duke", now, "degree_verification"), line("Yale", now)])
     for corrected in [first, second] {
       expect offers_of(corrected) == ["Yale 1 replaced", "Duke 2 open"]
     }
@@ -31,9 +31,9 @@ test "putting the old grade back withdraws its offers" {
   with_campus(school => {
     (ann, math) = (school.ann, school.math.client)
     _ = grade(math, ann, school.algebra, "C")
-    _ = order(ann, [line("Yale", now)])
+    _ = order_and_mail(ann, [line("Yale", now)])
     raised = correct_grade(math, ann, school.algebra, "B")
-    _ = order(ann, [line("Duke", now)])
+    _ = order_and_mail(ann, [line("Duke", now)])
     lowered = correct_grade(math, ann, school.algebra, "C")
     expect offers_of(raised) == ["Yale 1 withdrawn"] and offers_of(lowered) == ["Duke 2 open"]
 
@@ -49,12 +49,14 @@ test "putting the old grade back withdraws its offers" {
 test "a recipient whose replacement went out blank is offered the grade that follows" {
   with_one_course(school => {
     (ann, history) = (school.ann, school.history.client)
-    _ = order(ann, [line("Duke", now), line("Yale", after_grades(school.spring))])
+    _ = order_and_mail(ann, [line("Duke", now), line("Yale", after_grades(school.spring))])
     _ = grade(history, ann, school.rome, "A")
+    mail_all()
     expect mail() == ["Duke: 1", "Yale: 2"] and replacements() == []
     removed = correct_grade(history, ann, school.rome, none)
     _ = ann.client.post("/replacements/2/accept", "")
-    _ = order(ann, [line("Duke", now)])
+    mail_all()
+    _ = order_and_mail(ann, [line("Duke", now)])
     expect mail(since: 2) == ["Yale: 3", "Duke: 4"]
     expect ann.client.get("/copies/3").json_at("contents.entries.0.grade") == "null"
     expect ann.client.get("/copies/3").json_at("replaces") == "[2]"
@@ -65,6 +67,7 @@ test "a recipient whose replacement went out blank is offered the grade that fol
     expect offers_of(removed) == ["Yale 2 replaced"]
 
     expect ann.client.post("/replacements/2/accept", "").status() == 201
+    mail_all()
     expect ann.client.get("/copies/5").text_at("contents.entries.0.grade") == "F"
     expect ann.client.get("/copies/5").json_at("replaces") == "[3]"
     expect replacements() == []
@@ -75,12 +78,13 @@ test "a line that the same grade releases replaces the blank copy" {
   with_one_course(school => {
     (ann, history) = (school.ann, school.history.client)
     _ = grade(history, ann, school.rome, "A")
-    _ = order(ann, [line("Yale", now)])
+    _ = order_and_mail(ann, [line("Yale", now)])
     _ = correct_grade(history, ann, school.rome, none)
-    _ = order(ann, [line("Yale", now), line("Yale", after_grades(school.spring))])
+    _ = order_and_mail(ann, [line("Yale", now), line("Yale", after_grades(school.spring))])
     expect ann.client.get("/copies/2").json_at("replaces") == "[1]"
 
     _ = grade(history, ann, school.rome, "F")
+    mail_all()
     expect ann.client.get("/copies/3").text_at("contents.entries.0.grade") == "F"
     expect ann.client.get("/copies/3").json_at("replaces") == "[2]"
     expect replacements() == []
@@ -91,9 +95,10 @@ test "a degree is followed up each time that it's awarded again" {
   with_one_course(school => {
     (ann, degree) = (school.ann, school.degree)
     _ = campus.award(ann, degree)
-    _ = order(ann, [line("Yale", now, "degree_verification")])
+    _ = order_and_mail(ann, [line("Yale", now, "degree_verification")])
     _ = campus.correct_degree(ann, degree, "Bachelor of Arts", none)
     _ = school.clerk.client.post("/replacements/1/accept", "")
+    mail_all()
     expect ann.client.get("/copies/2").json_at("contents.entries") == "[]"
 
     _ = campus.award(ann, degree)
@@ -112,10 +117,11 @@ test "any earlier grade calls for a follow-up, and posting the same one twice ma
   with_one_course(school => {
     (ann, history) = (school.ann, school.history.client)
     _ = grade(history, ann, school.rome, "A")
-    _ = order(ann, [line("Yale", now)])
+    _ = order_and_mail(ann, [line("Yale", now)])
     _ = correct_grade(history, ann, school.rome, "B")
     expect offers_of(correct_grade(history, ann, school.rome, none)) == []
     _ = ann.client.post("/replacements/1/accept", "")
+    mail_all()
 
     _ = grade(history, ann, school.rome, "I")
     expect replacements() == ["Yale copies [2] corrections [] made 2"]
@@ -129,12 +135,12 @@ test "a follow-up is only withdrawn by taking back its own grade" {
   with_campus(school => {
     (ann, courses) = (school.ann, [school.algebra, school.rome])
     for course in courses { _ = grade(registrar(), ann, course, "A") }
-    _ = order(ann, [line("Yale", now)])
+    _ = order_and_mail(ann, [line("Yale", now)])
     for course in courses { _ = correct_grade(registrar(), ann, course, none) }
 
     // The second copy doesn't even list Rome.
     _ = registrar().delete("/courses/{school.rome}/students/{ann.id}")
-    _ = order(ann, [line("Yale", now)])
+    _ = order_and_mail(ann, [line("Yale", now)])
     campus.enroll(ann, school.rome)
     for course in courses { _ = grade(registrar(), ann, course, "F") }
     expect replacements() == ["Yale copies [2] corrections [] made 4"]
@@ -151,7 +157,7 @@ test "a latest copy that shows an older grade has its correction's offer, and no
   with_one_course(school => {
     (ann, history) = (school.ann, school.history.client)
     _ = grade(history, ann, school.rome, "A")
-    _ = order(ann, [line("Yale", now), line("Yale", now)])
+    _ = order_and_mail(ann, [line("Yale", now), line("Yale", now)])
     _ = correct_grade(history, ann, school.rome, none)
     _ = grade(history, ann, school.rome, "F")
     expect replacements() == ["Yale copies [1, 2] corrections [1] made 2"]

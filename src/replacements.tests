@@ -1,8 +1,8 @@
 import keys { KeyChecks }
 import server/scenarios
 import ./campus {
-  Campus, correct_grade, decline_offers, grade, lift_hold, line, mail, new_person, now, offers_of,
-  order, place_hold, registrar, with_campus,
+  Campus, correct_grade, decline_offers, grade, lift_hold, line, mail, mail_all, new_person, now,
+  offers_of, order, order_and_mail, place_hold, registrar, with_campus,
 }
 
 with scenarios
@@ -12,7 +12,7 @@ with Keys, KeyChecks = campus.test_keys()
 fn send_copies(school: Campus) {
   _ = grade(school.math.client, school.ann, school.algebra, "C")
   _ = campus.award(school.ann, school.degree)
-  _ = order(school.ann, [
+  _ = order_and_mail(school.ann, [
     line("Yale", now),
     line("Yale", now),
     line("Yale", now, "degree_verification"),
@@ -32,6 +32,7 @@ test "a recipient gets one envelope for all of its outdated documents" {
     expect listed.json_at("items.0.corrections") == "[1,2]"
 
     expect school.ann.client.post("/replacements/1/accept", "").status() == 201
+    mail_all()
     expect mail(since: 2) == ["Yale: 5 6"]
     expect registrar().get("/copies/5").json_at("replaces") == "[3]"
     expect registrar().get("/copies/6").json_at("replaces") == "[1,2]"
@@ -82,7 +83,7 @@ test "declining closes nothing if an offer was made after the list was read" {
     (ann, clerk) = (school.ann, school.clerk.client)
     _ = grade(registrar(), ann, school.algebra, "B")
     _ = grade(registrar(), ann, school.rome, "A")
-    _ = order(ann, [line("Yale", now)])
+    _ = order_and_mail(ann, [line("Yale", now)])
     _ = correct_grade(registrar(), ann, school.algebra, "B+")
     expect clerk.get("/replacements").int_at("items.0.offers_made") == 1
     lowered = correct_grade(registrar(), ann, school.rome, "F")
@@ -112,7 +113,7 @@ test "only the office cancels a line that accepting ordered" {
   campus.with_one_course(school => {
     (ann, clerk) = (school.ann, school.clerk.client)
     _ = grade(school.history.client, ann, school.rome, "A")
-    _ = order(ann, [line("Yale", now)])
+    _ = order_and_mail(ann, [line("Yale", now)])
     _ = correct_grade(school.history.client, ann, school.rome, "F")
     hold = place_hold(school.clerk, ann)
     path = campus.line_path(ann.client.post("/replacements/1/accept", ""), 0)
@@ -130,6 +131,7 @@ test "only the office cancels a line that accepting ordered" {
     by_office = campus.line_path(clerk.post("/replacements/1/accept", ""), 0)
     expect ann.client.delete(by_office).status() == 403
     _ = lift_hold(school.clerk, ann, hold)
+    mail_all()
     expect mail() == ["Yale: 1", "Yale: 2"]
     expect ann.client.delete(by_office).status() == 403 and clerk.delete(by_office).status() == 409
   })

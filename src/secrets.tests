@@ -23,14 +23,17 @@ test "a department can't tell who was sent a grade, or who is waiting for one" {
       line("Duke", after_grades(school.spring), deadline: "2027-03-02"),
       line("Bar", after_degree(school.degree)),
     ]))
+    try_to_mail(school, 1)
 
     // In one world, these make an offer, withdraw it, release a line, and make two more.
     // The last makes a follow-up, once Yale has been sent a blank.
     _ = correct_grade(math, ann, school.algebra, "B")
     _ = correct_grade(math, ann, school.algebra, "C")
     _ = grade(history, ann, school.rome, "A")
+    try_to_mail(school, 2)
     _ = correct_grade(math, ann, school.algebra, none)
     _ = ann.client.post("/replacements/1/accept", "")
+    try_to_mail(school, 3)
     _ = grade(math, ann, school.algebra, "D")
     for department in [math, history] { _ = department.delete("/orders/1/lines/3") }
   })
@@ -67,11 +70,18 @@ test "a student can't tell another's grades, or whom they wrote to" {
       () => send_grade(school, "F", to: "Yale"),
       () => send_grade(school, "A", to: "Duke"),
     )
+    try_to_mail(school, 1)
     _ = correct_grade(school.math.client, ann, school.algebra, "B")
     _ = order(bo, [line("Yale", now), line("Duke", after_grades(school.spring))])
+    try_to_mail(school, 2)
     _ = bo.client.delete("/orders/1/lines/1")
     _ = bo.client.post("/replacements/1/accept", "")
   })
+}
+
+// The clerk asks even in a world that has no such envelope, since each request moves the clock.
+fn try_to_mail(school: Campus, number: Int) {
+  _ = campus.mail_envelope(school.clerk.client, number)
 }
 
 fn send_grade(school: Campus, letter: Str, to: Str) -> scenarios.Reply {
