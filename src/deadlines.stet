@@ -29,7 +29,7 @@ data Threatened is Json {
 data Candidate is sql.Row { line: lines.Stored, grades_due_on: Date? }
 
 // These include every threatened line. A few aren't, such as one whose grades are in but that has a
-// hold, so a page can be short.
+// hold, so a page can be short. Each half has an index, so mailed lines aren't read.
 fn candidates(reader: Reader, today: Date, warning: WarningDays) -> sql.Rows<Candidate> {
   """
     select line.*, term.grades_due_on from {lines.rows(reader)} line
@@ -38,6 +38,9 @@ fn candidates(reader: Reader, today: Date, warning: WarningDays) -> sql.Rows<Can
     where line.status = 'waiting' and line.deadline is not null and (
       line.deadline <= {today}::date + {warning}::int
       or coalesce(term.grades_due_on, degree.expected_on) not between {today} and line.deadline)
+    union all
+    select line.*, null from {lines.rows(reader)} line
+    where line.envelope_status = 'to_mail' and line.deadline <= {today}::date + {warning}::int
     """
 }
 

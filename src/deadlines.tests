@@ -182,6 +182,10 @@ test "the list has just the lines that the rule calls threatened, whoever's they
     campus.enroll(di, school.rome)
     _ = grade(registrar(), di, school.rome, "I")
 
+    eve = new_person("Eve", "student")
+    campus.enroll(eve, school.rome)
+    _ = grade(registrar(), eve, school.rome, "A")
+
     // Nobody has a course in these, whose grades were due yesterday and are due today.
     (late, due) = (campus.new_term("Late", "2027-02-28"), campus.new_term("Due", "2027-03-01"))
 
@@ -197,12 +201,15 @@ test "the list has just the lines that the rule calls threatened, whoever's they
         after_grades(due),
         degree_due(di, "2027-03-01"),
       ])
-    campus.mail_all()
+      + order_around_each_day(eve, terms[..2])
+
+    // Eve's lines that waited for grades are still in the mail room, and her others have left it.
+    expect campus.mail_envelope(registrar(), 1).status() == 204
     waiting = orders
       .flat_map(id => json.decode<ShownOrder>(registrar().get("/orders/{id}").body).lines)
-      .filter(shown => shown.status is :waiting)
+      .filter(shown => shown.status is :waiting or shown.waiting_for is [:mailing(_)])
       .sorted_by(shown => (shown.deadline, shown.id))
-    expect waiting.size == 14 * 14
+    expect waiting.size == 15 * 14
 
     due_days = Map.of(
       json.decode<Terms>(registrar().get("/terms").body).items,

@@ -5,9 +5,10 @@ import time { Date }
 import server/db { Tx }
 import server/http
 import ./access { Lock, Reader }
+import ./envelopes
 import ./recipients { Recipient }
 import ./record { Record }
-import ./release { Document, Line, Obstacle, OfDegree, OfTerm, When }
+import ./release { Document, Line, Obstacle, OfDegree, OfEnvelope, OfTerm, When }
 
 pub type Status = waiting | released | canceled
 pub Status is Json
@@ -26,15 +27,19 @@ pub data Stored is Row {
   deadline: Date?,
   status: Status,
   copy_number: Int?,
+  envelope_number: Int?,
+  envelope_status: envelopes.Status?,
 }
 
 pub fn rows(reader: Reader) -> sql.Rows<Stored> {
   """
     select line.*, recipient.name as recipient_name, recipient.address as recipient_address,
-      issued_copy.number as copy_number
+      issued_copy.number as copy_number, issued_copy.envelope_number,
+      envelope.status as envelope_status
     from {reader.lines()}
     join {reader.recipients()} on recipient.id = line.recipient_id
     left join {reader.copies()} on issued_copy.line_id = line.id
+    left join {reader.envelopes()} on envelope.number = issued_copy.envelope_number
     """
 }
 
@@ -94,6 +99,12 @@ pub data LineView {
 
 pub LineView is Json { writes_null = true }
 
+fn Stored.waiting_for(self, student: Record) -> List<Obstacle> {
+  if @status is :waiting { return release.obstacles(student, @send()) }
+  envelope_number = @envelope_number else return []
+  if @envelope_status == :to_mail { [:mailing(OfEnvelope { envelope_number })] } else { [] }
+}
+
 pub fn Stored.view(self, student: Record) -> LineView {
   LineView {
     id: @id,
@@ -102,7 +113,7 @@ pub fn Stored.view(self, student: Record) -> LineView {
     send: @send(),
     deadline: @deadline,
     status: @status,
-    waiting_for: if @status is :waiting { release.obstacles(student, @send()) } else { [] },
+    waiting_for: @waiting_for(student),
     copy_number: @copy_number,
   }
 }

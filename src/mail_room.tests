@@ -1,6 +1,8 @@
 import keys { KeyChecks }
 import server/scenarios
-import ./campus { is_conflict, line, mail_envelope, now, order, with_one_course }
+import ./campus {
+  after_grades, grade, is_conflict, line, mail_envelope, now, order, with_one_course,
+}
 
 with scenarios
 with Keys, KeyChecks = campus.test_keys()
@@ -40,5 +42,26 @@ test "envelopes are listed by their status" {
 
     expect clerk.get("/envelopes?status=void").int_at("items.size") == 0
     expect clerk.get("/envelopes?status=lost").status() == 400
+  })
+}
+
+test "a line in the mail room can't be canceled, and its deadline is listed until it's mailed" {
+  with_one_course(school => {
+    (ann, clerk) = (school.ann, school.clerk.client)
+    placed = order(ann, [line("Yale", after_grades(school.spring), deadline: "2027-03-04")])
+    _ = grade(school.history.client, ann, school.rome, "A")
+    shown = ann.client.get("/orders/1")
+    expect shown.text_at("lines.0.status") == "released"
+    expect shown.json_at("lines.0.waiting_for") == `[{"type":"mailing","envelope_number":1}]`
+    listed = clerk.get("/deadlines")
+    expect listed.text_at("items.0.threat") == "near"
+    expect listed.json_at("items.0.line") == shown.json_at("lines.0")
+    for client in [ann.client, clerk] {
+      expect is_conflict(client.delete(campus.line_path(placed, 0)), "already_released")
+    }
+
+    expect mail_envelope(clerk, 1).status() == 204
+    expect ann.client.get("/orders/1").json_at("lines.0.waiting_for") == "[]"
+    expect clerk.get("/deadlines").int_at("items.size") == 0
   })
 }

@@ -46,8 +46,13 @@ data Waiting { id: Int, path: Text, wanted: Wanted, deadline: Day?, was_accepted
 // An entry is a course's id or "degree", and then its grade or title.
 type Entry = (Text, Text)
 
+type Status = to_mail | mailed | void
+
 data Issued {
   number: Int,
+  line: Waiting,
+  envelope: Int,
+  status: Status = :to_mail,
   to: Recipient,
   is_transcript: Bool,
   entries: List<Entry>,
@@ -67,7 +72,7 @@ fn has_posted(entries: [Entry], subject: Str) -> Bool {
   entries.any(entry => entry.0 == subject and entry.1 != "")
 }
 
-// How many have gone out.
+// How many have been made.
 data Totals { envelopes: Int = 0, copies: Int = 0 }
 
 // One student's record, lines and copies.
@@ -117,18 +122,22 @@ fn Model.has_results(self, wait: Wait) -> Bool {
   }
 }
 
+fn Model.unmailed(self) -> List<Issued> { @issued.filter(sent => sent.status is :to_mail) }
+
 // Returns the new envelopes, in the form that `campus.mail` has.
 fn Model.send_what_is_ready(edit self, edit totals: Totals) -> List<Text> {
-  ready = @waiting.map(line => line.wanted).filter(line => @is_ready(line.wait))
+  ready = @waiting.filter(line => @is_ready(line.wanted.wait))
   @waiting = @waiting.filter(line => not @is_ready(line.wanted.wait))
   var recipients = List<Recipient>(), mail = List<Text>()
-  for line in ready { recipients.push_unique(line.to) }
+  for line in ready { recipients.push_unique(line.wanted.to) }
   for to in recipients {
     var envelope = "{@name_of(to)}:"
-    for line in ready.filter(line => line.to == to) {
+    totals.envelopes += 1
+    for line in ready.filter(line => line.wanted.to == to) {
+      is_transcript = line.wanted.is_transcript
       var replaces = List<Int>()
       for edit earlier in @issued {
-        if earlier.to == to and earlier.is_transcript == line.is_transcript {
+        if earlier.to == to and earlier.is_transcript == is_transcript {
           if earlier.has_offer() { replaces.push(earlier.number) }
           earlier.close_offers()
         }
@@ -137,9 +146,11 @@ fn Model.send_what_is_ready(edit self, edit totals: Totals) -> List<Text> {
       totals.copies += 1
       @issued.push(Issued {
         number: totals.copies,
+        line,
+        envelope: totals.envelopes,
         to,
-        is_transcript: line.is_transcript,
-        entries: @entries(line.is_transcript),
+        is_transcript,
+        entries: @entries(is_transcript),
         replaces,
       })
 
@@ -149,8 +160,13 @@ fn Model.send_what_is_ready(edit self, edit totals: Totals) -> List<Text> {
     mail.push(envelope)
   }
 
-  totals.envelopes += mail.size
   mail
+}
+
+fn Model.mail(edit self, envelope: Int) {
+  for edit sent in @issued {
+    if sent.envelope == envelope { sent.status = :mailed }
+  }
 }
 
 // Returns the recipient and the number of each copy that has the old entry.
@@ -215,9 +231,9 @@ fn Model.expected_day(self, wait: Wait) -> Day? {
 }
 
 fn Model.threatened(self, today: Day) -> List<Threatened> {
-  @waiting.filter_map(line => {
-    (deadline, missing) = (try line.deadline, @unfinished(line.wanted.wait))
-    expected = @expected_day(line.wanted.wait)
+  (@waiting + @unmailed().map(sent => sent.line)).filter_map(line => {
+    wait: Wait = if @waiting.has(line) { line.wanted.wait } else { :nothing }
+    (deadline, missing, expected) = (try line.deadline, @unfinished(wait), @expected_day(wait))
     threat = if deadline < today {
       "overdue"
     } else if expected is some(day) and day > deadline {
@@ -410,18 +426,31 @@ fn cancel(edit model: Model, is_by_student: Bool) {
   if not is_refused { _ = model.waiting.pop() }
 }
 
+fn mail_one(edit model: Model, chosen: Issued) {
+  reply = campus.mail_envelope(registrar(), chosen.envelope)
+  match chosen.status {
+    :mailed => expect campus.is_conflict(reply, "already_mailed")
+    :void => expect campus.is_conflict(reply, "void")
+    :to_mail => {
+      expect reply.status() == 204
+      model.mail(chosen.envelope)
+    }
+  }
+}
+
 // Each column says how often a kind of history takes the step.
-table Step | usual: Int | around_offers: Int {
-  order    | 3          | 3
-  grade    | 5          | 8
-  degree   | 1          | 3
-  hold     | 1          | 2
-  lift     | 2          | 3
-  cancel   | 1          | 2
-  enroll   | 2          | 1
-  wait     | 1          | 0
-  look     | 1          | 2
-  answer   | 1          | 5
+table Step | usual: Int | around_offers: Int | slow_mail: Int {
+  order    | 3          | 3                  | 5
+  grade    | 5          | 8                  | 8
+  degree   | 1          | 3                  | 5
+  hold     | 1          | 2                  | 1
+  lift     | 2          | 3                  | 4
+  cancel   | 1          | 2                  | 1
+  enroll   | 2          | 1                  | 2
+  wait     | 1          | 0                  | 1
+  look     | 1          | 2                  | 1
+  answer   | 1          | 5                  | 5
+  mail     | 0          | 0                  | 7
 }
 
 fn take_a_step(
@@ -448,6 +477,10 @@ fn take_a_step(
       days = [1, 1, 7, 40][rng.below(4)]
       scenarios.move_clock(scenarios.day * days)
       today += days
+    }
+    :mail => {
+      copies = if rng.below(5) == 0 { copy model.issued } else { model.unmailed() }
+      mail_one(edit model, rng.choice(copies) else return)
     }
     :look => model.unanswered = rng.choice(needed(model))
     :answer => {
@@ -493,6 +526,13 @@ fn listed_deadlines() -> List<Threatened> {
   })
 }
 
+// All that's shown of a copy, apart from what became of its envelope.
+fn copy_as_issued(reader: scenarios.TestClient, number: Int, status: Status) -> Text {
+  reply = reader.get("/copies/{number}")
+  expect reply.text_at("envelope_status") == status.name
+  reply.body.replace("\"envelope_status\":\"{status.name}\",", "")
+}
+
 data Printed { course_id: Int? = none, grade: Text? = none, title: Text }
 data PrintedContents { student_name: Text, entries: List<Printed> }
 data PrintedCopy is json.Json { contents: PrintedContents, replaces: List<Int> }
@@ -507,7 +547,7 @@ fn expect_copy(model: Model, sent: Issued, body: Str) {
 }
 
 // Two students take the same courses, and write to the same recipients. The first `active` of them
-// take the steps.
+// take the steps. If mailing isn't one of those, each envelope is mailed as soon as it's made.
 fn compare_on_a_history(seed: u64, active: Int, how_often: fn(Step) -> Int) {
   steps = Step.all.flat_map(step => List.filled(how_often(step), step))
   with_campus(school => {
@@ -529,11 +569,14 @@ fn compare_on_a_history(seed: u64, active: Int, how_often: fn(Step) -> Int) {
       edit model = models[rng.below(active)]
       take_a_step(edit model, steps[rng.below(steps.size)], edit rng, school, edit today)
       model.forget_what_is_true_again()
-      campus.mail_all()
       mail = campus.mail(since: totals.envelopes)
       expect mail == model.send_what_is_ready(edit totals)
       while bodies.size < totals.copies {
-        bodies.push(registrar().get("/copies/{bodies.size + 1}").body)
+        bodies.push(copy_as_issued(registrar(), bodies.size + 1, :to_mail))
+      }
+
+      while not steps.has(:mail) and model.unmailed().first() is some(made) {
+        mail_one(edit model, made)
       }
 
       for either in models { expect_outdated(either) }
@@ -544,7 +587,7 @@ fn compare_on_a_history(seed: u64, active: Int, how_often: fn(Step) -> Int) {
 
     for model in models {
       for sent in model.issued {
-        body = model.student.client.get("/copies/{sent.number}").body
+        body = copy_as_issued(model.student.client, sent.number, sent.status)
         expect body == bodies[sent.number - 1]
         expect_copy(model, sent, body)
       }
@@ -560,4 +603,9 @@ test "the server agrees with a plain version" (seed: u64) {
 test "the server agrees with a plain version when corrections and answers pile up" (seed: u64) {
   set_time_limit(5m)
   compare_on_a_history(seed, active: 1, step => step.around_offers)
+}
+
+test "the server agrees with a plain version when envelopes wait in the mail room" (seed: u64) {
+  set_time_limit(5m)
+  compare_on_a_history(seed, active: if seed % 3 == 2 { 2 } else { 1 }, step => step.slow_mail)
 }

@@ -127,7 +127,7 @@ fn cancel_line(reader: Reader, edit tx: Tx, order_id: Int, id: Int) {
     match line.status {
       :waiting => same.must_change("update {lock.lines()} set status = 'canceled' where id = {id}")
       :canceled => {}
-      :released => fail error.conflict("That line has gone out.", code: "already_released")
+      :released => fail error.conflict("That line has been released.", code: "already_released")
     }
   })
 }

@@ -15,7 +15,14 @@ pub When is Json { tag = :member("when") }
 // One document for one recipient.
 pub data Line { id: Int, recipient_id: Int, document: Document, send: When }
 
-pub type Obstacle = hold(Hold) | missing_grade(Course) | no_courses | not_awarded(Degree)
+pub type Obstacle =
+  | hold(Hold)
+  | missing_grade(Course)
+  | no_courses
+  | not_awarded(Degree)
+  | mailing(OfEnvelope)
+
+pub data OfEnvelope { envelope_number: Int }
 pub Obstacle is Json { tag = :member("type") }
 
 spec fn lacks_final_grade(course: Course) -> Bool {
@@ -39,6 +46,9 @@ pub spec fn is_ready(student: Record, send: When) -> Bool {
 // Returns everything that keeps a line waiting.
 pub fn obstacles(student: Record, send: When) -> List<Obstacle> {
   claim result.is_empty() == is_ready(student, send)
+
+  // Only a line that has been released waits for the mail room.
+  claim every obstacle in result { obstacle is not :mailing(_) }
 
   // A department is named for exactly the grades that the line still needs from it.
   claim every course: Course {

@@ -1,4 +1,4 @@
-// Decides whether a waiting line's deadline is threatened.
+// Decides whether an unmailed line's deadline is threatened.
 import json { Json }
 import time { Date }
 import ./record { Record }
@@ -15,7 +15,7 @@ pub fn expected_day(obstacles: [Obstacle], grades_due_on: Date?) -> Date? {
   days = obstacles.filter_map(obstacle => match obstacle {
     :missing_grade(_) | :no_courses => grades_due_on
     :not_awarded(degree) => degree.expected_on
-    :hold(_) => none
+    :hold(_) | :mailing(_) => none
   })
 
   days.first()
