@@ -187,6 +187,9 @@ pub fn replacements() -> List<Text> {
   })
 }
 
+// Returns the first listed recipient's `to_order`, as JSON.
+pub fn to_order() -> Text { registrar().get("/replacements").json_at("items.0.to_order") }
+
 pub fn decline_offers(clerk: TestClient, recipient_id: Int, offers_made: Int) -> Reply {
   body = json.object().put("offers_made", offers_made).finish()
   clerk.post("/replacements/{recipient_id}/decline", body)

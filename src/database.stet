@@ -454,5 +454,17 @@ pub Migrations is db.Schema {
           = (old.number, old.student_id, old.recipient_id, old.sent_at)
         """,
     ),
+    db_rules.on_update(
+      "replacement_was_mailed",
+      "offer",
+      """
+        new.status <> 'replaced' or exists (
+          select 1 from issued_copy join envelope on envelope.number = issued_copy.envelope_number
+          where envelope.student_id = new.student_id and envelope.recipient_id = new.recipient_id
+            and issued_copy.document = new.document and envelope.mailed_at = now()
+            and new.copy_number = any(issued_copy.replaces))
+        """,
+    ),
+    db_rules.drop("replaced_offer_has_copy"),
   ]
 }

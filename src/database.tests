@@ -270,13 +270,15 @@ test "the database refuses a correction that misses a copy, or offers the wrong 
   })
 }
 
-test "the database refuses to lose an offer, or to call it replaced with no new copy" {
+test "the database refuses to lose an offer, or to call it replaced before a new copy is mailed" {
   with_campus(school => {
     _ = grade(school.math.client, school.ann, school.algebra, "C")
     _ = order_and_mail(school.ann, [line("Yale", now), line("Duke", now)])
     _ = campus.correct_grade(school.math.client, school.ann, school.algebra, "B")
     expect refusal("delete from offer").contains("offer_is_kept")
-    expect refusal("update offer set status = 'replaced'").contains("replaced_offer_has_copy")
+    expect refusal("update offer set status = 'replaced'").contains("replacement_was_mailed")
+    _ = order(school.ann, [line("Yale", now), line("Duke", now)])
+    expect refusal("update offer set status = 'replaced'").contains("replacement_was_mailed")
     expect refusal("update offer set status = 'declined', recipient_id = 1")
       .contains("offer_is_closed_once")
     expect refusal("update offer set status = 'declined'") == ""

@@ -184,6 +184,7 @@ test "a replacement that races a grade has either the grade or a follow-up" {
       }
     }))
 
+    campus.mail_all()
     is_blank = ann.client.get("/copies/2").json_at("contents.entries.0.grade") == "null"
     expect statuses == [201, 204]
     expect campus.replacements().join("")

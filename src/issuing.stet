@@ -58,7 +58,7 @@ fn issue_copy(edit tx: Tx, lock: Lock, student: Record, line: Line, numbers: Num
   proved require release.is_ready(student, line.send)
 
   printed = json.AsText(contents.of(student, line.document))
-  replaces = offers.replace(edit tx, lock, line.recipient_id, line.document)
+  replaces = offers.outdated_copies(edit tx, lock, line.recipient_id, line.document)
   tx.execute("""
     insert into {lock.copies()}
       (number, envelope_number, student_id, recipient_id, line_id, document, contents, replaces)

@@ -7,6 +7,7 @@ import server/verbs { Verbs }
 import ./access { Lock, Office }
 import ./desk
 import ./envelopes
+import ./offers
 
 pub fn add_routes(edit router: http.Router<Text>) {
   router.change("POST /envelopes/:number/mail", mail)
@@ -31,9 +32,12 @@ fn mail(office: Office, edit tx: Tx, number: Int) {
   student_id = student_of(edit tx, office, number)
   desk.change(edit tx, student_id, (same, lock) => {
     match status_of(edit same, lock, number) {
-      :to_mail => envelopes.mark_mailed(edit same, lock, number)
+      :to_mail => {}
       :mailed => fail error.conflict("That envelope has been mailed.", code: "already_mailed")
       :void => fail error.conflict("That envelope is void. Don't mail it.", code: "void")
     }
+
+    envelopes.mark_mailed(edit same, lock, number)
+    offers.replace(edit same, lock, number)
   })
 }

@@ -38,7 +38,7 @@ claim before access.Lock.degrees(_) inside desk.change { issuing.release_ready_l
 claim before access.Lock.holds(_) inside desk.change { issuing.release_ready_lines never called }
 claim before lines.add(_, _, _, _) inside desk.change { issuing.release_ready_lines never called }
 
-// Offers that are no longer needed are withdrawn before a release could call them replaced.
+// Offers that are no longer needed are withdrawn before a release could list their copies.
 claim before offers.withdraw_undone(_, _) inside desk.change {
   issuing.release_ready_lines never called
 }

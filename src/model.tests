@@ -40,6 +40,10 @@ fn date_of(day: Day) -> Text {
 
 data Wanted { to: Recipient, is_transcript: Bool, wait: Wait }
 
+fn Wanted.document(self) -> Text {
+  if @is_transcript { "transcript" } else { "degree_verification" }
+}
+
 // `path` cancels the line.
 data Waiting { id: Int, path: Text, wanted: Wanted, deadline: Day?, was_accepted: Bool }
 
@@ -135,14 +139,6 @@ fn Model.send_what_is_ready(edit self, edit totals: Totals) -> List<Text> {
     totals.envelopes += 1
     for line in ready.filter(line => line.wanted.to == to) {
       is_transcript = line.wanted.is_transcript
-      var replaces = List<Int>()
-      for edit earlier in @issued {
-        if earlier.to == to and earlier.is_transcript == is_transcript {
-          if earlier.has_offer() { replaces.push(earlier.number) }
-          earlier.close_offers()
-        }
-      }
-
       totals.copies += 1
       @issued.push(Issued {
         number: totals.copies,
@@ -151,7 +147,7 @@ fn Model.send_what_is_ready(edit self, edit totals: Totals) -> List<Text> {
         to,
         is_transcript,
         entries: @entries(is_transcript),
-        replaces,
+        replaces: @outdated_numbers(line.wanted),
       })
 
       envelope.add(" {totals.copies}")
@@ -164,8 +160,10 @@ fn Model.send_what_is_ready(edit self, edit totals: Totals) -> List<Text> {
 }
 
 fn Model.mail(edit self, envelope: Int) {
+  enclosed = @issued.filter(sent => sent.envelope == envelope)
   for edit sent in @issued {
     if sent.envelope == envelope { sent.status = :mailed }
+    if enclosed.any(fresh => fresh.replaces.has(sent.number)) { sent.close_offers() }
   }
 }
 
@@ -201,6 +199,21 @@ fn Model.follow_up(edit self, subject: Str) {
 
 fn Model.outdated(self, to: Recipient) -> List<Issued> {
   @issued.filter(sent => sent.to == to and sent.has_offer())
+}
+
+fn Model.outdated_numbers(self, like: Wanted) -> List<Int> {
+  @outdated(like.to)
+    .filter(sent => sent.is_transcript == like.is_transcript)
+    .map(sent => sent.number)
+}
+
+fn Model.to_order(self, to: Recipient) -> List<Wanted> {
+  [false, true].map(is_transcript => Wanted { to, is_transcript, wait: :nothing }).filter(line => {
+    numbers = @outdated_numbers(line)
+    not numbers.is_empty()
+      and not @waiting.any(other => other.wanted == line)
+      and not @unmailed().any(fresh => numbers.all(number => fresh.replaces.has(number)))
+  })
 }
 
 fn Model.forget_what_is_true_again(edit self) {
@@ -305,10 +318,9 @@ fn order(edit model: Model, edit rng: random.Rng, school: Campus, today: Day) {
 
     name = respell(to.title, edit rng)
     if not model.spellings.has(to) { model.spellings[to] = name }
-    document = if line.is_transcript { "transcript" } else { "degree_verification" }
     (address, deadline) = (respell(to.address, edit rng), some_deadline(model, edit rng, today))
     day = deadline.map(date_of)
-    lines.push(campus.line(name, send, document, day, address))
+    lines.push(campus.line(name, send, line.document(), day, address))
     wanted.push((line, deadline))
   }
 
@@ -372,6 +384,7 @@ data Needing {
   recipient_id: Int,
   recipient_name: Text,
   outdated_copies: List<Int>,
+  to_order: List<Text>,
   offers_made: Int,
 }
 
@@ -402,11 +415,7 @@ fn decline(edit model: Model, row: Needing) {
 }
 
 fn accept(edit model: Model, row: Needing, by: scenarios.TestClient) {
-  to = model.recipient(row)
-  wanted = [false, true]
-    .filter(kind => model.outdated(to).any(sent => sent.is_transcript == kind))
-    .map(is_transcript => Wanted { to, is_transcript, wait: :nothing })
-    .filter(line => not model.waiting.any(other => other.wanted == line))
+  wanted = model.to_order(model.recipient(row))
   placed = by.post("/replacements/{row.recipient_id}/accept", "")
   expect placed.status() == if wanted.is_empty() { 409 } else { 201 }
   for at, line in wanted {
@@ -508,6 +517,7 @@ fn expect_outdated(model: Model) {
   for row in rows {
     to = model.recipient(row)
     expect row.recipient_name == model.name_of(to) and row.offers_made == model.offers_made[to]
+    expect row.to_order == model.to_order(to).map(line => line.document())
   }
 }
 

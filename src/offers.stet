@@ -93,17 +93,29 @@ pub fn withdraw_follow_ups(edit tx: Tx, lock: Lock) {
     """)
 }
 
-// Closes the offers that a fresh copy of `document` meets, whether or not it was ordered as a
-// replacement. Returns the numbers of the copies that it replaces.
-pub fn replace(edit tx: Tx, lock: Lock, recipient_id: Int, document: Document) -> List<Int> {
-  var numbers = tx.execute_all<Int>("""
-    update {lock.offers()} set status = 'replaced'
+// Returns the numbers of the copies that a fresh one of `document` replaces, whether or not it was
+// ordered as a replacement.
+pub fn outdated_copies(
+  edit tx: Tx,
+  lock: Lock,
+  recipient_id: Int,
+  document: Document,
+) -> List<Int> {
+  tx.all<Int>("""
+    select distinct copy_number from {lock.reader().offers()}
     where status = 'open' and recipient_id = {recipient_id} and document = {document}
-    returning copy_number
+    order by copy_number
     """)
-    .sorted()
-  numbers.dedup()
-  numbers
+}
+
+// Closes the offers of the copies that a mailed envelope replaces.
+pub fn replace(edit tx: Tx, lock: Lock, envelope_number: Int) {
+  tx.execute("""
+    update {lock.offers()} set status = 'replaced'
+    where status = 'open' and copy_number in (
+      select unnest(issued_copy.replaces) from {lock.reader().copies()}
+      where issued_copy.envelope_number = {envelope_number})
+    """)
 }
 
 data OpenCorrection is Row { id: Int, old_entry: AsText<Entry> }

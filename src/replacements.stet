@@ -33,7 +33,8 @@ data Needed is Json {
 
 Needed is Row { keyed_by = ["recipient_id"] }
 
-// `to_order` leaves out a document that already has a line to go now, which a hold is keeping back.
+// `to_order` leaves out a document that already has a line to go now, which a hold is keeping back,
+// or a copy in the mail room that replaces all of the outdated ones.
 // `offers_made` counts closed offers too, so that it rises with each new one and never falls.
 fn needed(reader: Reader) -> sql.Rows<Needed> {
   """
@@ -46,6 +47,15 @@ fn needed(reader: Reader) -> sql.Rows<Needed> {
         where line.student_id = offer.student_id and line.recipient_id = offer.recipient_id
           and line.document = offer.document and line.status = 'waiting'
           and line.term_id is null and line.degree_id is null
+      ) and not exists (
+        select 1 from {reader.copies()}
+        join {reader.envelopes()} on envelope.number = issued_copy.envelope_number
+        where envelope.student_id = offer.student_id and envelope.recipient_id = offer.recipient_id
+          and envelope.status = 'to_mail' and issued_copy.document = offer.document
+          and issued_copy.replaces @> array(
+            select other.copy_number from {reader.offers()} other
+            where other.recipient_id = offer.recipient_id and other.document = offer.document
+              and other.status = 'open')
       )), array[]::text[]) as to_order,
       (select count(*) from {reader.offers()} where offer.recipient_id = recipient.id) as offers_made
     from {reader.offers()}
@@ -78,7 +88,7 @@ fn accept(reader: Reader, edit tx: Tx, recipient_id: Int) -> Created<OrderView> 
     documents = needed_by(edit same, lock, recipient_id).to_order
     if documents.is_empty() {
       fail error.conflict(
-        "The replacements are waiting for a hold to be lifted.",
+        "The replacements are waiting for a hold to be lifted, or to be mailed.",
         code: "already_ordered",
       )
     }

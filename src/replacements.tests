@@ -136,3 +136,42 @@ test "only the office cancels a line that accepting ordered" {
     expect ann.client.delete(by_office).status() == 403 and clerk.delete(by_office).status() == 409
   })
 }
+
+test "a recipient is listed until a replacement is mailed, and two copies can replace the same one" {
+  with_campus(school => {
+    (ann, clerk) = (school.ann, school.clerk.client)
+    _ = grade(registrar(), ann, school.rome, "A")
+    _ = order_and_mail(ann, [line("Yale", now)])
+    corrected = correct_grade(registrar(), ann, school.rome, "B")
+    expect ann.client.post("/replacements/1/accept", "").status() == 201
+    expect offers_of(corrected) == ["Yale 1 open"] and campus.to_order() == "[]"
+    expect campus.is_conflict(ann.client.post("/replacements/1/accept", ""), "already_ordered")
+
+    _ = order(ann, [line("Yale", now)])
+    for number in [2, 3] {
+      expect clerk.get("/copies/{number}").json_at("replaces") == "[1]"
+    }
+
+    _ = campus.mail_envelope(clerk, 3)
+    expect offers_of(corrected) == ["Yale 1 replaced"] and campus.replacements() == []
+    expect campus.mail_envelope(clerk, 2).status() == 204
+  })
+}
+
+test "an older copy in the mail room replaces nothing" {
+  campus.with_one_course(school => {
+    (ann, history) = (school.ann, school.history.client)
+    _ = order(ann, [line("Yale", now)])
+    _ = grade(history, ann, school.rome, "A")
+    _ = order(ann, [line("Yale", now)])
+    _ = campus.mail_envelope(school.clerk.client, 2)
+    _ = correct_grade(history, ann, school.rome, "F")
+    expect campus.envelope_statuses() == ["to_mail", "mailed"]
+    listed = registrar().get("/replacements")
+    expect listed.json_at("items.0.outdated_copies") == "[2]"
+    expect listed.json_at("items.0.to_order") == `["transcript"]`
+
+    expect campus.mail_envelope(school.clerk.client, 1).status() == 204
+    expect registrar().get("/replacements").body == listed.body
+  })
+}
