@@ -466,5 +466,27 @@ pub Migrations is db.Schema {
         """,
     ),
     db_rules.drop("replaced_offer_has_copy"),
+
+    // Voiding puts a line back to wait, so it may have several copies, but only one that counts.
+    db_rules.always(
+      "line_has_one_live_copy",
+      "line",
+      """
+        (status = 'released')::int = (
+          select count(*) from issued_copy join envelope on envelope.number = issued_copy.envelope_number
+          where issued_copy.line_id = line.id and envelope.status <> 'void')
+        """,
+    ),
+    db.step(
+      "index_copies_by_line",
+      "create index concurrently if not exists copy_by_line on issued_copy (line_id)",
+    ),
+    db.step("allow_void_copies", "alter table issued_copy drop constraint issued_copy_line_id_key"),
+    db_rules.on_update(
+      "line_is_settled_or_waits_again",
+      "line",
+      "old.status = 'waiting' or old.status = 'released' and new.status = 'waiting'",
+    ),
+    db_rules.drop("line_is_settled_once"),
   ]
 }

@@ -43,6 +43,8 @@ fn copy_for(line_id: Int) -> Sql {
 fn mark_released(line_id: Int) -> Sql { "update line set status = 'released' where id = {line_id}" }
 fn forge_copy(line_id: Int) -> Text { refusal_of_all([copy_for(line_id), mark_released(line_id)]) }
 
+const add_hold: Sql = "insert into hold (student_id, reason, placed_by) values (2, 'Fine', 1)"
+
 test "the database refuses to change what has gone out" {
   with_campus(school => {
     _ = order_and_mail(school.ann, [line("Yale", now)])
@@ -53,7 +55,10 @@ test "the database refuses to change what has gone out" {
     expect refusal("update envelope set sent_at = '2027-01-01'")
       .contains("envelope_is_settled_once")
     expect refusal("update recipient set name = 'Duke'").contains("recipient_is_final")
-    expect refusal("update line set status = 'waiting'").contains("line_is_settled_once")
+    expect refusal_of_all([add_hold, "update line set status = 'waiting'"])
+      .contains("line_has_one_live_copy")
+    expect refusal("update line set deadline = '2027-04-01'")
+      .contains("line_is_settled_or_waits_again")
     expect school.ann.client.get("/copies/1").body == before and mail() == ["Yale: 1"]
   })
 }
@@ -70,6 +75,25 @@ test "the database refuses to change an envelope once it's mailed" {
   })
 }
 
+test "the database refuses voiding that loses a line, or that's undone" {
+  with_campus(school => {
+    placed = order(school.ann, [line("Yale", now)])
+    void: Sql = "update envelope set status = 'void'"
+    expect refusal(void).contains("line_has_one_live_copy")
+    expect refusal_of_all([void, "update line set status = 'canceled'"])
+      .contains("line_is_settled_or_waits_again")
+    expect refusal_of_all([void, "update line set status = 'waiting'"])
+      .contains("ready_line_goes_out")
+
+    _ = place_hold(school.clerk, school.ann)
+    expect refusal(mark_released(1)).contains("line_has_one_live_copy")
+    expect refusal_of_all([mark_released(1), "update envelope set status = 'to_mail'"])
+      .contains("envelope_is_settled_once")
+    expect school.ann.client.delete(campus.line_path(placed, 0)).status() == 204
+    expect refusal("update line set status = 'waiting'").contains("line_is_settled_or_waits_again")
+  })
+}
+
 test "the database refuses a copy that's early, held or a line's second" {
   with_campus(school => {
     ann = school.ann
@@ -78,7 +102,7 @@ test "the database refuses a copy that's early, held or a line's second" {
       line("Yale", after_grades(school.spring)),
       line("Yale", after_degree(school.degree)),
     ])
-    expect forge_copy(1).contains("issued_copy_line_id_key")
+    expect refusal(copy_for(1)).contains("line_has_one_live_copy")
     _ = grade(school.math.client, ann, school.algebra, "A")
     expect forge_copy(2).contains("copy_waits_for_grades")
     _ = grade(school.history.client, ann, school.rome, "I")

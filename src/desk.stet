@@ -6,7 +6,8 @@ import ./issuing
 import ./offers
 
 // Changes to one student take turns, so what `action` reads is still true when it commits. Whatever
-// it leaves ready goes out in the same transaction, so no line is left waiting for nothing.
+// it leaves ready is released in the same transaction, so no line is left waiting for nothing, and
+// whatever it leaves unready is taken out of the mail room.
 pub fn change<T: Owned>(
   edit tx: Tx,
   student_id: Int,
@@ -19,6 +20,7 @@ pub fn change<T: Owned>(
   lock = access.lock_student(edit tx, student_id)
   outcome = action(edit tx, lock)
   offers.withdraw_undone(edit tx, lock)
+  issuing.void_unready_envelopes(edit tx, lock)
   issuing.release_ready_lines(edit tx, lock)
   outcome
 }

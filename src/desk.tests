@@ -111,7 +111,7 @@ test "whatever fails, a retried order and a retried grade send each line once" {
   })
 }
 
-test "a course that's added as the last grade comes in either holds the line or isn't on it" {
+test "a course that's added as the last grade comes in either holds the line or voids it" {
   with_campus(school => {
     (ann, math) = (school.ann, school.math.client)
     late = campus.new_course(school.spring, school.math, "LATE")
@@ -126,10 +126,11 @@ test "a course that's added as the last grade comes in either holds the line or 
     }))
 
     was_held = mail() == []
+    expect was_held or campus.envelope_statuses() == ["void"]
     expect statuses == [204, 204] and grade(math, ann, late, "C").status() == 204
-    expect mail() == ["Yale: 1"]
-    expect ann.client.get("/copies/1").int_at("contents.entries.size")
-      == if was_held { 3 } else { 2 }
+    number = if was_held { 1 } else { 2 }
+    expect mail(since: number - 1) == ["Yale: {number}"]
+    expect ann.client.get("/copies/{number}").int_at("contents.entries.size") == 3
   })
 }
 

@@ -13,3 +13,16 @@ pub fn mark_mailed(edit tx: Tx, lock: Lock, number: Int) {
     "update {lock.envelopes()} set status = 'mailed', mailed_at = now() where number = {number}"
   )
 }
+
+// Their copies stay as they are, and their lines wait again. A number may be given more than once.
+pub fn void(edit tx: Tx, lock: Lock, numbers: [Int]) {
+  if numbers.is_empty() { return }
+
+  tx.execute("update {lock.envelopes()} set status = 'void' where number = any({numbers})")
+  tx.execute("""
+    update {lock.lines()} set status = 'waiting'
+    where id in (
+      select issued_copy.line_id from {lock.reader().copies()}
+      where issued_copy.envelope_number = any({numbers}))
+    """)
+}

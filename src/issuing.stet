@@ -1,15 +1,25 @@
-// Turns the lines that are ready into numbered copies, in envelopes.
+// Turns the lines that are ready into numbered copies, in envelopes, and takes back those that
+// are no longer ready.
 import json
 import sql { Row }
 import server/db { Tx }
 import server/row
 import ./access { Lock }
 import ./contents
+import ./envelopes
 import ./lines
 import ./offers
 import ./record { Record }
 import ./release { Line }
 import ./students
+
+pub fn void_unready_envelopes(edit tx: Tx, lock: Lock) {
+  unmailed = lines.unmailed(edit tx, lock)
+  if unmailed.is_empty() { return }
+
+  student = students.load_locked(edit tx, lock)
+  envelopes.void(edit tx, lock, release.no_longer_ready(student, unmailed))
+}
 
 pub fn release_ready_lines(edit tx: Tx, lock: Lock) {
   // What's judged and printed is the record as it was read under the lock.

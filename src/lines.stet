@@ -8,7 +8,7 @@ import ./access { Lock, Reader }
 import ./envelopes
 import ./recipients { Recipient }
 import ./record { Record }
-import ./release { Document, Line, Obstacle, OfDegree, OfEnvelope, OfTerm, When }
+import ./release { Document, Line, Obstacle, OfDegree, OfEnvelope, OfTerm, Unmailed, When }
 
 pub type Status = waiting | released | canceled
 pub Status is Json
@@ -31,6 +31,7 @@ pub data Stored is Row {
   envelope_status: envelopes.Status?,
 }
 
+// A line has at most one copy that isn't void.
 pub fn rows(reader: Reader) -> sql.Rows<Stored> {
   """
     select line.*, recipient.name as recipient_name, recipient.address as recipient_address,
@@ -38,8 +39,9 @@ pub fn rows(reader: Reader) -> sql.Rows<Stored> {
       envelope.status as envelope_status
     from {reader.lines()}
     join {reader.recipients()} on recipient.id = line.recipient_id
-    left join {reader.copies()} on issued_copy.line_id = line.id
-    left join {reader.envelopes()} on envelope.number = issued_copy.envelope_number
+    left join ({reader.copies()} join {reader.envelopes()}
+      on envelope.number = issued_copy.envelope_number and envelope.status <> 'void'
+    ) on issued_copy.line_id = line.id
     """
 }
 
@@ -56,6 +58,14 @@ pub fn waiting(edit tx: Tx, lock: Lock) -> List<Line> {
       id: line.id,
       recipient_id: line.recipient_id,
       document: line.document,
+      send: line.send(),
+    })
+}
+
+pub fn unmailed(edit tx: Tx, lock: Lock) -> List<Unmailed> {
+  tx.all<Stored>("select * from {rows(lock.reader())} line where envelope_status = 'to_mail'")
+    .map(line => Unmailed {
+      envelope_number: line.envelope_number else panic("each of these lines has an envelope"),
       send: line.send(),
     })
 }

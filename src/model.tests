@@ -128,6 +128,18 @@ fn Model.has_results(self, wait: Wait) -> Bool {
 
 fn Model.unmailed(self) -> List<Issued> { @issued.filter(sent => sent.status is :to_mail) }
 
+// Voids the envelope of each of these copies.
+fn Model.void(edit self, spoiled: [Issued]) {
+  for edit sent in @issued {
+    if spoiled.any(other => other.envelope == sent.envelope) {
+      sent.status = :void
+      @waiting.push(sent.line)
+    }
+  }
+
+  @waiting.sort_by(line => line.id)
+}
+
 // Returns the new envelopes, in the form that `campus.mail` has.
 fn Model.send_what_is_ready(edit self, edit totals: Totals) -> List<Text> {
   ready = @waiting.filter(line => @is_ready(line.wanted.wait))
@@ -579,6 +591,7 @@ fn compare_on_a_history(seed: u64, active: Int, how_often: fn(Step) -> Int) {
       edit model = models[rng.below(active)]
       take_a_step(edit model, steps[rng.below(steps.size)], edit rng, school, edit today)
       model.forget_what_is_true_again()
+      model.void(model.unmailed().filter(sent => not model.is_ready(sent.line.wanted.wait)))
       mail = campus.mail(since: totals.envelopes)
       expect mail == model.send_what_is_ready(edit totals)
       while bodies.size < totals.copies {

@@ -144,3 +144,13 @@ pub fn envelopes(student: Record, waiting: [Line]) -> Map<Int, List<Line>> {
     .filter(line => obstacles(student, line.send).is_empty())
     .group_by(line => line.recipient_id)
 }
+
+// A line whose envelope hasn't been mailed.
+pub data Unmailed { envelope_number: Int, send: When }
+
+// Returns the numbers of the envelopes to void because one of their lines would now have to wait.
+pub fn no_longer_ready(student: Record, unmailed: [Unmailed]) -> List<Int> {
+  unmailed
+    .filter(line => not obstacles(student, line.send).is_empty())
+    .map(line => line.envelope_number)
+}
