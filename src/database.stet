@@ -488,5 +488,32 @@ pub Migrations is db.Schema {
       "old.status = 'waiting' or old.status = 'released' and new.status = 'waiting'",
     ),
     db_rules.drop("line_is_settled_once"),
+
+    // A copy with a correction's old entry was either mailed and has an offer, or is void.
+    db_rules.on_insert(
+      "offer_is_for_mailed_copy",
+      "offer",
+      """
+        exists (
+          select 1 from issued_copy join envelope on envelope.number = issued_copy.envelope_number
+          where issued_copy.number = new.copy_number and envelope.status = 'mailed')
+        """,
+    ),
+    db_rules.on_insert(
+      "correction_finds_every_live_copy",
+      "correction",
+      """
+        not exists (
+          select 1 from issued_copy join envelope on envelope.number = issued_copy.envelope_number
+          where issued_copy.student_id = new.student_id
+            and envelope.student_id = new.student_id and envelope.status <> 'void'
+            and not exists (
+              select 1 from offer
+              where offer.student_id = new.student_id and offer.correction_id = new.id
+                and offer.copy_number = issued_copy.number)
+            and issued_copy.contents -> 'entries' @> jsonb_build_array(new.old_entry))
+        """,
+    ),
+    db_rules.drop("correction_finds_every_copy"),
   ]
 }

@@ -275,12 +275,12 @@ fn offer(
 test "the database refuses a correction that misses a copy, or offers the wrong one" {
   with_campus(school => {
     // Each has the copy of its own number, and only Early's doesn't have the C.
-    _ = order(school.ann, [line("Early", now)])
+    _ = order_and_mail(school.ann, [line("Early", now)])
     _ = grade(school.math.client, school.ann, school.algebra, "C")
     _ = order_and_mail(school.ann, [line("Yale", now), line("Duke", now)])
     raise: Sql = "update enrollment set grade = 'b' where grade = 'c'"
     to_yale = [raise, correction(algebra(:c), algebra(:b)), offer(2, 2)]
-    expect refusal_of_all(to_yale).contains("correction_finds_every_copy")
+    expect refusal_of_all(to_yale).contains("correction_finds_every_live_copy")
     for wrong in [
       offer(3, 2),
       offer(3, 3, "degree_verification"),
@@ -291,6 +291,17 @@ test "the database refuses a correction that misses a copy, or offers the wrong 
 
     expect refusal_of_all(to_yale + [offer(3, 3), offer(1, 1)]).contains("offer_fits_its_copy")
     expect refusal_of_all(to_yale + [offer(3, 3)]) == ""
+  })
+}
+
+test "the database refuses a correction that leaves its old entry in the mail room" {
+  with_campus(school => {
+    _ = grade(school.math.client, school.ann, school.algebra, "C")
+    _ = order(school.ann, [line("Yale", now)])
+    raise: Sql = "update enrollment set grade = 'b' where grade = 'c'"
+    corrected = [raise, correction(algebra(:c), algebra(:b))]
+    expect refusal_of_all(corrected).contains("correction_finds_every_live_copy")
+    expect refusal_of_all(corrected + [offer(1, 1)]).contains("offer_is_for_mailed_copy")
   })
 }
 

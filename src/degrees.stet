@@ -67,7 +67,7 @@ fn award(_: Registrar, edit tx: Tx, student_id: Int, id: Int, new: Award) {
     if degree.awarded_on is not none { fail already_awarded() }
 
     same.must_change("update {lock.degrees()} set awarded_on = {new.awarded_on} where id = {id}")
-    offers.follow_up(edit same, lock, :degree(id))
+    offers.follow_up_or_void(edit same, lock, :degree(id))
   })
 }
 

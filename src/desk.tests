@@ -26,7 +26,7 @@ test "when the last two grades and the last hold race, the line goes out once" {
   })
 }
 
-test "a copy that races a correction has either the new grade or an offer" {
+test "a copy that races a correction has the new grade, or is voided for one that has" {
   with_campus(school => {
     (ann, math) = (school.ann, school.math.client)
     _ = grade(math, ann, school.algebra, "C")
@@ -39,7 +39,51 @@ test "a copy that races a correction has either the new grade or an offer" {
     }))
 
     printed = ann.client.get("/copies/1").text_at("contents.entries.0.grade")
-    expect offers_of(replies[1]).join(", ") == if printed == "B" { "" } else { "Yale 1 open" }
+    statuses = campus.envelope_statuses()
+    expect statuses.join(" ") == if printed == "B" { "to_mail" } else { "void to_mail" }
+    expect ann.client.get("/copies/{statuses.size}").text_at("contents.entries.0.grade") == "B"
+    expect offers_of(replies[1]) == []
+  })
+}
+
+test "an envelope whose mailing races a correction is either void, or mailed and offered" {
+  with_campus(school => {
+    (ann, math) = (school.ann, school.math.client)
+    _ = grade(math, ann, school.algebra, "F")
+    _ = order(ann, [line("Yale", now)])
+    replies = simulate(only: [], () => tasks.map_index(2, i => {
+      if i == 0 {
+        campus.mail_envelope(school.clerk.client, 1)
+      } else {
+        correct_grade(math, ann, school.algebra, "A")
+      }
+    }))
+
+    if replies[0].status() == 204 {
+      expect campus.envelope_statuses() == ["mailed"] and offers_of(replies[1]) == ["Yale 1 open"]
+    } else {
+      expect campus.is_conflict(replies[0], "void")
+      expect campus.envelope_statuses() == ["void", "to_mail"] and offers_of(replies[1]) == []
+    }
+  })
+}
+
+test "when two clerks mail an envelope as a hold is placed, it's mailed once or voided" {
+  with_campus(school => {
+    _ = order(school.ann, [line("Yale", now)])
+    statuses = simulate(only: [], () => tasks.map_index(3, i => match i {
+      0 => campus.mail_envelope(school.clerk.client, 1).status()
+      1 => campus.mail_envelope(registrar(), 1).status()
+      else => registrar().post("/students/{school.ann.id}/holds", `{"reason":"Fine"}`).status()
+    }))
+
+    shown = school.ann.client.get("/orders/1").text_at("lines.0.status")
+    if campus.envelope_statuses() == ["void"] {
+      expect statuses == [409, 409, 201] and shown == "waiting"
+    } else {
+      expect campus.envelope_statuses() == ["mailed"]
+      expect statuses.sorted() == [201, 204, 409] and shown == "released"
+    }
   })
 }
 
@@ -179,16 +223,41 @@ test "a replacement that races a grade has either the grade or a follow-up" {
     _ = correct_grade(math, ann, school.algebra, none)
     statuses = simulate(only: [], () => tasks.map_index(2, i => {
       if i == 0 {
-        ann.client.post("/replacements/1/accept", "").status()
+        accepted = ann.client.post("/replacements/1/accept", "")
+        _ = campus.mail_envelope(school.clerk.client, 2)
+        accepted.status()
       } else {
         grade(math, ann, school.algebra, "F").status()
       }
     }))
 
     campus.mail_all()
-    is_blank = ann.client.get("/copies/2").json_at("contents.entries.0.grade") == "null"
+    second = ann.client.get("/copies/2")
+    was_mailed_blank = second.text_at("envelope_status") == "mailed"
+      and second.json_at("contents.entries.0.grade") == "null"
     expect statuses == [201, 204]
     expect campus.replacements().join("")
-      == if is_blank { "Yale copies [2] corrections [] made 2" } else { "" }
+      == if was_mailed_blank { "Yale copies [2] corrections [] made 2" } else { "" }
+  })
+}
+
+test "a blank replacement whose mailing races the grade is either void, or mailed and followed up" {
+  with_campus(school => {
+    (ann, math) = (school.ann, school.math.client)
+    _ = grade(math, ann, school.algebra, "A")
+    _ = order_and_mail(ann, [line("Yale", now)])
+    _ = correct_grade(math, ann, school.algebra, none)
+    _ = ann.client.post("/replacements/1/accept", "")
+    statuses = simulate(only: [], () => tasks.map_index(2, i => {
+      if i == 0 {
+        campus.mail_envelope(school.clerk.client, 2).status()
+      } else {
+        grade(math, ann, school.algebra, "F").status()
+      }
+    }))
+
+    listed = campus.replacements()
+    expect (statuses == [204, 204] and listed == ["Yale copies [2] corrections [] made 2"])
+      or (statuses == [409, 204] and listed == ["Yale copies [1] corrections [1] made 1"])
   })
 }

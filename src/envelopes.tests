@@ -2,7 +2,8 @@ import keys { KeyChecks }
 import server/scenarios
 import ./campus {
   after_degree, after_grades, correct_grade, envelope_statuses, grade, is_conflict, lift_hold, line,
-  mail, mail_envelope, now, order, place_hold, registrar, replacements, with_one_course,
+  mail, mail_envelope, now, offers_of, order, order_and_mail, place_hold, registrar, replacements,
+  with_one_course,
 }
 
 with scenarios
@@ -71,5 +72,104 @@ test "a grade that's no longer final voids a copy that waited for it, but doesn'
     _ = correct_grade(history, ann, school.rome, "I")
     expect envelope_statuses() == ["void", "to_mail"] and mail(since: 1) == ["Yale: 3"]
     expect ann.client.get("/orders/1").int_at("lines.1.copy_number") == 3
+  })
+}
+
+// ## An entry is corrected
+
+test "a correction voids what's in the mail room, and offers to replace what was mailed" {
+  with_one_course(school => {
+    (ann, history, clerk) = (school.ann, school.history.client, school.clerk.client)
+    _ = grade(history, ann, school.rome, "F")
+    _ = order(ann, [line("Yale", now), line("Yale", now, "degree_verification"), line("Duke", now)])
+    _ = mail_envelope(clerk, 2)
+    corrected = correct_grade(history, ann, school.rome, "A")
+    expect is_conflict(mail_envelope(clerk, 1), "void")
+    expect issued(1).text_at("contents.entries.0.grade") == "F"
+    expect issued(1).text_at("envelope_status") == "void"
+
+    to_mail = clerk.get("/envelopes?status=to_mail")
+    expect to_mail.int_at("items.size") == 1 and to_mail.int_at("items.0.number") == 3
+    expect mail() == ["Yale: 1 2", "Duke: 3", "Yale: 4 5"]
+    expect issued(4).text_at("contents.entries.0.grade") == "A"
+    expect issued(4).json_at("replaces") == "[]"
+    expect offers_of(corrected) == ["Duke 3 open"]
+    expect replacements() == ["Duke copies [3] corrections [1] made 1"]
+  })
+}
+
+test "a replacement that's corrected in the mail room is issued again" {
+  with_one_course(school => {
+    (ann, history, clerk) = (school.ann, school.history.client, school.clerk.client)
+    _ = grade(history, ann, school.rome, "A")
+    _ = order_and_mail(ann, [line("Yale", now)])
+    first = correct_grade(history, ann, school.rome, "B")
+    _ = ann.client.post("/replacements/1/accept", "")
+    expect issued(2).json_at("replaces") == "[1]"
+    expect replacements() == ["Yale copies [1] corrections [1] made 1"]
+      and campus.to_order() == "[]"
+    expect is_conflict(ann.client.post("/replacements/1/accept", ""), "already_ordered")
+    listed = clerk.get("/replacements").body
+
+    expect offers_of(correct_grade(history, ann, school.rome, "C")) == []
+    expect envelope_statuses() == ["mailed", "void", "to_mail"]
+    expect issued(3).text_at("contents.entries.0.grade") == "C"
+    expect issued(3).json_at("replaces") == "[1]"
+    expect clerk.get("/replacements").body == listed
+    _ = mail_envelope(clerk, 3)
+    expect offers_of(first) == ["Yale 1 replaced"] and replacements() == []
+  })
+}
+
+// Copies are read ten at a time, and this envelope spans three of those reads.
+test "a correction voids a large envelope once" {
+  with_one_course(school => {
+    _ = grade(registrar(), school.ann, school.rome, "F")
+    _ = order(school.ann, List.filled(21, line("Yale", now)) + [line("Duke", now)])
+    expect correct_grade(registrar(), school.ann, school.rome, "A").status() == 201
+    expect envelope_statuses() == ["void", "void", "to_mail", "to_mail"]
+    expect mail(since: 3) == ["Duke: 44"]
+  })
+}
+
+// ## A grade or a degree is posted again
+
+test "a grade voids a blank copy only if its recipient was mailed one before" {
+  with_one_course(school => {
+    (ann, history) = (school.ann, school.history.client)
+    _ = grade(history, ann, school.rome, "A")
+    _ = order_and_mail(ann, [line("Yale", now)])
+    _ = correct_grade(history, ann, school.rome, none)
+    _ = ann.client.post("/replacements/1/accept", "")
+    campus.mail_all()
+    for to in ["Yale", "Duke"] { _ = order(ann, [line(to, now)]) }
+
+    _ = grade(history, ann, school.rome, "F")
+    expect envelope_statuses() == ["mailed", "mailed", "void", "to_mail", "to_mail"]
+    expect issued(5).text_at("contents.entries.0.grade") == "F"
+    expect issued(5).json_at("replaces") == "[2]"
+    expect replacements() == ["Yale copies [2] corrections [] made 2"] and campus.to_order() == "[]"
+    _ = mail_envelope(school.clerk.client, 5)
+    expect replacements() == []
+  })
+}
+
+test "an award voids a copy that's older than the mailed one, but repeating it voids nothing" {
+  with_one_course(school => {
+    (ann, degree) = (school.ann, school.degree)
+    for document in ["transcript", "degree_verification"] {
+      _ = order(ann, [line("Yale", now, document)])
+    }
+
+    _ = campus.award(ann, degree)
+    _ = order(ann, [line("Yale", now)])
+    _ = mail_envelope(school.clerk.client, 3)
+    expect campus.award(ann, degree).status() == 204
+    _ = campus.correct_degree(ann, degree, "Bachelor of Arts", none)
+    expect envelope_statuses() == ["to_mail", "to_mail", "mailed"]
+
+    _ = campus.award(ann, degree)
+    expect envelope_statuses() == ["void", "to_mail", "mailed", "to_mail"]
+    expect replacements() == []
   })
 }

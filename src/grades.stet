@@ -31,7 +31,7 @@ fn post_grade(grader: Grader, edit tx: Tx, course_id: Int, student_id: Int, new:
     same.must_change(
       "update {lock.enrollments()} set grade = {new.grade} where course_id = {course_id}"
     )
-    offers.follow_up(edit same, lock, :grade(course_id))
+    offers.follow_up_or_void(edit same, lock, :grade(course_id))
   })
 }
 

@@ -65,6 +65,10 @@ data Issued {
   follow_ups: List<Text> = [],  // Each is a course's id or "degree".
 }
 
+fn Issued.was_mailed(self, to: Recipient, is_transcript: Bool) -> Bool {
+  @status is :mailed and @to == to and @is_transcript == is_transcript
+}
+
 fn Issued.has_offer(self) -> Bool { not @stale.is_empty() or not @follow_ups.is_empty() }
 
 fn Issued.close_offers(edit self) {
@@ -171,19 +175,35 @@ fn Model.send_what_is_ready(edit self, edit totals: Totals) -> List<Text> {
   mail
 }
 
+// What would hurt, whatever the rules on voiding say: mailing a copy early, twice or with an entry
+// that's wrong, or as the replacement for a grade or degree that it doesn't have.
+fn Model.expect_harmless(self, fresh: Issued) {
+  expect @is_ready(fresh.line.wanted.wait)
+  expect not @issued.any(sent => sent.status is :mailed and sent.line.id == fresh.line.id)
+  current = @entries(fresh.is_transcript)
+  expect fresh.entries.all(entry => entry.1 == "" or current.has(entry))
+  for replaced in @issued.filter(sent => fresh.replaces.has(sent.number)) {
+    expect current.all(entry => {
+      entry.1 == "" or fresh.entries.has(entry) or not has_posted(replaced.entries, entry.0)
+    })
+  }
+}
+
 fn Model.mail(edit self, envelope: Int) {
   enclosed = @issued.filter(sent => sent.envelope == envelope)
+  for fresh in enclosed { @expect_harmless(fresh) }
   for edit sent in @issued {
     if sent.envelope == envelope { sent.status = :mailed }
     if enclosed.any(fresh => fresh.replaces.has(sent.number)) { sent.close_offers() }
   }
 }
 
-// Returns the recipient and the number of each copy that has the old entry.
+// Returns the recipient and the number of each mailed copy that has the old entry.
 fn Model.correct(edit self, old_entry: Entry) -> List<Text> {
+  @void(@unmailed().filter(sent => sent.entries.has(old_entry)))
   var offered = List<Text>()
   for at in 0..@issued.size {
-    if not @issued[at].entries.has(old_entry) { continue }
+    if @issued[at].status is not :mailed or not @issued[at].entries.has(old_entry) { continue }
     @issued[at].stale.push(old_entry)
     @offers_made.increment(@issued[at].to)
     offered.push("{@name_of(@issued[at].to)} {@issued[at].number}")
@@ -194,13 +214,17 @@ fn Model.correct(edit self, old_entry: Entry) -> List<Text> {
 
 // A course with no grade has got one, or the degree has been awarded.
 fn Model.follow_up(edit self, subject: Str) {
+  @void(@unmailed().filter(fresh => {
+    not has_posted(fresh.entries, subject) and @issued.any(sent => {
+      sent.was_mailed(fresh.to, fresh.is_transcript) and has_posted(sent.entries, subject)
+    })
+  }))
+
   for to in Recipient.all {
     for kind in [false, true] {
-      at = @issued.find_last_where(sent => sent.to == to and sent.is_transcript == kind)
-        else continue
-      was_told = @issued[..at].any(
-        sent => sent.to == to and sent.is_transcript == kind and has_posted(sent.entries, subject)
-      )
+      at = @issued.find_last_where(sent => sent.was_mailed(to, kind)) else continue
+      was_told =
+        @issued[..at].any(sent => sent.was_mailed(to, kind) and has_posted(sent.entries, subject))
       if was_told and not has_posted(@issued[at].entries, subject) {
         @issued[at].follow_ups.push(subject)
         @offers_made.increment(to)

@@ -1,10 +1,12 @@
 // Offers to replace outdated copies, as they're stored. Each is a correction's, or a follow-up.
+// An outdated copy that hasn't been mailed is voided instead.
 import json { AsText, Json }
 import sql { Row }
 import server/db { Tx }
 import ./access { Lock, Reader }
 import ./contents { Contents, Entry }
-import ./outdated { SentCopy, Subject }
+import ./envelopes
+import ./outdated { IssuedCopy, Subject }
 import ./release { Document }
 import ./students
 
@@ -14,31 +16,44 @@ pub Status is Row
 
 data StoredCopy is Row {
   number: Int,
+  envelope_number: Int,
+  status: envelopes.Status,
   recipient_id: Int,
   document: Document,
   contents: AsText<Contents>,
 }
 
+fn live_copies(reader: Reader) -> sql.Rows<StoredCopy> {
+  """
+    select issued_copy.*, envelope.status
+    from {reader.copies()} join {reader.envelopes()} on envelope.number = issued_copy.envelope_number
+    where envelope.status <> 'void'
+    """
+}
+
 // A student's copies are read a few at a time, since nothing limits how many there are.
 const copies_at_once = 10
 
-pub fn make(edit tx: Tx, lock: Lock, correction_id: Int, old_entry: Entry) {
+pub fn make_or_void(edit tx: Tx, lock: Lock, correction_id: Int, old_entry: Entry) {
   var last_number = 0
   loop {
-    sent = tx.all<StoredCopy>("""
-      select * from {lock.reader().copies()} where number > {last_number}
+    issued = tx.all<StoredCopy>("""
+      select * from {live_copies(lock.reader())} issued_copy where number > {last_number}
       order by number limit {copies_at_once}
       """)
-      .map(stored => SentCopy {
+      .map(stored => IssuedCopy {
         number: stored.number,
+        envelope_number: stored.envelope_number,
+        status: stored.status,
         recipient_id: stored.recipient_id,
         document: stored.document,
         entries: stored.contents.value.entries,
       })
 
-    last_number = sent.last()?.number else return
+    last_number = issued.last()?.number else return
 
-    for offer in outdated.offers(old_entry, sent) {
+    envelopes.void(edit tx, lock, outdated.voided_by_correction(old_entry, issued))
+    for offer in outdated.offers(old_entry, issued) {
       tx.execute("""
         insert into {lock.offers()} (student_id, correction_id, copy_number, recipient_id, document)
         values ({lock.student_id}, {correction_id},
@@ -49,31 +64,42 @@ pub fn make(edit tx: Tx, lock: Lock, correction_id: Int, old_entry: Entry) {
 }
 
 // A copy with only its entry about one subject, if it has one.
-data Excerpt is Row { number: Int, recipient_id: Int, document: Document, entry: AsText<Entry>? }
+data Excerpt is Row {
+  number: Int,
+  envelope_number: Int,
+  status: envelopes.Status,
+  recipient_id: Int,
+  document: Document,
+  entry: AsText<Entry>?,
+}
 
 // Call this when a course with no grade gets one, or an unawarded degree is awarded.
-pub fn follow_up(edit tx: Tx, lock: Lock, subject: Subject) {
+pub fn follow_up_or_void(edit tx: Tx, lock: Lock, subject: Subject) {
   // No copy can have shown it unless a correction took it back, so most postings read none.
-  sent = tx.all<Excerpt>("""
-    select number, recipient_id, document, (
+  issued = tx.all<Excerpt>("""
+    select number, envelope_number, status, recipient_id, document, (
       select entry from jsonb_array_elements(issued_copy.contents -> 'entries') entry
       where entry @> {AsText(subject)}) as entry
-    from {lock.reader().copies()}
+    from {live_copies(lock.reader())} issued_copy
     where exists (select 1 from {lock.corrections()} where correction.old_entry @> {AsText(subject)})
     """)
-    .map(excerpt => SentCopy {
+    .map(excerpt => IssuedCopy {
       number: excerpt.number,
+      envelope_number: excerpt.envelope_number,
+      status: excerpt.status,
       recipient_id: excerpt.recipient_id,
       document: excerpt.document,
       entries: if excerpt.entry is some(entry) { [entry.value] } else { [] },
     })
+
+  envelopes.void(edit tx, lock, outdated.voided_by_posting(subject, issued))
 
   (course_id, degree_id): (Int?, Int?) = match subject {
     :grade(id) => (id, none)
     :degree(id) => (none, id)
   }
 
-  for offer in outdated.follow_ups(subject, sent) {
+  for offer in outdated.follow_ups(subject, issued) {
     tx.execute("""
       insert into {lock.offers()}
         (student_id, course_id, degree_id, copy_number, recipient_id, document)

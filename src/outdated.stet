@@ -1,45 +1,65 @@
-// Decides which sent copies a correction or a posting makes outdated.
+// Decides which copies a correction or a posting makes outdated. One that was mailed gets an offer,
+// and one that's still in the mail room has its envelope voided.
 import json { Json }
 import ./contents { Entry }
+import ./envelopes
 import ./record { Record }
 import ./release { Document }
 
-pub data SentCopy { number: Int, recipient_id: Int, document: Document, entries: List<Entry> }
+pub data IssuedCopy {
+  number: Int,
+  envelope_number: Int,
+  status: envelopes.Status,
+  recipient_id: Int,
+  document: Document,
+  entries: List<Entry>,
+}
 
 // A replacement for one copy, offered to its recipient.
 pub data Offer { copy_number: Int, recipient_id: Int, document: Document }
 
-pub fn offers(old_entry: Entry, sent: [SentCopy]) -> List<Offer> {
-  // Every copy with the old entry has an offer, and every offer is for such a copy.
-  claim every held in sent {
-    if held.entries.has(old_entry) {
+pub fn offers(old_entry: Entry, issued: [IssuedCopy]) -> List<Offer> {
+  // Every mailed copy with the old entry has an offer, and every offer is for such a copy.
+  claim every held in issued {
+    if was_mailed_with(held, old_entry) {
       any offer in result { is_for(offer, held) }
     }
   }
 
   claim every offer in result {
-    any held in sent { is_for(offer, held) and held.entries.has(old_entry) }
+    any held in issued { is_for(offer, held) and was_mailed_with(held, old_entry) }
   }
 
   // No copy gets two.
-  claim result.size == sent.count(held => held.entries.has(old_entry))
+  claim result.size == issued.count(held => was_mailed_with(held, old_entry))
 
   // What would hurt: telling a recipient about an entry that they never saw, or leaving one
   // that did see it untold.
   claim every recipient_id: Int {
-    (any offer in result { offer.recipient_id == recipient_id }) == any held in sent {
-      held.recipient_id == recipient_id and held.entries.has(old_entry)
+    (any offer in result { offer.recipient_id == recipient_id }) == any held in issued {
+      held.recipient_id == recipient_id and was_mailed_with(held, old_entry)
     }
   }
 
-  sent.filter(held => held.entries.has(old_entry)).map(offer_for)
+  issued.filter(held => held.status is :mailed and held.entries.has(old_entry)).map(offer_for)
 }
 
-fn offer_for(held: SentCopy) -> Offer {
+spec fn was_mailed_with(held: IssuedCopy, entry: Entry) -> Bool {
+  held.status is :mailed and held.entries.has(entry)
+}
+
+// Returns the numbers of the envelopes that a correction voids.
+pub fn voided_by_correction(old_entry: Entry, issued: [IssuedCopy]) -> List<Int> {
+  issued
+    .filter(held => held.status is :to_mail and held.entries.has(old_entry))
+    .map(held => held.envelope_number)
+}
+
+fn offer_for(held: IssuedCopy) -> Offer {
   Offer { copy_number: held.number, recipient_id: held.recipient_id, document: held.document }
 }
 
-spec fn is_for(offer: Offer, held: SentCopy) -> Bool {
+spec fn is_for(offer: Offer, held: IssuedCopy) -> Bool {
   offer.copy_number == held.number
     and offer.recipient_id == held.recipient_id
     and offer.document == held.document
@@ -54,51 +74,73 @@ pub Subject is Json {
 }
 
 // Any grade for the course counts, and the degree under any title or day.
-fn shows(held: SentCopy, subject: Subject) -> Bool {
+fn shows(held: IssuedCopy, subject: Subject) -> Bool {
   held.entries.any(entry => match entry {
     :course(course) => subject == :grade(course.course_id) and course.grade is not none
     :degree(degree) => subject == :degree(degree.degree_id)
   })
 }
 
-fn supersedes(later: SentCopy, earlier: SentCopy) -> Bool {
+fn is_like(one: IssuedCopy, other: IssuedCopy) -> Bool {
+  one.recipient_id == other.recipient_id and one.document == other.document
+}
+
+fn supersedes(later: IssuedCopy, earlier: IssuedCopy) -> Bool {
   later.number > earlier.number
-    and later.recipient_id == earlier.recipient_id
-    and later.document == earlier.document
+    and later.status is :mailed
+    and earlier.status is :mailed
+    and is_like(later, earlier)
 }
 
 // Returns the offers to make when `subject` goes from missing to posted.
-pub fn follow_ups(subject: Subject, sent: [SentCopy]) -> List<Offer> {
+pub fn follow_ups(subject: Subject, issued: [IssuedCopy]) -> List<Offer> {
   // Just the copies that need one get a follow-up, and each gets one.
-  claim every held in sent {
-    if needs_follow_up(held, subject, sent) {
+  claim every held in issued {
+    if needs_follow_up(held, subject, issued) {
       any offer in result { is_for(offer, held) }
     }
   }
 
   claim every offer in result {
-    any held in sent { is_for(offer, held) and needs_follow_up(held, subject, sent) }
-  }
-
-  claim result.size == sent.count(held => needs_follow_up(held, subject, sent))
-
-  // What would hurt: telling a recipient about a grade or a degree that they were never sent.
-  claim every offer in result {
-    any held in sent {
-      held.recipient_id == offer.recipient_id and has_posted(held, subject)
+    any held in issued {
+      is_for(offer, held) and needs_follow_up(held, subject, issued)
     }
   }
 
-  sent
+  claim result.size == issued.count(held => needs_follow_up(held, subject, issued))
+
+  // What would hurt: telling a recipient about a grade or a degree that they were never sent.
+  claim every offer in result {
+    any held in issued {
+      held.status is :mailed
+        and held.recipient_id == offer.recipient_id
+        and has_posted(held, subject)
+    }
+  }
+
+  issued
     .filter(held => {
       not shows(held, subject)
-        and not sent.any(other => supersedes(other, held))
-        and sent.any(other => supersedes(held, other) and shows(other, subject))
+        and not issued.any(other => supersedes(other, held))
+        and issued.any(other => supersedes(held, other) and shows(other, subject))
     })
     .map(offer_for)
 }
 
-spec fn has_posted(held: SentCopy, subject: Subject) -> Bool {
+// Returns the numbers of the envelopes to void when `subject` goes from missing to posted.
+pub fn voided_by_posting(subject: Subject, issued: [IssuedCopy]) -> List<Int> {
+  issued
+    .filter(held => {
+      held.status is :to_mail
+        and not shows(held, subject)
+        and issued.any(
+          other => other.status is :mailed and is_like(other, held) and shows(other, subject)
+        )
+    })
+    .map(held => held.envelope_number)
+}
+
+spec fn has_posted(held: IssuedCopy, subject: Subject) -> Bool {
   match subject {
     :grade(id) => any entry in held.entries {
       entry is :course(course) and course.course_id == id and course.grade is not none
@@ -107,18 +149,20 @@ spec fn has_posted(held: SentCopy, subject: Subject) -> Bool {
   }
 }
 
-// It's the recipient's latest copy of its document, and lacks what another of those showed.
-spec fn needs_follow_up(held: SentCopy, subject: Subject, sent: [SentCopy]) -> Bool {
-  not has_posted(held, subject)
-    and (every other in sent {
-      if other.recipient_id == held.recipient_id and other.document == held.document {
-        other.number <= held.number
-      }
+spec fn was_mailed_like(other: IssuedCopy, held: IssuedCopy) -> Bool {
+  other.status is :mailed
+    and other.recipient_id == held.recipient_id
+    and other.document == held.document
+}
+
+// It's the recipient's latest mailed copy of its document, and lacks what another of those showed.
+spec fn needs_follow_up(held: IssuedCopy, subject: Subject, issued: [IssuedCopy]) -> Bool {
+  held.status is :mailed
+    and not has_posted(held, subject)
+    and (every other in issued {
+      if was_mailed_like(other, held) { other.number <= held.number }
     })
-    and any other in sent {
-      other.recipient_id == held.recipient_id
-        and other.document == held.document
-        and other.number < held.number
-        and has_posted(other, subject)
+    and any other in issued {
+      was_mailed_like(other, held) and other.number < held.number and has_posted(other, subject)
     }
 }

@@ -5,8 +5,15 @@ fn entry(course_id: Int, grade: Grade?) -> Entry {
   contents.course_entry(course(course_id, 1, grade))
 }
 
-fn sent_with(number: Int, take entries: List<Entry>) -> SentCopy {
-  SentCopy { number, recipient_id: 10 * number, document: :transcript, entries }
+fn sent_with(number: Int, take entries: List<Entry>) -> IssuedCopy {
+  IssuedCopy {
+    number,
+    envelope_number: number,
+    status: :mailed,
+    recipient_id: 10 * number,
+    document: :transcript,
+    entries,
+  }
 }
 
 test "only a copy with that grade in that course is outdated" {
@@ -23,7 +30,7 @@ test "only a copy with that grade in that course is outdated" {
 
 // Each of these is for the same recipient, and has the given grade in course 1.
 fn followed_up(copies: List<(Int, Grade?)>) -> List<Int> {
-  sent = copies.map(((number, grade)) => SentCopy {
+  sent = copies.map(((number, grade)) => IssuedCopy {
     ..sent_with(number, [entry(1, grade), entry(2, :b)]),
     recipient_id: 1,
   })
