@@ -224,7 +224,7 @@ pub type Orders {}
 
 Orders is tables.Shared {
   name = "orders"
-  fixed = ["student_id"]
+  fixed = ["student_id", "resent_envelope"]
 }
 
 pub fn Reader.orders(self) -> sql.Rows<Orders> { @narrow(Orders.rows()) }

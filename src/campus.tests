@@ -142,6 +142,14 @@ pub fn mail_envelope(clerk: TestClient, number: Int) -> Reply {
   clerk.post("/envelopes/{number}/mail", "")
 }
 
+// `to` is a corrected name and address.
+pub fn resend_envelope(clerk: TestClient, number: Int, to: (Str, Str)? = none) -> Reply {
+  path = "/envelopes/{number}/resend"
+  (name, address) = to else return clerk.post(path, `{}`)
+  recipient = json.object().put("name", name).put("address", address)
+  clerk.post(path, json.object().object("recipient", recipient).finish())
+}
+
 fn mail_all_seen_by(reader: TestClient) {
   listed = reader.get("/envelopes?status=to_mail")
   for at in 0..listed.int_at("items.size") {

@@ -515,5 +515,11 @@ pub Migrations is db.Schema {
         """,
     ),
     db_rules.drop("correction_finds_every_copy"),
+
+    // The envelope that an order sends again, if any.
+    db.step(
+      "add_resent_envelope",
+      "alter table orders add column resent_envelope bigint references envelope",
+    ),
   ]
 }

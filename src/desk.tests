@@ -261,3 +261,15 @@ test "a blank replacement whose mailing races the grade is either void, or maile
       or (statuses == [409, 204] and listed == ["Yale copies [1] corrections [1] made 1"])
   })
 }
+
+test "an envelope that two clerks resend at once is resent once" {
+  with_campus(school => {
+    _ = order_and_mail(school.ann, [line("Yale", now)])
+    clients = [school.clerk.client, registrar()]
+    statuses = simulate(
+      only: [],
+      () => tasks.map_index(2, i => campus.resend_envelope(clients[i], 1).status()),
+    )
+    expect statuses.sorted() == [201, 409] and mail() == ["Yale: 1", "Yale: 2"]
+  })
+}

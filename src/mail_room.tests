@@ -1,7 +1,8 @@
 import keys { KeyChecks }
 import server/scenarios
 import ./campus {
-  after_grades, grade, is_conflict, line, mail_envelope, now, order, with_one_course,
+  after_grades, grade, is_conflict, line, mail_envelope, now, order, order_and_mail,
+  resend_envelope, with_one_course,
 }
 
 with scenarios
@@ -63,5 +64,97 @@ test "a line in the mail room can't be canceled, and its deadline is listed unti
     expect mail_envelope(clerk, 1).status() == 204
     expect ann.client.get("/orders/1").json_at("lines.0.waiting_for") == "[]"
     expect clerk.get("/deadlines").int_at("items.size") == 0
+  })
+}
+
+// ## Lost post
+
+test "a lost envelope is resent once to a new address, and both recipients get offers" {
+  with_one_course(school => {
+    (ann, clerk) = (school.ann, school.clerk.client)
+    moved: (Str, Str) = ("Yale", "2 Elm St")
+    _ = grade(school.history.client, ann, school.rome, "A")
+    _ = order(ann, [line("Yale", after_grades(school.spring), deadline: "2027-03-04")])
+    expect is_conflict(resend_envelope(clerk, 1), "not_mailed")
+    _ = mail_envelope(clerk, 1)
+    hold = campus.place_hold(school.clerk, ann)
+
+    resent = resend_envelope(clerk, 1, moved)
+    expect resent.status() == 201 and resent.int_at("student_id") == ann.id
+    expect resent.text_at("lines.0.waiting_for.0.type") == "hold"
+    expect clerk.get("/deadlines").text_at("items.0.threat") == "near"
+    expect ann.client.delete(campus.line_path(resent, 0)).status() == 403
+    expect is_conflict(resend_envelope(clerk, 1), "already_resent")
+    expect clerk.delete(campus.line_path(resent, 0)).status() == 204
+    expect resend_envelope(clerk, 1, moved).status() == 201
+
+    _ = campus.lift_hold(school.clerk, ann, hold)
+    expect clerk.get("/envelopes").text_at("items.1.recipient_address") == "2 Elm St"
+    expect mail_envelope(clerk, 2).status() == 204
+    corrected = campus.correct_grade(school.history.client, ann, school.rome, "B")
+    expect campus.offers_of(corrected) == ["Yale 1 open", "Yale 2 open"]
+    expect campus.replacements().size == 2
+  })
+}
+
+test "resent lines are as they were ordered, and each waits for itself" {
+  with_one_course(school => {
+    (ann, clerk) = (school.ann, school.clerk.client)
+    _ = campus.award(ann, school.degree)
+    placed = order_and_mail(ann, [
+      line("Yale", campus.after_degree(school.degree), "degree_verification", "2027-01-01"),
+      line("Yale", now),
+      line("Duke", now),
+    ])
+    _ = campus.correct_degree(ann, school.degree, "Bachelor of Arts", none)
+    resent = resend_envelope(clerk, 1)
+    expect resent.int_at("lines.size") == 2
+    for at in 0..2 {
+      for field in ["recipient", "document", "send", "deadline"] {
+        expect resent.json_at("lines.{at}.{field}") == placed.json_at("lines.{at}.{field}")
+      }
+    }
+
+    expect resent.text_at("lines.0.waiting_for.0.type") == "not_awarded"
+    expect campus.mail(since: 2) == ["Yale: 4"]
+
+    // One line isn't canceled, even once its envelope is void.
+    expect clerk.delete(campus.line_path(resent, 0)).status() == 204
+    _ = campus.place_hold(school.clerk, ann)
+    expect is_conflict(resend_envelope(clerk, 1), "already_resent")
+    expect is_conflict(resend_envelope(clerk, 3), "not_mailed")
+  })
+}
+
+test "only the office resends, and only to a recipient that an order could have" {
+  with_one_course(school => {
+    clerk = school.clerk.client
+    _ = order_and_mail(school.ann, [line("Yale", now)])
+    for person in [school.ann, school.history] {
+      expect resend_envelope(person.client, 1).status() == 403
+    }
+
+    expect resend_envelope(clerk, 2).status() == 404
+    expect resend_envelope(clerk, 1, ("Yale", " ")).status() == 400
+    expect clerk.post("/envelopes/1/resend", `{"recipient":{"name":"Yale"}}`).status() == 400
+    expect resend_envelope(clerk, 1, ("YALE", "1 main st")).text_at("lines.0.recipient.name")
+      == "Yale"
+  })
+}
+
+test "voided lines don't count again toward the yearly limit, which never refuses resending" {
+  set_time_limit(120s)
+  with_one_course(school => {
+    (ann, clerk) = (school.ann, school.clerk)
+    _ = order(ann, List.filled(50, line("Yale", now)))
+    hold = campus.place_hold(clerk, ann)
+    _ = order(ann, List.filled(50, line("Yale", now)))
+    _ = campus.lift_hold(clerk, ann, hold)
+    later = line("Duke", after_grades(school.spring))
+    for _ in 0..4 { expect order(ann, List.filled(50, later)).status() == 201 }
+    expect is_conflict(order(ann, [later]), "too_many_lines")
+
+    campus.mail_all()
+    expect resend_envelope(clerk.client, 2).int_at("lines.size") == 100
   })
 }

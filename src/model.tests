@@ -45,7 +45,7 @@ fn Wanted.document(self) -> Text {
 }
 
 // `path` cancels the line.
-data Waiting { id: Int, path: Text, wanted: Wanted, deadline: Day?, was_accepted: Bool }
+data Waiting { id: Int, path: Text, wanted: Wanted, deadline: Day?, is_replacement: Bool }
 
 // An entry is a course's id or "degree", and then its grade or title.
 type Entry = (Text, Text)
@@ -97,7 +97,8 @@ data Model {
   issued: List<Issued> = [],
   spellings: Map<Recipient, Text> = Map(),  // The first of each name.
   offers_made: Map<Recipient, Int> = Map(),
-  unanswered: Needing? = none,  // A row of the list, as it was when a clerk read it.
+  resent: Map<Int, Int> = Map(),  // The lost envelope of each resent line, until that's canceled.
+  unanswered: Needing? = none,    // A row of the list, as it was when a clerk read it.
 }
 
 fn Letter.printed(self) -> Text { @name.upper_ascii() }
@@ -320,10 +321,10 @@ fn Model.add_line(
   at: Int,
   wanted: Wanted,
   deadline: Day?,
-  was_accepted: Bool = false,
+  is_replacement: Bool = false,
 ) {
   (id, path) = (placed.int_at("lines.{at}.id"), campus.line_path(placed, at))
-  @waiting.push(Waiting { id, path, wanted, deadline, was_accepted })
+  @waiting.push(Waiting { id, path, wanted, deadline, is_replacement })
 }
 
 // Most are on or beside a day that decides something.
@@ -455,7 +456,7 @@ fn accept(edit model: Model, row: Needing, by: scenarios.TestClient) {
   placed = by.post("/replacements/{row.recipient_id}/accept", "")
   expect placed.status() == if wanted.is_empty() { 409 } else { 201 }
   for at, line in wanted {
-    model.add_line(placed, at, line, deadline: none, was_accepted: true)
+    model.add_line(placed, at, line, deadline: none, is_replacement: true)
   }
 }
 
@@ -466,9 +467,11 @@ fn either_party(model: Model, edit rng: random.Rng) -> scenarios.TestClient {
 fn cancel(edit model: Model, is_by_student: Bool) {
   line = model.waiting.last() else return
   client = if is_by_student { model.student.client } else { registrar() }
-  is_refused = is_by_student and line.was_accepted
+  is_refused = is_by_student and line.is_replacement
   expect client.delete(line.path).status() == if is_refused { 403 } else { 204 }
-  if not is_refused { _ = model.waiting.pop() }
+  if is_refused { return }
+  _ = model.resent.swap_remove(line.id)
+  _ = model.waiting.pop()
 }
 
 fn mail_one(edit model: Model, chosen: Issued) {
@@ -479,6 +482,29 @@ fn mail_one(edit model: Model, chosen: Issued) {
     :to_mail => {
       expect reply.status() == 204
       model.mail(chosen.envelope)
+    }
+  }
+}
+
+fn resend(edit model: Model, lost: Issued, corrected: Recipient?) {
+  reply =
+    campus.resend_envelope(registrar(), lost.envelope, corrected.map(to => (to.title, to.address)))
+  if lost.status is not :mailed {
+    expect campus.is_conflict(reply, "not_mailed")
+  } else if model.resent.values().has(lost.envelope) {
+    expect campus.is_conflict(reply, "already_resent")
+  } else {
+    to = corrected else lost.to
+    if not model.spellings.has(to) { model.spellings[to] = to.title }
+    for at, sent in model.issued.filter(sent => sent.envelope == lost.envelope) {
+      model.add_line(
+        reply,
+        at,
+        Wanted { ..sent.line.wanted, to },
+        sent.line.deadline,
+        is_replacement: true,
+      )
+      model.resent[reply.int_at("lines.{at}.id")] = lost.envelope
     }
   }
 }
@@ -496,6 +522,7 @@ table Step | usual: Int | around_offers: Int | slow_mail: Int {
   look     | 1          | 2                  | 1
   answer   | 1          | 5                  | 5
   mail     | 0          | 0                  | 7
+  resend   | 0          | 0                  | 2
 }
 
 fn take_a_step(
@@ -526,6 +553,10 @@ fn take_a_step(
     :mail => {
       copies = if rng.below(5) == 0 { copy model.issued } else { model.unmailed() }
       mail_one(edit model, rng.choice(copies) else return)
+    }
+    :resend => {
+      lost = rng.choice(model.issued) else return
+      resend(edit model, lost, corrected: Recipient.all.get(rng.below(6)))
     }
     :look => model.unanswered = rng.choice(needed(model))
     :answer => {

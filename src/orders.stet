@@ -78,12 +78,11 @@ fn look_up(edit tx: Tx, lock: Lock, line: NewLine) -> Wanted {
 }
 
 // Returns the new order's id.
-pub fn add(edit tx: Tx, lock: Lock, wanted: [Wanted]) -> Int {
-  id = row.required(
-    tx.execute_one<Int>(
-      "insert into {lock.orders()} (student_id) values ({lock.student_id}) returning id"
-    )
-  )
+pub fn add(edit tx: Tx, lock: Lock, wanted: [Wanted], resent_envelope: Int? = none) -> Int {
+  id = row.required(tx.execute_one<Int>("""
+    insert into {lock.orders()} (student_id, resent_envelope)
+    values ({lock.student_id}, {resent_envelope}) returning id
+    """))
   for line in wanted { lines.add(edit tx, lock, id, line) }
   id
 }
@@ -110,8 +109,8 @@ pub fn show_order(reader: Reader, edit tx: Tx, id: Int) -> OrderView {
 
 data LineToCancel is Row { status: lines.Status, is_replacement: Bool }
 
-// A student cancels their own line unless it's a replacement, and the office cancels any. The line
-// stays in its order.
+// A student cancels their own line unless accepting or resending ordered it, and the office cancels
+// any. The line stays in its order.
 fn cancel_line(reader: Reader, edit tx: Tx, order_id: Int, id: Int) {
   order = error.found(tx.find<Order>(reader.orders(), order_id))
   desk.change(edit tx, order.student_id, (same, lock) => {
