@@ -521,5 +521,37 @@ pub Migrations is db.Schema {
       "add_resent_envelope",
       "alter table orders add column resent_envelope bigint references envelope",
     ),
+
+    // What was checked when a copy was issued is checked again when it's mailed.
+    db_rules.on_update(
+      "mailing_waits_for_holds",
+      "envelope",
+      """
+        new.status <> 'mailed'
+          or not exists (select 1 from hold where student_id = new.student_id and lifted_at is null)
+        """,
+    ),
+    db_rules.on_update(
+      "mailing_waits_for_grades",
+      "envelope",
+      """
+        new.status <> 'mailed' or not exists (
+          select 1 from issued_copy join line on line.id = issued_copy.line_id
+          join enrollment on enrollment.student_id = line.student_id
+          join course on course.id = enrollment.course_id and course.term_id = line.term_id
+          where issued_copy.envelope_number = new.number
+            and (enrollment.grade is null or enrollment.grade = 'incomplete'))
+        """,
+    ),
+    db_rules.on_update(
+      "mailing_waits_for_degree",
+      "envelope",
+      """
+        new.status <> 'mailed' or not exists (
+          select 1 from issued_copy join line on line.id = issued_copy.line_id
+          join degree on degree.id = line.degree_id
+          where issued_copy.envelope_number = new.number and degree.awarded_on is null)
+        """,
+    ),
   ]
 }

@@ -75,6 +75,28 @@ test "the database refuses to change an envelope once it's mailed" {
   })
 }
 
+test "the database refuses to mail an envelope under a hold, or ahead of its grades or degree" {
+  campus.with_one_course(school => {
+    _ = grade(school.history.client, school.ann, school.rome, "A")
+    _ = campus.award(school.ann, school.degree)
+    _ = order(school.ann, [
+      line("Yale", after_grades(school.spring)),
+      line("Yale", after_degree(school.degree)),
+    ])
+    mark_mailed: Sql = "update envelope set status = 'mailed', mailed_at = now()"
+    enroll: Sql = "insert into enrollment (student_id, course_id) values (2, {school.algebra})"
+    expect refusal_of_all([mark_mailed, add_hold]).contains("mailing_waits_for_holds")
+    expect refusal_of_all([mark_mailed, enroll]).contains("mailing_waits_for_grades")
+    revoke: List<Sql> = [
+      "update degree set awarded_on = null",
+      correction(diploma("Bachelor of Arts"), none),
+    ]
+    expect refusal_of_all(revoke + [offer(1, 1), offer(2, 1), mark_mailed])
+      .contains("mailing_waits_for_degree")
+    expect refusal(mark_mailed) == ""
+  })
+}
+
 test "the database refuses voiding that loses a line, or that's undone" {
   with_campus(school => {
     placed = order(school.ann, [line("Yale", now)])
