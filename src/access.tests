@@ -89,6 +89,8 @@ fn set_up_department(name: Str) -> Customer {
     [waiting] + List.filled_by(3, i => line("School {i}, far away", now)),
   )
   _ = campus.correct_grade(department.client, own_student, course, "D")
+  recipient = own_student.client.get("/replacements").int_at("items.2.recipient_id")
+  _ = registrar().post("/replacements/{recipient}/accept", "")
   _ = campus.place_hold(Person { id: 1, client: registrar() }, own_student)
   Customer {
     people: [department.client],

@@ -96,6 +96,9 @@ pub fn add(edit tx: Tx, lock: Lock, order_id: Int, wanted: Wanted) {
 // Each line's view may list all of a student's courses, so a long list of them is slow to write.
 pub const showing_many = http.Options { cpu: 2s }
 
+// An order that resends an envelope can have a whole year's lines, which take up to 180 MB to show.
+pub const showing_a_year = http.Options { cpu: 5s, memory: 1 << 30 }
+
 pub data LineView {
   id: Int,
   recipient: Recipient,

@@ -15,7 +15,7 @@ import ./recipients { NewRecipient }
 
 pub fn add_routes(edit router: http.Router<Text>) {
   router.change("POST /envelopes/:number/mail", mail)
-  router.with(lines.showing_many, group => group.change("POST /envelopes/:number/resend", resend))
+  router.with(lines.showing_a_year, group => group.change("POST /envelopes/:number/resend", resend))
 }
 
 fn student_of(edit tx: Tx, office: Office, number: Int) -> Int {

@@ -17,11 +17,8 @@ import ./release { Document, When }
 import ./students
 
 pub fn add_routes(edit router: http.Router<Text>) {
-  router.with(lines.showing_many, group => {
-    group.change("POST /orders", place_order)
-    group.query("GET /orders/:id", show_order)
-  })
-
+  router.with(lines.showing_many, group => group.change("POST /orders", place_order))
+  router.with(lines.showing_a_year, group => group.query("GET /orders/:id", show_order))
   router.query("GET /orders", list_orders)
   router.change("DELETE /orders/:order_id/lines/:id", cancel_line)
 }

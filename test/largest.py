@@ -1,9 +1,11 @@
 #!/usr/bin/env python3
 """Runs two built servers on one database: first the largest record and orders that the limits
-allow, and then a class whose grades are posted through both servers at once."""
+allow, and then a class whose grades are posted through both servers at once. slow/whole-year.sh has
+it try envelopes with a whole year's lines instead."""
 import json
 import os
 import subprocess
+import sys
 import time
 import urllib.error
 import urllib.request
@@ -38,13 +40,18 @@ def refusal(*request):
     raise AssertionError(f"{request[:2]} wasn't refused")
 
 
-def every(path):
-    page = call("GET", path)
+def every(path, query=""):
+    page = call("GET", f"{path}?{query}")
     items = page["items"]
     while page.get("next"):
-        page = call("GET", f"{path}?after={page['next']}")
+        page = call("GET", f"{path}?{query}&after={page['next']}")
         items += page["items"]
     return items
+
+
+def mail_all():
+    for envelope in every("/envelopes", "status=to_mail"):
+        call("POST", f"/envelopes/{envelope['number']}/mail")
 
 
 def wait_for(port):
@@ -103,6 +110,7 @@ def largest_student():
         call("PUT", f"{seat}/grade", {"grade": "B"})
     assert [envelope["copies"] for envelope in every("/envelopes")] == [[i + 1] for i in range(MAX_LINES)]
     assert len(call("GET", f"/copies/{MAX_LINES}")["contents"]["entries"]) == MAX_COURSES
+    mail_all()
 
     correction = call("POST", f"{seats[-1]}/corrections", {"grade": "A", "reason": longest("", 500)})
     assert len(call("GET", f"/corrections/{correction['id']}")["offers"]) == MAX_LINES
@@ -110,11 +118,14 @@ def largest_student():
     assert len(needed) == MAX_LINES
     accepted = call("POST", f"/replacements/{needed[0]['recipient_id']}/accept", token=token)
     assert accepted["lines"][0]["copy_number"] == MAX_LINES + 1
+    mail_all()
 
     # The first grade is taken back, every recipient is sent a blank, and it's posted again.
     call("POST", f"{seats[0]}/corrections", {"grade": None, "reason": "Posted by mistake"})
     for row in needed:
         call("POST", f"/replacements/{row['recipient_id']}/accept", token=token)
+    assert [row["to_order"] for row in every("/replacements")] == [[]] * MAX_LINES
+    mail_all()
     assert every("/replacements") == []
     call("PUT", f"{seats[0]}/grade", {"grade": "F"})
     followed = every("/replacements")
@@ -123,6 +134,51 @@ def largest_student():
     assert refusal("POST", decline, {"offers_made": needed[-1]["offers_made"]}) == "offers_changed"
     call("POST", decline, {"offers_made": 3})
     assert every("/replacements") == followed[:-1]
+
+
+def order_for_one_envelope(name):
+    """Returns a student whose lines all wait for one term, and the paths that enroll them in it."""
+    student, token = add_account(longest(name, 200), "student")
+    department, _ = add_account(longest("Art", 200), "department")
+    term = add_term(longest(f"{name}'s term", 40))
+    courses = [add_course(term, department, longest(i, 40), longest(i, 200)) for i in range(MAX_COURSES)]
+    lines = [line(longest("Yale", 200), longest("", 500), term)] * MAX_LINES_IN_ORDER
+    for _ in range(MAX_LINES // MAX_LINES_IN_ORDER):
+        call("POST", "/orders", {"lines": lines}, token)
+    return student, [f"/courses/{course}/students/{student}" for course in courses]
+
+
+def largest_envelope():
+    student, seats = order_for_one_envelope("Bo")
+    for seat in seats:
+        call("PUT", seat)
+    for seat in seats:
+        call("PUT", f"{seat}/grade", {"grade": "B"})
+
+    # A correction voids it, and then a hold does.
+    call("POST", f"{seats[-1]}/corrections", {"grade": "A", "reason": "Mistyped"})
+    hold = call("POST", f"/students/{student}/holds", {"reason": longest("", 500)})
+    call("DELETE", f"/students/{student}/holds/{hold['id']}")
+    mail_all()
+    made = every("/envelopes", f"student_id={student}")
+    assert [envelope["status"] for envelope in made] == ["void", "void", "mailed"]
+    assert [len(envelope["copies"]) for envelope in made] == [MAX_LINES] * 3
+    resent = call("POST", f"/envelopes/{made[-1]['number']}/resend", {})
+    assert [line["status"] for line in resent["lines"]] == ["released"] * MAX_LINES
+
+
+def largest_resent_order():
+    student, (first, *late) = order_for_one_envelope("Di")
+    call("PUT", first)
+    call("PUT", f"{first}/grade", {"grade": "B"})
+    mail_all()
+    for seat in late:
+        call("PUT", seat)
+
+    [lost] = every("/envelopes", f"student_id={student}")
+    resent = call("POST", f"/envelopes/{lost['number']}/resend", {})
+    assert [len(line["waiting_for"]) for line in resent["lines"]] == [len(late)] * MAX_LINES
+    assert call("GET", f"/orders/{resent['id']}") == resent
 
 
 def class_graded_at_once():
@@ -153,8 +209,12 @@ servers = [
 try:
     for port in PORTS:
         wait_for(port)
-    largest_student()
-    class_graded_at_once()
+    if sys.argv[1:] == ["whole-year"]:
+        largest_envelope()
+        largest_resent_order()
+    else:
+        largest_student()
+        class_graded_at_once()
     for route, (seconds, size) in slowest.items():
         print(f"{seconds:6.2f} s {size:10} bytes  {route}")
 finally:
