@@ -26,21 +26,24 @@ data Threatened is Json {
   line: LineView,
 }
 
-data Candidate is sql.Row { line: lines.Stored, grades_due_on: Date? }
+data Candidate is sql.Row { line: lines.Stored, line_id: Int, due_on: Date?, grades_due_on: Date? }
 
 // These include every threatened line. A few aren't, such as one whose grades are in but that has a
-// hold, so a page can be short. Each half has an index, so mailed lines aren't read.
+// hold, so a page can be short. They're found first, so that only a page of them is joined to its
+// recipients and copies.
 fn candidates(reader: Reader, today: Date, warning: WarningDays) -> sql.Rows<Candidate> {
   """
-    select line.*, term.grades_due_on from {lines.rows(reader)} line
-    left join {access.terms()} on term.id = line.term_id
-    left join {reader.degrees()} on degree.id = line.degree_id
-    where line.status = 'waiting' and line.deadline is not null and (
-      line.deadline <= {today}::date + {warning}::int
-      or coalesce(term.grades_due_on, degree.expected_on) not between {today} and line.deadline)
-    union all
-    select line.*, null from {lines.rows(reader)} line
-    where line.envelope_status = 'to_mail' and line.deadline <= {today}::date + {warning}::int
+    select * from (
+      select line.id as line_id, line.deadline as due_on, term.grades_due_on from {reader.lines()}
+      left join {access.terms()} on term.id = line.term_id
+      left join {reader.degrees()} on degree.id = line.degree_id
+      where line.status = 'waiting' and line.deadline is not null and (
+        line.deadline <= {today}::date + {warning}::int
+        or coalesce(term.grades_due_on, degree.expected_on) not between {today} and line.deadline)
+      union all
+      select id, deadline, null from {lines.rows(reader)} line
+      where envelope_status = 'to_mail' and deadline <= {today}::date + {warning}::int
+    ) due join {lines.rows(reader)} line on line.id = due.line_id
     """
 }
 
@@ -53,7 +56,7 @@ fn list_threatened(
   (reader, today) = (office.reader(), time.date(Clock.now()))
   page = tx.page<Candidate>(
     candidates(reader, today, warning.within_days),
-    "deadline, id",
+    "due_on, line_id",
     paging.page(),
   )
 

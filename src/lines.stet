@@ -62,8 +62,10 @@ pub fn waiting(edit tx: Tx, lock: Lock) -> List<Line> {
     })
 }
 
+// Asked for `= 'to_mail'`, Postgres reads the whole mail room if that was empty when it last
+// looked.
 pub fn unmailed(edit tx: Tx, lock: Lock) -> List<Unmailed> {
-  tx.all<Stored>("select * from {rows(lock.reader())} line where envelope_status = 'to_mail'")
+  tx.all<Stored>("select * from {rows(lock.reader())} line where envelope_status <> 'mailed'")
     .map(line => Unmailed {
       envelope_number: line.envelope_number else panic("each of these lines has an envelope"),
       send: line.send(),

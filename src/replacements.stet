@@ -34,7 +34,8 @@ data Needed is Json {
 Needed is Row { keyed_by = ["recipient_id"] }
 
 // `to_order` leaves out a document that already has a line to go now, which a hold is keeping back,
-// or a copy in the mail room that replaces all of the outdated ones.
+// or a copy in the mail room that replaces all of the outdated ones. `lines.unmailed` says why that
+// isn't found by `= 'to_mail'`.
 // `offers_made` counts closed offers too, so that it rises with each new one and never falls.
 fn needed(reader: Reader) -> sql.Rows<Needed> {
   """
@@ -51,7 +52,7 @@ fn needed(reader: Reader) -> sql.Rows<Needed> {
         select 1 from {reader.copies()}
         join {reader.envelopes()} on envelope.number = issued_copy.envelope_number
         where envelope.student_id = offer.student_id and envelope.recipient_id = offer.recipient_id
-          and envelope.status = 'to_mail' and issued_copy.document = offer.document
+          and envelope.status not in ('mailed', 'void') and issued_copy.document = offer.document
           and issued_copy.replaces @> array(
             select other.copy_number from {reader.offers()} other
             where other.recipient_id = offer.recipient_id and other.document = offer.document
