@@ -17,6 +17,10 @@ pub fn change<T: Owned>(
     any issuing.release_ready_lines(_, held) returned _ { held.student_id == student_id }
   }
 
+  claim if succeeds {
+    any issuing.void_unready_envelopes(_, held) returned _ { held.student_id == student_id }
+  }
+
   lock = access.lock_student(edit tx, student_id)
   outcome = action(edit tx, lock)
   offers.withdraw_undone(edit tx, lock)

@@ -17,6 +17,7 @@ import ./deadlines
 import ./degrees
 import ./desk
 import ./enrollments
+import ./envelopes
 import ./grades
 import ./holds
 import ./issuing
@@ -37,6 +38,19 @@ claim before access.Lock.enrollments(_) inside desk.change {
 claim before access.Lock.degrees(_) inside desk.change { issuing.release_ready_lines never called }
 claim before access.Lock.holds(_) inside desk.change { issuing.release_ready_lines never called }
 claim before lines.add(_, _, _, _) inside desk.change { issuing.release_ready_lines never called }
+
+// Nor is the record written once its envelopes have been judged by it. They're voided in time for
+// the release to find their lines.
+claim before access.Lock.enrollments(_) inside desk.change {
+  issuing.void_unready_envelopes never called
+}
+
+claim before access.Lock.degrees(_) inside desk.change {
+  issuing.void_unready_envelopes never called
+}
+
+claim before access.Lock.holds(_) inside desk.change { issuing.void_unready_envelopes never called }
+claim before envelopes.void(_, _, _) inside desk.change { issuing.release_ready_lines never called }
 
 // Offers that are no longer needed are withdrawn before a release could list their copies.
 claim before offers.withdraw_undone(_, _) inside desk.change {

@@ -50,6 +50,20 @@ spec fn was_mailed_with(held: IssuedCopy, entry: Entry) -> Bool {
 
 // Returns the numbers of the envelopes that a correction voids.
 pub fn voided_by_correction(old_entry: Entry, issued: [IssuedCopy]) -> List<Int> {
+  claim every number: Int {
+    result.has(number) == any held in issued {
+      held.envelope_number == number and held.status is :to_mail and held.entries.has(old_entry)
+    }
+  }
+
+  // What would hurt: a copy with the old entry that's neither stopped nor offered a replacement.
+  claim every held in issued {
+    if held.entries.has(old_entry) and held.status is not :void {
+      result.has(held.envelope_number)
+        or any offer in offers(old_entry, issued) { is_for(offer, held) }
+    }
+  }
+
   issued
     .filter(held => held.status is :to_mail and held.entries.has(old_entry))
     .map(held => held.envelope_number)
@@ -129,6 +143,15 @@ pub fn follow_ups(subject: Subject, issued: [IssuedCopy]) -> List<Offer> {
 
 // Returns the numbers of the envelopes to void when `subject` goes from missing to posted.
 pub fn voided_by_posting(subject: Subject, issued: [IssuedCopy]) -> List<Int> {
+  claim every number: Int {
+    result.has(number) == any held in issued {
+      held.envelope_number == number
+        and held.status is :to_mail
+        and not has_posted(held, subject)
+        and any other in issued { was_mailed_like(other, held) and has_posted(other, subject) }
+    }
+  }
+
   issued
     .filter(held => {
       held.status is :to_mail

@@ -150,6 +150,22 @@ pub data Unmailed { envelope_number: Int, send: When }
 
 // Returns the numbers of the envelopes to void because one of their lines would now have to wait.
 pub fn no_longer_ready(student: Record, unmailed: [Unmailed]) -> List<Int> {
+  claim every number: Int {
+    result.has(number) == any line in unmailed {
+      line.envelope_number == number and not is_ready(student, line.send)
+    }
+  }
+
+  // What would hurt: leaving anything to be mailed under a hold, or ahead of one of its grades.
+  claim every line in unmailed {
+    result.has(line.envelope_number)
+      or (student.holds.is_empty() and every course in student.courses {
+        if line.send is :after_grades(term) and course.term_id == term.term_id {
+          course.grade is some(grade) and grade != :incomplete
+        }
+      })
+  }
+
   unmailed
     .filter(line => not obstacles(student, line.send).is_empty())
     .map(line => line.envelope_number)
