@@ -273,3 +273,22 @@ test "an envelope that two clerks resend at once is resent once" {
     expect statuses.sorted() == [201, 409] and mail() == ["Yale: 1", "Yale: 2"]
   })
 }
+
+test "whatever fails, a retried correction voids an envelope once, and its line is mailed once" {
+  set_time_limit(5m)
+  with_campus(school => {
+    (ann, clerk) = (school.ann, school.clerk.client.with_header("idempotency-key", "mailing"))
+    math = school.math.client.with_header("idempotency-key", "correction")
+    _ = grade(registrar(), ann, school.algebra, "F")
+    _ = order(ann, [line("Yale", now)])
+    simulate(() => {
+      if correct_grade(math, ann, school.algebra, "A").end is :status(201) {
+        _ = campus.mail_envelope(clerk, 2)
+      }
+    })
+
+    expect correct_grade(math, ann, school.algebra, "A").status() == 201
+    expect campus.mail_envelope(clerk, 2).status() == 204
+    expect campus.envelope_statuses() == ["void", "mailed"] and mail() == ["Yale: 1", "Yale: 2"]
+  })
+}

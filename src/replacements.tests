@@ -175,3 +175,20 @@ test "an older copy in the mail room replaces nothing" {
     expect registrar().get("/replacements").body == listed.body
   })
 }
+
+test "a replacement in the mail room doesn't cover a copy that's outdated later" {
+  with_campus(school => {
+    ann = school.ann
+    _ = grade(registrar(), ann, school.rome, "A")
+    _ = order_and_mail(ann, [line("Yale", now)])
+    _ = correct_grade(registrar(), ann, school.rome, "B")
+    _ = ann.client.post("/replacements/1/accept", "")
+    _ = grade(registrar(), ann, school.algebra, "A")
+    _ = order(ann, [line("Yale", now)])
+    _ = campus.mail_envelope(registrar(), 3)
+    lowered = correct_grade(registrar(), ann, school.algebra, "F")
+    expect campus.to_order() == `["transcript"]`
+    expect campus.mail_envelope(registrar(), 2).status() == 204
+    expect offers_of(lowered) == ["Yale 3 open"]
+  })
+}

@@ -53,6 +53,8 @@ test "a department can't tell another's grade, even one that keeps a line waitin
     _ = grade(math, ann, school.rome, "A")
     _ = correct_grade(math, ann, school.rome, "A")
     _ = grade(math, ann, school.algebra, "C")
+
+    // In one world, this voids Yale's envelope.
     _ = correct_grade(math, ann, school.algebra, "B")
   })
 }
