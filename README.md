@@ -1,6 +1,6 @@
 # Transcript orders that wait
 
-A registrar's HTTP service, on Postgres. A student orders documents for several recipients, and each line of the order goes out now, after a term's final grades, or once a degree is awarded. Lines that are ready together for one recipient share an envelope, and every copy has a number. The registrar sees which deadlines are threatened, whose grade is missing, and who needs a replacement after a correction. NOTES.md has the rules, and what was decided where the spec is silent.
+A registrar's HTTP service, on Postgres. A student orders documents for several recipients, and each line of the order goes out now, after a term's final grades, or once a degree is awarded. Lines that are ready together for one recipient share an envelope, and every copy has a number. Until an envelope is mailed, a hold or a correction can void it, and one that's lost afterward can be resent. The registrar sees which deadlines are threatened, whose grade is missing, and who needs a replacement after a correction. NOTES.md has the rules, and what was decided where the spec is silent.
 
 ## Running it
 
@@ -9,9 +9,9 @@ Build it with `stet build`, which writes tmp/main. It needs Postgres 14 or later
     export ADMIN_TOKEN=$(openssl rand -hex 16)
     kit/bin/with-database tmp/main &
 
-That serves http://127.0.0.1:8080 on a development database. Set `DATABASE_URL` to use your own, `HOST` and `PORT` to listen elsewhere, and `HOSTS` to the names that it's called by. Several servers can share a database, but stop any whose build has no follow-ups, since it neither makes nor lists them. `ADMIN_TOKEN` is the first registrar's token, and only changes with that setting.
+That serves http://127.0.0.1:8080 on a development database. Set `DATABASE_URL` to use your own, `HOST` and `PORT` to listen elsewhere, and `HOSTS` to the names that it's called by. Several servers can share a database, but stop any whose build can't void envelopes before you start this one. Such a build won't start on that database again. `ADMIN_TOKEN` is the first registrar's token, and only changes with that setting.
 
-On a new database, once it's listening, this orders a transcript, releases it and replaces it:
+On a new database, once it's listening, this orders a transcript, mails it and replaces it:
 
     api() { curl -s -w '\n' -H "Authorization: Bearer ${TOKEN:-$ADMIN_TOKEN}" -X "$1" "127.0.0.1:8080$2" --json "${3:-}"; }
     api POST /accounts '{"name": "Ann", "role": "student"}'
@@ -26,9 +26,11 @@ On a new database, once it's listening, this orders a transcript, releases it an
     api GET /deadlines                # History's grade isn't due until after the deadline.
     api PUT /courses/1/students/2/grade '{"grade": "B"}'
     api GET /copies/1
+    api POST /envelopes/1/mail
     api POST /courses/1/students/2/corrections '{"grade": "A-", "reason": "The exam was added up wrongly"}'
     api GET /replacements             # Yale Law has the B.
     api POST /replacements/1/accept   # Copy 2 replaces copy 1.
+    api POST /envelopes/2/mail        # Yale Law leaves the list.
 
 ## Routes
 
@@ -53,12 +55,14 @@ An account is a `student`, a `department`, a `clerk` or a `registrar`. The *offi
 | `POST /students/:id/holds`, `DELETE …/holds/:id` | office | `reason` |
 | `POST /orders` | student | `lines`, as above |
 | `GET /orders`, `GET /orders/:id` | student, office | Each line of an order has its `status`, `waiting_for` and `copy_number` |
-| `DELETE /orders/:id/lines/:id` | student, office | Cancels a line that's waiting. If accepting ordered it, its student gets 403, whatever its status |
-| `GET /envelopes?since=0` | student, office | Envelopes with a higher number, for the mail room to follow |
-| `GET /copies/:number` | student, office | A copy, as it was issued |
-| `GET /deadlines?within_days=7` | office | Lines that are `overdue`, `expected_too_late`, `near` or `running_late`, earliest first |
+| `DELETE /orders/:id/lines/:id` | student, office | Cancels a line that's waiting. If accepting or resending ordered it, its student gets 403, whatever its status |
+| `GET /envelopes?since=0` | student, office | Envelopes with a higher number, for the mail room to follow. Each has its `mailed_at`, and a `status` of `to_mail`, `mailed` or `void`. It takes a `status`, to list only those |
+| `POST /envelopes/:number/mail` | office | Call it just before mailing one, and only mail it on a 204. Otherwise it gets 409 `already_mailed` or `void` |
+| `POST /envelopes/:number/resend` | office | `{}`, or a corrected `recipient`. Gives a new order for the same lines, or 409 `not_mailed` or `already_resent` |
+| `GET /copies/:number` | student, office | A copy, as it was issued, and its `envelope_status` |
+| `GET /deadlines?within_days=7` | office | Waiting or unmailed lines that are `overdue`, `expected_too_late`, `near` or `running_late`, earliest first |
 | `GET /corrections`, `GET /corrections/:id` | student, office | A correction has its offers |
-| `GET /replacements` | student, office | Recipients who have open offers, from a correction or as a follow-up to a grade or degree that's posted again. `offers_made` counts all that each has ever had |
+| `GET /replacements` | student, office | Recipients who have open offers, from a correction or as a follow-up to a grade or degree that's posted again. They stay until a replacement is mailed. `offers_made` counts all that each has ever had |
 | `POST /replacements/:recipient_id/accept` | student, office | The order for the replacements |
 | `POST /replacements/:recipient_id/decline` | office | `offers_made`, from the list. Closes the open offers, or gets 409 `offers_changed` if that isn't the count now, or `no_offer` if none is open |
 | `GET /healthz` | anyone | Whether the server is up. It doesn't ask the database |
@@ -66,7 +70,7 @@ An account is a `student`, a `department`, a `clerk` or a `registrar`. The *offi
 - A `document` is a `transcript`, or a `degree_verification`, which lists only the awarded degrees. `send` is `{"when": "now"}`, `{"when": "after_grades", "term_id": 1}` or `{"when": "after_degree", "degree_id": 1}`. A `deadline` is optional.
 - A list has up to 100 `items`, or `limit`. Pass its `next` as `after` until there's none, since a page of deadlines can be short or empty. The lists of orders, envelopes, corrections and replacements take a `student_id`.
 - A write that's repeated with the same `Idempotency-Key` header is done once, except that each request for a token makes a new one.
-- An order has up to 50 lines, and a student up to 300 lines a year and 300 courses. Names and titles have up to 200 characters, addresses and reasons 500, and terms' names and courses' codes 40.
+- An order has up to 50 lines, unless it resends a larger envelope, and a student up to 300 lines a year and 300 courses. Names and titles have up to 200 characters, addresses and reasons 500, and terms' names and courses' codes 40.
 - An account's name, a term and a course can't be edited once they're added.
 
 ## What's proved, and what isn't
@@ -75,25 +79,28 @@ An account is a `student`, a `department`, a `clerk` or a `registrar`. The *offi
 These are proved of the Stet code, for the records that it's given. No proof sees what a SQL statement reads or writes, how a stored line is handed to these rules, or how their answers are put in a reply.
 - No copy is issued while the record has a hold, while a course in the line's term lacks a final grade, or before the line's degree is awarded.
 - Of a student's waiting lines, exactly those that are ready are chosen, each once, in one envelope for each recipient. Saving what was chosen isn't proved.
-- Every change through src/desk.stet that succeeds runs that release. No route asks to write a student's courses, degrees or holds, or calls `lines.add`, outside a change or once its release has begun. A line that's inserted in another way is left to the database's check.
-- A line says exactly what it's waiting for: each hold, each grade that it still needs, a first course in its term, or its own degree.
+- Of the unmailed envelopes that are looked at, exactly those are chosen for voiding that have a line which would now have to wait, a copy with a correction's old entry, or a copy without a just-posted grade or degree that its recipient was mailed before in that document. Finding them and voiding them isn't proved.
+- Every change through src/desk.stet that succeeds looks for envelopes that are no longer ready, and runs that release. No route asks to write a student's courses, degrees or holds outside a change, or once either of those has begun. Nor does one call `lines.add` or `envelopes.void` outside a change, or once its release has begun. A line that's inserted in another way is left to the database's check.
+- A waiting line says exactly what it's waiting for: each hold, each grade that it still needs, a first course in its term, or its own degree.
 - A transcript has each of the record's courses once, in order, with its own term, code, title and grade. Then it has each awarded degree once, and nothing else. A degree verification has only the degrees.
-- Of the copies that are looked at, exactly those with the old entry get one offer each, to their own recipients. Finding a student's copies, and which entry a correction changed, are left to the database's checks.
-- Of the copies that are looked at after a posting, one gets a follow-up exactly if it's its recipient's latest of that document, shows no grade for that course or lacks that degree, and an earlier one had it. That each first grade and each award looks, and finds the student's copies, is only tested.
+- Of the copies that are looked at, exactly those that were mailed with the old entry get one offer each, to their own recipients. Finding a student's copies, and which entry a correction changed, are left to the database's checks.
+- Of the copies that are looked at after a posting, one gets a follow-up exactly if it's its recipient's latest mailed one of that document, shows no grade for that course or lacks that degree, and an earlier mailed one had it. That each first grade and each award looks, and finds the student's copies, is only tested.
 - A line that's looked at is called `overdue`, `expected_too_late`, `near`, `running_late` or nothing exactly as NOTES.md says, for the warning that's asked for. Finding those lines, and the day on which their term's grades are due, is only tested.
 
 ### Checked by the database
 It checks these at every commit, whichever route or program made it. A request that would break one gets a 500, and changes nothing. The tests break each on purpose, except the keys that keep numbers apart.
-- No issued copy is changed or deleted, no number is used twice, and no line gets a second copy.
-- No copy is issued under a hold, or ahead of its grades or degree. It's left to the code to hold a line for a term in which the student has no course.
-- No line is left waiting once it's ready. A released line has its copy, and a copy has its line's recipient and document. No line is deleted, or has its recipient, its document or what it waits for changed.
+- No issued copy is changed or deleted, no number is used twice, and no line has two copies that aren't void.
+- An envelope is mailed or voided once, and nothing else of it changes.
+- No copy is issued or mailed under a hold, or ahead of its grades or degree. It's left to the code to hold a line for a term in which the student has no course.
+- No line is left waiting once it's ready. A line is released exactly while it has a copy that isn't void, and a copy has its line's recipient and document. No line is deleted, or has its recipient, its document or what it waits for changed.
 - A posted grade or an awarded degree is never deleted, and only changes along with a correction that has its old and new entries. "Along with" means that the correction bears the time at which that transaction began. The names, codes and titles that copies quote of students, terms and courses never change.
-- A correction has an offer for every copy with its old entry and for no other, to that copy's recipient. A follow-up is to its copy's recipient too, but it's left to the code which copies get one. No correction is changed or deleted. An offer of either kind is never deleted, is closed only once, and is only called replaced along with a copy that replaces its own.
+- A correction has an offer for every mailed copy with its old entry and for no other, to that copy's recipient. Any other copy with that entry is void. A follow-up is to a mailed copy's recipient too, but it's left to the code which copies get one. No correction is changed or deleted. An offer of either kind is never deleted, is closed only once, and is only called replaced along with the mailing of a copy that replaces its own.
 
 ### Only tested
 - **Who may see and do what.** Every route is tried by another student, and by another department that teaches the same student. Three scenes are also played with and without a secret, and no reply to an outsider may differ: for a department, who was sent a grade, or another department's grade; for a student, another's grades and recipients. How long a reply takes isn't compared.
 - **Tokens.** Only an account's latest one works, whether it was replaced by a request or by changing `ADMIN_TOKEN`.
-- **The list of deadlines.** Its query is compared with the proved rule, for three students' lines on and beside each day that decides.
-- **The rest:** that a copy is printed from the stored record, that lines which are ready together are saved in one envelope, that numbers have no gaps, which recipients are the same, when an offer is withdrawn, declined or replaced, that declining never closes an offer that was made after the list was read, and who may cancel a replacement.
+- **The list of deadlines.** Its query is compared with the proved rule, for four students' lines on and beside each day that decides.
+- **Resending:** what it orders, and when it's refused.
+- **The rest:** that nothing is added to an envelope once it's made, that a released line names the envelope that it's waiting in, that a copy is printed from the stored record, that lines which are ready together are saved in one envelope, that numbers have no gaps, which recipients are the same, when an offer is withdrawn, declined or replaced, that declining never closes an offer that was made after the list was read, and who may cancel a replacement.
 
-The tests compare the server with a plain version on random histories of one or two students, with orders, grades, courses that are added and dropped, degrees, holds, corrections, follow-ups, answers from a list that was read earlier, respelled recipients and passing days. They also race requests against each other, crash the server and retry, and run the largest student and two servers on a real database.
+The tests compare the server with a plain version on random histories of one or two students, with orders, grades, courses that are added and dropped, degrees, holds, corrections, follow-ups, mailing, voiding, resending, answers from a list that was read earlier, respelled recipients and passing days. They also race requests against each other, crash the server and retry, and run the largest student and two servers on a real database. slow/whole-year.sh, which the gate doesn't run, voids and resends the largest envelope.
