@@ -1,9 +1,7 @@
 # Notes
 
 ## Open questions about the spec
-Each has the answer that the program gives today.
-
-- **Can resending correct only the case or spacing of a name or an address?** No. Its `recipient` is read as in an order, so "Mcgill" and "McGill" are one recipient, and the new envelope has the first spelling. Instead, an envelope could keep a spelling of its own.
+None.
 
 ## Rules that must always hold
 1. My line that waits for final grades stays held while any of my courses in that term lacks one, and my line that waits for a degree stays held until it's awarded.
@@ -15,11 +13,15 @@ Each has the answer that the program gives today.
 7. A threatened deadline is on the registrar's list, with the department whose grade is missing, until its line is mailed or canceled.
 8. Declining never closes an offer that was made after the list was read.
 9. A recipient who was mailed my grade or degree, and a later copy of that document without it, is offered a replacement when it's posted again.
+10. Once a course's title is fixed, every copy that a later request issues with that course has the new title.
+11. Fixing a title sends nobody anything, and stops nothing in the mail room.
 
 ## Other rules
 - A line that waits for a term's grades looks only at its student's own courses. If they have none in that term, it waits, and says why.
 - An incomplete (I) is printed, but isn't a final grade. Changing it is a correction.
 - A first grade isn't a correction of a copy that showed the course in progress. Nor is a new course, a dropped course with no grade, or a newly awarded degree.
+- Fixing a course's title isn't a correction, and makes and closes no offer. Copies and corrections that were already made keep the title that they have, and so may a copy whose request was under way.
+- A course's entry is the same entry under any title. So correcting a grade finds the copies from before its title was fixed, and putting the grade back withdraws offers from before then. A degree's title is part of its entry.
 - A copy counts as sent only once it's mailed. An envelope is `to_mail` when it's made, which is its `sent_at`, and then `mailed` or `void` for good. Those from before there were statuses are `mailed`, at their `sent_at`.
 - A request voids a `to_mail` envelope exactly when one of its lines would now have to wait; or it corrects an entry that one of its copies contains; or it posts a grade or awards a degree that one of its copies lacks, and any mailed copy of that document to that recipient showed a grade for that course, or that degree. A correction isn't a posting, and nor is repeating a grade or an award that's on the record.
 - A void envelope's copies keep their numbers and contents. All its lines wait again, and the same request releases those that are ready, with new numbers. They don't count again toward the yearly limit.
@@ -29,7 +31,7 @@ Each has the answer that the program gives today.
 - A student with no degree can order a degree verification to go now, and it goes out with no entries.
 - A course with a posted grade can't be dropped until a correction has removed the grade.
 - Days begin and end in UTC. A degree can't be awarded on a future day.
-- Two lines have the same recipient if the same student gave the same name and address, apart from case and spacing. Any run of spaces or line breaks, of any kind, counts as one space, but not as none. The first spelling is kept.
+- Two lines have the same recipient if the same student gave the same name and address, apart from case and spacing. Any run of spaces or line breaks, of any kind, counts as one space, but not as none. The first spelling is kept, so resending can't correct only case or spacing.
 - A deadline that has already passed is accepted.
 - A waiting line's *expected day* is its term's `grades_due_on` while it lacks a final grade or any course there, or its degree's `expected_on` while that's unawarded. Otherwise it has none.
 - A waiting line's deadline gets the first of these that fits: `overdue` if it has passed, `expected_too_late` if the expected day is after it, `near` if it's at most a week away (or `within_days`), and `running_late` if the expected day is before today.
