@@ -363,6 +363,26 @@ test "the database refuses a follow-up with no cause, for the wrong recipient, o
   })
 }
 
+// Starts the server on a database that an earlier build left. A migration takes about 200 ms of a
+// scene's time, and `run` would only wait 10 s for them all.
+fn after_upgrade(earlier: [db.Step], inserts: [Sql], scene: fn()) {
+  test_db.run(
+    main.main,
+    earlier,
+    autostart: false,
+    settings: ["PORT=8090"],
+    inserts: inserts,
+    () => {
+      _ = scenarios.start_command("")
+      expect scenarios.becomes_true(
+        1m,
+        () => campus.registrar().get("/healthz").end is :status(200),
+      )
+      scene()
+    },
+  )
+}
+
 // Adding ready_line_goes_out reads the stored lines, and a server that it refused wouldn't start.
 test "the later rules are added to a database whose lines wait for each thing" {
   earlier = Migrations.steps[..21]  // The last of these is index_deadlines.
@@ -381,7 +401,7 @@ test "the later rules are added to a database whose lines wait for each thing" {
         (2, 1, 1, 'transcript', null, 1), (3, 2, 2, 'transcript', null, null)
       """,
   ]
-  test_db.run(main.main, earlier, inserts: inserts, () => {
+  after_upgrade(earlier, inserts, () => {
     expect refusal("delete from hold").contains("ready_line_goes_out")
     expect campus.registrar().delete("/students/3/holds/1").status() == 204
     expect mail() == ["Duke: 1"]
@@ -394,7 +414,7 @@ test "a token that was stored for the first registrar is ended, and no other can
     "update account set token_hash = 'first'",
     "insert into account (name, role, token_hash) values ('Deputy', 'registrar', 'second')",
   ]
-  test_db.run(main.main, earlier, inserts: inserts, () => {
+  after_upgrade(earlier, inserts, () => {
     expect test_db.rows("select name from account where token_hash is not null") == [["Deputy"]]
     expect refusal("update account set token_hash = 'third' where id = 1")
       .contains("admin_token_is_unstored")
@@ -418,7 +438,7 @@ test "a recipient that was stored with any kind of space is still found" {
     )
   }
 
-  test_db.run(main.main, earlier, inserts: inserts, () => {
+  after_upgrade(earlier, inserts, () => {
     token = campus.registrar().post("/accounts/2/token", "").text_at("token")
     ann = campus.Person { id: 2, client: campus.with_token("Ann", token) }
     placed = order(ann, names.map(name => line(name, now)))
@@ -456,7 +476,7 @@ test "copies from before there were follow-ups count, but past postings aren't r
     offer(1, 1, status: "replaced"),
     stored_copy(2, none, []),
   ]
-  test_db.run(main.main, earlier, inserts: inserts, () => {
+  after_upgrade(earlier, inserts, () => {
     ann = campus.Person { id: 2, client: campus.registrar() }
     expect campus.award(ann, 1).status() == 204 and campus.replacements() == []
     expect grade(campus.registrar(), ann, 1, "F").status() == 204
@@ -473,7 +493,7 @@ test "a student can still cancel a line that was stored before replacements were
     "insert into orders (student_id) values (2)",
     "insert into line (student_id, order_id, recipient_id, document) values (2, 1, 1, 'transcript')",
   ]
-  test_db.run(main.main, earlier, inserts: inserts, () => {
+  after_upgrade(earlier, inserts, () => {
     token = campus.registrar().post("/accounts/2/token", "").text_at("token")
     expect campus.with_token("Ann", token).delete("/orders/1/lines/1").status() == 204
   })
@@ -493,7 +513,7 @@ test "an envelope from before there were statuses was mailed when it was made" {
     stored_copy(1, none, []),
     "update counter set last_envelope = 1, last_copy = 1",
   ]
-  test_db.run(main.main, earlier, inserts: inserts, () => {
+  after_upgrade(earlier, inserts, () => {
     office = campus.registrar()
     expect office.post("/students/2/holds", `{"reason":"Fine"}`).status() == 201
     listed = office.get("/envelopes?status=mailed")
