@@ -553,5 +553,41 @@ pub Migrations is db.Schema {
           where issued_copy.envelope_number = new.number and degree.awarded_on is null)
         """,
     ),
+
+    // A course's entry is the same under any title.
+    db_rules.on_insert(
+      "correction_finds_copies_by_any_title",
+      "correction",
+      """
+        not exists (
+          select 1 from issued_copy join envelope on envelope.number = issued_copy.envelope_number
+          where issued_copy.student_id = new.student_id
+            and envelope.student_id = new.student_id and envelope.status <> 'void'
+            and not exists (
+              select 1 from offer
+              where offer.student_id = new.student_id and offer.correction_id = new.id
+                and offer.copy_number = issued_copy.number)
+            and issued_copy.contents -> 'entries' @> jsonb_build_array(
+              case new.old_entry ->> 'type' when 'course' then new.old_entry - 'title' else new.old_entry end))
+        """,
+    ),
+    db_rules.drop("correction_finds_every_live_copy"),
+    db_rules.on_insert(
+      "offer_fits_its_copy_by_any_title",
+      "offer",
+      """
+        new.status = 'open' and exists (
+          select 1 from issued_copy
+          where issued_copy.student_id = new.student_id and issued_copy.number = new.copy_number
+            and issued_copy.recipient_id = new.recipient_id and issued_copy.document = new.document
+            and (new.correction_id is null or exists (
+              select 1 from correction
+              where correction.student_id = new.student_id and correction.id = new.correction_id
+                and issued_copy.contents -> 'entries' @> jsonb_build_array(
+                  case correction.old_entry ->> 'type'
+                    when 'course' then correction.old_entry - 'title' else correction.old_entry end))))
+        """,
+    ),
+    db_rules.drop("offer_fits_its_copy"),
   ]
 }

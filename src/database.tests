@@ -302,16 +302,17 @@ test "the database refuses a correction that misses a copy, or offers the wrong 
     _ = order_and_mail(school.ann, [line("Yale", now), line("Duke", now)])
     raise: Sql = "update enrollment set grade = 'b' where grade = 'c'"
     to_yale = [raise, correction(algebra(:c), algebra(:b)), offer(2, 2)]
-    expect refusal_of_all(to_yale).contains("correction_finds_every_live_copy")
+    expect refusal_of_all(to_yale).contains("correction_finds_copies_by_any_title")
     for wrong in [
       offer(3, 2),
       offer(3, 3, "degree_verification"),
       offer(3, 3, status: "declined"),
     ] {
-      expect refusal_of_all(to_yale + [wrong]).contains("offer_fits_its_copy")
+      expect refusal_of_all(to_yale + [wrong]).contains("offer_fits_its_copy_by_any_title")
     }
 
-    expect refusal_of_all(to_yale + [offer(3, 3), offer(1, 1)]).contains("offer_fits_its_copy")
+    expect refusal_of_all(to_yale + [offer(3, 3), offer(1, 1)])
+      .contains("offer_fits_its_copy_by_any_title")
     expect refusal_of_all(to_yale + [offer(3, 3)]) == ""
   })
 }
@@ -322,8 +323,25 @@ test "the database refuses a correction that leaves its old entry in the mail ro
     _ = order(school.ann, [line("Yale", now)])
     raise: Sql = "update enrollment set grade = 'b' where grade = 'c'"
     corrected = [raise, correction(algebra(:c), algebra(:b))]
-    expect refusal_of_all(corrected).contains("correction_finds_every_live_copy")
+    expect refusal_of_all(corrected).contains("correction_finds_copies_by_any_title")
     expect refusal_of_all(corrected + [offer(1, 1)]).contains("offer_is_for_mailed_copy")
+  })
+}
+
+test "the database finds a grade under any title, and a degree only under its own" {
+  with_campus(school => {
+    _ = grade(school.math.client, school.ann, school.algebra, "C")
+    _ = campus.award(school.ann, school.degree)
+    _ = order_and_mail(school.ann, [line("Yale", now)])
+    expect refusal_of_all([correction(diploma("BSc"), none), offer(1, 1)])
+      .contains("offer_fits_its_copy_by_any_title")
+    expect refusal_of_all([correction(algebra(:b, title: "Algebra"), none), offer(1, 1)])
+      .contains("offer_fits_its_copy_by_any_title")
+
+    retitled = correction(algebra(:c, title: "Algebra"), algebra(:b, title: "Algebra"))
+    expect refusal(retitled).contains("correction_finds_copies_by_any_title")
+    expect refusal_of_all([retitled, offer(1, 1)]) == ""
+    expect refusal(correction(diploma("BSc"), none)) == ""
   })
 }
 
@@ -356,7 +374,7 @@ test "the database refuses a follow-up with no cause, for the wrong recipient, o
     _ = order_and_mail(school.ann, [line("Yale", now), line("Duke", now)])
     expect refusal(follow_up(1, none, none)).contains("offer_has_one_cause")
     expect refusal(follow_up(1, school.rome, school.degree)).contains("offer_has_one_cause")
-    expect refusal(follow_up(2, school.rome, none)).contains("offer_fits_its_copy")
+    expect refusal(follow_up(2, school.rome, none)).contains("offer_fits_its_copy_by_any_title")
     expect refusal(follow_up(1, school.rome, none)) == ""
     expect refusal("update offer set status = 'declined', course_id = {school.algebra}")
       .contains("offer_is_closed_once")

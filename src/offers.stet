@@ -157,7 +157,7 @@ pub fn withdraw_undone(edit tx: Tx, lock: Lock) {
   // A transcript has every entry.
   current = contents.of(students.load_locked(edit tx, lock), :transcript).entries
   undone = open
-    .filter(correction => current.has(correction.old_entry.value))
+    .filter(correction => outdated.has_entry(current, correction.old_entry.value))
     .map(correction => correction.id)
   tx.execute(
     "update {lock.offers()} set status = 'withdrawn' where status = 'open' and correction_id = any({undone})"

@@ -18,6 +18,29 @@ pub data IssuedCopy {
 // A replacement for one copy, offered to its recipient.
 pub data Offer { copy_number: Int, recipient_id: Int, document: Document }
 
+// A course's title may have been fixed between the two, so it isn't compared. A degree's title only
+// changes by a correction.
+pub fn has_entry(entries: [Entry], wanted: Entry) -> Bool {
+  claim result == includes(entries, wanted)
+
+  :course(graded) = wanted else return entries.has(wanted)
+  entries.any(entry => {
+    entry is :course(course)
+      and course.course_id == graded.course_id
+      and course.grade == graded.grade
+  })
+}
+
+spec fn includes(entries: [Entry], wanted: Entry) -> Bool {
+  any entry in entries {
+    match wanted {
+      :course(graded) => entry is :course(course)
+        and (course.course_id, course.grade) == (graded.course_id, graded.grade)
+      :degree(_) => entry == wanted
+    }
+  }
+}
+
 pub fn offers(old_entry: Entry, issued: [IssuedCopy]) -> List<Offer> {
   // Every mailed copy with the old entry has an offer, and every offer is for such a copy.
   claim every held in issued {
@@ -41,31 +64,35 @@ pub fn offers(old_entry: Entry, issued: [IssuedCopy]) -> List<Offer> {
     }
   }
 
-  issued.filter(held => held.status is :mailed and held.entries.has(old_entry)).map(offer_for)
+  issued
+    .filter(held => held.status is :mailed and has_entry(held.entries, old_entry))
+    .map(offer_for)
 }
 
 spec fn was_mailed_with(held: IssuedCopy, entry: Entry) -> Bool {
-  held.status is :mailed and held.entries.has(entry)
+  held.status is :mailed and includes(held.entries, entry)
 }
 
 // Returns the numbers of the envelopes that a correction voids.
 pub fn voided_by_correction(old_entry: Entry, issued: [IssuedCopy]) -> List<Int> {
   claim every number: Int {
     result.has(number) == any held in issued {
-      held.envelope_number == number and held.status is :to_mail and held.entries.has(old_entry)
+      held.envelope_number == number
+        and held.status is :to_mail
+        and includes(held.entries, old_entry)
     }
   }
 
   // What would hurt: a copy with the old entry that's neither stopped nor offered a replacement.
   claim every held in issued {
-    if held.entries.has(old_entry) and held.status is not :void {
+    if includes(held.entries, old_entry) and held.status is not :void {
       result.has(held.envelope_number)
         or any offer in offers(old_entry, issued) { is_for(offer, held) }
     }
   }
 
   issued
-    .filter(held => held.status is :to_mail and held.entries.has(old_entry))
+    .filter(held => held.status is :to_mail and has_entry(held.entries, old_entry))
     .map(held => held.envelope_number)
 }
 

@@ -1,5 +1,6 @@
-import ./record { Grade }
-import ./samples { course }
+import ./contents { DegreeEntry }
+import ./record { Course, Grade }
+import ./samples { course, some_day }
 
 fn entry(course_id: Int, grade: Grade?) -> Entry {
   contents.course_entry(course(course_id, 1, grade))
@@ -26,6 +27,15 @@ test "only a copy with that grade in that course is outdated" {
   expect offers(entry(1, :c), sent)
     == [Offer { copy_number: 4, recipient_id: 40, document: :transcript }]
   expect offers(entry(1, :a), sent) == []
+}
+
+test "a grade is found under any title, and a degree only under its own" {
+  fixed = contents.course_entry(Course { ..course(1, 1, :c), title: "Fixed" })
+  expect has_entry([entry(1, :c)], fixed) and not has_entry([entry(1, :b), entry(2, :c)], fixed)
+
+  awarded = DegreeEntry { degree_id: 1, title: "BA", awarded_on: some_day }
+  expect has_entry([fixed, :degree(awarded)], :degree(awarded))
+  expect not has_entry([:degree(awarded)], :degree(DegreeEntry { ..awarded, title: "BSc" }))
 }
 
 // Each of these is for the same recipient, and has the given grade in course 1.
