@@ -98,6 +98,7 @@ fn set_up_department(name: Str) -> Customer {
     staff_only: [
       "/* except /healthz /terms /courses/*",
       "POST /terms /courses",
+      "PUT /courses/:id/title",
       "PUT DELETE /courses/:course_id/students/:student_id",
     ],
     never_changes: [

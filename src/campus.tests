@@ -37,17 +37,21 @@ pub fn new_term(name: Str, grades_due_on: Str = "2027-05-20") -> Int {
   registrar().post("/terms", body).int_at("id")
 }
 
-pub fn course_json(term_id: Int, department_id: Int, code: Str) -> Text {
+pub fn course_json(term_id: Int, department_id: Int, code: Str, title: Str? = none) -> Text {
   json.object()
     .put("term_id", term_id)
     .put("department_id", department_id)
     .put("code", code)
-    .put("title", "All about {code}")
+    .put("title", title else "All about {code}")
     .finish()
 }
 
-pub fn new_course(term_id: Int, department: Person, code: Str) -> Int {
-  registrar().post("/courses", course_json(term_id, department.id, code)).int_at("id")
+pub fn new_course(term_id: Int, department: Person, code: Str, title: Str? = none) -> Int {
+  registrar().post("/courses", course_json(term_id, department.id, code, title)).int_at("id")
+}
+
+pub fn put_title(caller: TestClient, course_id: Int, title: Str) -> Reply {
+  caller.put("/courses/{course_id}/title", json.object().put("title", title).finish())
 }
 
 pub fn enroll(student: Person, course_id: Int) {

@@ -1,5 +1,5 @@
-// Terms, and the courses that departments give in them. Neither changes once it's added, since
-// issued copies quote them.
+// Terms, and the courses that departments give in them. Issued copies quote them, so all that can
+// change is a course's title.
 import error
 import json { Json }
 import sql { Row }
@@ -15,6 +15,7 @@ pub fn add_routes(edit router: http.Router<Text>) {
   router.query("GET /terms", list_terms)
   router.change("POST /courses", add_course)
   router.query("GET /courses", list_courses)
+  router.change("PUT /courses/:id/title", fix_title)
 }
 
 data NewTerm is Json { name: ShortName, grades_due_on: Date }
@@ -46,6 +47,13 @@ fn add_course(registrar: Registrar, edit tx: Tx, new: NewCourse) -> Created<RowI
   Created(
     added else fail error.conflict("That term has a course with that code.", code: "code_taken")
   )
+}
+
+data NewTitle is Json { title: Name }
+
+// This isn't a correction, since nobody wants a new transcript over a typo.
+fn fix_title(registrar: Registrar, edit tx: Tx, id: Int, new: NewTitle) {
+  tx.must_change("update {registrar.courses()} set title = {new.title} where id = {id}")
 }
 
 data Course is Json, Row { id: Int, term_id: Int, department_id: Int, code: Text, title: Text }

@@ -589,5 +589,17 @@ pub Migrations is db.Schema {
         """,
     ),
     db_rules.drop("offer_fits_its_copy"),
+
+    // A title can be fixed. An older build's corrections would miss the copies with another title,
+    // so it must not start.
+    db_rules.on_update(
+      "course_changes_only_title",
+      "course",
+      """
+        (new.id, new.term_id, new.department_id, new.code)
+          = (old.id, old.term_id, old.department_id, old.code)
+        """,
+    ),
+    db_rules.drop("course_stays_as_quoted").block_rollback(),
   ]
 }

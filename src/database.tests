@@ -274,11 +274,21 @@ test "the database refuses to rewrite a correction, or a name that copies quote"
     _ = campus.correct_grade(school.math.client, school.ann, school.algebra, "B")
     expect refusal("update correction set reason = 'None'").contains("correction_never_changes")
     expect refusal("delete from correction").contains("correction_is_kept")
-    expect refusal("update course set title = 'Other'").contains("course_stays_as_quoted")
-    expect refusal("update course set code = lower(code)").contains("course_stays_as_quoted")
     expect refusal("update term set name = 'Other'").contains("term_keeps_its_name")
     expect refusal("update account set name = 'Other'").contains("account_keeps_name_and_role")
     expect refusal("update account set role = 'clerk'").contains("account_keeps_name_and_role")
+  })
+}
+
+test "the database lets a course's title change, and nothing else of it" {
+  with_campus(_ => {
+    autumn = campus.new_term("Autumn 2027")
+    changes: List<Sql> = ["code = lower(code)", "term_id = {autumn}", "department_id = 1"]
+    for change in changes {
+      expect refusal("update course set {change}").contains("course_changes_only_title")
+    }
+
+    expect refusal("update course set title = 'Other'") == ""
   })
 }
 
