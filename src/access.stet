@@ -129,9 +129,17 @@ Courses is tables.Shared { name = "course" }
 pub fn courses() -> sql.Rows<Courses> { Courses.rows().read_only() }
 pub fn Registrar.courses(self) -> sql.Writable<Courses, sql.Everyone> { Courses.rows() }
 
-pub fn Grader.courses(self) -> sql.Rows<Courses> {
-  if @role is :registrar { return Courses.rows().read_only() }
-  Courses.rows().where("department_id = {@id}").read_only()
+fn Grader.own_courses(self) -> sql.Writable<Courses, sql.Everyone> {
+  if @role is :registrar { return Courses.rows() }
+  Courses.rows().where("department_id = {@id}")
+}
+
+pub fn Grader.courses(self) -> sql.Rows<Courses> { @own_courses().read_only() }
+
+// Keeps the course's title from being fixed until the commit. Several transactions can do that at
+// once. Fails with 404 unless it's one of the grader's courses.
+pub fn Grader.pin_course(self, edit tx: Tx, id: Int) {
+  _ = error.found(tx.one<Int>("select id from {@own_courses()} where id = {id} for share"))
 }
 
 // ## What belongs to a student

@@ -292,3 +292,43 @@ test "whatever fails, a retried correction voids an envelope once, and its line 
     expect campus.envelope_statuses() == ["void", "mailed"] and mail() == ["Yale: 1", "Yale: 2"]
   })
 }
+
+test "a correction that races a title's fix is saved, and finds every copy" {
+  with_campus(school => {
+    (ann, math) = (school.ann, school.math.client)
+    _ = grade(math, ann, school.algebra, "C")
+    _ = order_and_mail(ann, [line("Yale", now)])
+    _ = order(ann, [line("Duke", now)])
+    replies = simulate(only: [], () => tasks.map_index(2, i => {
+      if i == 0 {
+        correct_grade(math, ann, school.algebra, "B")
+      } else {
+        campus.put_title(registrar(), school.algebra, "Algebra")
+      }
+    }))
+
+    expect replies.map(reply => reply.status()) == [201, 204]
+    expect offers_of(replies[0]) == ["Yale 1 open"]
+    expect campus.envelope_statuses() == ["mailed", "void", "to_mail"]
+  })
+}
+
+test "a title's fix that races mailing and an order stops neither, and the next copy has it" {
+  with_campus(school => {
+    ann = school.ann
+    _ = order(ann, [line("Yale", now)])
+    statuses = simulate(only: [], () => tasks.map_index(3, i => match i {
+      0 => campus.mail_envelope(school.clerk.client, 1).status()
+      1 => order(ann, [line("Duke", now)]).status()
+      else => {
+        fixed = campus.put_title(registrar(), school.algebra, "Algebra")
+        number = order(ann, [line("Brown", now)]).int_at("lines.0.copy_number")
+        expect ann.client.get("/copies/{number}").text_at("contents.entries.0.title") == "Algebra"
+        fixed.status()
+      }
+    }))
+
+    expect statuses == [204, 201, 204] and campus.replacements() == []
+    expect campus.envelope_statuses() == ["mailed", "to_mail", "to_mail"]
+  })
+}

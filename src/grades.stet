@@ -47,7 +47,7 @@ fn correct_grade(
   new: GradeCorrection,
 ) -> Created<RowId> {
   grade = error.check_field("grade", new.grade, "is needed")
-  _ = error.found(tx.find<RowId>(grader.courses(), course_id))
+  grader.pin_course(edit tx, course_id)  // The database compares the entries' title at the commit.
   desk.change(edit tx, student_id, (same, lock) => {
     course = students.course_of(edit same, lock, course_id)
     if course.grade is none {
