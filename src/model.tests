@@ -27,6 +27,9 @@ table Course | id: Int | term: Wait | department: Str {
   logic      | 3       | :autumn    | "Mathematics"
 }
 
+// Each course's title, as it is now.
+type Titles = Map<Course, Text>
+
 // Days are counted from the scene's first.
 type Day = Int
 
@@ -60,6 +63,7 @@ data Issued {
   to: Recipient,
   is_transcript: Bool,
   entries: List<Entry>,
+  titles: List<Text>,  // Those of its courses, which only matter to how it's printed.
   replaces: List<Int>,
   stale: List<Entry> = [],
   follow_ups: List<Text> = [],  // Each is a course's id or "degree".
@@ -146,7 +150,7 @@ fn Model.void(edit self, spoiled: [Issued]) {
 }
 
 // Returns the new envelopes, in the form that `campus.mail` has.
-fn Model.send_what_is_ready(edit self, edit totals: Totals) -> List<Text> {
+fn Model.send_what_is_ready(edit self, edit totals: Totals, titles: Titles) -> List<Text> {
   ready = @waiting.filter(line => @is_ready(line.wanted.wait))
   @waiting = @waiting.filter(line => not @is_ready(line.wanted.wait))
   var recipients = List<Recipient>(), mail = List<Text>()
@@ -164,6 +168,7 @@ fn Model.send_what_is_ready(edit self, edit totals: Totals) -> List<Text> {
         to,
         is_transcript,
         entries: @entries(is_transcript),
+        titles: @courses().filter(_ => is_transcript).map(course => titles[course]),
         replaces: @outdated_numbers(line.wanted),
       })
 
@@ -523,6 +528,7 @@ table Step | usual: Int | around_offers: Int | slow_mail: Int {
   answer   | 1          | 5                  | 5
   mail     | 0          | 0                  | 7
   resend   | 0          | 0                  | 2
+  retitle  | 1          | 2                  | 3
 }
 
 fn take_a_step(
@@ -531,6 +537,7 @@ fn take_a_step(
   edit rng: random.Rng,
   school: Campus,
   edit today: Day,
+  edit titles: Titles,
 ) {
   match step {
     :order => order(edit model, edit rng, school, today)
@@ -557,6 +564,11 @@ fn take_a_step(
     :resend => {
       lost = rng.choice(model.issued) else return
       resend(edit model, lost, corrected: Recipient.all.get(rng.below(6)))
+    }
+    :retitle => {
+      (course, title) = (Course.all[rng.below(3)], ["Rmoe", "Rome", "Roma"][rng.below(3)])
+      expect campus.put_title(registrar(), course.id, title).status() == 204
+      titles[course] = title
     }
     :look => model.unanswered = rng.choice(needed(model))
     :answer => {
@@ -617,6 +629,8 @@ data PrintedCopy is json.Json { contents: PrintedContents, replaces: List<Int> }
 fn expect_copy(model: Model, sent: Issued, body: Str) {
   PrintedCopy { contents, replaces } = json.decode<PrintedCopy>(body)
   expect contents.student_name == model.name and replaces == sent.replaces
+  expect sent.titles
+    == contents.entries.filter(entry => entry.course_id is not none).map(entry => entry.title)
   expect sent.entries == contents.entries.map(entry => {
     id = entry.course_id else return (copy "degree", copy entry.title)
     ("{id}", copy (entry.grade else ""))
@@ -642,13 +656,22 @@ fn compare_on_a_history(seed: u64, active: Int, how_often: fn(Step) -> Int) {
     }
 
     var totals = Totals {}, rng = random.new(seed), bodies = List<Text>(), today = 0
+    var titles: Titles =
+      Map.of(Course.all, course => (course, "All about {course.name.upper_ascii()}"))
     for _ in 0..100 {
       edit model = models[rng.below(active)]
-      take_a_step(edit model, steps[rng.below(steps.size)], edit rng, school, edit today)
+      take_a_step(
+        edit model,
+        steps[rng.below(steps.size)],
+        edit rng,
+        school,
+        edit today,
+        edit titles,
+      )
       model.forget_what_is_true_again()
       model.void(model.unmailed().filter(sent => not model.is_ready(sent.line.wanted.wait)))
       mail = campus.mail(since: totals.envelopes)
-      expect mail == model.send_what_is_ready(edit totals)
+      expect mail == model.send_what_is_ready(edit totals, titles)
       while bodies.size < totals.copies {
         bodies.push(copy_as_issued(registrar(), bodies.size + 1, :to_mail))
       }
