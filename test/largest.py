@@ -1,7 +1,7 @@
 #!/usr/bin/env python3
 """Runs two built servers on one database: first the largest record and orders that the limits
-allow, and then a class whose grades are posted through both servers at once. slow/whole-year.sh has
-it try envelopes with a whole year's lines instead."""
+allow, and then a class whose grades are posted and corrected through both servers at once.
+slow/whole-year.sh has it try envelopes with a whole year's lines instead."""
 import json
 import os
 import subprocess
@@ -112,12 +112,16 @@ def largest_student():
     assert len(call("GET", f"/copies/{MAX_LINES}")["contents"]["entries"]) == MAX_COURSES
     mail_all()
 
+    # Every copy so far has the title from before it's fixed.
+    title = longest("Fixed", 200)
+    call("PUT", f"/courses/{courses[-2]}/title", {"title": title}, escaped=True)
     correction = call("POST", f"{seats[-1]}/corrections", {"grade": "A", "reason": longest("", 500)})
     assert len(call("GET", f"/corrections/{correction['id']}")["offers"]) == MAX_LINES
     needed = every("/replacements")
     assert len(needed) == MAX_LINES
     accepted = call("POST", f"/replacements/{needed[0]['recipient_id']}/accept", token=token)
     assert accepted["lines"][0]["copy_number"] == MAX_LINES + 1
+    assert title in [entry["title"] for entry in call("GET", f"/copies/{MAX_LINES + 1}")["contents"]["entries"]]
     mail_all()
 
     # The first grade is taken back, every recipient is sent a blank, and it's posted again.
@@ -200,6 +204,17 @@ def class_graded_at_once():
     assert sorted(envelope["student_id"] for envelope in sent[len(before) :]) == [id for id, _ in students]
     numbers = [number for envelope in sent for number in envelope["copies"]]
     assert numbers == list(range(1, len(before) + 2 * len(students) + 1))
+
+    # One course's grades are all corrected, while the other server fixes its title again and again.
+    def correct_and_fix(i):
+        call("POST", f"{seats[i * len(courses)]}/corrections", {"grade": "B", "reason": "Mistyped"}, grader, PORTS[i % 2])
+        call("PUT", f"/courses/{courses[0]}/title", {"title": f"Algebra {i}"}, port=PORTS[1 - i % 2])
+
+    with ThreadPoolExecutor(16) as pool:
+        list(pool.map(correct_and_fix, range(len(students))))
+
+    statuses = [envelope["status"] for envelope in every("/envelopes")[len(before) :]]
+    assert statuses == ["void"] * len(students) + ["to_mail"] * len(students)
 
 
 servers = [
