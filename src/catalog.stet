@@ -53,6 +53,9 @@ data NewTitle is Json { title: Name }
 
 // This isn't a correction, since nobody wants a new transcript over a typo.
 fn fix_title(registrar: Registrar, edit tx: Tx, id: Int, new: NewTitle) {
+  // Lines, envelopes, copies, corrections and offers can only be written under a student's lock.
+  claim access.lock_student never called
+
   tx.must_change("update {registrar.courses()} set title = {new.title} where id = {id}")
 }
 
