@@ -9,7 +9,7 @@ Build it with `stet build`, which writes tmp/main. It needs Postgres 14 or later
     export ADMIN_TOKEN=$(openssl rand -hex 16)
     kit/bin/with-database tmp/main &
 
-That serves http://127.0.0.1:8080 on a development database. Set `DATABASE_URL` to use your own, `HOST` and `PORT` to listen elsewhere, and `HOSTS` to the names that it's called by. Several servers can share a database, but stop any whose build can't void envelopes before you start this one. Such a build won't start on that database again. `ADMIN_TOKEN` is the first registrar's token, and only changes with that setting.
+That serves http://127.0.0.1:8080 on a development database. Set `DATABASE_URL` to use your own, `HOST` and `PORT` to listen elsewhere, and `HOSTS` to the names that it's called by. Several servers can share a database, but stop any whose build can't fix a course's title before you start this one. Such a build won't start on that database again. `ADMIN_TOKEN` is the first registrar's token, and only changes with that setting.
 
 On a new database, once it's listening, this orders a transcript, mails it and replaces it:
 
@@ -44,6 +44,7 @@ An account is a `student`, a `department`, a `clerk` or a `registrar`. The *offi
 | `POST /terms` | registrar | `name`, `grades_due_on` |
 | `GET /terms` | any account | |
 | `POST /courses` | registrar | `term_id`, `department_id`, `code`, `title` |
+| `PUT /courses/:id/title` | registrar | `title`. Fixes a typo, at any time. It isn't a correction, and what's already issued keeps the old title |
 | `GET /courses`, `GET /courses/:id/students` | department, registrar | |
 | `PUT`, `DELETE /courses/:id/students/:id` | registrar | Enrolls, or drops |
 | `PUT /courses/:id/students/:id/grade` | department, registrar | `grade`: A+ to D-, F, P, W or I |
@@ -71,7 +72,7 @@ An account is a `student`, a `department`, a `clerk` or a `registrar`. The *offi
 - A list has up to 100 `items`, or `limit`. Pass its `next` as `after` until there's none, since a page of deadlines can be short or empty. The lists of orders, envelopes, corrections and replacements take a `student_id`.
 - A write that's repeated with the same `Idempotency-Key` header is done once, except that each request for a token makes a new one.
 - An order has up to 50 lines, unless it resends a larger envelope, and a student up to 300 lines a year and 300 courses. Names and titles have up to 200 characters, addresses and reasons 500, and terms' names and courses' codes 40.
-- An account's name, a term and a course can't be edited once they're added.
+- An account's name, a term, and a course's code, term and department can't be edited once they're added.
 
 ## What's proved, and what isn't
 
@@ -83,8 +84,9 @@ These are proved of the Stet code, for the records that it's given. No proof see
 - Every change through src/desk.stet that succeeds looks for envelopes that are no longer ready, and runs that release. No route asks to write a student's courses, degrees or holds outside a change, or once either of those has begun. Nor does one call `lines.add` or `envelopes.void` outside a change, or once its release has begun. A line that's inserted in another way is left to the database's check.
 - A waiting line says exactly what it's waiting for: each hold, each grade that it still needs, a first course in its term, or its own degree.
 - A transcript has each of the record's courses once, in order, with its own term, code, title and grade. Then it has each awarded degree once, and nothing else. A degree verification has only the degrees.
-- Of the copies that are looked at, exactly those that were mailed with the old entry get one offer each, to their own recipients. Finding a student's copies, and which entry a correction changed, are left to the database's checks.
+- Of the copies that are looked at, exactly those that were mailed with the old entry get one offer each, to their own recipients. Here and in voiding, a copy has a course's entry if it shows that grade in that course, under any title. Finding a student's copies, and which entry a correction changed, are left to the database's checks.
 - Of the copies that are looked at after a posting, one gets a follow-up exactly if it's its recipient's latest mailed one of that document, shows no grade for that course or lacks that degree, and an earlier mailed one had it. That each first grade and each award looks, and finds the student's copies, is only tested.
+- Fixing a title never takes a student's lock, which the code needs to write their lines, envelopes, copies, corrections or offers. What its own statement changes is only tested.
 - A line that's looked at is called `overdue`, `expected_too_late`, `near`, `running_late` or nothing exactly as NOTES.md says, for the warning that's asked for. Finding those lines, and the day on which their term's grades are due, is only tested.
 
 ### Checked by the database
@@ -93,14 +95,15 @@ It checks these at every commit, whichever route or program made it. A request t
 - An envelope is mailed or voided once, and nothing else of it changes.
 - No copy is issued or mailed under a hold, or ahead of its grades or degree. It's left to the code to hold a line for a term in which the student has no course.
 - No line is left waiting once it's ready. A line is released exactly while it has a copy that isn't void, and a copy has its line's recipient and document. No line is deleted, or has its recipient, its document or what it waits for changed.
-- A posted grade or an awarded degree is never deleted, and only changes along with a correction that has its old and new entries. "Along with" means that the correction bears the time at which that transaction began. The names, codes and titles that copies quote of students, terms and courses never change.
-- A correction has an offer for every mailed copy with its old entry and for no other, to that copy's recipient. Any other copy with that entry is void. A follow-up is to a mailed copy's recipient too, but it's left to the code which copies get one. No correction is changed or deleted. An offer of either kind is never deleted, is closed only once, and is only called replaced along with the mailing of a copy that replaces its own.
+- A posted grade or an awarded degree is never deleted, and only changes along with a correction that has its old and new entries. "Along with" means that the correction bears the time at which that transaction began. The names of students and terms never change, and nor does anything of a course but its title.
+- A correction has an offer for every mailed copy with its old entry, under any title of its course, and for no other, to that copy's recipient. Any other copy with that entry is void. A follow-up is to a mailed copy's recipient too, but it's left to the code which copies get one. No correction is changed or deleted. An offer of either kind is never deleted, is closed only once, and is only called replaced along with the mailing of a copy that replaces its own.
 
 ### Only tested
 - **Who may see and do what.** Every route is tried by another student, and by another department that teaches the same student. Three scenes are also played with and without a secret, and no reply to an outsider may differ: for a department, who was sent a grade, or another department's grade; for a student, another's grades and recipients. How long a reply takes isn't compared.
 - **Tokens.** Only an account's latest one works, whether it was replaced by a request or by changing `ADMIN_TOKEN`.
 - **The list of deadlines.** Its query is compared with the proved rule, for four students' lines on and beside each day that decides.
 - **Resending:** what it orders, and when it's refused.
+- **Fixing a title:** that it's then shown and printed, by each later request, and that it sends nothing and stops nothing.
 - **The rest:** that nothing is added to an envelope once it's made, that a released line names the envelope that it's waiting in, that a copy is printed from the stored record, that lines which are ready together are saved in one envelope, that numbers have no gaps, which recipients are the same, when an offer is withdrawn, declined or replaced, that declining never closes an offer that was made after the list was read, and who may cancel a replacement.
 
-The tests compare the server with a plain version on random histories of one or two students, with orders, grades, courses that are added and dropped, degrees, holds, corrections, follow-ups, mailing, voiding, resending, answers from a list that was read earlier, respelled recipients and passing days. They also race requests against each other, crash the server and retry, and run the largest student and two servers on a real database. slow/whole-year.sh, which the gate doesn't run, voids and resends the largest envelope.
+The tests compare the server with a plain version on random histories of one or two students, with orders, grades, courses that are added, dropped and retitled, degrees, holds, corrections, follow-ups, mailing, voiding, resending, answers from a list that was read earlier, respelled recipients and passing days. They also race requests against each other, crash the server and retry, and run the largest student and two servers on a real database. slow/whole-year.sh, which the gate doesn't run, voids and resends the largest envelope.
