@@ -77,17 +77,20 @@ An account is a `student`, a `department`, a `clerk` or a `registrar`. The *offi
 ## What's proved, and what isn't
 
 ### Proved
-These are proved of the Stet code, for the records that it's given. No proof sees what a SQL statement reads or writes, how a stored line is handed to these rules, or how their answers are put in a reply.
-- No copy is issued while the record has a hold, while a course in the line's term lacks a final grade, or before the line's degree is awarded.
-- Of a student's waiting lines, exactly those that are ready are chosen, each once, in one envelope for each recipient. Saving what was chosen isn't proved.
-- Of the unmailed envelopes that are looked at, exactly those are chosen for voiding that have a line which would now have to wait, a copy with a correction's old entry, or a copy without a just-posted grade or degree that its recipient was mailed before in that document. Finding them and voiding them isn't proved.
-- Every change through src/desk.stet that succeeds looks for envelopes that are no longer ready, and runs that release. No route asks to write a student's courses, degrees or holds outside a change, or once either of those has begun. Nor does one call `lines.add` or `envelopes.void` outside a change, or once its release has begun. A line that's inserted in another way is left to the database's check.
-- A waiting line says exactly what it's waiting for: each hold, each grade that it still needs, a first course in its term, or its own degree.
-- A transcript has each of the record's courses once, in order, with its own term, code, title and grade. Then it has each awarded degree once, and nothing else. A degree verification has only the degrees.
-- Of the copies that are looked at, exactly those that were mailed with the old entry get one offer each, to their own recipients. Here and in voiding, a copy has a course's entry if it shows that grade in that course, under any title. Finding a student's copies, and which entry a correction changed, are left to the database's checks.
-- Of the copies that are looked at after a posting, one gets a follow-up exactly if it's its recipient's latest mailed one of that document, shows no grade for that course or lacks that degree, and an earlier mailed one had it. That each first grade and each award looks, and finds the student's copies, is only tested.
-- Fixing a title never takes a student's lock, which the code needs to write their lines, envelopes, copies, corrections or offers. What its own statement changes is only tested.
-- A line that's looked at is called `overdue`, `expected_too_late`, `near`, `running_late` or nothing exactly as NOTES.md says, for the warning that's asked for. Finding those lines, and the day on which their term's grades are due, is only tested.
+The proofs cover what's decided, given a student's record, lines and copies. They don't cover finding those in the database, handing them to the rules, saving what was decided, or putting it in a reply. Those jobs are left to the database's checks and the tests, below.
+- **Waiting.** No copy is issued under a hold, while a course in the line's term lacks a final grade, or before the line's degree is awarded.
+- **Why a line waits.** A waiting line names exactly what it needs: each hold, each missing grade, a first course in its term, or its own degree.
+- **Releasing.** Exactly the lines that are ready are chosen to go out, each once, in one envelope for each recipient.
+- **What's printed.** A transcript has each of the record's courses once, in order, with its term, code, title and grade. Then it has each awarded degree once, and nothing else. A degree verification has only the degrees.
+- **Offers.** A correction makes one offer for each mailed copy with the old entry, to that copy's recipient, and no others. A copy has a course's entry if it shows that grade in that course, under any title.
+- **Follow-ups.** When a grade is posted, a recipient's latest mailed copy of a document gets a follow-up exactly if it has no grade for that course, and an earlier mailed one had any. The same goes for awarding a degree.
+- **Voiding.** An unmailed envelope is chosen for voiding in just three cases:
+  - One of its lines would now have to wait.
+  - One of its copies has a correction's old entry.
+  - A grade is posted, and one of its copies has no grade for that course, though its recipient was mailed that document with one. The same goes for awarding a degree.
+- **Rechecking.** After any change to a student's courses, degrees or holds, the same request rechecks their unmailed envelopes, and then their waiting lines. So does a request that adds a line, unless it bypasses `lines.add`. That a correction or a posting looks for outdated copies isn't proved.
+- **Fixing a title** never runs as a change to a student, so it starts no such recheck. That it changes nothing but the title isn't proved.
+- **Deadlines.** A waiting line is called `overdue`, `expected_too_late`, `near`, `running_late` or nothing exactly as NOTES.md says. That a line in the mail room is judged by its deadline alone is only tested.
 
 ### Checked by the database
 It checks these at every commit, whichever route or program made it. A request that would break one gets a 500, and changes nothing. The tests break each on purpose, except the keys that keep numbers apart.
@@ -101,7 +104,8 @@ It checks these at every commit, whichever route or program made it. A request t
 ### Only tested
 - **Who may see and do what.** Every route is tried by another student, and by another department that teaches the same student. Three scenes are also played with and without a secret, and no reply to an outsider may differ: for a department, who was sent a grade, or another department's grade; for a student, another's grades and recipients. How long a reply takes isn't compared.
 - **Tokens.** Only an account's latest one works, whether it was replaced by a request or by changing `ADMIN_TOKEN`.
-- **The list of deadlines.** Its query is compared with the proved rule, for four students' lines on and beside each day that decides.
+- **The list of deadlines:** finding its lines, and the day on which their grades are due. Its query is compared with the proved rule, for four students' lines on and beside each day that decides.
+- **Postings:** that each first grade and each award finds the student's copies, to follow them up or void them.
 - **Resending:** what it orders, and when it's refused.
 - **Fixing a title:** that it's then shown and printed, by each later request, and that it sends nothing and stops nothing.
 - **The rest:** that nothing is added to an envelope once it's made, that a released line names the envelope that it's waiting in, that a copy is printed from the stored record, that lines which are ready together are saved in one envelope, that numbers have no gaps, which recipients are the same, when an offer is withdrawn, declined or replaced, that declining never closes an offer that was made after the list was read, and who may cancel a replacement.
