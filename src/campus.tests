@@ -239,3 +239,13 @@ pub fn with_one_course(scene: fn(Campus)) {
     scene(school)
   })
 }
+
+// The same, once Ann has an A in that course, and Yale has been mailed it. The recipient, the
+// envelope and the copy are each number 1.
+pub fn with_an_a_at_yale(scene: fn(Campus)) {
+  with_one_course(school => {
+    _ = grade(school.history.client, school.ann, school.rome, "A")
+    _ = order_and_mail(school.ann, [line("Yale", now)])
+    scene(school)
+  })
+}

@@ -1,8 +1,8 @@
 import keys { KeyChecks }
 import server/scenarios
 import ./campus {
-  after_grades, correct_grade, grade, line, mail, mail_all, now, offers_of, order_and_mail,
-  registrar, replacements, with_campus, with_one_course,
+  after_grades, correct_grade, decline_offers, grade, line, mail, mail_all, now, offers_of,
+  order_and_mail, registrar, replacements, with_an_a_at_yale, with_campus, with_one_course,
 }
 
 with scenarios
@@ -161,5 +161,84 @@ test "a latest copy that shows an older grade has its correction's offer, and no
     _ = correct_grade(history, ann, school.rome, none)
     _ = grade(history, ann, school.rome, "F")
     expect replacements() == ["Yale copies [1, 2] corrections [1] made 2"]
+  })
+}
+
+// ## Offers that are made again
+
+test "a declined offer is made again by the next correction of its grade" {
+  with_an_a_at_yale(school => {
+    (ann, history) = (school.ann, school.history.client)
+    first = correct_grade(history, ann, school.rome, "A-")
+    expect decline_offers(school.clerk.client, 1, offers_made: 1).status() == 204
+    second = correct_grade(history, ann, school.rome, "F")
+    expect replacements() == ["Yale copies [1] corrections [1] made 2"]
+    expect offers_of(first) == ["Yale 1 open"] and offers_of(second) == []
+
+    expect ann.client.post("/replacements/1/accept", "").status() == 201
+    expect ann.client.get("/copies/2").text_at("contents.entries.0.grade") == "F"
+    expect ann.client.get("/copies/2").json_at("replaces") == "[1]"
+  })
+}
+
+test "a declined offer stays declined when its copy's grade is put back" {
+  with_an_a_at_yale(school => {
+    (ann, history) = (school.ann, school.history.client)
+    first = correct_grade(history, ann, school.rome, "A-")
+    _ = decline_offers(school.clerk.client, 1, offers_made: 1)
+    _ = correct_grade(history, ann, school.rome, "A")
+    expect offers_of(first) == ["Yale 1 declined"] and replacements() == []
+  })
+}
+
+test "declining covers a grade only as it stood when the list was read" {
+  with_an_a_at_yale(school => {
+    (ann, history, clerk) = (school.ann, school.history.client, school.clerk.client)
+    _ = correct_grade(history, ann, school.rome, "A-")
+    expect clerk.get("/replacements").int_at("items.0.offers_made") == 1
+    _ = correct_grade(history, ann, school.rome, none)
+    expect campus.is_conflict(decline_offers(clerk, 1, offers_made: 1), "offers_changed")
+    expect decline_offers(clerk, 1, offers_made: 2).status() == 204
+
+    _ = grade(history, ann, school.rome, "F")
+    expect replacements() == ["Yale copies [1] corrections [1] made 3"]
+    expect decline_offers(clerk, 1, offers_made: 3).status() == 204
+
+    expect grade(history, ann, school.rome, "F").status() == 204
+    expect campus.put_title(registrar(), school.rome, "Rome").status() == 204
+    campus.enroll(ann, school.algebra)
+    expect grade(school.math.client, ann, school.algebra, "B").status() == 204
+    expect replacements() == []
+  })
+}
+
+test "a declined offer is made again when its degree is revoked, or awarded anew" {
+  with_an_a_at_yale(school => {
+    (ann, degree, clerk) = (school.ann, school.degree, school.clerk.client)
+    _ = campus.award(ann, degree)
+    _ = order_and_mail(ann, [line("Duke", now, "degree_verification")])
+    _ = campus.correct_degree(ann, degree, "BS", "2027-03-01")
+    expect decline_offers(clerk, 2, offers_made: 1).status() == 204
+    _ = campus.correct_degree(ann, degree, "BS", none)
+    expect replacements() == ["Duke copies [2] corrections [1] made 2"]
+    expect campus.to_order() == `["degree_verification"]`
+
+    _ = decline_offers(clerk, 2, offers_made: 2)
+    _ = campus.award(ann, degree)
+    expect replacements() == ["Duke copies [2] corrections [1] made 3"]
+  })
+}
+
+test "a declined follow-up is made again, in time for the copy that the same request releases" {
+  with_an_a_at_yale(school => {
+    (ann, history) = (school.ann, school.history.client)
+    _ = correct_grade(history, ann, school.rome, none)
+    _ = order_and_mail(ann, [line("Yale", now), line("Yale", after_grades(school.spring))])
+    _ = grade(history, ann, school.rome, "I")
+    expect decline_offers(school.clerk.client, 1, offers_made: 2).status() == 204
+
+    _ = correct_grade(history, ann, school.rome, "F")
+    expect replacements() == ["Yale copies [2] corrections [] made 3"]
+    expect ann.client.get("/copies/3").json_at("replaces") == "[2]"
   })
 }
