@@ -215,6 +215,23 @@ test "a decline that races a correction never closes its offer" {
   })
 }
 
+test "a decline that races another correction of the same grade never hides it" {
+  campus.with_an_a_at_yale(school => {
+    (ann, history) = (school.ann, school.history.client)
+    _ = correct_grade(history, ann, school.rome, "A-")
+    replies = simulate(only: [], () => tasks.map_index(2, i => {
+      if i == 0 {
+        campus.decline_offers(school.clerk.client, 1, offers_made: 1)
+      } else {
+        correct_grade(history, ann, school.rome, "F")
+      }
+    }))
+
+    expect replies[0].status() == 204 or campus.is_conflict(replies[0], "offers_changed")
+    expect campus.replacements() == ["Yale copies [1] corrections [1] made 2"]
+  })
+}
+
 test "a replacement that races a grade has either the grade or a follow-up" {
   with_campus(school => {
     (ann, math) = (school.ann, school.math.client)

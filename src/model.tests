@@ -102,7 +102,9 @@ data Model {
   spellings: Map<Recipient, Text> = Map(),  // The first of each name.
   offers_made: Map<Recipient, Int> = Map(),
   resent: Map<Int, Int> = Map(),  // The lost envelope of each resent line, until that's canceled.
-  unanswered: Needing? = none,    // A row of the list, as it was when a clerk read it.
+  unanswered: Needing? = none,  // A row of the list, as it was when a clerk read it.
+  changes: List<Text> = [],  // What each posting or correction was about, in order.
+  declined: Map<Recipient, Int> = Map(),  // How many of those the latest decline had seen.
 }
 
 fn Letter.printed(self) -> Text { @name.upper_ascii() }
@@ -393,6 +395,8 @@ fn set_grade(edit model: Model, school: Campus, course: Course, grade: Letter?) 
   } else {
     _ = model.grades.swap_remove(course)
   }
+
+  model.changes.push("{course.id}")
 }
 
 fn enroll_or_drop(edit model: Model, course: Course) {
@@ -404,6 +408,7 @@ fn enroll_or_drop(edit model: Model, course: Course) {
 
 // Awards the degree, renames it, and takes it back, in turn.
 fn change_degree(edit model: Model) {
+  model.changes.push("degree")
   title = copy model.degree else {
     expect campus.award(model.student, model.degree_id).status() == 204
     model.degree = "Bachelor of Arts"
@@ -428,12 +433,14 @@ data Needing {
   outdated_copies: List<Int>,
   to_order: List<Text>,
   offers_made: Int,
+  changes_seen: Int = 0,  // This isn't in the reply. It's how many there had been by then.
 }
 
 data Needed is json.Json { items: List<Needing> }
 
 fn needed(model: Model) -> List<Needing> {
   json.decode<Needed>(model.student.client.get("/replacements").body).items
+    .map(row => Needing { ..copy row, changes_seen: model.changes.size })
 }
 
 fn Model.recipient(self, needing: Needing) -> Recipient {
@@ -450,6 +457,7 @@ fn decline(edit model: Model, row: Needing) {
     expect reply.status() == 409 and reply.text_at("code") == "offers_changed"
   } else {
     expect reply.status() == 204
+    model.declined[to] = row.changes_seen
     for edit sent in model.issued {
       if sent.to == to { sent.close_offers() }
     }
@@ -589,8 +597,31 @@ fn take_a_step(
 
 // ## What the server shows
 
+// Returns the grade or the degree's title, or "" if there's none.
+fn says(entries: [Entry], subject: Str) -> Text {
+  copy (entries.first_where(entry => entry.0 == subject)?.1 else "")
+}
+
+// What would hurt, whatever the rules on offers say: a recipient who was told of a grade or a
+// degree, whose latest copy is now wrong about it, and who isn't listed. The only excuse is a
+// decline by someone who had seen its last change.
+fn expect_nobody_misled(model: Model, listed: [Int]) {
+  for to in Recipient.all {
+    unseen = model.changes[(model.declined.get(to) else 0)..]
+    for is_transcript in [false, true] {
+      held = model.issued.filter(sent => sent.was_mailed(to, is_transcript))
+      latest = held.last() else continue
+      for subject in unseen.filter(subject => held.any(sent => has_posted(sent.entries, subject))) {
+        expect says(latest.entries, subject) == says(model.entries(is_transcript), subject)
+          or listed.has(latest.number)
+      }
+    }
+  }
+}
+
 fn expect_outdated(model: Model) {
   rows = needed(model)
+  expect_nobody_misled(model, listed: rows.flat_map(row => row.outdated_copies))
   expect rows.flat_map(row => row.outdated_copies).sorted()
     == model.issued.filter(sent => sent.has_offer()).map(sent => sent.number)
   for row in rows {
