@@ -11,7 +11,7 @@ None.
 5. A correction offers replacements to exactly those recipients who were mailed the old entry, even when mailing and correcting happen at once.
 6. No other student sees my record or orders it, and a department sees and grades only its own courses.
 7. A threatened deadline is on the registrar's list, with the department whose grade is missing, until its line is mailed or canceled.
-8. Declining never closes an offer that was made after the list was read.
+8. Declining never closes an offer that was made after the list was read. Nor does it hide a later change to that grade or degree, even one made between reading the list and declining.
 9. A recipient who was mailed my grade or degree, and a later copy of that document without it, is offered a replacement when it's posted again.
 10. Once a course's title is fixed, every copy that a later request issues with that course has the new title.
 11. Fixing a title sends nobody anything, and stops nothing in the mail room.
@@ -40,7 +40,9 @@ None.
 - A copy's `replaces` lists every copy of that document to that recipient that had an open offer when it was issued, even if another lists it too. Mailing it closes the open offers of those copies, as `replaced`.
 - `to_order` leaves out a document while a line for it to go now is waiting, or while one `to_mail` copy lists all of that recipient's outdated copies of it. If that leaves nothing, accepting gets `already_ordered`.
 - A correction's open offer is withdrawn if its old entry is put back on the record.
-- When a course with no grade gets one (an I too), or an unawarded degree is awarded, each recipient's latest copy of each document gets a *follow-up* offer if it has no grade for that course, or lacks that degree, and an earlier one had. That's so even if the same grade or award comes back. No other copy gets one, not even a latest copy that shows an older grade and whose offer was declined. Postings from before there were follow-ups aren't revisited.
+- To *make an offer again* is to open that same offer, if it's closed, and add one to its recipient's `offers_made`. That's skipped if it would be withdrawn. Changes and resends from before offers were made again aren't revisited.
+- Whenever a grade or a degree is corrected, posted or awarded, each earlier offer about it that's open or declined is made again, follow-ups too, before the request releases anything. It stays with its own correction. Repeating a posting, or fixing a course's title, makes nothing again.
+- When a course with no grade gets one (an I too), or an unawarded degree is awarded, each recipient's latest copy of each document gets a *follow-up* offer if it has no grade for that course, or lacks that degree, and an earlier one had. That's so even if the same grade or award comes back. No other copy gets one: a latest copy that shows an older grade has its correction's offer instead. Postings from before there were follow-ups aren't revisited.
 - A follow-up belongs to no correction. It's accepted, declined and replaced like any offer, even by a line that the same request releases. It's withdrawn if the grade or degree is taken back again, and only then.
 - A copy that has been replaced still counts as one that contained its entries.
 - Accepting orders one copy of each outdated document, to go now, with the record as it then is. That's so even if the first copy had waited for grades or a degree that has since been taken back, since the recipient has to learn that.

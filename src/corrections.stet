@@ -10,6 +10,7 @@ import ./access { Lock, Reader }
 import ./contents { Entry }
 import ./fields { ByStudent, Paging, RowId }
 import ./offers
+import ./outdated
 
 pub fn add_routes(edit router: http.Router<Text>) {
   router.query("GET /corrections", list_corrections)
@@ -31,6 +32,7 @@ pub fn add(edit tx: Tx, lock: Lock, new: NewCorrection) -> RowId {
       {new.new_entry.map(entry => AsText(entry))}, {new.reason}, {new.made_by})
     returning id
     """))
+  offers.renew_about(edit tx, lock, outdated.subject_of(new.old_entry))
   offers.make_or_void(edit tx, lock, added.id, new.old_entry)
   offers.withdraw_follow_ups(edit tx, lock)
   added

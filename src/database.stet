@@ -601,5 +601,30 @@ pub Migrations is db.Schema {
         """,
     ),
     db_rules.drop("course_stays_as_quoted").block_rollback(),
+
+    // An offer can be made again. An older build wouldn't count that, and would let a list that was
+    // read before it decline it, so it must not start.
+    db.step("add_times_made", "alter table offer add column times_made bigint not null default 1")
+      .block_rollback(),
+    db.step(
+      "index_offers_by_student",
+      "create index concurrently if not exists offer_by_student on offer (student_id)",
+    ),
+    db_rules.on_update(
+      "offer_is_closed_or_made_again",
+      "offer",
+      """
+        case new.status
+          when 'open' then old.status <> 'withdrawn' and new.times_made = old.times_made + 1
+          else old.status = 'open' and new.status in ('replaced', 'withdrawn', 'declined')
+            and new.times_made = old.times_made
+        end
+          and (new.correction_id, new.course_id, new.degree_id) is not distinct from
+            (old.correction_id, old.course_id, old.degree_id)
+          and (new.copy_number, new.recipient_id, new.document)
+            = (old.copy_number, old.recipient_id, old.document)
+        """,
+    ),
+    db_rules.drop("offer_is_closed_once"),
   ]
 }

@@ -365,9 +365,23 @@ test "the database refuses to lose an offer, or to call it replaced before a new
     _ = order(school.ann, [line("Yale", now), line("Duke", now)])
     expect refusal("update offer set status = 'replaced'").contains("replacement_was_mailed")
     expect refusal("update offer set status = 'declined', recipient_id = 1")
-      .contains("offer_is_closed_once")
+      .contains("offer_is_closed_or_made_again")
     expect refusal("update offer set status = 'declined'") == ""
-    expect refusal("update offer set status = 'withdrawn'").contains("offer_is_closed_once")
+    expect refusal("update offer set status = 'withdrawn'")
+      .contains("offer_is_closed_or_made_again")
+  })
+}
+
+test "the database refuses to open an offer without counting it, or once it's withdrawn" {
+  campus.with_an_a_at_yale(school => {
+    _ = campus.correct_grade(school.history.client, school.ann, school.rome, "B")
+    make_again: Sql = "update offer set status = 'open', times_made = times_made + 1"
+    expect refusal("update offer set status = 'declined', times_made = 0")
+      .contains("offer_is_closed_or_made_again")
+    expect refusal("update offer set status = 'declined'") == ""
+    expect refusal("update offer set status = 'open'").contains("offer_is_closed_or_made_again")
+    expect refusal(make_again) == "" and refusal("update offer set status = 'withdrawn'") == ""
+    expect refusal(make_again).contains("offer_is_closed_or_made_again")
   })
 }
 
@@ -387,7 +401,7 @@ test "the database refuses a follow-up with no cause, for the wrong recipient, o
     expect refusal(follow_up(2, school.rome, none)).contains("offer_fits_its_copy_by_any_title")
     expect refusal(follow_up(1, school.rome, none)) == ""
     expect refusal("update offer set status = 'declined', course_id = {school.algebra}")
-      .contains("offer_is_closed_once")
+      .contains("offer_is_closed_or_made_again")
   })
 }
 

@@ -275,7 +275,7 @@ test "a blank replacement whose mailing races the grade is either void, or maile
 
     listed = campus.replacements()
     expect (statuses == [204, 204] and listed == ["Yale copies [2] corrections [] made 2"])
-      or (statuses == [409, 204] and listed == ["Yale copies [1] corrections [1] made 1"])
+      or (statuses == [409, 204] and listed == ["Yale copies [1] corrections [1] made 2"])
   })
 }
 

@@ -115,7 +115,7 @@ test "a replacement that's corrected in the mail room is issued again" {
     expect envelope_statuses() == ["mailed", "void", "to_mail"]
     expect issued(3).text_at("contents.entries.0.grade") == "C"
     expect issued(3).json_at("replaces") == "[1]"
-    expect clerk.get("/replacements").body == listed
+    expect clerk.get("/replacements").body == listed.replace(`"offers_made":1`, `"offers_made":2`)
     _ = mail_envelope(clerk, 3)
     expect offers_of(first) == ["Yale 1 replaced"] and replacements() == []
   })

@@ -57,6 +57,11 @@ claim before offers.withdraw_undone(_, _) inside desk.change {
   issuing.release_ready_lines never called
 }
 
+// Those that are made again are open by then.
+claim before offers.renew_about(_, _, _) inside desk.change {
+  issuing.release_ready_lines never called
+}
+
 fn add_routes(edit router: http.Router<Text>) {
   accounts.add_routes(edit router)
   catalog.add_routes(edit router)

@@ -55,6 +55,15 @@ type Entry = (Text, Text)
 
 type Status = to_mail | mailed | void
 
+type Answer = open | replaced | withdrawn | declined
+
+// `subject` is a course's id or "degree". A follow-up has no `old_entry`.
+data Offer { subject: Text, old_entry: Entry? = none, status: Answer = :open }
+
+fn Offer.would_be_withdrawn(self, current: [Entry]) -> Bool {
+  if @old_entry is some(entry) { current.has(entry) } else { not has_posted(current, @subject) }
+}
+
 data Issued {
   number: Int,
   line: Waiting,
@@ -65,19 +74,19 @@ data Issued {
   entries: List<Entry>,
   titles: List<Text>,  // Those of its courses, which only matter to how it's printed.
   replaces: List<Int>,
-  stale: List<Entry> = [],
-  follow_ups: List<Text> = [],  // Each is a course's id or "degree".
+  offers: List<Offer> = [],
 }
 
 fn Issued.was_mailed(self, to: Recipient, is_transcript: Bool) -> Bool {
   @status is :mailed and @to == to and @is_transcript == is_transcript
 }
 
-fn Issued.has_offer(self) -> Bool { not @stale.is_empty() or not @follow_ups.is_empty() }
+fn Issued.has_offer(self) -> Bool { @offers.any(offer => offer.status is :open) }
 
-fn Issued.close_offers(edit self) {
-  @stale.clear()
-  @follow_ups.clear()
+fn Issued.close_offers(edit self, answer: Answer) {
+  for edit offer in @offers {
+    if offer.status is :open { offer.status = answer }
+  }
 }
 
 fn has_posted(entries: [Entry], subject: Str) -> Bool {
@@ -202,17 +211,35 @@ fn Model.mail(edit self, envelope: Int) {
   for fresh in enclosed { @expect_harmless(fresh) }
   for edit sent in @issued {
     if sent.envelope == envelope { sent.status = :mailed }
-    if enclosed.any(fresh => fresh.replaces.has(sent.number)) { sent.close_offers() }
+    if enclosed.any(fresh => fresh.replaces.has(sent.number)) { sent.close_offers(:replaced) }
   }
+}
+
+fn Model.make_again(edit self, is_chosen: fn(Int, Offer) -> Bool) {
+  current = @entries(is_transcript: true)
+  for edit sent in @issued {
+    for edit offer in sent.offers {
+      if not is_chosen(sent.number, offer) or offer.would_be_withdrawn(current) { continue }
+      offer.status = :open
+      @offers_made.increment(sent.to)
+    }
+  }
+}
+
+// The record has just changed.
+fn Model.note_change(edit self, subject: Str) {
+  @changes.push(subject)
+  @make_again((_, offer) => offer.subject == subject and offer.status is :open | :declined)
 }
 
 // Returns the recipient and the number of each mailed copy that has the old entry.
 fn Model.correct(edit self, old_entry: Entry) -> List<Text> {
+  @note_change(old_entry.0)
   @void(@unmailed().filter(sent => sent.entries.has(old_entry)))
   var offered = List<Text>()
   for at in 0..@issued.size {
     if @issued[at].status is not :mailed or not @issued[at].entries.has(old_entry) { continue }
-    @issued[at].stale.push(old_entry)
+    @issued[at].offers.push(Offer { subject: old_entry.0, old_entry })
     @offers_made.increment(@issued[at].to)
     offered.push("{@name_of(@issued[at].to)} {@issued[at].number}")
   }
@@ -222,6 +249,7 @@ fn Model.correct(edit self, old_entry: Entry) -> List<Text> {
 
 // A course with no grade has got one, or the degree has been awarded.
 fn Model.follow_up(edit self, subject: Str) {
+  @note_change(subject)
   @void(@unmailed().filter(fresh => {
     not has_posted(fresh.entries, subject) and @issued.any(sent => {
       sent.was_mailed(fresh.to, fresh.is_transcript) and has_posted(sent.entries, subject)
@@ -234,7 +262,7 @@ fn Model.follow_up(edit self, subject: Str) {
       was_told =
         @issued[..at].any(sent => sent.was_mailed(to, kind) and has_posted(sent.entries, subject))
       if was_told and not has_posted(@issued[at].entries, subject) {
-        @issued[at].follow_ups.push(subject)
+        @issued[at].offers.push(Offer { subject })
         @offers_made.increment(to)
       }
     }
@@ -263,8 +291,9 @@ fn Model.to_order(self, to: Recipient) -> List<Wanted> {
 fn Model.forget_what_is_true_again(edit self) {
   current = @entries(is_transcript: true)
   for edit sent in @issued {
-    sent.stale.retain(entry => not current.has(entry))
-    sent.follow_ups.retain(subject => has_posted(current, subject))
+    for edit offer in sent.offers {
+      if offer.status is :open and offer.would_be_withdrawn(current) { offer.status = :withdrawn }
+    }
   }
 }
 
@@ -381,22 +410,21 @@ fn set_grade(edit model: Model, school: Campus, course: Course, grade: Letter?) 
   }
 
   if grade == model.grades.get(course) { return }
-  if model.grades.has(course) {
-    expect campus.grade(grader, student, course.id, "F").status() == 409
-    corrected = campus.correct_grade(grader, student, course.id, letter)
-    expect_offers(corrected, model.correct(model.entry(course)))
-  } else if letter is some(first) {
-    expect campus.grade(grader, student, course.id, first).status() == 204
-    model.follow_up("{course.id}")
-  }
-
+  old_entry = model.entry(course)
   if grade is some(posted) {
     model.grades[course] = posted
   } else {
     _ = model.grades.swap_remove(course)
   }
 
-  model.changes.push("{course.id}")
+  if old_entry.1 != "" {
+    expect campus.grade(grader, student, course.id, "F").status() == 409
+    corrected = campus.correct_grade(grader, student, course.id, letter)
+    expect_offers(corrected, model.correct(old_entry))
+  } else if letter is some(first) {
+    expect campus.grade(grader, student, course.id, first).status() == 204
+    model.follow_up("{course.id}")
+  }
 }
 
 fn enroll_or_drop(edit model: Model, course: Course) {
@@ -408,7 +436,6 @@ fn enroll_or_drop(edit model: Model, course: Course) {
 
 // Awards the degree, renames it, and takes it back, in turn.
 fn change_degree(edit model: Model) {
-  model.changes.push("degree")
   title = copy model.degree else {
     expect campus.award(model.student, model.degree_id).status() == 204
     model.degree = "Bachelor of Arts"
@@ -459,7 +486,7 @@ fn decline(edit model: Model, row: Needing) {
     expect reply.status() == 204
     model.declined[to] = row.changes_seen
     for edit sent in model.issued {
-      if sent.to == to { sent.close_offers() }
+      if sent.to == to { sent.close_offers(:declined) }
     }
   }
 }

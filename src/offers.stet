@@ -3,7 +3,7 @@
 import json { AsText, Json }
 import sql { Row }
 import server/db { Tx }
-import ./access { Lock, Reader }
+import ./access { Lock, Offers, Reader }
 import ./contents { Contents, Entry }
 import ./envelopes
 import ./outdated { IssuedCopy, Subject }
@@ -73,8 +73,18 @@ data Excerpt is Row {
   entry: AsText<Entry>?,
 }
 
+// Returns the `course_id` and the `degree_id` of a follow-up.
+fn columns_of(subject: Subject) -> (Int?, Int?) {
+  match subject {
+    :grade(id) => (id, none)
+    :degree(id) => (none, id)
+  }
+}
+
 // Call this when a course with no grade gets one, or an unawarded degree is awarded.
 pub fn follow_up_or_void(edit tx: Tx, lock: Lock, subject: Subject) {
+  renew_about(edit tx, lock, subject)
+
   // No copy can have shown it unless a correction took it back, so most postings read none.
   issued = tx.all<Excerpt>("""
     select number, envelope_number, status, recipient_id, document, (
@@ -94,11 +104,7 @@ pub fn follow_up_or_void(edit tx: Tx, lock: Lock, subject: Subject) {
 
   envelopes.void(edit tx, lock, outdated.voided_by_posting(subject, issued))
 
-  (course_id, degree_id): (Int?, Int?) = match subject {
-    :grade(id) => (id, none)
-    :degree(id) => (none, id)
-  }
-
+  (course_id, degree_id) = columns_of(subject)
   for offer in outdated.follow_ups(subject, issued) {
     tx.execute("""
       insert into {lock.offers()}
@@ -144,24 +150,56 @@ pub fn replace(edit tx: Tx, lock: Lock, envelope_number: Int) {
     """)
 }
 
-data OpenCorrection is Row { id: Int, old_entry: AsText<Entry> }
+// Some of a student's offers.
+type Chosen = sql.Writable<Offers, sql.Everyone>
 
-// Withdraws the offers whose old entry is on the record again, since their copies were right.
-pub fn withdraw_undone(edit tx: Tx, lock: Lock) {
-  open = tx.all<OpenCorrection>("""
+data Corrected is Row { id: Int, old_entry: AsText<Entry> }
+
+// Returns the ids of those offers' corrections whose old entry is on the record again.
+fn undone_corrections(edit tx: Tx, lock: Lock, chosen: Chosen) -> List<Int> {
+  corrections = tx.all<Corrected>("""
     select id, old_entry from {lock.corrections()}
-    where id in (select offer.correction_id from {lock.offers()} where offer.status = 'open')
+    where id in (select offer.correction_id from {chosen})
     """)
-  if open.is_empty() { return }
+  if corrections.is_empty() { return [] }
 
   // A transcript has every entry.
   current = contents.of(students.load_locked(edit tx, lock), :transcript).entries
-  undone = open
+  corrections
     .filter(correction => outdated.has_entry(current, correction.old_entry.value))
     .map(correction => correction.id)
-  tx.execute(
-    "update {lock.offers()} set status = 'withdrawn' where status = 'open' and correction_id = any({undone})"
-  )
+}
+
+// Withdraws the offers whose old entry is on the record again, since their copies were right.
+pub fn withdraw_undone(edit tx: Tx, lock: Lock) {
+  open = lock.offers().where("status = 'open'")
+  undone = undone_corrections(edit tx, lock, open)
+  if undone.is_empty() { return }
+
+  tx.execute("update {open} set status = 'withdrawn' where correction_id = any({undone})")
+}
+
+// Opens each offer and counts it once more, so that a list that was read earlier can't decline it.
+// It skips those that would be withdrawn.
+fn make_again(edit tx: Tx, lock: Lock, chosen: Chosen) {
+  undone = undone_corrections(edit tx, lock, chosen)
+  tx.execute("""
+    update {chosen} set status = 'open', times_made = times_made + 1
+    where ((correction_id is not null and correction_id <> all({undone}))
+      or course_id in (select enrollment.course_id from {lock.reader().enrollments()} where enrollment.grade is not null)
+      or degree_id in (select degree.id from {lock.reader().degrees()} where degree.awarded_on is not null))
+    """)
+}
+
+// A decline only covers a grade or a degree as it then stood. So call this after each change to
+// one, before making that change's own offers.
+pub fn renew_about(edit tx: Tx, lock: Lock, subject: Subject) {
+  (course_id, degree_id) = columns_of(subject)
+  make_again(edit tx, lock, lock.offers().where("""
+    status in ('open', 'declined') and (course_id = {course_id} or degree_id = {degree_id}
+      or correction_id in (
+        select correction.id from {lock.corrections()} where correction.old_entry @> {AsText(subject)}))
+    """))
 }
 
 pub data OfferView is Json, Row {

@@ -124,8 +124,8 @@ test "any earlier grade calls for a follow-up, and posting the same one twice ma
     mail_all()
 
     _ = grade(history, ann, school.rome, "I")
-    expect replacements() == ["Yale copies [2] corrections [] made 2"]
-    expect campus.decline_offers(school.clerk.client, 1, offers_made: 2).status() == 204
+    expect replacements() == ["Yale copies [2] corrections [] made 3"]
+    expect campus.decline_offers(school.clerk.client, 1, offers_made: 3).status() == 204
     expect grade(history, ann, school.rome, "I").status() == 204
     expect replacements() == []
   })
@@ -147,7 +147,7 @@ test "a follow-up is only withdrawn by taking back its own grade" {
 
     _ = correct_grade(registrar(), ann, school.algebra, none)
     _ = correct_grade(registrar(), ann, school.rome, "D")
-    expect replacements() == ["Yale copies [2] corrections [] made 4"]
+    expect replacements() == ["Yale copies [2] corrections [] made 5"]
     _ = correct_grade(registrar(), ann, school.rome, none)
     expect replacements() == []
   })
@@ -160,7 +160,7 @@ test "a latest copy that shows an older grade has its correction's offer, and no
     _ = order_and_mail(ann, [line("Yale", now), line("Yale", now)])
     _ = correct_grade(history, ann, school.rome, none)
     _ = grade(history, ann, school.rome, "F")
-    expect replacements() == ["Yale copies [1, 2] corrections [1] made 2"]
+    expect replacements() == ["Yale copies [1, 2] corrections [1] made 4"]
   })
 }
 

@@ -114,6 +114,13 @@ pub Subject is Json {
   degree as "degree_id"
 }
 
+pub fn subject_of(entry: Entry) -> Subject {
+  match entry {
+    :course(course) => :grade(course.course_id)
+    :degree(degree) => :degree(degree.degree_id)
+  }
+}
+
 // Any grade for the course counts, and the degree under any title or day.
 fn shows(held: IssuedCopy, subject: Subject) -> Bool {
   held.entries.any(entry => match entry {

@@ -36,7 +36,7 @@ Needed is Row { keyed_by = ["recipient_id"] }
 // `to_order` leaves out a document that already has a line to go now, which a hold is keeping back,
 // or a copy in the mail room that replaces all of the outdated ones. `lines.unmailed` says why that
 // isn't found by `= 'to_mail'`.
-// `offers_made` counts closed offers too, so that it rises with each new one and never falls.
+// `offers_made` counts closed offers too, so that it rises whenever one is made and never falls.
 fn needed(reader: Reader) -> sql.Rows<Needed> {
   """
     select recipient.id as recipient_id, recipient.name as recipient_name,
@@ -58,7 +58,8 @@ fn needed(reader: Reader) -> sql.Rows<Needed> {
             where other.recipient_id = offer.recipient_id and other.document = offer.document
               and other.status = 'open')
       )), array[]::text[]) as to_order,
-      (select count(*) from {reader.offers()} where offer.recipient_id = recipient.id) as offers_made
+      (select coalesce(sum(offer.times_made), 0)::bigint from {reader.offers()}
+        where offer.recipient_id = recipient.id) as offers_made
     from {reader.offers()}
     join {reader.recipients()} on recipient.id = offer.recipient_id
     join {reader.students()} on account.id = recipient.student_id
