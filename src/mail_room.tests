@@ -1,8 +1,9 @@
 import keys { KeyChecks }
 import server/scenarios
 import ./campus {
-  after_grades, grade, is_conflict, line, mail_envelope, now, order, order_and_mail,
-  resend_envelope, with_one_course,
+  Campus, after_grades, correct_grade, grade, is_conflict, line, mail_all, mail_envelope, now,
+  offers_of, order, order_and_mail, replacements, resend_envelope, with_an_a_at_yale,
+  with_one_course,
 }
 
 with scenarios
@@ -91,9 +92,9 @@ test "a lost envelope is resent once to a new address, and both recipients get o
     _ = campus.lift_hold(school.clerk, ann, hold)
     expect clerk.get("/envelopes").text_at("items.1.recipient_address") == "2 Elm St"
     expect mail_envelope(clerk, 2).status() == 204
-    corrected = campus.correct_grade(school.history.client, ann, school.rome, "B")
-    expect campus.offers_of(corrected) == ["Yale 1 open", "Yale 2 open"]
-    expect campus.replacements().size == 2
+    corrected = correct_grade(school.history.client, ann, school.rome, "B")
+    expect offers_of(corrected) == ["Yale 1 open", "Yale 2 open"]
+    expect replacements().size == 2
   })
 }
 
@@ -154,7 +155,75 @@ test "voided lines don't count again toward the yearly limit, which never refuse
     for _ in 0..4 { expect order(ann, List.filled(50, later)).status() == 201 }
     expect is_conflict(order(ann, [later]), "too_many_lines")
 
-    campus.mail_all()
+    mail_all()
     expect resend_envelope(clerk.client, 2).int_at("lines.size") == 100
+  })
+}
+
+// ## Lost replacements
+
+// Corrects Yale's A, and mails the replacement in envelope 2. Returns the correction.
+fn replace_the_a(school: Campus, with_letter: Str?) -> scenarios.Reply {
+  corrected = correct_grade(school.history.client, school.ann, school.rome, with_letter)
+  expect school.ann.client.post("/replacements/1/accept", "").status() == 201
+  mail_all()
+  corrected
+}
+
+test "a lost replacement's recipient is listed until another is mailed" {
+  with_an_a_at_yale(school => {
+    (ann, clerk) = (school.ann, school.clerk.client)
+    lowered = replace_the_a(school, "F")
+    _ = resend_envelope(clerk, 2, each(none, some(("YALE", "1 main st"))))
+    expect clerk.get("/copies/3").json_at("replaces") == "[1]"
+    expect replacements() == ["Yale copies [1] corrections [1] made 2"]
+      and campus.to_order() == "[]"
+
+    hold = campus.place_hold(school.clerk, ann)
+    expect campus.envelope_statuses() == ["mailed", "mailed", "void"]
+    expect replacements() == ["Yale copies [1] corrections [1] made 2"]
+    _ = campus.lift_hold(school.clerk, ann, hold)
+    expect clerk.get("/copies/4").json_at("replaces") == "[1]"
+    expect mail_envelope(clerk, 4).status() == 204
+    expect replacements() == [] and offers_of(lowered) == ["Yale 1 replaced"]
+  })
+}
+
+test "a lost replacement's offer isn't made again once its copy is right again" {
+  with_an_a_at_yale(school => {
+    clerk = school.clerk.client
+    lowered = replace_the_a(school, "F")
+    _ = correct_grade(school.history.client, school.ann, school.rome, "A")
+    _ = resend_envelope(clerk, 2)
+    expect clerk.get("/copies/3").json_at("replaces") == "[2]"
+    expect replacements() == ["Yale copies [2] corrections [2] made 2"]
+    expect offers_of(lowered) == ["Yale 1 replaced"]
+  })
+}
+
+test "resending a replacement to another recipient makes no offer again" {
+  with_an_a_at_yale(school => {
+    lowered = replace_the_a(school, "F")
+    _ = resend_envelope(school.clerk.client, 2, ("Yale", "2 Elm St"))
+    expect school.clerk.client.get("/copies/3").json_at("replaces") == "[]"
+    expect replacements() == [] and offers_of(lowered) == ["Yale 1 replaced"]
+  })
+}
+
+test "a lost replacement's follow-up is made again, unless its grade was taken back" {
+  (is_taken_back, is_dropped) = each((false, false), (true, false), (true, true))
+  with_an_a_at_yale(school => {
+    (ann, history, clerk) = (school.ann, school.history.client, school.clerk.client)
+    _ = replace_the_a(school, none)
+    _ = grade(history, ann, school.rome, "F")
+    _ = order_and_mail(ann, [line("Yale", now)])
+    if is_taken_back { _ = correct_grade(history, ann, school.rome, none) }
+    if is_dropped {
+      expect campus.registrar().delete("/courses/{school.rome}/students/{ann.id}").status() == 204
+    }
+
+    _ = resend_envelope(clerk, 3)
+    expect clerk.get("/copies/4").json_at("replaces") == if is_taken_back { "[3]" } else { "[2]" }
+    expect clerk.get("/replacements").int_at("items.0.offers_made") == 3
   })
 }
