@@ -112,6 +112,7 @@ data Model {
   offers_made: Map<Recipient, Int> = Map(),
   resent: Map<Int, Int> = Map(),  // The lost envelope of each resent line, until that's canceled.
   unanswered: Needing? = none,  // A row of the list, as it was when a clerk read it.
+  lost: Set<Int> = Set(),  // The envelopes that were resent to their own recipients.
   changes: List<Text> = [],  // What each posting or correction was about, in order.
   declined: Map<Recipient, Int> = Map(),  // How many of those the latest decline had seen.
 }
@@ -535,6 +536,7 @@ fn resend(edit model: Model, lost: Issued, corrected: Recipient?) {
     expect campus.is_conflict(reply, "already_resent")
   } else {
     to = corrected else lost.to
+    if to == lost.to { _ = model.lost.add(lost.envelope) }
     if not model.spellings.has(to) { model.spellings[to] = to.title }
     for at, sent in model.issued.filter(sent => sent.envelope == lost.envelope) {
       model.add_line(
@@ -562,7 +564,7 @@ table Step | usual: Int | around_offers: Int | slow_mail: Int {
   look     | 1          | 2                  | 1
   answer   | 1          | 5                  | 5
   mail     | 0          | 0                  | 7
-  resend   | 0          | 0                  | 2
+  resend   | 0          | 2                  | 3
   retitle  | 1          | 2                  | 3
 }
 
@@ -597,7 +599,11 @@ fn take_a_step(
       mail_one(edit model, rng.choice(copies) else return)
     }
     :resend => {
-      lost = rng.choice(model.issued) else return
+      // Few copies are mailed replacements, so half of the picks are among those.
+      replacing =
+        model.issued.filter(sent => sent.status is :mailed and not sent.replaces.is_empty())
+      copies = if replacing.is_empty() or rng.below(2) == 0 { copy model.issued } else { replacing }
+      lost = rng.choice(copies) else return
       resend(edit model, lost, corrected: Recipient.all.get(rng.below(6)))
     }
     :retitle => {
@@ -631,16 +637,21 @@ fn says(entries: [Entry], subject: Str) -> Text {
 
 // What would hurt, whatever the rules on offers say: a recipient who was told of a grade or a
 // degree, whose latest copy is now wrong about it, and who isn't listed. The only excuse is a
-// decline by someone who had seen its last change.
+// decline by someone who had seen its last change. If later copies were lost, the same goes for a
+// grade or a degree on the latest that arrived.
 fn expect_nobody_misled(model: Model, listed: [Int]) {
   for to in Recipient.all {
     unseen = model.changes[(model.declined.get(to) else 0)..]
     for is_transcript in [false, true] {
       held = model.issued.filter(sent => sent.was_mailed(to, is_transcript))
       latest = held.last() else continue
+      arrived = held.last_where(sent => not model.lost.has(sent.envelope))
       for subject in unseen.filter(subject => held.any(sent => has_posted(sent.entries, subject))) {
-        expect says(latest.entries, subject) == says(model.entries(is_transcript), subject)
-          or listed.has(latest.number)
+        truth = says(model.entries(is_transcript), subject)
+        expect says(latest.entries, subject) == truth or listed.has(latest.number)
+        if arrived is some(sent) and has_posted(sent.entries, subject) {
+          expect says(sent.entries, subject) == truth or listed.has(sent.number)
+        }
       }
     }
   }
