@@ -27,6 +27,7 @@ None.
 - A void envelope's copies keep their numbers and contents. All its lines wait again, and the same request releases those that are ready, with new numbers. They don't count again toward the yearly limit.
 - A line in a `to_mail` envelope is `released`, waits for that envelope's `mailing`, and can't be canceled. For deadlines, it counts as a waiting line with no expected day.
 - Resending a mailed envelope orders a line for each of its copies, in order, with the same `document`, `send` and `deadline`, even if that's over 50 lines. They wait as any line does, and print the record as it then is. They count as replacements for canceling and for the yearly limit.
+- Resending an envelope to its own recipient first makes again each `replaced` offer of the copies that its copies replace. Resending to another recipient makes none again.
 - An envelope can only be resent again once all of that order's lines are canceled. It stays `mailed`, and its copies still get offers.
 - A student with no degree can order a degree verification to go now, and it goes out with no entries.
 - A course with a posted grade can't be dropped until a correction has removed the grade.

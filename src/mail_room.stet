@@ -54,17 +54,20 @@ fn resend(office: Office, edit tx: Tx, number: Int, wanted: Resending) -> Create
   student_id = student_of(edit tx, office, number)
   order_id = desk.change(edit tx, student_id, (same, lock) => {
     check_can_resend(edit same, lock, number)
-    corrected_id: Int? = if wanted.recipient is some(new) {
-      recipients.find_or_add(edit same, lock, new)
-    } else {
-      none
-    }
-
     enclosed = same.all<lines.Stored>(
       "select * from {lines.rows(lock.reader())} line where envelope_number = {number} order by copy_number"
     )
+    own_id = enclosed.first()?.recipient_id else panic("no envelope is empty")
+    recipient_id = if wanted.recipient is some(new) {
+      recipients.find_or_add(edit same, lock, new)
+    } else {
+      own_id
+    }
+
+    if recipient_id == own_id { offers.renew_replaced_by(edit same, lock, number) }
+
     again = enclosed.map(line => Wanted {
-      recipient_id: corrected_id else line.recipient_id,
+      recipient_id,
       document: line.document,
       send: line.send(),
       deadline: line.deadline,

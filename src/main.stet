@@ -62,6 +62,10 @@ claim before offers.renew_about(_, _, _) inside desk.change {
   issuing.release_ready_lines never called
 }
 
+claim before offers.renew_replaced_by(_, _, _) inside desk.change {
+  issuing.release_ready_lines never called
+}
+
 fn add_routes(edit router: http.Router<Text>) {
   accounts.add_routes(edit router)
   catalog.add_routes(edit router)

@@ -536,9 +536,15 @@ fn resend(edit model: Model, lost: Issued, corrected: Recipient?) {
     expect campus.is_conflict(reply, "already_resent")
   } else {
     to = corrected else lost.to
-    if to == lost.to { _ = model.lost.add(lost.envelope) }
+    enclosed = model.issued.filter(sent => sent.envelope == lost.envelope)
+    if to == lost.to {
+      _ = model.lost.add(lost.envelope)
+      replaced = enclosed.flat_map(sent => copy sent.replaces)
+      model.make_again((number, offer) => replaced.has(number) and offer.status is :replaced)
+    }
+
     if not model.spellings.has(to) { model.spellings[to] = to.title }
-    for at, sent in model.issued.filter(sent => sent.envelope == lost.envelope) {
+    for at, sent in enclosed {
       model.add_line(
         reply,
         at,

@@ -140,18 +140,24 @@ pub fn outdated_copies(
     """)
 }
 
-// Closes the offers of the copies that a mailed envelope replaces.
-pub fn replace(edit tx: Tx, lock: Lock, envelope_number: Int) {
-  tx.execute("""
-    update {lock.offers()} set status = 'replaced'
-    where status = 'open' and copy_number in (
+// Some of a student's offers.
+type Chosen = sql.Writable<Offers, sql.Everyone>
+
+// Returns the offers of the copies that an envelope's copies replace.
+fn covered_by(lock: Lock, envelope_number: Int) -> Chosen {
+  lock.offers().where("""
+    copy_number in (
       select unnest(issued_copy.replaces) from {lock.reader().copies()}
       where issued_copy.envelope_number = {envelope_number})
     """)
 }
 
-// Some of a student's offers.
-type Chosen = sql.Writable<Offers, sql.Everyone>
+// Call this when an envelope is mailed.
+pub fn replace(edit tx: Tx, lock: Lock, envelope_number: Int) {
+  tx.execute(
+    "update {covered_by(lock, envelope_number)} set status = 'replaced' where status = 'open'"
+  )
+}
 
 data Corrected is Row { id: Int, old_entry: AsText<Entry> }
 
@@ -200,6 +206,11 @@ pub fn renew_about(edit tx: Tx, lock: Lock, subject: Subject) {
       or correction_id in (
         select correction.id from {lock.corrections()} where correction.old_entry @> {AsText(subject)}))
     """))
+}
+
+// A lost envelope replaced nothing.
+pub fn renew_replaced_by(edit tx: Tx, lock: Lock, lost_envelope: Int) {
+  make_again(edit tx, lock, covered_by(lock, lost_envelope).where("status = 'replaced'"))
 }
 
 pub data OfferView is Json, Row {
