@@ -202,6 +202,15 @@ pub fn replacements() -> List<Text> {
 // Returns the first listed recipient's `to_order`, as JSON.
 pub fn to_order() -> Text { registrar().get("/replacements").json_at("items.0.to_order") }
 
+data Redirected { recipient_id: Int, resent_to: Int? = none }
+data Redirections is json.Json { items: List<Redirected> }
+
+// Returns each listed recipient's id and `resent_to`.
+pub fn resent_to() -> List<(Int, Int?)> {
+  json.decode<Redirections>(registrar().get("/replacements").body).items
+    .map(row => (row.recipient_id, row.resent_to))
+}
+
 pub fn decline_offers(clerk: TestClient, recipient_id: Int, offers_made: Int) -> Reply {
   body = json.object().put("offers_made", offers_made).finish()
   clerk.post("/replacements/{recipient_id}/decline", body)

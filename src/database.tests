@@ -566,3 +566,59 @@ test "an envelope from before there were statuses was mailed when it was made" {
     expect office.get("/deadlines").int_at("items.size") == 0
   })
 }
+
+// Stores a transcript with Ann's A, which was mailed. Its order, line and envelope have its number.
+fn mailed_transcript(number: Int, recipient_id: Int, resent_envelope: Int? = none) -> List<Sql> {
+  printed = contents.Contents { student_name: "Ann", entries: [algebra(:a)] }
+
+  // Each statement is checked by itself, so a hold keeps the line waiting until it has its copy.
+  [
+    add_hold,
+    "insert into orders (student_id, resent_envelope) values (2, {resent_envelope})",
+    """
+      insert into line (student_id, order_id, recipient_id, document)
+      values (2, {number}, {recipient_id}, 'transcript')
+      """,
+    """
+      with lifted as (delete from hold), released as (update line set status = 'released' where id = {number}),
+        made as (
+          insert into envelope (number, student_id, recipient_id, status, mailed_at)
+          values ({number}, 2, {recipient_id}, 'mailed', now()))
+      insert into issued_copy (number, envelope_number, student_id, recipient_id, line_id, document, contents)
+      values ({number}, {number}, 2, {recipient_id}, {number}, 'transcript', {json.AsText(printed)})
+      """,
+    "update counter set last_envelope = {number}, last_copy = {number}",
+  ]
+}
+
+// Starts the server on a database from before offers were made again. Ann has an A in course 1.
+fn with_stored_a(take inserts: List<Sql>, scene: fn(campus.Person)) {
+  earlier = Migrations.steps[..76]  // The last of these drops course_stays_as_quoted.
+  record: List<Sql> = [
+    "insert into account (name, role) values ('Ann', 'student'), ('Mathematics', 'department')",
+    "insert into term (name, grades_due_on) values ('Spring 2027', '2027-05-20')",
+    "insert into course (term_id, department_id, code, title) values (1, 3, 'ALGEBRA', 'All about ALGEBRA')",
+    "insert into enrollment (student_id, course_id, grade) values (2, 1, 'a')",
+  ]
+  after_upgrade(earlier, record + inserts, () => {
+    token = campus.registrar().post("/accounts/2/token", "").text_at("token")
+    scene(campus.Person { id: 2, client: campus.with_token("Ann", token) })
+  })
+}
+
+fn stored_recipient(name: Str, key: Str) -> Sql {
+  "insert into recipient (student_id, name, address, key) values (2, {name}, '1 Main St', {key})"
+}
+
+test "a resend that an earlier build stored corrects its address" {
+  recipients = [
+    stored_recipient("Yael", "yael\n1 main st"),
+    stored_recipient("Yale", "yale\n1 main st"),
+  ]
+  sent = mailed_transcript(1, 1) + mailed_transcript(2, 2, resent_envelope: 1)
+  with_stored_a(recipients + sent, ann => {
+    _ = campus.correct_grade(campus.registrar(), ann, 1, "F")
+    expect campus.resent_to() == [(1, 2), (2, none)]
+    expect campus.is_conflict(ann.client.post("/replacements/1/accept", ""), "address_corrected")
+  })
+}

@@ -1,8 +1,9 @@
 import keys { KeyChecks }
 import server/scenarios
 import ./campus {
-  Campus, correct_grade, decline_offers, grade, lift_hold, line, mail, mail_all, new_person, now,
-  offers_of, order, order_and_mail, place_hold, registrar, with_campus,
+  Campus, correct_grade, decline_offers, grade, is_conflict, lift_hold, line, mail, mail_all,
+  new_person, now, offers_of, order, order_and_mail, place_hold, registrar, resend_envelope,
+  resent_to, with_an_a_at_yale, with_campus,
 }
 
 with scenarios
@@ -145,7 +146,7 @@ test "a recipient is listed until a replacement is mailed, and two copies can re
     corrected = correct_grade(registrar(), ann, school.rome, "B")
     expect ann.client.post("/replacements/1/accept", "").status() == 201
     expect offers_of(corrected) == ["Yale 1 open"] and campus.to_order() == "[]"
-    expect campus.is_conflict(ann.client.post("/replacements/1/accept", ""), "already_ordered")
+    expect is_conflict(ann.client.post("/replacements/1/accept", ""), "already_ordered")
 
     _ = order(ann, [line("Yale", now)])
     for number in [2, 3] {
@@ -190,5 +191,55 @@ test "a replacement in the mail room doesn't cover a copy that's outdated later"
     expect campus.to_order() == `["transcript"]`
     expect campus.mail_envelope(registrar(), 2).status() == 204
     expect offers_of(lowered) == ["Yale 3 open"]
+  })
+}
+
+// ## Corrected addresses
+
+test "a replacement can't be accepted for a corrected address, until that's ordered for again" {
+  with_an_a_at_yale(school => {
+    (ann, clerk) = (school.ann, school.clerk.client)
+    _ = resend_envelope(clerk, 1, ("Yale", "2 Elm St"))
+    mail_all()
+    expect is_conflict(clerk.post("/replacements/1/accept", ""), "no_offer")
+    corrected = correct_grade(school.history.client, ann, school.rome, "F")
+    expect offers_of(corrected) == ["Yale 1 open", "Yale 2 open"]
+    for client in [ann.client, clerk] {
+      expect is_conflict(client.post("/replacements/1/accept", ""), "address_corrected")
+    }
+
+    expect resent_to() == [(1, 2), (2, none)] and campus.to_order() == "[]"
+    expect not clerk.get("/replacements").json_at("items.1").contains("resent_to")
+    expect ann.client.post("/replacements/2/accept", "").status() == 201
+
+    _ = order(ann, [line("Yale", now, "degree_verification")])
+    expect resent_to() == [(1, none), (2, none)] and campus.to_order() == `["transcript"]`
+  })
+}
+
+test "a corrected address can be declined, and its earlier lines still go out" {
+  with_an_a_at_yale(school => {
+    (ann, clerk) = (school.ann, school.clerk.client)
+    _ = correct_grade(school.history.client, ann, school.rome, "F")
+    hold = place_hold(school.clerk, ann)
+    _ = ann.client.post("/replacements/1/accept", "")
+    _ = resend_envelope(clerk, 1, ("Duke", "2 Elm St"))
+    expect is_conflict(clerk.post("/replacements/1/accept", ""), "address_corrected")
+    _ = lift_hold(school.clerk, ann, hold)
+    expect mail(since: 1) == ["Yale: 2", "Duke: 3"] and resent_to() == [(1, 2)]
+    expect decline_offers(clerk, 1, offers_made: 1).status() == 204 and resent_to() == []
+  })
+}
+
+test "the latest resend says where an address went, even if it's canceled, and one can end that" {
+  with_an_a_at_yale(school => {
+    (ann, clerk) = (school.ann, school.clerk.client)
+    _ = correct_grade(school.history.client, ann, school.rome, "F")
+    _ = place_hold(school.clerk, ann)
+    for (address, new_id) in [("2 Elm St", some(2)), ("3 Oak St", some(3)), ("1 MAIN ST", none)] {
+      resent = resend_envelope(clerk, 1, ("Yale", address))
+      expect clerk.delete(campus.line_path(resent, 0)).status() == 204
+      expect resent_to() == [(1, new_id)]
+    }
   })
 }
