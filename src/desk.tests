@@ -291,6 +291,23 @@ test "an envelope that two clerks resend at once is resent once" {
   })
 }
 
+test "accepting that races a resend to another address comes first, or is refused" {
+  campus.with_an_a_at_yale(school => {
+    _ = correct_grade(school.history.client, school.ann, school.rome, "F")
+    replies = simulate(only: [], () => tasks.map_index(2, i => {
+      if i == 0 {
+        school.ann.client.post("/replacements/1/accept", "")
+      } else {
+        campus.resend_envelope(school.clerk.client, 1, ("Duke", "2 Elm St"))
+      }
+    }))
+
+    was_refused = campus.is_conflict(replies[0], "address_corrected")
+    expect mail(since: 1).join(", ") == if was_refused { "Duke: 2" } else { "Yale: 2, Duke: 3" }
+    expect campus.resent_to() == [(1, 2)]
+  })
+}
+
 test "whatever fails, a retried correction voids an envelope once, and its line is mailed once" {
   set_time_limit(5m)
   with_campus(school => {

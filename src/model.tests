@@ -113,6 +113,7 @@ data Model {
   resent: Map<Int, Int> = Map(),  // The lost envelope of each resent line, until that's canceled.
   unanswered: Needing? = none,  // A row of the list, as it was when a clerk read it.
   lost: Set<Int> = Set(),  // The envelopes that were resent to their own recipients.
+  resent_to: Map<Recipient, Recipient> = Map(),  // Each address that stands corrected.
   changes: List<Text> = [],  // What each posting or correction was about, in order.
   declined: Map<Recipient, Int> = Map(),  // How many of those the latest decline had seen.
 }
@@ -362,6 +363,7 @@ fn Model.add_line(
 ) {
   (id, path) = (placed.int_at("lines.{at}.id"), campus.line_path(placed, at))
   @waiting.push(Waiting { id, path, wanted, deadline, is_replacement })
+  _ = @resent_to.swap_remove(wanted.to)
 }
 
 // Most are on or beside a day that decides something.
@@ -493,8 +495,12 @@ fn decline(edit model: Model, row: Needing) {
 }
 
 fn accept(edit model: Model, row: Needing, by: scenarios.TestClient) {
-  wanted = model.to_order(model.recipient(row))
+  to = model.recipient(row)
+  wanted = model.to_order(to)
   placed = by.post("/replacements/{row.recipient_id}/accept", "")
+
+  // What would hurt: a student's record going to an address that's known to be wrong.
+  expect placed.status() != 201 or not model.resent_to.has(to)
   expect placed.status() == if wanted.is_empty() { 409 } else { 201 }
   for at, line in wanted {
     model.add_line(placed, at, line, deadline: none, is_replacement: true)
@@ -541,6 +547,8 @@ fn resend(edit model: Model, lost: Issued, corrected: Recipient?) {
       _ = model.lost.add(lost.envelope)
       replaced = enclosed.flat_map(sent => copy sent.replaces)
       model.make_again((number, offer) => replaced.has(number) and offer.status is :replaced)
+    } else {
+      model.resent_to[lost.to] = to
     }
 
     if not model.spellings.has(to) { model.spellings[to] = to.title }
