@@ -1,7 +1,7 @@
 # Notes
 
 ## Open questions about the spec
-None.
+- Should a replacement that an earlier build accepted for a corrected address end that correction? Today it does, since it's a later order with a line for the old recipient. So that recipient has no `resent_to`, and can be accepted for again.
 
 ## Rules that must always hold
 1. My line that waits for final grades stays held while any of my courses in that term lacks one, and my line that waits for a degree stays held until it's awarded.
@@ -15,6 +15,7 @@ None.
 9. A recipient who was mailed my grade or degree, and a later copy of that document without it, is offered a replacement when it's posted again.
 10. Once a course's title is fixed, every copy that a later request issues with that course has the new title.
 11. Fixing a title sends nobody anything, and stops nothing in the mail room.
+12. Accepting never orders a copy for a recipient whose address stands corrected.
 
 ## Other rules
 - A line that waits for a term's grades looks only at its student's own courses. If they have none in that term, it waits, and says why.
@@ -29,6 +30,7 @@ None.
 - Resending a mailed envelope orders a line for each of its copies, in order, with the same `document`, `send` and `deadline`, even if that's over 50 lines. They wait as any line does, and print the record as it then is. They count as replacements for canceling and for the yearly limit.
 - Resending an envelope to its own recipient first makes again each `replaced` offer of the copies that its copies replace. Resending to another recipient makes none again.
 - An envelope can only be resent again once all of that order's lines are canceled. It stays `mailed`, and its copies still get offers.
+- A recipient's address *stands corrected* once one of its envelopes is resent to another recipient, even by an earlier build, until a later order or resend has a line for it. Canceling either line changes nothing. Meanwhile it still gets offers, the office can decline them, and lines already ordered for it still go out.
 - A student with no degree can order a degree verification to go now, and it goes out with no entries.
 - A course with a posted grade can't be dropped until a correction has removed the grade.
 - Days begin and end in UTC. A degree can't be awarded on a future day.

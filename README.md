@@ -63,8 +63,8 @@ An account is a `student`, a `department`, a `clerk` or a `registrar`. The *offi
 | `GET /copies/:number` | student, office | A copy, as it was issued, and its `envelope_status` |
 | `GET /deadlines?within_days=7` | office | Waiting or unmailed lines that are `overdue`, `expected_too_late`, `near` or `running_late`, earliest first |
 | `GET /corrections`, `GET /corrections/:id` | student, office | A correction has its offers |
-| `GET /replacements` | student, office | Recipients who have open offers, from a correction or as a follow-up to a grade or degree that's posted again. They stay until a replacement is mailed. `offers_made` counts all that each has ever had |
-| `POST /replacements/:recipient_id/accept` | student, office | The order for the replacements |
+| `GET /replacements` | student, office | Recipients who have open offers, from a correction or as a follow-up to a grade or degree that's posted again. They stay until a replacement is mailed. `offers_made` counts each time that one was made, or made again. A recipient whose address stands corrected has an empty `to_order`, and the new recipient's id from the latest such resend as `resent_to` |
+| `POST /replacements/:recipient_id/accept` | student, office | The order for the replacements, or 409 `no_offer`, `address_corrected` or `already_ordered` |
 | `POST /replacements/:recipient_id/decline` | office | `offers_made`, from the list. Closes the open offers, or gets 409 `offers_changed` if that isn't the count now, or `no_offer` if none is open |
 | `GET /healthz` | anyone | Whether the server is up. It doesn't ask the database |
 

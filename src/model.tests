@@ -113,7 +113,7 @@ data Model {
   resent: Map<Int, Int> = Map(),  // The lost envelope of each resent line, until that's canceled.
   unanswered: Needing? = none,  // A row of the list, as it was when a clerk read it.
   lost: Set<Int> = Set(),  // The envelopes that were resent to their own recipients.
-  resent_to: Map<Recipient, Recipient> = Map(),  // Each address that stands corrected.
+  resent_to: Map<Recipient, Int> = Map(),  // The new id for each address that stands corrected.
   changes: List<Text> = [],  // What each posting or correction was about, in order.
   declined: Map<Recipient, Int> = Map(),  // How many of those the latest decline had seen.
 }
@@ -285,6 +285,7 @@ fn Model.to_order(self, to: Recipient) -> List<Wanted> {
   [false, true].map(is_transcript => Wanted { to, is_transcript, wait: :nothing }).filter(line => {
     numbers = @outdated_numbers(line)
     not numbers.is_empty()
+      and not @resent_to.has(to)
       and not @waiting.any(other => other.wanted == line)
       and not @unmailed().any(fresh => numbers.all(number => fresh.replaces.has(number)))
   })
@@ -463,6 +464,7 @@ data Needing {
   outdated_copies: List<Int>,
   to_order: List<Text>,
   offers_made: Int,
+  resent_to: Int? = none,
   changes_seen: Int = 0,  // This isn't in the reply. It's how many there had been by then.
 }
 
@@ -501,7 +503,16 @@ fn accept(edit model: Model, row: Needing, by: scenarios.TestClient) {
 
   // What would hurt: a student's record going to an address that's known to be wrong.
   expect placed.status() != 201 or not model.resent_to.has(to)
-  expect placed.status() == if wanted.is_empty() { 409 } else { 201 }
+  if model.outdated(to).is_empty() {
+    expect campus.is_conflict(placed, "no_offer")
+  } else if model.resent_to.has(to) {
+    expect campus.is_conflict(placed, "address_corrected")
+  } else if wanted.is_empty() {
+    expect campus.is_conflict(placed, "already_ordered")
+  } else {
+    expect placed.status() == 201
+  }
+
   for at, line in wanted {
     model.add_line(placed, at, line, deadline: none, is_replacement: true)
   }
@@ -548,7 +559,7 @@ fn resend(edit model: Model, lost: Issued, corrected: Recipient?) {
       replaced = enclosed.flat_map(sent => copy sent.replaces)
       model.make_again((number, offer) => replaced.has(number) and offer.status is :replaced)
     } else {
-      model.resent_to[lost.to] = to
+      model.resent_to[lost.to] = reply.int_at("lines.0.recipient.id")
     }
 
     if not model.spellings.has(to) { model.spellings[to] = to.title }
@@ -679,6 +690,7 @@ fn expect_outdated(model: Model) {
   for row in rows {
     to = model.recipient(row)
     expect row.recipient_name == model.name_of(to) and row.offers_made == model.offers_made[to]
+    expect row.resent_to == model.resent_to.get(to)
     expect row.to_order == model.to_order(to).map(line => line.document())
   }
 }

@@ -29,13 +29,33 @@ data Needed is Json {
   corrections: List<Int>,
   to_order: List<Document>,
   offers_made: Int,
+  resent_to: Int?,
 }
 
 Needed is Row { keyed_by = ["recipient_id"] }
 
+data CorrectedAddress is Row { student_id: Int, recipient_id: Int, order_id: Int, resent_to: Int }
+
+// A recipient's address stands corrected from when one of its envelopes is resent to another, until
+// a later order has a line for it. A student's orders are added in turn, so their ids say which
+// came later. A resend to the same recipient has such a line itself.
+fn corrected_addresses(reader: Reader) -> sql.Rows<CorrectedAddress> {
+  """
+    select envelope.student_id, envelope.recipient_id, orders.id as order_id, line.recipient_id as resent_to
+    from {reader.orders()}
+    join {reader.envelopes()} on envelope.number = orders.resent_envelope
+      and envelope.student_id = orders.student_id
+    join {reader.lines()} on line.order_id = orders.id
+    where not exists (
+      select 1 from {reader.lines()} later
+      where later.student_id = envelope.student_id and later.recipient_id = envelope.recipient_id
+        and later.order_id >= orders.id)
+    """
+}
+
 // `to_order` leaves out a document that already has a line to go now, which a hold is keeping back,
 // or a copy in the mail room that replaces all of the outdated ones. `lines.unmailed` says why that
-// isn't found by `= 'to_mail'`.
+// isn't found by `= 'to_mail'`. It's empty for an address that stands corrected.
 // `offers_made` counts closed offers too, so that it rises whenever one is made and never falls.
 fn needed(reader: Reader) -> sql.Rows<Needed> {
   """
@@ -43,7 +63,7 @@ fn needed(reader: Reader) -> sql.Rows<Needed> {
       recipient.address as recipient_address, recipient.student_id, account.name as student_name,
       array_agg(distinct offer.copy_number) as outdated_copies,
       array_remove(array_agg(distinct offer.correction_id), null) as corrections,
-      coalesce(array_agg(distinct offer.document) filter (where not exists (
+      coalesce(array_agg(distinct offer.document) filter (where corrected.resent_to is null and not exists (
         select 1 from {reader.lines()}
         where line.student_id = offer.student_id and line.recipient_id = offer.recipient_id
           and line.document = offer.document and line.status = 'waiting'
@@ -59,12 +79,19 @@ fn needed(reader: Reader) -> sql.Rows<Needed> {
               and other.status = 'open')
       )), array[]::text[]) as to_order,
       (select coalesce(sum(offer.times_made), 0)::bigint from {reader.offers()}
-        where offer.recipient_id = recipient.id) as offers_made
+        where offer.recipient_id = recipient.id) as offers_made,
+      corrected.resent_to
     from {reader.offers()}
     join {reader.recipients()} on recipient.id = offer.recipient_id
     join {reader.students()} on account.id = recipient.student_id
+    left join lateral (
+      select resend.resent_to from {corrected_addresses(reader)} resend
+      where resend.student_id = recipient.student_id and resend.recipient_id = recipient.id
+      order by resend.order_id desc limit 1
+    ) corrected on true
     where offer.status = 'open'
-    group by recipient.id, recipient.name, recipient.address, recipient.student_id, account.name
+    group by recipient.id, recipient.name, recipient.address, recipient.student_id, account.name,
+      corrected.resent_to
     """
 }
 
@@ -87,15 +114,19 @@ fn needed_by(edit tx: Tx, lock: Lock, recipient_id: Int) -> Needed {
 fn accept(reader: Reader, edit tx: Tx, recipient_id: Int) -> Created<OrderView> {
   student_id = student_of(edit tx, reader, recipient_id)
   order_id = desk.change(edit tx, student_id, (same, lock) => {
-    documents = needed_by(edit same, lock, recipient_id).to_order
-    if documents.is_empty() {
+    row = needed_by(edit same, lock, recipient_id)
+    if row.resent_to is not none {
+      fail error.conflict("That recipient's address has been corrected.", code: "address_corrected")
+    }
+
+    if row.to_order.is_empty() {
       fail error.conflict(
         "The replacements are waiting for a hold to be lifted, or to be mailed.",
         code: "already_ordered",
       )
     }
 
-    orders.add(edit same, lock, documents.map(document => Wanted {
+    orders.add(edit same, lock, row.to_order.map(document => Wanted {
       recipient_id,
       document,
       send: :now,
