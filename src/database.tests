@@ -2,6 +2,7 @@ import json
 import keys { KeyChecks }
 import sql
 import time { Date }
+import unicode
 import server/scenarios
 import server/test_db
 import ./campus {
@@ -620,5 +621,17 @@ test "a resend that an earlier build stored corrects its address" {
     _ = campus.correct_grade(campus.registrar(), ann, 1, "F")
     expect campus.resent_to() == [(1, 2), (2, none)]
     expect campus.is_conflict(ann.client.post("/replacements/1/accept", ""), "address_corrected")
+  })
+}
+
+test "stored recipients that differ only in their i's stay apart, and new lines go to the earliest" {
+  names = ["Işık Üniversitesi", "IŞIK ÜNİVERSİTESİ", "Işik Üniversitesi"]
+  recipients = names.map(name => stored_recipient(name, "{unicode.name_key(name)}\n1 main st"))
+  with_stored_a(recipients + mailed_transcript(1, 1) + mailed_transcript(2, 2), ann => {
+    placed = order(ann, names.map(name => line(name, now)))
+    expect List.filled_by(3, at => placed.int_at("lines.{at}.recipient.id")) == [1, 1, 1]
+    corrected = campus.correct_grade(campus.registrar(), ann, 1, "F")
+    expect campus.offers_of(corrected) == ["{names[0]} 1 open", "{names[1]} 2 open"]
+    expect campus.replacements().size == 2
   })
 }

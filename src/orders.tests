@@ -141,3 +141,11 @@ test "an order within the limits is taken, whatever its characters and however t
     expect placed.text_at("lines.49.recipient.address") == "{c}".repeat(500)
   })
 }
+
+test "a Turkish name in capitals is the same recipient, but not without its accents" {
+  with_campus(school => {
+    names = ["Işık Üniversitesi", "IŞIK ÜNİVERSİTESİ", "Isik Universitesi"]
+    _ = order(school.ann, names.map(name => line(name, now)))
+    expect campus.mail() == ["Işık Üniversitesi: 1 2", "Isik Universitesi: 3"]
+  })
+}
