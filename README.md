@@ -69,6 +69,7 @@ An account is a `student`, a `department`, a `clerk` or a `registrar`. The *offi
 | `GET /healthz` | anyone | Whether the server is up. It doesn't ask the database |
 
 - A `document` is a `transcript`, or a `degree_verification`, which lists only the awarded degrees. `send` is `{"when": "now"}`, `{"when": "after_grades", "term_id": 1}` or `{"when": "after_degree", "degree_id": 1}`. A `deadline` is optional.
+- A student's lines have the same recipient if their names and addresses differ only in case or spacing. A capital can't show which i was meant, so I, ı, İ and i count as one letter.
 - A list has up to 100 `items`, or `limit`. Pass its `next` as `after` until there's none, since a page of deadlines can be short or empty. The lists of orders, envelopes, corrections and replacements take a `student_id`.
 - A write that's repeated with the same `Idempotency-Key` header is done once, except that each request for a token makes a new one.
 - An order has up to 50 lines, unless it resends a larger envelope, and a student up to 300 lines a year and 300 courses. Names and titles have up to 200 characters, addresses and reasons 500, and terms' names and courses' codes 40.

@@ -626,5 +626,31 @@ pub Migrations is db.Schema {
         """,
     ),
     db_rules.drop("offer_is_closed_once"),
+
+    // Keys count I, ı, İ and i as one letter. Where stored recipients match, even by the spaces
+    // that an earlier step left, the earliest has the key. The rest add a third line to theirs,
+    // which no name and address has. An older build would add some recipients again, so it must not
+    // start.
+    db_rules.drop("recipient_is_final"),
+    db.step(
+      "rekey_recipients_with_one_i",
+      """
+        drop index recipient_once;
+        update recipient set key = chosen.key
+        from (
+          select id, new_key || case id
+            when min(id) over (partition by student_id, new_key) then '' else chr(10) || id end as key
+          from recipient,
+            regexp_replace(
+              key, '[ \\u000b\\u0085\\u00a0\\u1680\\u2000-\\u200a\\u2028\\u2029\\u202f\\u205f\\u3000]+', ' ', 'g'
+            ) as respaced,
+            normalize(regexp_replace(
+              replace(normalize(respaced, nfd), 'ı', 'i'), '(?<=i[\\u0300-\\u036f]*)\\u0307', '', 'g'
+            ), nfc) as new_key) chosen
+        where recipient.id = chosen.id and recipient.key <> chosen.key;
+        create unique index recipient_once on recipient (student_id, md5(key))
+        """,
+    ).block_rollback(),
+    db_rules.on_update("recipient_stays_as_it_is", "recipient", "false"),
   ]
 }

@@ -55,7 +55,7 @@ test "the database refuses to change what has gone out" {
     expect refusal("delete from issued_copy").contains("copy_is_kept")
     expect refusal("update envelope set sent_at = '2027-01-01'")
       .contains("envelope_is_settled_once")
-    expect refusal("update recipient set name = 'Duke'").contains("recipient_is_final")
+    expect refusal("update recipient set name = 'Duke'").contains("recipient_stays_as_it_is")
     expect refusal_of_all([add_hold, "update line set status = 'waiting'"])
       .contains("line_has_one_live_copy")
     expect refusal("update line set deadline = '2027-04-01'")
@@ -485,7 +485,7 @@ test "a recipient that was stored with any kind of space is still found" {
     token = campus.registrar().post("/accounts/2/token", "").text_at("token")
     ann = campus.Person { id: 2, client: campus.with_token("Ann", token) }
     placed = order(ann, names.map(name => line(name, now)))
-    expect List.filled_by(5, at => placed.int_at("lines.{at}.recipient.id")) == [1, 3, 3, 4, 4]
+    expect List.filled_by(5, at => placed.int_at("lines.{at}.recipient.id")) == [1, 2, 2, 4, 4]
   })
 }
 
@@ -633,5 +633,30 @@ test "stored recipients that differ only in their i's stay apart, and new lines 
     corrected = campus.correct_grade(campus.registrar(), ann, 1, "F")
     expect campus.offers_of(corrected) == ["{names[0]} 1 open", "{names[1]} 2 open"]
     expect campus.replacements().size == 2
+  })
+}
+
+// The migration works out keys in SQL, so it has to agree with the server about them all.
+test "stored recipients match just as new ones do, whatever accents their i's have" {
+  set_time_limit(120s)
+  var keys = Map<Text, Text>()  // Each name, by the key that an earlier build gave it.
+  accents = ["", "\u{301}", "\u{307}", "\u{323}"]
+  for letter in ["İ", "ı", "i", "z"] {
+    for first in accents {
+      for second in accents {
+        name = "{letter}{first}{second}"
+        _ = keys.get_or_insert("{unicode.name_key(name)}\n1 main st", name)
+      }
+    }
+  }
+
+  lines = keys.values().map(name => line(name, now))
+  with_stored_a(keys.map((key, name) => stored_recipient(name, key)), ann => {
+    (stored, fresh) = (order(ann, lines), order(campus.new_person("Bo", "student"), lines))
+    for at in 0..lines.size {
+      expect stored.int_at("lines.{at}.recipient.id") <= at + 1
+      expect stored.text_at("lines.{at}.recipient.name")
+        == fresh.text_at("lines.{at}.recipient.name")
+    }
   })
 }

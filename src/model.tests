@@ -374,9 +374,10 @@ fn some_deadline(model: Model, edit rng: random.Rng, today: Day) -> Day? {
 }
 
 fn respell(text: Str, edit rng: random.Rng) -> Text {
-  match rng.below(3) {
+  match rng.below(4) {
     0 => copy text
     1 => text.upper_ascii()
+    2 => text.replace("i", "İ").upper_ascii()
     else => " {text.lower_ascii().replace(" ", " \n")} "
   }
 }

@@ -10,7 +10,21 @@ import ./fields { LongText, Name }
 pub data Recipient is Json, Row { id: Int, name: Text, address: Text }
 pub data NewRecipient is Json { name: Name, address: LongText }
 
-fn without_case_or_spacing(text: Str) -> Text { unicode.words(unicode.name_key(text)).join(" ") }
+// A capital can't show which i was meant, so I, ı, İ and i are one letter. In lower case, İ is an i
+// and a combining dot, which may come after other accents.
+fn with_one_i(lower: Str) -> Text {
+  var plain = "", is_on_i = false
+  for c in unicode.nfd(lower).replace("ı", "i").chars {
+    is_on_i = c is 'i' or (is_on_i and c is '\u{300}'..='\u{36f}')
+    if not (is_on_i and c is '\u{307}') { plain.push_char(c) }
+  }
+
+  unicode.nfc(plain)
+}
+
+fn without_case_or_spacing(text: Str) -> Text {
+  unicode.words(with_one_i(unicode.name_key(text))).join(" ")
+}
 
 // Two spellings are one recipient if they have the same key. Keys are stored, so a change to this
 // needs a migration.
