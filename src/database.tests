@@ -660,3 +660,15 @@ test "stored recipients match just as new ones do, whatever accents their i's ha
     }
   })
 }
+
+test "a stored name that would now be refused is still listed, resent and mailed" {
+  name = each("\u{200b}", "a\u{1b}b")
+  with_stored_a([stored_recipient(name, "{name}\n1 main st")] + mailed_transcript(1, 1), ann => {
+    office = campus.registrar()
+    expect campus.resend_envelope(office, 1).text_at("lines.0.recipient.name") == name
+    expect campus.mail_envelope(office, 2).status() == 204
+    expect mail() == ["{name}: 1", "{name}: 2"]
+    _ = campus.correct_grade(office, ann, 1, "F")
+    expect ann.client.post("/replacements/1/accept", "").status() == 201
+  })
+}
