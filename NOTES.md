@@ -36,6 +36,7 @@
 - Days begin and end in UTC. A degree can't be awarded on a future day.
 - Two lines have the same recipient if the same student gave the same name and address, apart from case and spacing. Any run of spaces or line breaks, of any kind, counts as one space, but not as none. The first spelling is kept, so resending can't correct only case or spacing.
 - Recipients that an earlier build stored apart stay separate, even if they now match. A name and address that match several mean the earliest, in an order or a resend.
+- The line breaks that text may have are all of Unicode's, so a vertical tab, a form feed and U+0085 are allowed. Text that was stored before it would have been refused is still shown, printed and resent.
 - A deadline that has already passed is accepted.
 - A waiting line's *expected day* is its term's `grades_due_on` while it lacks a final grade or any course there, or its degree's `expected_on` while that's unawarded. Otherwise it has none.
 - A waiting line's deadline gets the first of these that fits: `overdue` if it has passed, `expected_too_late` if the expected day is after it, `near` if it's at most a week away (or `within_days`), and `running_late` if the expected day is before today.

@@ -73,6 +73,7 @@ An account is a `student`, a `department`, a `clerk` or a `registrar`. The *offi
 - A list has up to 100 `items`, or `limit`. Pass its `next` as `after` until there's none, since a page of deadlines can be short or empty. The lists of orders, envelopes, corrections and replacements take a `student_id`.
 - A write that's repeated with the same `Idempotency-Key` header is done once, except that each request for a token makes a new one.
 - An order has up to 50 lines, unless it resends a larger envelope, and a student up to 300 lines a year and 300 courses. Names and titles have up to 200 characters, addresses and reasons 500, and terms' names and courses' codes 40.
+- Every name, title, code, address and reason needs a character that isn't a space, a control character or one of Unicode's format characters. It may have no control characters but tabs and line breaks. Otherwise it gets 400.
 - An account's name, a term, and a course's code, term and department can't be edited once they're added.
 
 ## What's proved, and what isn't

@@ -7,14 +7,21 @@ import server/db { Tx }
 import server/http
 import server/owned
 
-pub type Name = Text
-  where not unicode.trim(it).is_empty() and it.char_count() <= 200, "must have 1 to 200 characters"
+fn is_visible(c: Char) -> Bool {
+  not c.is_space() and unicode.category(c) is not :control | :format
+}
 
-pub type ShortName = Text
-  where not unicode.trim(it).is_empty() and it.char_count() <= 40, "must have 1 to 40 characters"
+// The control characters that are spaces are the tab and the line breaks.
+fn is_allowed(c: Char) -> Bool { c.is_space() or unicode.category(c) is not :control }
 
-pub type LongText = Text
-  where not unicode.trim(it).is_empty() and it.char_count() <= 500, "must have 1 to 500 characters"
+// These types are for requests. Stored text is read as Text, since it may be from before a rule.
+type Legible = Text
+  where it.chars.any(is_visible) and it.chars.all(is_allowed),
+    "must have a visible character, and no control characters but tabs and line breaks"
+
+pub type Name = Legible where it.char_count() <= 200, "must have 1 to 200 characters"
+pub type ShortName = Legible where it.char_count() <= 40, "must have 1 to 40 characters"
+pub type LongText = Legible where it.char_count() <= 500, "must have 1 to 500 characters"
 
 pub data RowId is Json, Row { id: Int }
 
