@@ -139,6 +139,18 @@ def largest_student():
     call("POST", decline, {"offers_made": 3})
     assert every("/replacements") == followed[:-1]
 
+    # Correcting that grade makes every follow-up again, even the declined one.
+    call("POST", f"{seats[0]}/corrections", {"grade": "D", "reason": "Mistyped"})
+    assert [row["offers_made"] for row in every("/replacements")] == [row["offers_made"] + 1 for row in followed]
+
+    # Every address is corrected.
+    call("POST", f"/students/{student}/holds", {"reason": "Fine"})
+    moved = [{"recipient": {"name": longest(i, 200), "address": "İ" * 500}} for i in range(MAX_LINES)]
+    resent = [call("POST", f"/envelopes/{i + 1}/resend", body) for i, body in enumerate(moved)]
+    new_ids = [order["lines"][0]["recipient"]["id"] for order in resent]
+    assert [row["resent_to"] for row in every("/replacements")] == new_ids
+    assert refusal("POST", f"/replacements/{needed[0]['recipient_id']}/accept") == "address_corrected"
+
 
 def order_for_one_envelope(name):
     """Returns a student whose lines all wait for one term, and the paths that enroll them in it."""
@@ -169,6 +181,21 @@ def largest_envelope():
     assert [len(envelope["copies"]) for envelope in made] == [MAX_LINES] * 3
     resent = call("POST", f"/envelopes/{made[-1]['number']}/resend", {})
     assert [line["status"] for line in resent["lines"]] == ["released"] * MAX_LINES
+
+    # Its copies are outdated and replaced. That replacement is lost, and the address was wrong.
+    call("POST", f"{seats[0]}/corrections", {"grade": "F", "reason": "Mistyped"})
+    mail_all()
+    replacing = every("/envelopes", f"student_id={student}")[-1]
+    call("POST", f"/envelopes/{replacing['number']}/resend", {})
+    moved = {"recipient": {"name": "Yale", "address": "2 Elm St"}}
+    [row] = every("/replacements", f"student_id={student}")
+    assert row["offers_made"] == 2 * MAX_LINES and row["outdated_copies"] == made[-1]["copies"]
+    mail_all()
+    last = every("/envelopes", f"student_id={student}")[-1]
+    new_id = call("POST", f"/envelopes/{last['number']}/resend", moved)["lines"][0]["recipient"]["id"]
+    mail_all()
+    call("POST", f"{seats[0]}/corrections", {"grade": "D", "reason": "Mistyped"})
+    assert [row.get("resent_to") for row in every("/replacements", f"student_id={student}")] == [new_id, None]
 
 
 def largest_resent_order():
