@@ -2,6 +2,7 @@
 
 ## Open questions about the spec
 - Should a replacement that an earlier build accepted for a corrected address end that correction? Today it does, since it's a later order with a line for the old recipient. So that recipient has no `resent_to`, and can be accepted for again.
+- Should a lost copy still count as its recipient's latest? Today it does. Yale has a blank, and its replacement with an F is lost. The F is removed, the envelope is resent under a hold, and the F is posted again. Yale isn't listed, though the resent line goes out once the hold is lifted.
 
 ## Rules that must always hold
 1. My line that waits for final grades stays held while any of my courses in that term lacks one, and my line that waits for a degree stays held until it's awarded.
@@ -43,7 +44,7 @@
 - Only lines that become ready in the same request share an envelope, even from different orders. A ready line never waits for another, and two lines for the same document get two copies.
 - Only mailed copies get offers, or count in deciding on a follow-up. "Earlier", "later" and "latest" go by number, and not by when they were mailed.
 - A copy's `replaces` lists every copy of that document to that recipient that had an open offer when it was issued, even if another lists it too. Mailing it closes the open offers of those copies, as `replaced`.
-- `to_order` leaves out a document while a line for it to go now is waiting, or while one `to_mail` copy lists all of that recipient's outdated copies of it. If that leaves nothing, accepting gets `already_ordered`.
+- `to_order` leaves out a document while a line for it to go now is waiting, or while one `to_mail` copy lists all of that recipient's outdated copies of it. If that leaves nothing, accepting gets `already_ordered`, unless the address stands corrected.
 - A correction's open offer is withdrawn if its old entry is put back on the record.
 - To *make an offer again* is to open that same offer, if it's closed, and add one to its recipient's `offers_made`. That's skipped if it would be withdrawn. Changes and resends from before offers were made again aren't revisited.
 - Whenever a grade or a degree is corrected, posted or awarded, each earlier offer about it that's open or declined is made again, follow-ups too, before the request releases anything. It stays with its own correction. Repeating a posting, or fixing a course's title, makes nothing again.

@@ -9,7 +9,7 @@ Build it with `stet build`, which writes tmp/main. It needs Postgres 14 or later
     export ADMIN_TOKEN=$(openssl rand -hex 16)
     kit/bin/with-database tmp/main &
 
-That serves http://127.0.0.1:8080 on a development database. Set `DATABASE_URL` to use your own, `HOST` and `PORT` to listen elsewhere, and `HOSTS` to the names that it's called by. Several servers can share a database, but stop any whose build can't fix a course's title before you start this one. Such a build won't start on that database again. `ADMIN_TOKEN` is the first registrar's token, and only changes with that setting.
+That serves http://127.0.0.1:8080 on a development database. Set `DATABASE_URL` to use your own, `HOST` and `PORT` to listen elsewhere, and `HOSTS` to the names that it's called by. Several servers can share a database, but stop any whose build can't make an offer again before you start this one. Such a build won't start on that database again. `ADMIN_TOKEN` is the first registrar's token, and only changes with that setting.
 
 On a new database, once it's listening, this orders a transcript, mails it and replaces it:
 
@@ -59,19 +59,19 @@ An account is a `student`, a `department`, a `clerk` or a `registrar`. The *offi
 | `DELETE /orders/:id/lines/:id` | student, office | Cancels a line that's waiting. If accepting or resending ordered it, its student gets 403, whatever its status |
 | `GET /envelopes?since=0` | student, office | Envelopes with a higher number, for the mail room to follow. Each has its `mailed_at`, and a `status` of `to_mail`, `mailed` or `void`. It takes a `status`, to list only those |
 | `POST /envelopes/:number/mail` | office | Call it just before mailing one, and only mail it on a 204. Otherwise it gets 409 `already_mailed` or `void` |
-| `POST /envelopes/:number/resend` | office | `{}`, or a corrected `recipient`. Gives a new order for the same lines, or 409 `not_mailed` or `already_resent` |
+| `POST /envelopes/:number/resend` | office | `{}`, or a corrected `recipient`. Gives a new order for the same lines, or 409 `not_mailed` or `already_resent`. Resending a replacement to its own recipient puts them back on `GET /replacements` |
 | `GET /copies/:number` | student, office | A copy, as it was issued, and its `envelope_status` |
 | `GET /deadlines?within_days=7` | office | Waiting or unmailed lines that are `overdue`, `expected_too_late`, `near` or `running_late`, earliest first |
 | `GET /corrections`, `GET /corrections/:id` | student, office | A correction has its offers |
 | `GET /replacements` | student, office | Recipients who have open offers, from a correction or as a follow-up to a grade or degree that's posted again. They stay until a replacement is mailed. `offers_made` counts each time that one was made, or made again. A recipient whose address stands corrected has an empty `to_order`, and the new recipient's id from the latest such resend as `resent_to` |
 | `POST /replacements/:recipient_id/accept` | student, office | The order for the replacements, or 409 `no_offer`, `address_corrected` or `already_ordered` |
-| `POST /replacements/:recipient_id/decline` | office | `offers_made`, from the list. Closes the open offers, or gets 409 `offers_changed` if that isn't the count now, or `no_offer` if none is open |
+| `POST /replacements/:recipient_id/decline` | office | `offers_made`, from the list. Closes the open offers until their grade or degree changes again, or gets 409 `offers_changed` if that isn't the count now, or `no_offer` if none is open |
 | `GET /healthz` | anyone | Whether the server is up. It doesn't ask the database |
 
 - A `document` is a `transcript`, or a `degree_verification`, which lists only the awarded degrees. `send` is `{"when": "now"}`, `{"when": "after_grades", "term_id": 1}` or `{"when": "after_degree", "degree_id": 1}`. A `deadline` is optional.
 - A student's lines have the same recipient if their names and addresses differ only in case or spacing. A capital can't show which i was meant, so I, ı, İ and i count as one letter.
 - A list has up to 100 `items`, or `limit`. Pass its `next` as `after` until there's none, since a page of deadlines can be short or empty. The lists of orders, envelopes, corrections and replacements take a `student_id`.
-- A write that's repeated with the same `Idempotency-Key` header is done once, except that each request for a token makes a new one.
+- A write that's repeated with the same `Idempotency-Key` header within a day is done once, except that each request for a token makes a new one.
 - An order has up to 50 lines, unless it resends a larger envelope, and a student up to 300 lines a year and 300 courses. Names and titles have up to 200 characters, addresses and reasons 500, and terms' names and courses' codes 40.
 - Every name, title, code, address and reason needs a character that isn't a space, a control character or one of Unicode's format characters. It may have no control characters but tabs and line breaks. Otherwise it gets 400.
 - An account's name, a term, and a course's code, term and department can't be edited once they're added.
@@ -86,6 +86,7 @@ The proofs cover what's decided, given a student's record, lines and copies. The
 - **What's printed.** A transcript has each of the record's courses once, in order, with its term, code, title and grade. Then it has each awarded degree once, and nothing else. A degree verification has only the degrees.
 - **Offers.** A correction makes one offer for each mailed copy with the old entry, to that copy's recipient, and no others. A copy has a course's entry if it shows that grade in that course, under any title.
 - **Follow-ups.** When a grade is posted, a recipient's latest mailed copy of a document gets a follow-up exactly if it has no grade for that course, and an earlier mailed one had any. The same goes for awarding a degree.
+- **Making offers again.** A request that does so does it before it releases anything. Which offers it makes again is only tested.
 - **Voiding.** An unmailed envelope is chosen for voiding in just three cases:
   - One of its lines would now have to wait.
   - One of its copies has a correction's old entry.
@@ -101,15 +102,17 @@ It checks these at every commit, whichever route or program made it. A request t
 - No copy is issued or mailed under a hold, or ahead of its grades or degree. It's left to the code to hold a line for a term in which the student has no course.
 - No line is left waiting once it's ready. A line is released exactly while it has a copy that isn't void, and a copy has its line's recipient and document. No line is deleted, or has its recipient, its document or what it waits for changed.
 - A posted grade or an awarded degree is never deleted, and only changes along with a correction that has its old and new entries. "Along with" means that the correction bears the time at which that transaction began. The names of students and terms never change, and nor does anything of a course but its title.
-- A correction has an offer for every mailed copy with its old entry, under any title of its course, and for no other, to that copy's recipient. Any other copy with that entry is void. A follow-up is to a mailed copy's recipient too, but it's left to the code which copies get one. No correction is changed or deleted. An offer of either kind is never deleted, is closed only once, and is only called replaced along with the mailing of a copy that replaces its own.
+- A correction has an offer for every mailed copy with its old entry, under any title of its course, and for no other, to that copy's recipient. Any other copy with that entry is void. A follow-up is to a mailed copy's recipient too, but it's left to the code which copies get one. No correction is changed or deleted. An offer of either kind is never deleted, is only closed while it's open, and is only called replaced along with the mailing of a copy that replaces its own. It can't be opened again without being counted, or once it's withdrawn.
 
 ### Only tested
 - **Who may see and do what.** Every route is tried by another student, and by another department that teaches the same student. Three scenes are also played with and without a secret, and no reply to an outsider may differ: for a department, who was sent a grade, or another department's grade; for a student, another's grades and recipients. How long a reply takes isn't compared.
 - **Tokens.** Only an account's latest one works, whether it was replaced by a request or by changing `ADMIN_TOKEN`.
 - **The list of deadlines:** finding its lines, and the day on which their grades are due. Its query is compared with the proved rule, for four students' lines on and beside each day that decides.
 - **Postings:** that each first grade and each award finds the student's copies, to follow them up or void them.
-- **Resending:** what it orders, and when it's refused.
+- **Resending:** what it orders, when it's refused, and which addresses then stand corrected, so that nothing is accepted for them.
+- **That nobody is left misled.** After each step of a random history, a recipient whose latest copy is wrong about a grade or degree that they were sent has to be listed, unless that was declined since its last change. So does one whose later copies were lost, if the latest that arrived shows a wrong grade or degree.
+- **Text:** which is refused, tried with every character and in every field, and that no letter's case makes another recipient.
 - **Fixing a title:** that it's then shown and printed, by each later request, and that it sends nothing and stops nothing.
-- **The rest:** that nothing is added to an envelope once it's made, that a released line names the envelope that it's waiting in, that a copy is printed from the stored record, that lines which are ready together are saved in one envelope, that numbers have no gaps, which recipients are the same, when an offer is withdrawn, declined or replaced, that declining never closes an offer that was made after the list was read, and who may cancel a replacement.
+- **The rest:** that nothing is added to an envelope once it's made, that a released line names the envelope that it's waiting in, that a copy is printed from the stored record, that lines which are ready together are saved in one envelope, that numbers have no gaps, which recipients are the same, when an offer is withdrawn, declined, replaced or made again, that declining never closes an offer that was made, or made again, after the list was read, and who may cancel a replacement.
 
 The tests compare the server with a plain version on random histories of one or two students, with orders, grades, courses that are added, dropped and retitled, degrees, holds, corrections, follow-ups, mailing, voiding, resending, answers from a list that was read earlier, respelled recipients and passing days. They also race requests against each other, crash the server and retry, and run the largest student and two servers on a real database. slow/whole-year.sh, which the gate doesn't run, voids and resends the largest envelope.
