@@ -1,9 +1,5 @@
 # Notes
 
-## Open questions about the spec
-- Should a replacement that an earlier build accepted for a corrected address end that correction? Today it does, since it's a later order with a line for the old recipient. So that recipient has no `resent_to`, and can be accepted for again.
-- Should a lost copy still count as its recipient's latest? Today it does. Yale has a blank, and its replacement with an F is lost. The F is removed, the envelope is resent under a hold, and the F is posted again. Yale isn't listed, though the resent line goes out once the hold is lifted.
-
 ## Rules that must always hold
 1. My line that waits for final grades stays held while any of my courses in that term lacks one, and my line that waits for a degree stays held until it's awarded.
 2. Nothing of mine is issued or mailed under a hold, or ahead of its grades or degree. Nothing is mailed with an entry that was corrected after it was issued.
@@ -19,40 +15,54 @@
 12. Accepting never orders a copy for a recipient whose address stands corrected.
 
 ## Other rules
-- A line that waits for a term's grades looks only at its student's own courses. If they have none in that term, it waits, and says why.
-- An incomplete (I) is printed, but isn't a final grade. Changing it is a correction.
+Days begin and end in UTC. Among copies, "earlier", "later" and "latest" go by number, and not by when they were mailed.
+
+### The record
+- An incomplete (I) is printed, but isn't a final grade. It counts as posted, so changing it is a correction.
 - A first grade isn't a correction of a copy that showed the course in progress. Nor is a new course, a dropped course with no grade, or a newly awarded degree.
-- Fixing a course's title isn't a correction, and makes and closes no offer. Copies and corrections that were already made keep the title that they have, and so may a copy whose request was under way.
-- A course's entry is the same entry under any title. So correcting a grade finds the copies from before its title was fixed, and putting the grade back withdraws offers from before then. A degree's title is part of its entry.
-- A copy counts as sent only once it's mailed. An envelope is `to_mail` when it's made, which is its `sent_at`, and then `mailed` or `void` for good. Those from before there were statuses are `mailed`, at their `sent_at`.
-- A request voids a `to_mail` envelope exactly when one of its lines would now have to wait; or it corrects an entry that one of its copies contains; or it posts a grade or awards a degree that one of its copies lacks, and any mailed copy of that document to that recipient showed a grade for that course, or that degree. A correction isn't a posting, and nor is repeating a grade or an award that's on the record.
-- A void envelope's copies keep their numbers and contents. All its lines wait again, and the same request releases those that are ready, with new numbers. They don't count again toward the yearly limit.
-- A line in a `to_mail` envelope is `released`, waits for that envelope's `mailing`, and can't be canceled. For deadlines, it counts as a waiting line with no expected day.
-- Resending a mailed envelope orders a line for each of its copies, in order, with the same `document`, `send` and `deadline`, even if that's over 50 lines. They wait as any line does, and print the record as it then is. They count as replacements for canceling and for the yearly limit.
-- Resending an envelope to its own recipient first makes again each `replaced` offer of the copies that its copies replace. Resending to another recipient makes none again.
-- An envelope can only be resent again once all of that order's lines are canceled. It stays `mailed`, and its copies still get offers.
-- A recipient's address *stands corrected* once one of its envelopes is resent to another recipient, even by an earlier build, until a later order or resend has a line for it. Canceling either line changes nothing. Meanwhile it still gets offers, the office can decline them, and lines already ordered for it still go out.
-- A student with no degree can order a degree verification to go now, and it goes out with no entries.
-- A course with a posted grade can't be dropped until a correction has removed the grade.
-- Days begin and end in UTC. A degree can't be awarded on a future day.
-- Two lines have the same recipient if the same student gave the same name and address, apart from case and spacing. Any run of spaces or line breaks, of any kind, counts as one space, but not as none. The first spelling is kept, so resending can't correct only case or spacing.
-- Recipients that an earlier build stored apart stay separate, even if they now match. A name and address that match several mean the earliest, in an order or a resend.
-- The line breaks that text may have are all of Unicode's, so a vertical tab, a form feed and U+0085 are allowed. Text that was stored before it would have been refused is still shown, printed and resent.
-- A deadline that has already passed is accepted.
-- A waiting line's *expected day* is its term's `grades_due_on` while it lacks a final grade or any course there, or its degree's `expected_on` while that's unawarded. Otherwise it has none.
-- A waiting line's deadline gets the first of these that fits: `overdue` if it has passed, `expected_too_late` if the expected day is after it, `near` if it's at most a week away (or `within_days`), and `running_late` if the expected day is before today.
+- A *posting* gives a grade to a course that has none, or awards an unawarded degree. A correction isn't one, and nor is repeating a grade or an award that's on the record.
+- A course with a posted grade can't be dropped until a correction has removed the grade. A degree can't be awarded on a future day.
+- A course's entry is the same under any title, but a degree's title is part of its entry. So fixing a course's title changes no offer. Corrections that were already made keep the old title, and so may a copy whose request was under way.
+
+### Orders and recipients
+- A line that waits for a term's grades looks only at its student's own courses. If they have none in that term, it waits, and says why.
 - Only lines that become ready in the same request share an envelope, even from different orders. A ready line never waits for another, and two lines for the same document get two copies.
-- Only mailed copies get offers, or count in deciding on a follow-up. "Earlier", "later" and "latest" go by number, and not by when they were mailed.
+- A student with no degree can order a degree verification to go now, and it goes out with no entries.
+- Canceled lines, replacements and resent lines count toward a student's yearly limit, but it never refuses accepting or resending. A voided line doesn't count again.
+- A recipient keeps its first spelling, so resending can't correct only case or spacing. Any run of spaces or line breaks counts as one space, but not as none. Line breaks are all of Unicode's, so text may have a vertical tab, a form feed or U+0085.
+
+### The mail room
+- An envelope is `to_mail` when it's made, which is its `sent_at`, and then `mailed` or `void` for good. While it's `to_mail`, its lines are `released`, wait for its `mailing`, and can't be canceled.
+- A request voids an envelope in just the three cases that README.md lists. Its copies keep their numbers and contents. All its lines wait again, and the same request releases those that are ready, with new numbers.
+
+### Deadlines
+- A waiting line's *expected day* is its term's `grades_due_on` while it lacks a final grade or any course there, or its degree's `expected_on` while that's unawarded. Otherwise it has none, and nor has a line in the mail room.
+- An unmailed line's deadline gets the first of these that fits: `overdue` if it has passed, `expected_too_late` if the expected day is after it, `near` if it's at most a week away (or `within_days`), and `running_late` if the expected day is before today. An order may give a deadline that has already passed.
+
+### Offers
+- Only mailed copies get offers, or count in deciding on a follow-up. One that has been replaced, or lost and resent, still counts, and can be its recipient's latest.
+- A posting gives a follow-up only to a recipient's latest copy, even if the same grade or award comes back. A latest copy that shows an older grade has its correction's offer instead. A follow-up belongs to no correction, and is accepted, declined and replaced like any offer, even by a line that the same request releases.
+- A correction's offer is *needed* unless its old entry is back on the record, and a follow-up is needed while its grade or degree is posted. An open offer is `withdrawn` exactly when it stops being needed.
+- An offer is made again only if it's needed, and it stays with its own correction. A correction or a posting makes again each earlier offer about its grade or degree that's open or declined. Resending an envelope to its own recipient first makes again each `replaced` offer of the copies that its copies replace. Nothing else does.
 - A copy's `replaces` lists every copy of that document to that recipient that had an open offer when it was issued, even if another lists it too. Mailing it closes the open offers of those copies, as `replaced`.
+
+### Accepting
+- Accepting orders one copy of each document in `to_order`, to go now, with no deadline, and with the record as it then is. That's so even if the first copy had waited for grades or a degree that has since been taken back, since the recipient has to learn that.
 - `to_order` leaves out a document while a line for it to go now is waiting, or while one `to_mail` copy lists all of that recipient's outdated copies of it. If that leaves nothing, accepting gets `already_ordered`, unless the address stands corrected.
-- A correction's open offer is withdrawn if its old entry is put back on the record.
-- To *make an offer again* is to open that same offer, if it's closed, and add one to its recipient's `offers_made`. That's skipped if it would be withdrawn. Changes and resends from before offers were made again aren't revisited.
-- Whenever a grade or a degree is corrected, posted or awarded, each earlier offer about it that's open or declined is made again, follow-ups too, before the request releases anything. It stays with its own correction. Repeating a posting, or fixing a course's title, makes nothing again.
-- When a course with no grade gets one (an I too), or an unawarded degree is awarded, each recipient's latest copy of each document gets a *follow-up* offer if it has no grade for that course, or lacks that degree, and an earlier one had. That's so even if the same grade or award comes back. No other copy gets one: a latest copy that shows an older grade has its correction's offer instead. Postings from before there were follow-ups aren't revisited.
-- A follow-up belongs to no correction. It's accepted, declined and replaced like any offer, even by a line that the same request releases. It's withdrawn if the grade or degree is taken back again, and only then.
-- A copy that has been replaced still counts as one that contained its entries.
-- Accepting orders one copy of each outdated document, to go now, with the record as it then is. That's so even if the first copy had waited for grades or a degree that has since been taken back, since the recipient has to learn that.
-- A replacement that's waiting for a hold, or whose envelope is voided, goes out unless it's canceled, even if its offer has been declined or withdrawn. Canceling it leaves its offer open. One that was stored before replacements were marked counts as an ordinary line, which its student may cancel.
-- Replacements and canceled lines count toward a student's yearly limit, but a replacement is never refused by it.
+- A replacement that's waiting for a hold, or whose envelope is voided, goes out unless it's canceled, even if its offer has been declined or withdrawn. Canceling it leaves its offer open.
+
+### Resending
+- Resending orders a line for each of the envelope's copies, in order, with the same `document`, `send` and `deadline`. They wait as any line does, and print the record as it then is.
+- A resent envelope stays `mailed`. It can only be resent again once all of that order's lines are canceled.
+- Canceling lines neither ends an address's correction nor brings one back. While an address stands corrected, it still gets offers, the office can decline them, and lines already ordered for it still go out.
+
+### Privacy
 - A student sees the reasons for their own holds and corrections. A department isn't told who was sent a grade, though one that releases copies takes a few milliseconds longer to post.
 - Ids and numbers are the whole school's, so their gaps show how many orders, recipients, copies and corrections others have had, but not whose or what.
+
+### Databases from earlier builds
+- An envelope that was stored without a status is `mailed`, at its `sent_at`. A replacement that wasn't marked as one is an ordinary line, which its student may cancel.
+- An upgrade makes no follow-up for a past posting, and makes no offer again for a past change or resend.
+- A past resend to another recipient does correct an address. Any later order with a line for that address ends the correction, even a replacement that an earlier build accepted for it.
+- Recipients that were stored apart stay separate, even if they now match. A name and address that match several mean the earliest, in an order or a resend.
+- Stored text that a request could no longer give is still shown, printed and resent.
