@@ -50,6 +50,21 @@ test "a correction finds every copy, however many there are" {
   })
 }
 
+test "corrections are listed by student, but a student can't ask for another's" {
+  campus.with_an_a_at_yale(school => {
+    (ann, bo, history) = (school.ann, new_person("Bo", "student"), school.history.client)
+    campus.enroll(bo, school.rome)
+    _ = grade(history, bo, school.rome, "B")
+    for student in [ann, bo] { _ = correct_grade(history, student, school.rome, "C") }
+    for (student_id, id) in [(ann.id, 1), (bo.id, 2)] {
+      listed = campus.registrar().get("/corrections?student_id={student_id}")
+      expect listed.int_at("items.size") == 1 and listed.int_at("items.0.id") == id
+    }
+
+    expect bo.client.get("/corrections?student_id={ann.id}").int_at("items.size") == 0
+  })
+}
+
 test "a correction needs a posted grade, a different one, and the course's own department" {
   with_campus(school => {
     (ann, math) = (school.ann, school.math.client)

@@ -568,9 +568,14 @@ test "an envelope from before there were statuses was mailed when it was made" {
   })
 }
 
-// Stores a transcript with Ann's A, which was mailed. Its order, line and envelope have its number.
-fn mailed_transcript(number: Int, recipient_id: Int, resent_envelope: Int? = none) -> List<Sql> {
-  printed = contents.Contents { student_name: "Ann", entries: [algebra(:a)] }
+// Stores a transcript of Ann's, which was mailed. Its order, line and envelope have its number.
+fn mailed_transcript(
+  number: Int,
+  recipient_id: Int,
+  resent_envelope: Int? = none,
+  grade: Grade = :a,
+) -> List<Sql> {
+  printed = contents.Contents { student_name: "Ann", entries: [algebra(grade)] }
 
   // Each statement is checked by itself, so a hold keeps the line waiting until it has its copy.
   [
@@ -621,6 +626,28 @@ test "a resend that an earlier build stored corrects its address" {
     _ = campus.correct_grade(campus.registrar(), ann, 1, "F")
     expect campus.resent_to() == [(1, 2), (2, none)]
     expect campus.is_conflict(ann.client.post("/replacements/1/accept", ""), "address_corrected")
+  })
+}
+
+test "a replacement that an earlier build accepted for a corrected address ends that correction" {
+  recipients = [
+    stored_recipient("Yael", "yael\n1 main st"),
+    stored_recipient("Yale", "yale\n1 main st"),
+  ]
+  sent = mailed_transcript(1, 1) + mailed_transcript(2, 2, resent_envelope: 1)
+  lower: Sql = """
+    with lowered as (update enrollment set grade = 'f'),
+      added as ({correction(algebra(:a), algebra(:f))} returning id)
+    insert into offer (student_id, correction_id, copy_number, recipient_id, document)
+    select 2, added.id, number, recipient_id, document from added, issued_copy
+    """
+  with_stored_a(recipients + sent + [lower] + mailed_transcript(3, 1, grade: :f), ann => {
+    expect campus.correct_grade(campus.registrar(), ann, 1, "D").status() == 201
+    expect campus.resent_to() == [(1, none), (2, none)]
+    listed = campus.registrar().get("/replacements")
+    for at in 0..2 {
+      expect listed.json_at("items.{at}.to_order") == `["transcript"]`
+    }
   })
 }
 

@@ -227,3 +227,34 @@ test "a lost replacement's follow-up is made again, unless its grade was taken b
     expect clerk.get("/replacements").int_at("items.0.offers_made") == 3
   })
 }
+
+test "a lost copy is still its recipient's latest" {
+  with_an_a_at_yale(school => {
+    (ann, history, clerk) = (school.ann, school.history.client, school.clerk.client)
+    _ = replace_the_a(school, none)
+    _ = grade(history, ann, school.rome, "F")
+    expect ann.client.post("/replacements/1/accept", "").status() == 201
+    expect mail_envelope(clerk, 3).status() == 204
+    _ = correct_grade(history, ann, school.rome, none)
+    hold = campus.place_hold(school.clerk, ann)
+    expect resend_envelope(clerk, 3).status() == 201
+    expect grade(history, ann, school.rome, "F").status() == 204 and replacements() == []
+
+    _ = campus.lift_hold(school.clerk, ann, hold)
+    expect clerk.get("/copies/4").text_at("contents.entries.0.grade") == "F"
+    expect clerk.get("/copies/4").json_at("replaces") == "[]"
+  })
+}
+
+test "resending an outdated copy leaves its offer declined" {
+  with_an_a_at_yale(school => {
+    clerk = school.clerk.client
+    lowered = correct_grade(school.history.client, school.ann, school.rome, "F")
+    expect campus.decline_offers(clerk, 1, offers_made: 1).status() == 204
+    _ = resend_envelope(clerk, 1)
+    expect clerk.get("/copies/2").text_at("contents.entries.0.grade") == "F"
+    expect clerk.get("/copies/2").json_at("replaces") == "[]"
+    expect mail_envelope(clerk, 2).status() == 204
+    expect replacements() == [] and offers_of(lowered) == ["Yale 1 declined"]
+  })
+}

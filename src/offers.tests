@@ -242,3 +242,22 @@ test "a declined follow-up is made again, in time for the copy that the same req
     expect ann.client.get("/copies/3").json_at("replaces") == "[2]"
   })
 }
+
+test "a declined follow-up is made again only while its course has a grade" {
+  with_an_a_at_yale(school => {
+    (ann, history) = (school.ann, school.history.client)
+    _ = correct_grade(history, ann, school.rome, none)
+    _ = ann.client.post("/replacements/1/accept", "")
+    mail_all()
+    expect ann.client.get("/copies/2").json_at("contents.entries.0.grade") == "null"
+    _ = grade(history, ann, school.rome, "F")
+    expect decline_offers(school.clerk.client, 1, offers_made: 2).status() == 204
+    expect correct_grade(history, ann, school.rome, none).status() == 201 and replacements() == []
+
+    _ = grade(history, ann, school.rome, "D")
+    expect replacements() == ["Yale copies [2] corrections [] made 4"]
+    expect campus.to_order() == `["transcript"]`
+    _ = correct_grade(history, ann, school.rome, none)
+    expect replacements() == []
+  })
+}

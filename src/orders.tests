@@ -142,6 +142,27 @@ test "an order within the limits is taken, whatever its characters and however t
   })
 }
 
+test "an order whose reply was too large to keep still isn't placed twice" {
+  set_time_limit(120s)
+  campus.with_an_a_at_yale(school => {
+    for at in 0..100 {
+      course = campus.new_course(school.spring, school.history, "C{at}", "x".repeat(200))
+      campus.enroll(school.ann, course)
+    }
+
+    ann = campus.Person {
+      id: school.ann.id,
+      client: school.ann.client.with_header("idempotency-key", "large order"),
+    }
+
+    wanted = List.filled(50, line("Yale", after_grades(school.spring)))
+    placed = order(ann, wanted)
+    expect placed.status() == 201 and placed.body.size > 1 << 20
+    expect campus.is_conflict(order(ann, wanted), "already_done")
+    expect school.ann.client.get("/orders").int_at("items.size") == 2
+  })
+}
+
 test "a Turkish name in capitals is the same recipient, but not without its accents" {
   with_campus(school => {
     names = ["Işık Üniversitesi", "IŞIK ÜNİVERSİTESİ", "Isik Universitesi"]

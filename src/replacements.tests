@@ -194,6 +194,36 @@ test "a replacement in the mail room doesn't cover a copy that's outdated later"
   })
 }
 
+test "a replacement in the mail room covers only its own document" {
+  with_an_a_at_yale(school => {
+    ann = school.ann
+    _ = campus.award(ann, school.degree)
+    _ = order_and_mail(ann, [line("Yale", now), line("Yale", now, "degree_verification")])
+    _ = campus.correct_degree(ann, school.degree, "BS", "2027-03-01")
+    _ = order(ann, [line("Yale", now, "degree_verification")])
+    expect campus.replacements() == ["Yale copies [2, 3] corrections [1] made 2"]
+    expect campus.to_order() == `["transcript"]`
+
+    accepted = ann.client.post("/replacements/1/accept", "")
+    expect accepted.int_at("lines.size") == 1 and accepted.int_at("lines.0.copy_number") == 5
+    expect ann.client.get("/copies/5").json_at("replaces") == "[2]"
+  })
+}
+
+test "a replacement doesn't take the deadline of the line that it replaces" {
+  campus.with_one_course(school => {
+    (ann, history) = (school.ann, school.history.client)
+    _ = grade(history, ann, school.rome, "A")
+    _ = order_and_mail(ann, [line("Yale", now, deadline: "2027-03-02")])
+    _ = correct_grade(history, ann, school.rome, "B")
+    _ = place_hold(school.clerk, ann)
+    expect ann.client.post("/replacements/1/accept", "").json_at("lines.0.deadline") == "null"
+    expect registrar().get("/deadlines").int_at("items.size") == 0
+    expect campus.replacements() == ["Yale copies [1] corrections [1] made 1"]
+    expect campus.to_order() == "[]"
+  })
+}
+
 // ## Corrected addresses
 
 test "a replacement can't be accepted for a corrected address, until that's ordered for again" {
