@@ -32,9 +32,8 @@ pub fn add(edit tx: Tx, lock: Lock, new: NewCorrection) -> RowId {
       {new.new_entry.map(entry => AsText(entry))}, {new.reason}, {new.made_by})
     returning id
     """))
-  offers.renew_about(edit tx, lock, outdated.subject_of(new.old_entry))
+  offers.make_again_or_withdraw(edit tx, lock, outdated.subject_of(new.old_entry))
   offers.make_or_void(edit tx, lock, added.id, new.old_entry)
-  offers.withdraw_follow_ups(edit tx, lock)
   added
 }
 

@@ -3,7 +3,6 @@ import error
 import server/db { Tx }
 import ./access { Lock }
 import ./issuing
-import ./offers
 
 // Changes to one student take turns, so what `action` reads is still true when it commits. Whatever
 // it leaves ready is released in the same transaction, so no line is left waiting for nothing, and
@@ -23,7 +22,6 @@ pub fn change<T: Owned>(
 
   lock = access.lock_student(edit tx, student_id)
   outcome = action(edit tx, lock)
-  offers.withdraw_undone(edit tx, lock)
   issuing.void_unready_envelopes(edit tx, lock)
   issuing.release_ready_lines(edit tx, lock)
   outcome

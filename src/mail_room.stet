@@ -64,7 +64,7 @@ fn resend(office: Office, edit tx: Tx, number: Int, wanted: Resending) -> Create
       own_id
     }
 
-    if recipient_id == own_id { offers.renew_replaced_by(edit same, lock, number) }
+    if recipient_id == own_id { offers.make_again_replaced_by(edit same, lock, number) }
 
     again = enclosed.map(line => Wanted {
       recipient_id,

@@ -52,17 +52,12 @@ claim before access.Lock.degrees(_) inside desk.change {
 claim before access.Lock.holds(_) inside desk.change { issuing.void_unready_envelopes never called }
 claim before envelopes.void(_, _, _) inside desk.change { issuing.release_ready_lines never called }
 
-// Offers that are no longer needed are withdrawn before a release could list their copies.
-claim before offers.withdraw_undone(_, _) inside desk.change {
+// Offers are withdrawn, and made again, before a release lists the copies that have open ones.
+claim before offers.make_again_or_withdraw(_, _, _) inside desk.change {
   issuing.release_ready_lines never called
 }
 
-// Those that are made again are open by then.
-claim before offers.renew_about(_, _, _) inside desk.change {
-  issuing.release_ready_lines never called
-}
-
-claim before offers.renew_replaced_by(_, _, _) inside desk.change {
+claim before offers.make_again_replaced_by(_, _, _) inside desk.change {
   issuing.release_ready_lines never called
 }
 

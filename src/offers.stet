@@ -83,7 +83,7 @@ fn columns_of(subject: Subject) -> (Int?, Int?) {
 
 // Call this when a course with no grade gets one, or an unawarded degree is awarded.
 pub fn follow_up_or_void(edit tx: Tx, lock: Lock, subject: Subject) {
-  renew_about(edit tx, lock, subject)
+  make_again_or_withdraw(edit tx, lock, subject)
 
   // No copy can have shown it unless a correction took it back, so most postings read none.
   issued = tx.all<Excerpt>("""
@@ -113,16 +113,6 @@ pub fn follow_up_or_void(edit tx: Tx, lock: Lock, subject: Subject) {
         {offer.copy_number}, {offer.recipient_id}, {offer.document})
       """)
   }
-}
-
-// Withdraws the follow-ups whose grade or degree has been taken back again.
-pub fn withdraw_follow_ups(edit tx: Tx, lock: Lock) {
-  tx.execute("""
-    update {lock.offers()} set status = 'withdrawn'
-    where status = 'open' and (
-      course_id in (select enrollment.course_id from {lock.reader().enrollments()} where enrollment.grade is null)
-      or degree_id in (select degree.id from {lock.reader().degrees()} where degree.awarded_on is null))
-    """)
 }
 
 // Returns the numbers of the copies that a fresh one of `document` replaces, whether or not it was
@@ -176,41 +166,44 @@ fn undone_corrections(edit tx: Tx, lock: Lock, chosen: Chosen) -> List<Int> {
     .map(correction => correction.id)
 }
 
-// Withdraws the offers whose old entry is on the record again, since their copies were right.
-pub fn withdraw_undone(edit tx: Tx, lock: Lock) {
-  open = lock.offers().where("status = 'open'")
-  undone = undone_corrections(edit tx, lock, open)
-  if undone.is_empty() { return }
-
-  tx.execute("update {open} set status = 'withdrawn' where correction_id = any({undone})")
+// Returns a condition that's true of those of the chosen offers that are needed. A correction's is
+// needed unless its old entry is on the record again, and a follow-up while its grade or degree is
+// posted.
+fn is_needed(edit tx: Tx, lock: Lock, chosen: Chosen) -> sql.Where<Offers> {
+  undone = undone_corrections(edit tx, lock, chosen)
+  """
+    (correction_id is not null and correction_id <> all({undone}))
+      or course_id in (select enrollment.course_id from {lock.reader().enrollments()} where enrollment.grade is not null)
+      or degree_id in (select degree.id from {lock.reader().degrees()} where degree.awarded_on is not null)
+    """
 }
 
 // Opens each offer and counts it once more, so that a list that was read earlier can't decline it.
-// It skips those that would be withdrawn.
-fn make_again(edit tx: Tx, lock: Lock, chosen: Chosen) {
-  undone = undone_corrections(edit tx, lock, chosen)
-  tx.execute("""
-    update {chosen} set status = 'open', times_made = times_made + 1
-    where ((correction_id is not null and correction_id <> all({undone}))
-      or course_id in (select enrollment.course_id from {lock.reader().enrollments()} where enrollment.grade is not null)
-      or degree_id in (select degree.id from {lock.reader().degrees()} where degree.awarded_on is not null))
-    """)
+fn make_again(edit tx: Tx, needed: Chosen) {
+  tx.execute("update {needed} set status = 'open', times_made = times_made + 1")
 }
 
-// A decline only covers a grade or a degree as it then stood. So call this after each change to
-// one, before making that change's own offers.
-pub fn renew_about(edit tx: Tx, lock: Lock, subject: Subject) {
+// Call this after each change to a grade or a degree, before making that change's own offers. A
+// decline only covered it as it then stood, and nothing else changes whether an offer is needed.
+pub fn make_again_or_withdraw(edit tx: Tx, lock: Lock, subject: Subject) {
   (course_id, degree_id) = columns_of(subject)
-  make_again(edit tx, lock, lock.offers().where("""
+  earlier = lock.offers().where("""
     status in ('open', 'declined') and (course_id = {course_id} or degree_id = {degree_id}
       or correction_id in (
         select correction.id from {lock.corrections()} where correction.old_entry @> {AsText(subject)}))
-    """))
+    """)
+  needed = is_needed(edit tx, lock, earlier)
+  tx.execute(
+    "update {earlier} set status = 'withdrawn' where status = 'open' and ({needed}) is not true"
+  )
+  make_again(edit tx, earlier.where(needed))
 }
 
 // A lost envelope replaced nothing.
-pub fn renew_replaced_by(edit tx: Tx, lock: Lock, lost_envelope: Int) {
-  make_again(edit tx, lock, covered_by(lock, lost_envelope).where("status = 'replaced'"))
+pub fn make_again_replaced_by(edit tx: Tx, lock: Lock, lost_envelope: Int) {
+  replaced = covered_by(lock, lost_envelope).where("status = 'replaced'")
+  needed = is_needed(edit tx, lock, replaced)
+  make_again(edit tx, replaced.where(needed))
 }
 
 pub data OfferView is Json, Row {
