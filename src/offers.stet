@@ -4,7 +4,7 @@ import json { AsText, Json }
 import sql { Row }
 import server/db { Tx }
 import ./access { Lock, Offers, Reader }
-import ./contents { Contents, Entry }
+import ./contents { Entry }
 import ./envelopes
 import ./outdated { IssuedCopy, Subject }
 import ./release { Document }
@@ -20,13 +20,26 @@ data StoredCopy is Row {
   status: envelopes.Status,
   recipient_id: Int,
   document: Document,
-  contents: AsText<Contents>,
+  entries: AsText<List<Entry>>,
 }
 
-fn live_copies(reader: Reader) -> sql.Rows<StoredCopy> {
+fn StoredCopy.issued(self) -> IssuedCopy {
+  IssuedCopy {
+    number: @number,
+    envelope_number: @envelope_number,
+    status: @status,
+    recipient_id: @recipient_id,
+    document: @document,
+    entries: @entries.value,
+  }
+}
+
+fn live_copies(lock: Lock) -> sql.Rows<StoredCopy> {
   """
-    select issued_copy.*, envelope.status
-    from {reader.copies()} join {reader.envelopes()} on envelope.number = issued_copy.envelope_number
+    select issued_copy.number, issued_copy.envelope_number, envelope.status, issued_copy.recipient_id,
+      issued_copy.document, issued_copy.contents -> 'entries' as entries
+    from {lock.reader().copies()}
+    join {lock.reader().envelopes()} on envelope.number = issued_copy.envelope_number
     where envelope.status <> 'void'
     """
 }
@@ -38,17 +51,10 @@ pub fn make_or_void(edit tx: Tx, lock: Lock, correction_id: Int, old_entry: Entr
   var last_number = 0
   loop {
     issued = tx.all<StoredCopy>("""
-      select * from {live_copies(lock.reader())} issued_copy where number > {last_number}
+      select * from {live_copies(lock)} live where number > {last_number}
       order by number limit {copies_at_once}
       """)
-      .map(stored => IssuedCopy {
-        number: stored.number,
-        envelope_number: stored.envelope_number,
-        status: stored.status,
-        recipient_id: stored.recipient_id,
-        document: stored.document,
-        entries: stored.contents.value.entries,
-      })
+      .map(stored => stored.issued())
 
     last_number = issued.last()?.number else return
 
@@ -63,16 +69,6 @@ pub fn make_or_void(edit tx: Tx, lock: Lock, correction_id: Int, old_entry: Entr
   }
 }
 
-// A copy with only its entry about one subject, if it has one.
-data Excerpt is Row {
-  number: Int,
-  envelope_number: Int,
-  status: envelopes.Status,
-  recipient_id: Int,
-  document: Document,
-  entry: AsText<Entry>?,
-}
-
 // Returns the `course_id` and the `degree_id` of a follow-up.
 fn columns_of(subject: Subject) -> (Int?, Int?) {
   match subject {
@@ -85,22 +81,17 @@ fn columns_of(subject: Subject) -> (Int?, Int?) {
 pub fn follow_up_or_void(edit tx: Tx, lock: Lock, subject: Subject) {
   make_again_or_withdraw(edit tx, lock, subject)
 
-  // No copy can have shown it unless a correction took it back, so most postings read none.
-  issued = tx.all<Excerpt>("""
-    select number, envelope_number, status, recipient_id, document, (
-      select entry from jsonb_array_elements(issued_copy.contents -> 'entries') entry
-      where entry @> {AsText(subject)}) as entry
-    from {live_copies(lock.reader())} issued_copy
+  // The rules need all of the copies at once, so each is read with only its entry about the
+  // subject. No copy can have shown that unless a correction took it back, so most postings read
+  // none.
+  issued = tx.all<StoredCopy>("""
+    select number, envelope_number, status, recipient_id, document, to_jsonb(array(
+      select entry from jsonb_array_elements(live.entries) entry
+      where entry @> {AsText(subject)})) as entries
+    from {live_copies(lock)} live
     where exists (select 1 from {lock.corrections()} where correction.old_entry @> {AsText(subject)})
     """)
-    .map(excerpt => IssuedCopy {
-      number: excerpt.number,
-      envelope_number: excerpt.envelope_number,
-      status: excerpt.status,
-      recipient_id: excerpt.recipient_id,
-      document: excerpt.document,
-      entries: if excerpt.entry is some(entry) { [entry.value] } else { [] },
-    })
+    .map(stored => stored.issued())
 
   envelopes.void(edit tx, lock, outdated.voided_by_posting(subject, issued))
 

@@ -50,7 +50,7 @@ fn list_envelopes(reader: Reader, edit tx: Tx, filter: Filter, paging: Paging) -
   tx.page<Envelope>(rows, "number", paging.page())
 }
 
-data IssuedCopy is Json, Row {
+data CopyView is Json, Row {
   number: Int,
   envelope_number: Int,
   envelope_status: envelopes.Status,
@@ -62,8 +62,8 @@ data IssuedCopy is Json, Row {
   contents: json.AsText<Contents>,
 }
 
-fn show_copy(reader: Reader, edit tx: Tx, number: Int) -> IssuedCopy {
-  error.found(tx.one<IssuedCopy>("""
+fn show_copy(reader: Reader, edit tx: Tx, number: Int) -> CopyView {
+  error.found(tx.one<CopyView>("""
     select issued_copy.*, envelope.status as envelope_status
     from {reader.copies()} join {reader.envelopes()} on envelope.number = issued_copy.envelope_number
     where issued_copy.number = {number}
