@@ -6,6 +6,7 @@ import server/db { Page, Tx }
 import server/http
 import server/verbs { Verbs }
 import ./access { Office, Reader }
+import ./envelopes
 import ./fields { Paging }
 import ./lines { LineView }
 import ./record { Record }
@@ -32,6 +33,7 @@ data Candidate is sql.Row { line: lines.Stored, line_id: Int, due_on: Date?, gra
 // hold, so a page can be short. They're found first, so that only a page of them is joined to its
 // recipients and copies.
 fn candidates(reader: Reader, today: Date, warning: WarningDays) -> sql.Rows<Candidate> {
+  in_mail_room = lines.enclosed_in(reader, envelopes.whole_mail_room(reader))
   """
     select * from (
       select line.id as line_id, line.deadline as due_on, term.grades_due_on from {reader.lines()}
@@ -41,8 +43,8 @@ fn candidates(reader: Reader, today: Date, warning: WarningDays) -> sql.Rows<Can
         line.deadline <= {today}::date + {warning}::int
         or coalesce(term.grades_due_on, degree.expected_on) not between {today} and line.deadline)
       union all
-      select id, deadline, null from {lines.rows(reader)} line
-      where envelope_status = 'to_mail' and deadline <= {today}::date + {warning}::int
+      select id, deadline, null from {in_mail_room} line
+      where deadline <= {today}::date + {warning}::int
     ) due join {lines.rows(reader)} line on line.id = due.line_id
     """
 }

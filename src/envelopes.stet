@@ -2,11 +2,23 @@
 import json { Json }
 import sql { Row }
 import server/db { Tx }
-import ./access { Lock }
+import ./access { Envelopes, Lock, Reader }
 
 pub type Status = to_mail | mailed | void
 pub Status is Json
 pub Status is Row
+
+// These two return the same envelopes: those in the mail room. Use this one to go through the whole
+// mail room, which Postgres then finds by its index of statuses.
+pub fn whole_mail_room(reader: Reader) -> sql.Rows<Envelopes> {
+  reader.envelopes().where("status = 'to_mail'")
+}
+
+// Use this one to look for a student's. It's worded so that Postgres can't use that index, or it
+// would read the whole mail room for each student if that was empty when it last looked.
+pub fn unmailed(reader: Reader) -> sql.Rows<Envelopes> {
+  reader.envelopes().where("status not in ('mailed', 'void')")
+}
 
 pub fn mark_mailed(edit tx: Tx, lock: Lock, number: Int) {
   tx.must_change(

@@ -4,7 +4,7 @@ import sql { Row }
 import time { Date }
 import server/db { Tx }
 import server/http
-import ./access { Lock, Reader }
+import ./access { Envelopes, Lock, Reader }
 import ./envelopes
 import ./recipients { Recipient }
 import ./record { Record }
@@ -31,18 +31,27 @@ pub data Stored is Row {
   envelope_status: envelopes.Status?,
 }
 
-// A line has at most one copy that isn't void.
-pub fn rows(reader: Reader) -> sql.Rows<Stored> {
+// Returns every line, along with its copy if that's in one of the `live` envelopes. A line has at
+// most one copy that isn't void.
+fn with_copies(reader: Reader, live: sql.Rows<Envelopes>) -> sql.Rows<Stored> {
   """
     select line.*, recipient.name as recipient_name, recipient.address as recipient_address,
       issued_copy.number as copy_number, issued_copy.envelope_number,
       envelope.status as envelope_status
     from {reader.lines()}
     join {reader.recipients()} on recipient.id = line.recipient_id
-    left join ({reader.copies()} join {reader.envelopes()}
-      on envelope.number = issued_copy.envelope_number and envelope.status <> 'void'
-    ) on issued_copy.line_id = line.id
+    left join ({reader.copies()} join {live} on envelope.number = issued_copy.envelope_number)
+      on issued_copy.line_id = line.id
     """
+}
+
+pub fn rows(reader: Reader) -> sql.Rows<Stored> {
+  with_copies(reader, reader.envelopes().where("status <> 'void'"))
+}
+
+// Returns the lines in these envelopes, none of which may be void.
+pub fn enclosed_in(reader: Reader, live: sql.Rows<Envelopes>) -> sql.Rows<Stored> {
+  with_copies(reader, live).where("envelope_number is not null")
 }
 
 // A constraint keeps a line from having both a term and a degree.
@@ -62,14 +71,12 @@ pub fn waiting(edit tx: Tx, lock: Lock) -> List<Line> {
     })
 }
 
-// Asked for `= 'to_mail'`, Postgres reads the whole mail room if that was empty when it last
-// looked.
 pub fn unmailed(edit tx: Tx, lock: Lock) -> List<Unmailed> {
-  tx.all<Stored>("select * from {rows(lock.reader())} line where envelope_status <> 'mailed'")
-    .map(line => Unmailed {
-      envelope_number: line.envelope_number else panic("each of these lines has an envelope"),
-      send: line.send(),
-    })
+  enclosed = enclosed_in(lock.reader(), envelopes.unmailed(lock.reader()))
+  tx.all<Stored>("select * from {enclosed} line").map(line => Unmailed {
+    envelope_number: line.envelope_number else panic("each of these lines has an envelope"),
+    send: line.send(),
+  })
 }
 
 pub data Wanted {

@@ -8,6 +8,7 @@ import server/http { Created }
 import server/verbs { Verbs }
 import ./access { Lock, Office, Reader }
 import ./desk
+import ./envelopes
 import ./fields { ByStudent, Paging }
 import ./lines { Wanted }
 import ./orders { OrderView }
@@ -53,33 +54,62 @@ fn corrected_addresses(reader: Reader) -> sql.Rows<CorrectedAddress> {
     """
 }
 
-// `to_order` leaves out a document that already has a line to go now, which a hold is keeping back,
-// or a copy in the mail room that replaces all of the outdated ones. `lines.unmailed` says why that
-// isn't found by `= 'to_mail'`. It's empty for an address that stands corrected.
-// `offers_made` counts closed offers too, so that it rises whenever one is made and never falls.
+// A document of which a recipient has copies with open offers.
+data OutdatedDocument is Row {
+  student_id: Int,
+  recipient_id: Int,
+  document: Document,
+  copy_numbers: List<Int>,
+}
+
+fn outdated_documents(reader: Reader) -> sql.Rows<OutdatedDocument> {
+  """
+    select student_id, recipient_id, document, array_agg(copy_number) as copy_numbers
+    from {reader.offers()} where status = 'open' group by student_id, recipient_id, document
+    """
+}
+
+// Leaves out a document that already has a line to go now, which a hold is keeping back, or a copy
+// in the mail room that replaces all of the outdated ones.
+fn not_yet_ordered(reader: Reader) -> sql.Rows<OutdatedDocument> {
+  """
+    select * from {outdated_documents(reader)} outdated
+    where not exists (
+      select 1 from {reader.lines()}
+      where line.student_id = outdated.student_id and line.recipient_id = outdated.recipient_id
+        and line.document = outdated.document and line.status = 'waiting'
+        and line.term_id is null and line.degree_id is null
+    ) and not exists (
+      select 1 from {reader.copies()}
+      join {envelopes.unmailed(reader)} on envelope.number = issued_copy.envelope_number
+      where envelope.student_id = outdated.student_id and envelope.recipient_id = outdated.recipient_id
+        and issued_copy.document = outdated.document and issued_copy.replaces @> outdated.copy_numbers)
+    """
+}
+
+data OfferCount is Row { recipient_id: Int, offers_made: Int }
+
+// Closed offers count too, so that the count rises whenever one is made and never falls.
+fn offer_counts(reader: Reader) -> sql.Rows<OfferCount> {
+  """
+    select recipient_id, sum(times_made)::bigint as offers_made
+    from {reader.offers()} group by recipient_id
+    """
+}
+
+// Returns the recipients who have open offers. Nothing is ordered for a corrected address.
 fn needed(reader: Reader) -> sql.Rows<Needed> {
   """
     select recipient.id as recipient_id, recipient.name as recipient_name,
       recipient.address as recipient_address, recipient.student_id, account.name as student_name,
       array_agg(distinct offer.copy_number) as outdated_copies,
       array_remove(array_agg(distinct offer.correction_id), null) as corrections,
-      coalesce(array_agg(distinct offer.document) filter (where corrected.resent_to is null and not exists (
-        select 1 from {reader.lines()}
-        where line.student_id = offer.student_id and line.recipient_id = offer.recipient_id
-          and line.document = offer.document and line.status = 'waiting'
-          and line.term_id is null and line.degree_id is null
-      ) and not exists (
-        select 1 from {reader.copies()}
-        join {reader.envelopes()} on envelope.number = issued_copy.envelope_number
-        where envelope.student_id = offer.student_id and envelope.recipient_id = offer.recipient_id
-          and envelope.status not in ('mailed', 'void') and issued_copy.document = offer.document
-          and issued_copy.replaces @> array(
-            select other.copy_number from {reader.offers()} other
-            where other.recipient_id = offer.recipient_id and other.document = offer.document
-              and other.status = 'open')
-      )), array[]::text[]) as to_order,
-      (select coalesce(sum(offer.times_made), 0)::bigint from {reader.offers()}
-        where offer.recipient_id = recipient.id) as offers_made,
+      array(select wanted.document from {not_yet_ordered(reader)} wanted
+        where wanted.student_id = recipient.student_id and wanted.recipient_id = recipient.id
+          and corrected.resent_to is null
+        order by wanted.document) as to_order,
+      (select counted.offers_made from {offer_counts(reader)} counted
+        where counted.recipient_id = recipient.id) as offers_made,
       corrected.resent_to
     from {reader.offers()}
     join {reader.recipients()} on recipient.id = offer.recipient_id
