@@ -46,6 +46,20 @@ fn forge_copy(line_id: Int) -> Text { refusal_of_all([copy_for(line_id), mark_re
 
 const add_hold: Sql = "insert into hold (student_id, reason, placed_by) values (2, 'Fine', 1)"
 
+const rules_source: Str = embed "database/rules.stet"
+
+test "the rules in force are just those in rules.stet" {
+  written =
+    rules_source.lines().filter_map(text => copy (try text.strip_prefix("pub const ")).cut(' ').0)
+  campus.with_server(() => {
+    in_force = test_db.rows("""
+      select distinct substring(tgname from '^st_rule_(.*)_[0-9]+$') collate "C"
+      from pg_trigger where not tgisinternal order by 1
+      """)
+    expect in_force.map(row => row[0]) == written.sorted().map(name => some(name))
+  })
+}
+
 test "the database refuses to change what has gone out" {
   with_campus(school => {
     _ = order_and_mail(school.ann, [line("Yale", now)])
