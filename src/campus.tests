@@ -25,11 +25,15 @@ pub fn with_token(name: Str, token: Str) -> TestClient {
 
 pub fn registrar() -> TestClient { with_token("registrar", admin_token) }
 
-pub fn new_person(name: Str, role: Str) -> Person {
-  body = json.object().put("name", name).put("role", role).finish()
-  id = registrar().post("/accounts", body).int_at("id")
+// Gives an account a new token.
+pub fn sign_in(id: Int, name: Str) -> Person {
   token = registrar().post("/accounts/{id}/token", "").text_at("token")
   Person { id, client: with_token(name, token) }
+}
+
+pub fn new_person(name: Str, role: Str) -> Person {
+  body = json.object().put("name", name).put("role", role).finish()
+  sign_in(registrar().post("/accounts", body).int_at("id"), name)
 }
 
 pub fn new_term(name: Str, grades_due_on: Str = "2027-05-20") -> Int {

@@ -1,36 +1,17 @@
-import json
+// What the database refuses, whichever program asks. upgrades.tests tries the migrations on old
+// rows.
 import keys { KeyChecks }
 import sql
-import time { Date }
-import unicode
 import server/scenarios
 import server/test_db
 import ./campus {
   after_degree, after_grades, grade, line, mail, now, order, order_and_mail, place_hold,
   with_campus,
 }
-import ./contents { CourseEntry, DegreeEntry, Entry }
-import ./main
-import ./record { Grade }
+import ./raw_sql { add_hold, algebra, correction, diploma, offer, refusal, refusal_of_all }
 
 with scenarios
 with Keys, KeyChecks = campus.test_keys()
-
-// Sends statements past the server, in one transaction, as a faulty route or another program might.
-// Returns why it was refused, or "" if it wasn't.
-fn refusal_of_all(statements: [Sql]) -> Text {
-  with db.Pool = db.new_pool(), db.Db = test_db.of_scene() {
-    db.transaction(
-      tx => for statement in statements { tx.execute(db.unchecked(statement)) }
-    ) catch e {
-      return if e.cause is :duplicate(name) | :constraint(name) { name } else { "{e}" }
-    }
-  }
-
-  ""
-}
-
-fn refusal(statement: Sql) -> Text { refusal_of_all([copy statement]) }
 
 // Gives the line a copy that's otherwise the same as the first, and in its envelope.
 fn copy_for(line_id: Int) -> Sql {
@@ -43,8 +24,6 @@ fn copy_for(line_id: Int) -> Sql {
 
 fn mark_released(line_id: Int) -> Sql { "update line set status = 'released' where id = {line_id}" }
 fn forge_copy(line_id: Int) -> Text { refusal_of_all([copy_for(line_id), mark_released(line_id)]) }
-
-const add_hold: Sql = "insert into hold (student_id, reason, placed_by) values (2, 'Fine', 1)"
 
 const rules_source: Str = embed "database/rules.stet"
 
@@ -217,22 +196,6 @@ test "the database refuses a change that leaves a ready line waiting" {
   })
 }
 
-// Records a correction of one of Ann's entries, and does nothing else.
-fn correction(old_entry: Entry, new_entry: Entry?) -> Sql {
-  """
-    insert into correction (student_id, old_entry, new_entry, reason, made_by)
-    values (2, {json.AsText(old_entry)}, {new_entry.map(entry => json.AsText(entry))}, 'Forged', 1)
-    """
-}
-
-fn algebra(grade: Grade?, course_id: Int = 1, title: Str = "All about ALGEBRA") -> Entry {
-  :course(CourseEntry { course_id, term: "Spring 2027", code: "ALGEBRA", title, grade })
-}
-
-fn diploma(title: Str, day: Int = 1) -> Entry {
-  :degree(DegreeEntry { degree_id: 1, title, awarded_on: Date { year: 2027, month: 3, day } })
-}
-
 test "the database refuses to change a posted grade without its own correction" {
   with_campus(school => {
     (ann, math) = (school.ann, school.math.client)
@@ -305,18 +268,6 @@ test "the database lets a course's title change, and nothing else of it" {
 
     expect refusal("update course set title = 'Other'") == ""
   })
-}
-
-fn offer(
-  copy_number: Int,
-  recipient_id: Int,
-  document: Str = "transcript",
-  status: Str = "open",
-) -> Sql {
-  """
-    insert into offer (student_id, correction_id, copy_number, recipient_id, document, status)
-    select student_id, id, {copy_number}, {recipient_id}, {document}, {status} from correction
-    """
 }
 
 test "the database refuses a correction that misses a copy, or offers the wrong one" {
@@ -417,299 +368,5 @@ test "the database refuses a follow-up with no cause, for the wrong recipient, o
     expect refusal(follow_up(1, school.rome, none)) == ""
     expect refusal("update offer set status = 'declined', course_id = {school.algebra}")
       .contains("offer_is_closed_or_made_again")
-  })
-}
-
-// Starts the server on a database that an earlier build left. A migration takes about 200 ms of a
-// scene's time, and `run` would only wait 10 s for them all.
-fn after_upgrade(earlier: [db.Step], inserts: [Sql], scene: fn()) {
-  test_db.run(
-    main.main,
-    earlier,
-    autostart: false,
-    settings: ["PORT=8090"],
-    inserts: inserts,
-    () => {
-      _ = scenarios.start_command("")
-      expect scenarios.becomes_true(
-        1m,
-        () => campus.registrar().get("/healthz").end is :status(200),
-      )
-      scene()
-    },
-  )
-}
-
-// Adding ready_line_goes_out reads the stored lines, and a server that it refused wouldn't start.
-test "the later rules are added to a database whose lines wait for each thing" {
-  earlier = Migrations.steps[..21]  // The last of these is index_deadlines.
-  inserts: List<Sql> = [
-    "insert into account (name, role) values ('Ann', 'student'), ('Bo', 'student')",
-    "insert into term (name, grades_due_on) values ('Spring', '2027-05-20'), ('Autumn', '2027-12-20')",
-    "insert into course (term_id, department_id, code, title) values (1, 1, 'H1', 'Rome')",
-    "insert into enrollment (student_id, course_id, grade) values (2, 1, 'incomplete')",
-    "insert into degree (student_id, title, expected_on) values (2, 'BA', '2027-06-10')",
-    "insert into hold (student_id, reason, placed_by) values (3, 'Fine', 1)",
-    "insert into recipient (student_id, name, address, key) values (2, 'Yale', '', ''), (3, 'Duke', '', '')",
-    "insert into orders (student_id) values (2), (3)",
-    """
-      insert into line (student_id, order_id, recipient_id, document, term_id, degree_id) values
-        (2, 1, 1, 'transcript', 1, null), (2, 1, 1, 'transcript', 2, null),
-        (2, 1, 1, 'transcript', null, 1), (3, 2, 2, 'transcript', null, null)
-      """,
-  ]
-  after_upgrade(earlier, inserts, () => {
-    expect refusal("delete from hold").contains("ready_line_goes_out")
-    expect campus.registrar().delete("/students/3/holds/1").status() == 204
-    expect mail() == ["Duke: 1"]
-  })
-}
-
-test "a token that was stored for the first registrar is ended, and no other can be" {
-  earlier = Migrations.steps[..41]  // The last of these is replaced_offer_has_copy.
-  inserts: List<Sql> = [
-    "update account set token_hash = 'first'",
-    "insert into account (name, role, token_hash) values ('Deputy', 'registrar', 'second')",
-  ]
-  after_upgrade(earlier, inserts, () => {
-    expect test_db.rows("select name from account where token_hash is not null") == [["Deputy"]]
-    expect refusal("update account set token_hash = 'third' where id = 1")
-      .contains("admin_token_is_unstored")
-  })
-}
-
-test "a recipient that was stored with any kind of space is still found" {
-  earlier = Migrations.steps[..43]  // The last of these is keep_admin_token_unstored.
-  var spaces = ""
-  for code in 0..0x10000 {
-    if Char.of(u32(code)) is some(c) and c.is_space() { spaces.push_char(c) }
-  }
-
-  // These are Ann's recipients 1 to 5. Their keys are as they were made, by ASCII's spaces alone.
-  names: List<Text> = ["a{spaces}b", "c\u{a0}d", "c d", "e\u{a0}f", "e\u{3000}f"]
-  var inserts: List<Sql> = ["insert into account (name, role) values ('Ann', 'student')"]
-  for name in names {
-    key = "{name.words().list().join(" ")}\n1 main st"
-    inserts.push(
-      "insert into recipient (student_id, name, address, key) values (2, {name}, '1 Main St', {key})"
-    )
-  }
-
-  after_upgrade(earlier, inserts, () => {
-    token = campus.registrar().post("/accounts/2/token", "").text_at("token")
-    ann = campus.Person { id: 2, client: campus.with_token("Ann", token) }
-    placed = order(ann, names.map(name => line(name, now)))
-    expect List.filled_by(5, at => placed.int_at("lines.{at}.recipient.id")) == [1, 2, 2, 4, 4]
-  })
-}
-
-fn stored_copy(number: Int, grade: Grade?, take degrees: List<Entry>) -> Sql {
-  printed = contents.Contents { student_name: "Ann", entries: [algebra(grade)] + degrees }
-  """
-    insert into issued_copy (number, envelope_number, student_id, recipient_id, line_id, document, contents)
-    values ({number}, 1, 2, 1, {number}, 'transcript', {json.AsText(printed)})
-    """
-}
-
-// Yale was sent a grade and a degree, and then neither. The degree has been awarded again since.
-test "copies from before there were follow-ups count, but past postings aren't revisited" {
-  earlier = Migrations.steps[..21]  // The last of these is index_deadlines.
-  inserts: List<Sql> = [
-    "insert into account (name, role) values ('Ann', 'student'), ('Mathematics', 'department')",
-    "insert into term (name, grades_due_on) values ('Spring 2027', '2027-05-20')",
-    "insert into course (term_id, department_id, code, title) values (1, 3, 'ALGEBRA', 'All about ALGEBRA')",
-    "insert into enrollment (student_id, course_id) values (2, 1)",
-    "insert into degree (student_id, title, expected_on, awarded_on) values (2, 'BA', '2027-03-01', '2027-03-01')",
-    "insert into recipient (student_id, name, address, key) values (2, 'Yale', '', '')",
-    "insert into orders (student_id) values (2)",
-    """
-      insert into line (student_id, order_id, recipient_id, document, status)
-      values (2, 1, 1, 'transcript', 'released'), (2, 1, 1, 'transcript', 'released')
-      """,
-    "insert into envelope (number, student_id, recipient_id) values (1, 2, 1)",
-    stored_copy(1, :a, [diploma("BA")]),
-    correction(algebra(:a), algebra(none)),
-    correction(diploma("BA"), none),
-    offer(1, 1, status: "replaced"),
-    stored_copy(2, none, []),
-  ]
-  after_upgrade(earlier, inserts, () => {
-    ann = campus.Person { id: 2, client: campus.registrar() }
-    expect campus.award(ann, 1).status() == 204 and campus.replacements() == []
-    expect grade(campus.registrar(), ann, 1, "F").status() == 204
-    expect campus.replacements() == ["Yale copies [2] corrections [] made 3"]
-  })
-}
-
-test "a student can still cancel a line that was stored before replacements were marked" {
-  earlier = Migrations.steps[..21]  // The last of these is index_deadlines.
-  inserts: List<Sql> = [
-    "insert into account (name, role) values ('Ann', 'student')",
-    "insert into hold (student_id, reason, placed_by) values (2, 'Fine', 1)",
-    "insert into recipient (student_id, name, address, key) values (2, 'Yale', '', '')",
-    "insert into orders (student_id) values (2)",
-    "insert into line (student_id, order_id, recipient_id, document) values (2, 1, 1, 'transcript')",
-  ]
-  after_upgrade(earlier, inserts, () => {
-    token = campus.registrar().post("/accounts/2/token", "").text_at("token")
-    expect campus.with_token("Ann", token).delete("/orders/1/lines/1").status() == 204
-  })
-}
-
-test "an envelope from before there were statuses was mailed when it was made" {
-  earlier = Migrations.steps[..21]  // The last of these is index_deadlines.
-  inserts: List<Sql> = [
-    "insert into account (name, role) values ('Ann', 'student')",
-    "insert into recipient (student_id, name, address, key) values (2, 'Yale', '', '')",
-    "insert into orders (student_id) values (2)",
-    """
-      insert into line (student_id, order_id, recipient_id, document, deadline, status)
-      values (2, 1, 1, 'transcript', '2027-03-02', 'released')
-      """,
-    "insert into envelope (number, student_id, recipient_id, sent_at) values (1, 2, 1, '2026-12-01')",
-    stored_copy(1, none, []),
-    "update counter set last_envelope = 1, last_copy = 1",
-  ]
-  after_upgrade(earlier, inserts, () => {
-    office = campus.registrar()
-    expect office.post("/students/2/holds", `{"reason":"Fine"}`).status() == 201
-    listed = office.get("/envelopes?status=mailed")
-    expect listed.text_at("items.0.mailed_at") == listed.text_at("items.0.sent_at")
-    expect listed.text_at("items.0.sent_at").starts_with("2026-12-01")
-    expect campus.is_conflict(campus.mail_envelope(office, 1), "already_mailed")
-    expect office.get("/orders/1").int_at("lines.0.copy_number") == 1
-    expect office.get("/deadlines").int_at("items.size") == 0
-  })
-}
-
-// Stores a transcript of Ann's, which was mailed. Its order, line and envelope have its number.
-fn mailed_transcript(
-  number: Int,
-  recipient_id: Int,
-  resent_envelope: Int? = none,
-  grade: Grade = :a,
-) -> List<Sql> {
-  printed = contents.Contents { student_name: "Ann", entries: [algebra(grade)] }
-
-  // Each statement is checked by itself, so a hold keeps the line waiting until it has its copy.
-  [
-    add_hold,
-    "insert into orders (student_id, resent_envelope) values (2, {resent_envelope})",
-    """
-      insert into line (student_id, order_id, recipient_id, document)
-      values (2, {number}, {recipient_id}, 'transcript')
-      """,
-    """
-      with lifted as (delete from hold), released as (update line set status = 'released' where id = {number}),
-        made as (
-          insert into envelope (number, student_id, recipient_id, status, mailed_at)
-          values ({number}, 2, {recipient_id}, 'mailed', now()))
-      insert into issued_copy (number, envelope_number, student_id, recipient_id, line_id, document, contents)
-      values ({number}, {number}, 2, {recipient_id}, {number}, 'transcript', {json.AsText(printed)})
-      """,
-    "update counter set last_envelope = {number}, last_copy = {number}",
-  ]
-}
-
-// Starts the server on a database from before offers were made again. Ann has an A in course 1.
-fn with_stored_a(take inserts: List<Sql>, scene: fn(campus.Person)) {
-  earlier = Migrations.steps[..76]  // The last of these drops course_stays_as_quoted.
-  record: List<Sql> = [
-    "insert into account (name, role) values ('Ann', 'student'), ('Mathematics', 'department')",
-    "insert into term (name, grades_due_on) values ('Spring 2027', '2027-05-20')",
-    "insert into course (term_id, department_id, code, title) values (1, 3, 'ALGEBRA', 'All about ALGEBRA')",
-    "insert into enrollment (student_id, course_id, grade) values (2, 1, 'a')",
-  ]
-  after_upgrade(earlier, record + inserts, () => {
-    token = campus.registrar().post("/accounts/2/token", "").text_at("token")
-    scene(campus.Person { id: 2, client: campus.with_token("Ann", token) })
-  })
-}
-
-fn stored_recipient(name: Str, key: Str) -> Sql {
-  "insert into recipient (student_id, name, address, key) values (2, {name}, '1 Main St', {key})"
-}
-
-test "a resend that an earlier build stored corrects its address" {
-  recipients = [
-    stored_recipient("Yael", "yael\n1 main st"),
-    stored_recipient("Yale", "yale\n1 main st"),
-  ]
-  sent = mailed_transcript(1, 1) + mailed_transcript(2, 2, resent_envelope: 1)
-  with_stored_a(recipients + sent, ann => {
-    _ = campus.correct_grade(campus.registrar(), ann, 1, "F")
-    expect campus.resent_to() == [(1, 2), (2, none)]
-    expect campus.is_conflict(ann.client.post("/replacements/1/accept", ""), "address_corrected")
-  })
-}
-
-test "a replacement that an earlier build accepted for a corrected address ends that correction" {
-  recipients = [
-    stored_recipient("Yael", "yael\n1 main st"),
-    stored_recipient("Yale", "yale\n1 main st"),
-  ]
-  sent = mailed_transcript(1, 1) + mailed_transcript(2, 2, resent_envelope: 1)
-  lower: Sql = """
-    with lowered as (update enrollment set grade = 'f'),
-      added as ({correction(algebra(:a), algebra(:f))} returning id)
-    insert into offer (student_id, correction_id, copy_number, recipient_id, document)
-    select 2, added.id, number, recipient_id, document from added, issued_copy
-    """
-  with_stored_a(recipients + sent + [lower] + mailed_transcript(3, 1, grade: :f), ann => {
-    expect campus.correct_grade(campus.registrar(), ann, 1, "D").status() == 201
-    expect campus.resent_to() == [(1, none), (2, none)]
-    listed = campus.registrar().get("/replacements")
-    for at in 0..2 {
-      expect listed.json_at("items.{at}.to_order") == `["transcript"]`
-    }
-  })
-}
-
-test "stored recipients that differ only in their i's stay apart, and new lines go to the earliest" {
-  names = ["Işık Üniversitesi", "IŞIK ÜNİVERSİTESİ", "Işik Üniversitesi"]
-  recipients = names.map(name => stored_recipient(name, "{unicode.name_key(name)}\n1 main st"))
-  with_stored_a(recipients + mailed_transcript(1, 1) + mailed_transcript(2, 2), ann => {
-    placed = order(ann, names.map(name => line(name, now)))
-    expect List.filled_by(3, at => placed.int_at("lines.{at}.recipient.id")) == [1, 1, 1]
-    corrected = campus.correct_grade(campus.registrar(), ann, 1, "F")
-    expect campus.offers_of(corrected) == ["{names[0]} 1 open", "{names[1]} 2 open"]
-    expect campus.replacements().size == 2
-  })
-}
-
-// The migration works out keys in SQL, so it has to agree with the server about them all.
-test "stored recipients match just as new ones do, whatever accents their i's have" {
-  set_time_limit(120s)
-  var keys = Map<Text, Text>()  // Each name, by the key that an earlier build gave it.
-  accents = ["", "\u{301}", "\u{307}", "\u{323}"]
-  for letter in ["İ", "ı", "i", "z"] {
-    for first in accents {
-      for second in accents {
-        name = "{letter}{first}{second}"
-        _ = keys.get_or_insert("{unicode.name_key(name)}\n1 main st", name)
-      }
-    }
-  }
-
-  lines = keys.values().map(name => line(name, now))
-  with_stored_a(keys.map((key, name) => stored_recipient(name, key)), ann => {
-    (stored, fresh) = (order(ann, lines), order(campus.new_person("Bo", "student"), lines))
-    for at in 0..lines.size {
-      expect stored.int_at("lines.{at}.recipient.id") <= at + 1
-      expect stored.text_at("lines.{at}.recipient.name")
-        == fresh.text_at("lines.{at}.recipient.name")
-    }
-  })
-}
-
-test "a stored name that would now be refused is still listed, resent and mailed" {
-  name = each("\u{200b}", "a\u{1b}b")
-  with_stored_a([stored_recipient(name, "{name}\n1 main st")] + mailed_transcript(1, 1), ann => {
-    office = campus.registrar()
-    expect campus.resend_envelope(office, 1).text_at("lines.0.recipient.name") == name
-    expect campus.mail_envelope(office, 2).status() == 204
-    expect mail() == ["{name}: 1", "{name}: 2"]
-    _ = campus.correct_grade(office, ann, 1, "F")
-    expect ann.client.post("/replacements/1/accept", "").status() == 201
   })
 }
