@@ -26,7 +26,7 @@ fn set_up_student(name: Str) -> Customer {
   _ = order(student, [waiting])
   _ = campus.correct_grade(department.client, student, course, "B")
   recipient = student.client.get("/replacements").int_at("items.3.recipient_id")
-  _ = student.client.post("/replacements/{recipient}/accept", "")
+  _ = campus.accept_offers(student.client, recipient)
   _ = campus.place_hold(clerk, student)
   Customer {
     people: [student.client],
@@ -90,7 +90,7 @@ fn set_up_department(name: Str) -> Customer {
   )
   _ = campus.correct_grade(department.client, own_student, course, "D")
   recipient = own_student.client.get("/replacements").int_at("items.2.recipient_id")
-  _ = registrar().post("/replacements/{recipient}/accept", "")
+  _ = campus.accept_offers(registrar(), recipient)
   _ = campus.place_hold(Person { id: 1, client: registrar() }, own_student)
   Customer {
     people: [department.client],

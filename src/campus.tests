@@ -17,6 +17,12 @@ pub fn test_keys() -> FakeKeys {
 
 pub fn with_server(scene: fn()) { test_db.run(main.main, database.Migrations.steps, scene) }
 
+pub fn is_conflict(reply: Reply, code: Str) -> Bool {
+  reply.status() == 409 and reply.text_at("code") == code
+}
+
+// ## People
+
 pub data Person { id: Int, client: TestClient }
 
 pub fn with_token(name: Str, token: Str) -> TestClient {
@@ -35,6 +41,8 @@ pub fn new_person(name: Str, role: Str) -> Person {
   body = json.object().put("name", name).put("role", role).finish()
   sign_in(registrar().post("/accounts", body).int_at("id"), name)
 }
+
+// ## Records
 
 pub fn new_term(name: Str, grades_due_on: Str = "2027-05-20") -> Int {
   body = json.object().put("name", name).put("grades_due_on", grades_due_on).finish()
@@ -99,6 +107,8 @@ pub fn correct_degree(student: Person, degree_id: Int, title: Str, on_day: Str?)
   registrar().post("/students/{student.id}/degrees/{degree_id}/corrections", body)
 }
 
+// ## Orders
+
 pub const now: Str = `{"when":"now"}`
 pub fn after_grades(term_id: Int) -> Text { "\{\"when\":\"after_grades\",\"term_id\":{term_id}}" }
 
@@ -131,6 +141,8 @@ pub fn line_path(placed: Reply, at: Int) -> Text {
   "/orders/{placed.int_at("id")}/lines/{placed.int_at("lines.{at}.id")}"
 }
 
+// ## Envelopes
+
 data Sent { recipient_name: Text, status: Text, copies: List<Int> }
 data Mail is json.Json { items: List<Sent> }
 
@@ -139,7 +151,7 @@ fn list_envelopes(query: Str) -> List<Sent> {
 }
 
 // Returns each envelope that has been made, as in "Yale: 1 2", where those are its copies' numbers.
-pub fn mail(since: Int = 0) -> List<Text> {
+pub fn envelopes_made(since: Int = 0) -> List<Text> {
   list_envelopes("since={since}")
     .map(sent => "{sent.recipient_name}: {sent.copies.map(number => "{number}").join(" ")}")
 }
@@ -174,9 +186,7 @@ pub fn order_and_mail(student: Person, lines: [Text]) -> Reply {
   placed
 }
 
-pub fn is_conflict(reply: Reply, code: Str) -> Bool {
-  reply.status() == 409 and reply.text_at("code") == code
-}
+// ## Offers and replacements
 
 data Offered { recipient_name: Text, copy_number: Int, status: Text }
 data Offers is json.Json { offers: List<Offered> }
@@ -187,18 +197,26 @@ pub fn offers_of(corrected: Reply) -> List<Text> {
     .map(offer => "{offer.recipient_name} {offer.copy_number} {offer.status}")
 }
 
-data Needing {
+// A row of `GET /replacements`.
+pub data Needing {
+  recipient_id: Int,
   recipient_name: Text,
   outdated_copies: List<Int>,
   corrections: List<Int>,
+  to_order: List<Text>,
   offers_made: Int,
+  resent_to: Int? = none,
 }
 
-data Needed is json.Json { items: List<Needing> }
+data NeedingPage is json.Json { items: List<Needing> }
+
+pub fn list_replacements(reader: TestClient) -> List<Needing> {
+  json.decode<NeedingPage>(reader.get("/replacements").body).items
+}
 
 // Returns each recipient who needs a replacement, as in "Yale copies [3] corrections [1] made 2".
 pub fn replacements() -> List<Text> {
-  json.decode<Needed>(registrar().get("/replacements").body).items.map(row => {
+  list_replacements(registrar()).map(row => {
     "{row.recipient_name} copies {row.outdated_copies} corrections {row.corrections} made {row.offers_made}"
   })
 }
@@ -206,19 +224,40 @@ pub fn replacements() -> List<Text> {
 // Returns the first listed recipient's `to_order`, as JSON.
 pub fn to_order() -> Text { registrar().get("/replacements").json_at("items.0.to_order") }
 
-data Redirected { recipient_id: Int, resent_to: Int? = none }
-data Redirections is json.Json { items: List<Redirected> }
-
 // Returns each listed recipient's id and `resent_to`.
 pub fn resent_to() -> List<(Int, Int?)> {
-  json.decode<Redirections>(registrar().get("/replacements").body).items
-    .map(row => (row.recipient_id, row.resent_to))
+  list_replacements(registrar()).map(row => (row.recipient_id, row.resent_to))
+}
+
+pub fn accept_offers(caller: TestClient, recipient_id: Int) -> Reply {
+  caller.post("/replacements/{recipient_id}/accept", "")
 }
 
 pub fn decline_offers(clerk: TestClient, recipient_id: Int, offers_made: Int) -> Reply {
   body = json.object().put("offers_made", offers_made).finish()
   clerk.post("/replacements/{recipient_id}/decline", body)
 }
+
+// ## Deadlines
+
+pub data Blame { department: Text? = none }
+pub data Addressee { name: Text }
+pub data ListedLine { id: Int, recipient: Addressee, deadline: Text, waiting_for: List<Blame> }
+
+// A row of `GET /deadlines`.
+pub data Listed { threat: Text, student_name: Text, line: ListedLine }
+pub data DeadlinesPage is json.Json { items: List<Listed>, next: Text? = none }
+
+pub fn list_deadlines(query: Str = "") -> DeadlinesPage {
+  json.decode<DeadlinesPage>(registrar().get("/deadlines{query}").body)
+}
+
+// Returns the departments whose grades the line is waiting for.
+pub fn Listed.departments(self) -> List<Text> {
+  @line.waiting_for.filter_map(blame => blame.department)
+}
+
+// ## Scenes to start from
 
 // Ann takes two courses in the spring, one from each department, and is working toward a degree.
 pub data Campus {

@@ -1,8 +1,8 @@
 import keys { KeyChecks }
 import server/scenarios
 import ./campus {
-  Person, correct_grade, course_json, put_title, grade, line, mail, new_course, new_person,
-  new_term, now, offers_of, order, order_and_mail, registrar, replacements, with_server,
+  Person, correct_grade, course_json, envelopes_made, grade, line, new_course, new_person, new_term,
+  now, offers_of, order, order_and_mail, put_title, registrar, replacements, with_server,
 }
 
 with scenarios
@@ -132,7 +132,7 @@ test "fixing a title sends nothing and stops nothing, and a resent copy has it" 
     _ = order(school.ann, [line("Duke", now)])
     school.fix()
     expect registrar().get("/corrections").int_at("items.size") == 0
-    expect replacements() == [] and mail() == ["Yale: 1", "Duke: 2"]
+    expect replacements() == [] and envelopes_made() == ["Yale: 1", "Duke: 2"]
     expect campus.mail_envelope(school.clerk.client, 2).status() == 204
     expect printed(1) == "Rmoe A []" and printed(2) == "Rmoe A []"
     expect campus.resend_envelope(school.clerk.client, 1).status() == 201
@@ -175,7 +175,7 @@ test "a correction keeps the old title and its offer, and its replacement has th
     expect corrected.text_at("correction.old_entry.title") == "Rmoe"
     expect corrected.text_at("correction.new_entry.title") == "Rmoe"
     expect registrar().get("/replacements").body == listed
-    expect school.ann.client.post("/replacements/1/accept", "").status() == 201
+    expect campus.accept_offers(school.ann.client, 1).status() == 201
     expect printed(2) == "Rome B [1]"
   })
 }

@@ -1,7 +1,7 @@
 import keys { KeyChecks }
 import server/scenarios
 import ./campus {
-  after_grades, correct_grade, grade, line, mail, mail_all, new_person, now, offers_of,
+  after_grades, correct_grade, envelopes_made, grade, line, mail_all, new_person, now, offers_of,
   order_and_mail, with_campus,
 }
 import ./record { Grade }
@@ -88,9 +88,9 @@ test "a removed grade holds a line again, and finishing an incomplete releases i
     expect correct_grade(math, ann, school.algebra, none).status() == 201
     _ = grade(school.history.client, ann, school.rome, "B")
     _ = grade(math, ann, school.algebra, "I")
-    expect mail() == []
+    expect envelopes_made() == []
     expect offers_of(correct_grade(math, ann, school.algebra, "B")) == []
-    expect mail() == ["Yale: 1"]
+    expect envelopes_made() == ["Yale: 1"]
   })
 }
 

@@ -5,7 +5,7 @@ import sql
 import server/scenarios
 import server/test_db
 import ./campus {
-  after_degree, after_grades, grade, line, mail, now, order, order_and_mail, place_hold,
+  after_degree, after_grades, envelopes_made, grade, line, now, order, order_and_mail, place_hold,
   with_campus,
 }
 import ./raw_sql { add_hold, algebra, correction, diploma, offer, refusal, refusal_of_all }
@@ -53,7 +53,7 @@ test "the database refuses to change what has gone out" {
       .contains("line_has_one_live_copy")
     expect refusal("update line set deadline = '2027-04-01'")
       .contains("line_is_settled_or_waits_again")
-    expect school.ann.client.get("/copies/1").body == before and mail() == ["Yale: 1"]
+    expect school.ann.client.get("/copies/1").body == before and envelopes_made() == ["Yale: 1"]
   })
 }
 

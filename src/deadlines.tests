@@ -4,23 +4,15 @@ import ./campus {
   after_degree, after_grades, grade, line, new_person, now, order, place_hold, registrar,
   with_campus,
 }
-import ./recipients
 import ./release { Obstacle, When }
 
 with scenarios
 with Keys, KeyChecks = campus.test_keys()
 
-data Blame { department: Text? = none }
-data ListedLine { recipient: recipients.Recipient, waiting_for: List<Blame> }
-data Listed { threat: Text, line: ListedLine }
-data Report is Json { items: List<Listed> }
-
 // Returns each threatened line's recipient and threat, and the departments that it's waiting for.
 fn report(query: Str = "") -> List<Text> {
-  json.decode<Report>(registrar().get("/deadlines{query}").body).items.map(item => {
-    departments = item.line.waiting_for.filter_map(blame => blame.department)
-    ([item.line.recipient.name, item.threat] + departments).join(" ")
-  })
+  campus.list_deadlines(query).items
+    .map(item => ([item.line.recipient.name, item.threat] + item.departments()).join(" "))
 }
 
 // It's 2027-03-01. Grades are due on 05-20, and the degree is expected on 06-10.
@@ -141,13 +133,12 @@ data ShownLine {
 data ShownOrder is Json { lines: List<ShownLine> }
 data Term { id: Int, grades_due_on: Date }
 data Terms is Json { items: List<Term> }
-data Found { threat: Threat, line: ShownLine }
-data FoundPage is Json { items: List<Found>, next: Text? = none }
 
-fn on_every_page(query: Str) -> List<(Int, Threat)> {
-  var found = List<(Int, Threat)>(), after = ""
+// Returns each listed line's id and threat.
+fn on_every_page(query: Str) -> List<(Int, Text)> {
+  var found = List<(Int, Text)>(), after = ""
   loop {
-    page = json.decode<FoundPage>(registrar().get("/deadlines?{query}&after={after}").body)
+    page = campus.list_deadlines("?{query}&after={after}")
     found.append(page.items.map(item => (item.line.id, item.threat)))
     after = page.next else return found
   }
@@ -226,7 +217,8 @@ test "the list has just the lines that the rule calls threatened, whoever's they
         }
 
         expected = threats.expected_day(shown.waiting_for, grades_due_on)
-        (shown.id, try threats.threat(shown.deadline, expected, today, warning))
+        threat = try threats.threat(shown.deadline, expected, today, warning)
+        (shown.id, copy threat.name)
       })
     }
   })

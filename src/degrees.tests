@@ -1,8 +1,8 @@
 import keys { KeyChecks }
 import server/scenarios
 import ./campus {
-  after_degree, line, mail, mail_all, new_person, now, offers_of, order_and_mail, registrar,
-  with_campus,
+  after_degree, envelopes_made, line, mail_all, new_person, now, offers_of, order_and_mail,
+  registrar, with_campus,
 }
 
 with scenarios
@@ -65,6 +65,6 @@ test "a corrected degree is offered for both kinds of document, and a revoked on
     expect offers_of(campus.correct_degree(ann, school.degree, "BA with honors", none))
       == ["Duke 4 open"]
     _ = order_and_mail(ann, [line("Acme", degree)])
-    expect mail(since: 4) == []
+    expect envelopes_made(since: 4) == []
   })
 }

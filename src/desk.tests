@@ -2,8 +2,8 @@ import keys { KeyChecks }
 import tasks
 import server/scenarios
 import ./campus {
-  after_grades, correct_grade, grade, lift_hold, line, mail, new_person, now, offers_of, order,
-  order_and_mail, place_hold, registrar, with_campus,
+  accept_offers, after_grades, correct_grade, envelopes_made, grade, lift_hold, line, new_person,
+  now, offers_of, order, order_and_mail, place_hold, registrar, with_campus,
 }
 
 with scenarios
@@ -22,7 +22,7 @@ test "when the last two grades and the last hold race, the line goes out once" {
       else => lift_hold(school.clerk, ann, hold).status()
     }))
 
-    expect statuses == [204, 204, 204] and mail() == ["Yale: 1"]
+    expect statuses == [204, 204, 204] and envelopes_made() == ["Yale: 1"]
   })
 }
 
@@ -100,8 +100,8 @@ test "a line that races its cancellation is either sent or canceled" {
       }
     }))
 
-    expect (statuses == [204, 204] and mail() == [])
-      or (statuses == [409, 204] and mail() == ["Yale: 1"])
+    expect (statuses == [204, 204] and envelopes_made() == [])
+      or (statuses == [409, 204] and envelopes_made() == ["Yale: 1"])
   })
 }
 
@@ -112,11 +112,9 @@ test "an offer that's accepted twice at once sends one replacement" {
     _ = order_and_mail(ann, [line("Yale", now)])
     _ = correct_grade(math, ann, school.algebra, "B")
     clients = [ann.client, school.clerk.client]
-    statuses = simulate(
-      only: [],
-      () => tasks.map_index(2, i => clients[i].post("/replacements/1/accept", "").status()),
-    )
-    expect statuses.sorted() == [201, 409] and mail() == ["Yale: 1", "Yale: 2"]
+    statuses =
+      simulate(only: [], () => tasks.map_index(2, i => accept_offers(clients[i], 1).status()))
+    expect statuses.sorted() == [201, 409] and envelopes_made() == ["Yale: 1", "Yale: 2"]
   })
 }
 
@@ -130,7 +128,8 @@ test "students who order at once get numbers with no gap and no repeat" {
         i => order(students[i], [line("Yale", now), line("Yale", now)]).status(),
       ),
     )
-    expect statuses == [201, 201, 201] and mail() == ["Yale: 1 2", "Yale: 3 4", "Yale: 5 6"]
+    expect statuses == [201, 201, 201]
+      and envelopes_made() == ["Yale: 1 2", "Yale: 3 4", "Yale: 5 6"]
   })
 }
 
@@ -151,7 +150,7 @@ test "whatever fails, a retried order and a retried grade send each line once" {
 
     expect order(ann, wanted).status() == 201
     expect grade(registrar(), ann, school.rome, "B").status() == 204
-    expect mail() == ["Acme: 1", "Yale: 2"]
+    expect envelopes_made() == ["Acme: 1", "Yale: 2"]
   })
 }
 
@@ -169,11 +168,11 @@ test "a course that's added as the last grade comes in either holds the line or 
       }
     }))
 
-    was_held = mail() == []
+    was_held = envelopes_made() == []
     expect was_held or campus.envelope_statuses() == ["void"]
     expect statuses == [204, 204] and grade(math, ann, late, "C").status() == 204
     number = if was_held { 1 } else { 2 }
-    expect mail(since: number - 1) == ["Yale: {number}"]
+    expect envelopes_made(since: number - 1) == ["Yale: {number}"]
     expect ann.client.get("/copies/{number}").int_at("contents.entries.size") == 3
   })
 }
@@ -240,7 +239,7 @@ test "a replacement that races a grade has either the grade or a follow-up" {
     _ = correct_grade(math, ann, school.algebra, none)
     statuses = simulate(only: [], () => tasks.map_index(2, i => {
       if i == 0 {
-        accepted = ann.client.post("/replacements/1/accept", "")
+        accepted = accept_offers(ann.client, 1)
         _ = campus.mail_envelope(school.clerk.client, 2)
         accepted.status()
       } else {
@@ -264,7 +263,7 @@ test "a blank replacement whose mailing races the grade is either void, or maile
     _ = grade(math, ann, school.algebra, "A")
     _ = order_and_mail(ann, [line("Yale", now)])
     _ = correct_grade(math, ann, school.algebra, none)
-    _ = ann.client.post("/replacements/1/accept", "")
+    _ = accept_offers(ann.client, 1)
     statuses = simulate(only: [], () => tasks.map_index(2, i => {
       if i == 0 {
         campus.mail_envelope(school.clerk.client, 2).status()
@@ -287,7 +286,7 @@ test "an envelope that two clerks resend at once is resent once" {
       only: [],
       () => tasks.map_index(2, i => campus.resend_envelope(clients[i], 1).status()),
     )
-    expect statuses.sorted() == [201, 409] and mail() == ["Yale: 1", "Yale: 2"]
+    expect statuses.sorted() == [201, 409] and envelopes_made() == ["Yale: 1", "Yale: 2"]
   })
 }
 
@@ -296,14 +295,15 @@ test "accepting that races a resend to another address comes first, or is refuse
     _ = correct_grade(school.history.client, school.ann, school.rome, "F")
     replies = simulate(only: [], () => tasks.map_index(2, i => {
       if i == 0 {
-        school.ann.client.post("/replacements/1/accept", "")
+        accept_offers(school.ann.client, 1)
       } else {
         campus.resend_envelope(school.clerk.client, 1, ("Duke", "2 Elm St"))
       }
     }))
 
     was_refused = campus.is_conflict(replies[0], "address_corrected")
-    expect mail(since: 1).join(", ") == if was_refused { "Duke: 2" } else { "Yale: 2, Duke: 3" }
+    expect envelopes_made(since: 1).join(", ")
+      == if was_refused { "Duke: 2" } else { "Yale: 2, Duke: 3" }
     expect campus.resent_to() == [(1, 2)]
   })
 }
@@ -323,7 +323,8 @@ test "whatever fails, a retried correction voids an envelope once, and its line 
 
     expect correct_grade(math, ann, school.algebra, "A").status() == 201
     expect campus.mail_envelope(clerk, 2).status() == 204
-    expect campus.envelope_statuses() == ["void", "mailed"] and mail() == ["Yale: 1", "Yale: 2"]
+    expect campus.envelope_statuses() == ["void", "mailed"]
+      and envelopes_made() == ["Yale: 1", "Yale: 2"]
   })
 }
 

@@ -1,9 +1,9 @@
 import keys { KeyChecks }
 import server/scenarios
 import ./campus {
-  after_degree, after_grades, correct_grade, envelope_statuses, grade, is_conflict, lift_hold, line,
-  mail, mail_envelope, now, offers_of, order, order_and_mail, place_hold, registrar, replacements,
-  with_one_course,
+  accept_offers, after_degree, after_grades, correct_grade, envelope_statuses, envelopes_made,
+  grade, is_conflict, lift_hold, line, mail_envelope, now, offers_of, order, order_and_mail,
+  place_hold, registrar, replacements, with_one_course,
 }
 
 with scenarios
@@ -27,7 +27,7 @@ test "a hold voids an envelope, and its line goes out again with whatever else i
     _ = campus.award(ann, school.degree)
     expect envelope_statuses() == ["void"]
     _ = lift_hold(clerk, ann, hold)
-    expect mail() == ["Yale: 1", "Yale: 2 3"]
+    expect envelopes_made() == ["Yale: 1", "Yale: 2 3"]
     for number in [2, 3] {
       expect issued(number).text_at("contents.entries.1.title") == "Bachelor of Arts"
     }
@@ -50,7 +50,7 @@ test "a new course voids only the envelope that waited for its term" {
     expect ann.client.get("/orders/1").text_at("lines.1.waiting_for.0.code") == "SPARTA"
 
     _ = grade(history, ann, late, "B")
-    expect mail(since: 2) == ["Yale: 3"]
+    expect envelopes_made(since: 2) == ["Yale: 3"]
     for at, letter in ["A", "B"] {
       expect issued(3).text_at("contents.entries.{at}.grade") == letter
     }
@@ -70,7 +70,7 @@ test "a grade that's no longer final voids a copy that waited for it, but doesn'
     _ = correct_grade(history, ann, school.rome, "B")
     expect envelope_statuses() == ["to_mail"]
     _ = correct_grade(history, ann, school.rome, "I")
-    expect envelope_statuses() == ["void", "to_mail"] and mail(since: 1) == ["Yale: 3"]
+    expect envelope_statuses() == ["void", "to_mail"] and envelopes_made(since: 1) == ["Yale: 3"]
     expect ann.client.get("/orders/1").int_at("lines.1.copy_number") == 3
   })
 }
@@ -90,7 +90,7 @@ test "a correction voids what's in the mail room, and offers to replace what was
 
     to_mail = clerk.get("/envelopes?status=to_mail")
     expect to_mail.int_at("items.size") == 1 and to_mail.int_at("items.0.number") == 3
-    expect mail() == ["Yale: 1 2", "Duke: 3", "Yale: 4 5"]
+    expect envelopes_made() == ["Yale: 1 2", "Duke: 3", "Yale: 4 5"]
     expect issued(4).text_at("contents.entries.0.grade") == "A"
     expect issued(4).json_at("replaces") == "[]"
     expect offers_of(corrected) == ["Duke 3 open"]
@@ -104,11 +104,11 @@ test "a replacement that's corrected in the mail room is issued again" {
     _ = grade(history, ann, school.rome, "A")
     _ = order_and_mail(ann, [line("Yale", now)])
     first = correct_grade(history, ann, school.rome, "B")
-    _ = ann.client.post("/replacements/1/accept", "")
+    _ = accept_offers(ann.client, 1)
     expect issued(2).json_at("replaces") == "[1]"
     expect replacements() == ["Yale copies [1] corrections [1] made 1"]
       and campus.to_order() == "[]"
-    expect is_conflict(ann.client.post("/replacements/1/accept", ""), "already_ordered")
+    expect is_conflict(accept_offers(ann.client, 1), "already_ordered")
     listed = clerk.get("/replacements").body
 
     expect offers_of(correct_grade(history, ann, school.rome, "C")) == []
@@ -128,7 +128,7 @@ test "a correction voids a large envelope once" {
     _ = order(school.ann, List.filled(21, line("Yale", now)) + [line("Duke", now)])
     expect correct_grade(registrar(), school.ann, school.rome, "A").status() == 201
     expect envelope_statuses() == ["void", "void", "to_mail", "to_mail"]
-    expect mail(since: 3) == ["Duke: 44"]
+    expect envelopes_made(since: 3) == ["Duke: 44"]
   })
 }
 
@@ -140,7 +140,7 @@ test "a grade voids a blank copy only if its recipient was mailed one before" {
     _ = grade(history, ann, school.rome, "A")
     _ = order_and_mail(ann, [line("Yale", now)])
     _ = correct_grade(history, ann, school.rome, none)
-    _ = ann.client.post("/replacements/1/accept", "")
+    _ = accept_offers(ann.client, 1)
     campus.mail_all()
     for to in ["Yale", "Duke"] { _ = order(ann, [line(to, now)]) }
 

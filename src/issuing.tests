@@ -1,7 +1,7 @@
 import keys { KeyChecks }
 import server/scenarios
 import ./campus {
-  after_degree, after_grades, award, grade, lift_hold, line, mail, new_person, now, order,
+  after_degree, after_grades, award, envelopes_made, grade, lift_hold, line, new_person, now, order,
   order_and_mail, place_hold, registrar, with_campus,
 }
 
@@ -21,14 +21,14 @@ test "five recipients get their documents now, after grades and after the degree
     ])
     expect placed.text_at("lines.0.status") == "released"
       and placed.int_at("lines.5.copy_number") == 2
-    expect mail() == ["Acme: 1", "Visa office: 2"]
+    expect envelopes_made() == ["Acme: 1", "Visa office: 2"]
 
     _ = grade(school.math.client, ann, school.algebra, "A")
-    expect mail(since: 2) == []
+    expect envelopes_made(since: 2) == []
     _ = grade(school.history.client, ann, school.rome, "B")
-    expect mail(since: 2) == ["Yale: 3", "Duke: 4"]
+    expect envelopes_made(since: 2) == ["Yale: 3", "Duke: 4"]
     _ = award(ann, school.degree)
-    expect mail(since: 4) == ["Bar: 5 6"]
+    expect envelopes_made(since: 4) == ["Bar: 5 6"]
 
     expect ann.client.get("/copies/1").json_at("contents.entries.1.grade") == "null"
     expect ann.client.get("/copies/3").text_at("contents.entries.1.grade") == "B"
@@ -45,9 +45,9 @@ test "lines wait for the last hold to be lifted, and then share envelopes across
     _ = order(ann, [line("yale", after_degree(school.degree), "degree_verification")])
     _ = award(ann, school.degree)
     _ = lift_hold(clerk, ann, first)
-    expect mail() == []
+    expect envelopes_made() == []
     _ = lift_hold(clerk, ann, second)
-    expect mail() == ["Yale: 1 2", "Duke: 3"]
+    expect envelopes_made() == ["Yale: 1 2", "Duke: 3"]
   })
 }
 
@@ -62,7 +62,7 @@ test "dropping the last ungraded course releases a line, but dropping them all d
       _ = registrar().delete("/courses/{school.rome}/students/{student.id}")
     }
 
-    expect mail() == ["Yale: 1"]
+    expect envelopes_made() == ["Yale: 1"]
     expect bo.client.get("/orders/{bos}").text_at("lines.0.waiting_for.0.type") == "no_courses"
   })
 }
@@ -71,7 +71,7 @@ test "a student sees only their own envelopes and copies" {
   with_campus(school => {
     bo = new_person("Bo", "student")
     for student in [school.ann, bo] { _ = order(student, [line("Yale", now)]) }
-    expect mail() == ["Yale: 1", "Yale: 2"]
+    expect envelopes_made() == ["Yale: 1", "Yale: 2"]
     expect bo.client.get("/envelopes").int_at("items.size") == 1
     expect registrar().get("/envelopes?student_id={bo.id}").int_at("items.0.number") == 2
     expect bo.client.get("/copies/1").status() == 404
@@ -89,7 +89,7 @@ test "a recipient is the same whichever kind of space it's typed with" {
       line("Yale Law", now),
       line("Yale\u{a0}Law", now, "degree_verification"),
     ])
-    expect mail() == ["Yale Law: 1 2"]
+    expect envelopes_made() == ["Yale Law: 1 2"]
 
     corrected = campus.correct_grade(school.math.client, ann, school.algebra, "B")
     _ = order_and_mail(ann, [line("Yale Law", now, address: "1\u{3000}Main \u{202f}St")])

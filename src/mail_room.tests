@@ -117,7 +117,7 @@ test "resent lines are as they were ordered, and each waits for itself" {
     }
 
     expect resent.text_at("lines.0.waiting_for.0.type") == "not_awarded"
-    expect campus.mail(since: 2) == ["Yale: 4"]
+    expect campus.envelopes_made(since: 2) == ["Yale: 4"]
 
     // One line isn't canceled, even once its envelope is void.
     expect clerk.delete(campus.line_path(resent, 0)).status() == 204
@@ -165,7 +165,7 @@ test "voided lines don't count again toward the yearly limit, which never refuse
 // Corrects Yale's A, and mails the replacement in envelope 2. Returns the correction.
 fn replace_the_a(school: Campus, with_letter: Str?) -> scenarios.Reply {
   corrected = correct_grade(school.history.client, school.ann, school.rome, with_letter)
-  expect school.ann.client.post("/replacements/1/accept", "").status() == 201
+  expect campus.accept_offers(school.ann.client, 1).status() == 201
   mail_all()
   corrected
 }
@@ -233,7 +233,7 @@ test "a lost copy is still its recipient's latest" {
     (ann, history, clerk) = (school.ann, school.history.client, school.clerk.client)
     _ = replace_the_a(school, none)
     _ = grade(history, ann, school.rome, "F")
-    expect ann.client.post("/replacements/1/accept", "").status() == 201
+    expect campus.accept_offers(ann.client, 1).status() == 201
     expect mail_envelope(clerk, 3).status() == 204
     _ = correct_grade(history, ann, school.rome, none)
     hold = campus.place_hold(school.clerk, ann)

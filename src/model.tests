@@ -3,7 +3,7 @@ import keys { KeyChecks }
 import random
 import time { Date }
 import server/scenarios
-import ./campus { Campus, Person, registrar, with_campus }
+import ./campus { Campus, Needing, Person, registrar, with_campus }
 
 with scenarios
 with Keys, KeyChecks = campus.test_keys()
@@ -111,7 +111,7 @@ data Model {
   spellings: Map<Recipient, Text> = Map(),  // The first of each name.
   offers_made: Map<Recipient, Int> = Map(),
   resent: Map<Int, Int> = Map(),  // The lost envelope of each resent line, until that's canceled.
-  unanswered: Needing? = none,  // A row of the list, as it was when a clerk read it.
+  unanswered: Reading? = none,
   lost: Set<Int> = Set(),  // The envelopes that were resent to their own recipients.
   resent_to: Map<Recipient, Int> = Map(),  // The new id for each address that stands corrected.
   changes: List<Text> = [],  // What each posting or correction was about, in order.
@@ -162,7 +162,7 @@ fn Model.void(edit self, spoiled: [Issued]) {
   @waiting.sort_by(line => line.id)
 }
 
-// Returns the new envelopes, in the form that `campus.mail` has.
+// Returns the new envelopes, in the form that `campus.envelopes_made` has.
 fn Model.send_what_is_ready(edit self, edit totals: Totals, titles: Titles) -> List<Text> {
   ready = @waiting.filter(line => @is_ready(line.wanted.wait))
   @waiting = @waiting.filter(line => not @is_ready(line.wanted.wait))
@@ -459,21 +459,12 @@ fn change_degree(edit model: Model) {
   expect_offers(corrected, model.correct(("degree", title)))
 }
 
-data Needing {
-  recipient_id: Int,
-  recipient_name: Text,
-  outdated_copies: List<Int>,
-  to_order: List<Text>,
-  offers_made: Int,
-  resent_to: Int? = none,
-  changes_seen: Int = 0,  // This isn't in the reply. It's how many there had been by then.
-}
+// A row of the list, and how many changes there had been when it was read.
+data Reading { row: Needing, changes_seen: Int }
 
-data Needed is json.Json { items: List<Needing> }
-
-fn needed(model: Model) -> List<Needing> {
-  json.decode<Needed>(model.student.client.get("/replacements").body).items
-    .map(row => Needing { ..copy row, changes_seen: model.changes.size })
+fn read_list(model: Model) -> List<Reading> {
+  campus.list_replacements(model.student.client)
+    .map(row => Reading { row, changes_seen: model.changes.size })
 }
 
 fn Model.recipient(self, needing: Needing) -> Recipient {
@@ -481,7 +472,8 @@ fn Model.recipient(self, needing: Needing) -> Recipient {
     else panic("not this student's copy")).to
 }
 
-fn decline(edit model: Model, row: Needing) {
+fn decline(edit model: Model, reading: Reading) {
+  row = reading.row
   to = model.recipient(row)
   reply = campus.decline_offers(registrar(), row.recipient_id, row.offers_made)
   if model.outdated(to).is_empty() {
@@ -490,7 +482,7 @@ fn decline(edit model: Model, row: Needing) {
     expect reply.status() == 409 and reply.text_at("code") == "offers_changed"
   } else {
     expect reply.status() == 204
-    model.declined[to] = row.changes_seen
+    model.declined[to] = reading.changes_seen
     for edit sent in model.issued {
       if sent.to == to { sent.close_offers(:declined) }
     }
@@ -500,7 +492,7 @@ fn decline(edit model: Model, row: Needing) {
 fn accept(edit model: Model, row: Needing, by: scenarios.TestClient) {
   to = model.recipient(row)
   wanted = model.to_order(to)
-  placed = by.post("/replacements/{row.recipient_id}/accept", "")
+  placed = campus.accept_offers(by, row.recipient_id)
 
   // What would hurt: a student's record going to an address that's known to be wrong.
   expect placed.status() != 201 or not model.resent_to.has(to)
@@ -637,18 +629,18 @@ fn take_a_step(
       expect campus.put_title(registrar(), course.id, title).status() == 204
       titles[course] = title
     }
-    :look => model.unanswered = rng.choice(needed(model))
+    :look => model.unanswered = rng.choice(read_list(model))
     :answer => {
-      row = model.unanswered.take() else rng.choice(needed(model)) else return
+      reading = model.unanswered.take() else rng.choice(read_list(model)) else return
       if rng.below(3) > 0 {
-        accept(edit model, row, by: either_party(model, edit rng))
+        accept(edit model, reading.row, by: either_party(model, edit rng))
 
         // A replacement only waits under a hold, and seldom until another step cancels it.
         if not model.holds.is_empty() and rng.below(2) == 0 {
           cancel(edit model, is_by_student: rng.below(3) > 0)
         }
       } else {
-        decline(edit model, row)
+        decline(edit model, reading)
       }
     }
   }
@@ -684,7 +676,7 @@ fn expect_nobody_misled(model: Model, listed: [Int]) {
 }
 
 fn expect_outdated(model: Model) {
-  rows = needed(model)
+  rows = campus.list_replacements(model.student.client)
   expect_nobody_misled(model, listed: rows.flat_map(row => row.outdated_copies))
   expect rows.flat_map(row => row.outdated_copies).sorted()
     == model.issued.filter(sent => sent.has_offer()).map(sent => sent.number)
@@ -696,18 +688,13 @@ fn expect_outdated(model: Model) {
   }
 }
 
-data Blame { department: Text? = none }
-data ListedLine { id: Int, deadline: Text, waiting_for: List<Blame> }
-data Listed { threat: Text, student_name: Text, line: ListedLine }
-data Deadlines is json.Json { items: List<Listed> }
-
 fn listed_deadlines() -> List<Threatened> {
-  json.decode<Deadlines>(registrar().get("/deadlines").body).items.map(item => Threatened {
+  campus.list_deadlines().items.map(item => Threatened {
     deadline: item.line.deadline,
     line_id: item.line.id,
     student: item.student_name,
     threat: item.threat,
-    departments: item.line.waiting_for.filter_map(blame => blame.department),
+    departments: item.departments(),
   })
 }
 
@@ -766,7 +753,7 @@ fn compare_on_a_history(seed: u64, active: Int, how_often: fn(Step) -> Int) {
       )
       model.forget_what_is_true_again()
       model.void(model.unmailed().filter(sent => not model.is_ready(sent.line.wanted.wait)))
-      mail = campus.mail(since: totals.envelopes)
+      mail = campus.envelopes_made(since: totals.envelopes)
       expect mail == model.send_what_is_ready(edit totals, titles)
       while bodies.size < totals.copies {
         bodies.push(copy_as_issued(registrar(), bodies.size + 1, :to_mail))

@@ -1,8 +1,9 @@
 import keys { KeyChecks }
 import server/scenarios
 import ./campus {
-  after_grades, correct_grade, decline_offers, grade, line, mail, mail_all, now, offers_of,
-  order_and_mail, registrar, replacements, with_an_a_at_yale, with_campus, with_one_course,
+  accept_offers, after_grades, correct_grade, decline_offers, envelopes_made, grade, line, mail_all,
+  now, offers_of, order_and_mail, registrar, replacements, with_an_a_at_yale, with_campus,
+  with_one_course,
 }
 
 with scenarios
@@ -52,12 +53,12 @@ test "a recipient whose replacement went out blank is offered the grade that fol
     _ = order_and_mail(ann, [line("Duke", now), line("Yale", after_grades(school.spring))])
     _ = grade(history, ann, school.rome, "A")
     mail_all()
-    expect mail() == ["Duke: 1", "Yale: 2"] and replacements() == []
+    expect envelopes_made() == ["Duke: 1", "Yale: 2"] and replacements() == []
     removed = correct_grade(history, ann, school.rome, none)
-    _ = ann.client.post("/replacements/2/accept", "")
+    _ = accept_offers(ann.client, 2)
     mail_all()
     _ = order_and_mail(ann, [line("Duke", now)])
-    expect mail(since: 2) == ["Yale: 3", "Duke: 4"]
+    expect envelopes_made(since: 2) == ["Yale: 3", "Duke: 4"]
     expect ann.client.get("/copies/3").json_at("contents.entries.0.grade") == "null"
     expect ann.client.get("/copies/3").json_at("replaces") == "[2]"
 
@@ -66,7 +67,7 @@ test "a recipient whose replacement went out blank is offered the grade that fol
     expect registrar().get("/replacements").json_at("items.0.to_order") == `["transcript"]`
     expect offers_of(removed) == ["Yale 2 replaced"]
 
-    expect ann.client.post("/replacements/2/accept", "").status() == 201
+    expect accept_offers(ann.client, 2).status() == 201
     mail_all()
     expect ann.client.get("/copies/5").text_at("contents.entries.0.grade") == "F"
     expect ann.client.get("/copies/5").json_at("replaces") == "[3]"
@@ -97,7 +98,7 @@ test "a degree is followed up each time that it's awarded again" {
     _ = campus.award(ann, degree)
     _ = order_and_mail(ann, [line("Yale", now, "degree_verification")])
     _ = campus.correct_degree(ann, degree, "Bachelor of Arts", none)
-    _ = school.clerk.client.post("/replacements/1/accept", "")
+    _ = accept_offers(school.clerk.client, 1)
     mail_all()
     expect ann.client.get("/copies/2").json_at("contents.entries") == "[]"
 
@@ -120,7 +121,7 @@ test "any earlier grade calls for a follow-up, and posting the same one twice ma
     _ = order_and_mail(ann, [line("Yale", now)])
     _ = correct_grade(history, ann, school.rome, "B")
     expect offers_of(correct_grade(history, ann, school.rome, none)) == []
-    _ = ann.client.post("/replacements/1/accept", "")
+    _ = accept_offers(ann.client, 1)
     mail_all()
 
     _ = grade(history, ann, school.rome, "I")
@@ -175,7 +176,7 @@ test "a declined offer is made again by the next correction of its grade" {
     expect replacements() == ["Yale copies [1] corrections [1] made 2"]
     expect offers_of(first) == ["Yale 1 open"] and offers_of(second) == []
 
-    expect ann.client.post("/replacements/1/accept", "").status() == 201
+    expect accept_offers(ann.client, 1).status() == 201
     expect ann.client.get("/copies/2").text_at("contents.entries.0.grade") == "F"
     expect ann.client.get("/copies/2").json_at("replaces") == "[1]"
   })
@@ -247,7 +248,7 @@ test "a declined follow-up is made again only while its course has a grade" {
   with_an_a_at_yale(school => {
     (ann, history) = (school.ann, school.history.client)
     _ = correct_grade(history, ann, school.rome, none)
-    _ = ann.client.post("/replacements/1/accept", "")
+    _ = accept_offers(ann.client, 1)
     mail_all()
     expect ann.client.get("/copies/2").json_at("contents.entries.0.grade") == "null"
     _ = grade(history, ann, school.rome, "F")

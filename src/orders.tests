@@ -93,7 +93,7 @@ test "a canceled line never goes out, and one that has gone can't be canceled" {
 
     expect school.clerk.client.delete(campus.line_path(placed, 2)).status() == 204
     _ = campus.award(ann, school.degree)
-    expect campus.mail() == ["Acme: 1", "Bar: 2"]
+    expect campus.envelopes_made() == ["Acme: 1", "Bar: 2"]
     expect ann.client.get("/orders/{placed.int_at("id")}").text_at("lines.1.status") == "canceled"
   })
 }
@@ -167,6 +167,6 @@ test "a Turkish name in capitals is the same recipient, but not without its acce
   with_campus(school => {
     names = ["Işık Üniversitesi", "IŞIK ÜNİVERSİTESİ", "Isik Universitesi"]
     _ = order(school.ann, names.map(name => line(name, now)))
-    expect campus.mail() == ["Işık Üniversitesi: 1 2", "Isik Universitesi: 3"]
+    expect campus.envelopes_made() == ["Işık Üniversitesi: 1 2", "Isik Universitesi: 3"]
   })
 }

@@ -1,9 +1,9 @@
 import keys { KeyChecks }
 import server/scenarios
 import ./campus {
-  Campus, correct_grade, decline_offers, grade, is_conflict, lift_hold, line, mail, mail_all,
-  new_person, now, offers_of, order, order_and_mail, place_hold, registrar, resend_envelope,
-  resent_to, with_an_a_at_yale, with_campus,
+  Campus, accept_offers, correct_grade, decline_offers, envelopes_made, grade, is_conflict,
+  lift_hold, line, mail_all, new_person, now, offers_of, order, order_and_mail, place_hold,
+  registrar, resend_envelope, resent_to, with_an_a_at_yale, with_campus,
 }
 
 with scenarios
@@ -32,15 +32,15 @@ test "a recipient gets one envelope for all of its outdated documents" {
     expect listed.json_at("items.0.outdated_copies") == "[1,2,3]"
     expect listed.json_at("items.0.corrections") == "[1,2]"
 
-    expect school.ann.client.post("/replacements/1/accept", "").status() == 201
+    expect accept_offers(school.ann.client, 1).status() == 201
     mail_all()
-    expect mail(since: 2) == ["Yale: 5 6"]
+    expect envelopes_made(since: 2) == ["Yale: 5 6"]
     expect registrar().get("/copies/5").json_at("replaces") == "[3]"
     expect registrar().get("/copies/6").json_at("replaces") == "[1,2]"
     expect registrar().get("/copies/6").text_at("contents.entries.0.grade") == "B"
     expect registrar().get("/copies/1").text_at("contents.entries.0.grade") == "C"
     expect registrar().get("/replacements").text_at("items.0.recipient_name") == "Duke"
-    expect school.ann.client.post("/replacements/1/accept", "").text_at("code") == "no_offer"
+    expect accept_offers(school.ann.client, 1).text_at("code") == "no_offer"
   })
 }
 
@@ -49,18 +49,18 @@ test "a replacement waits for a hold, and is ordered only once" {
     send_copies(school)
     _ = correct_grade(school.math.client, school.ann, school.algebra, "B")
     hold = place_hold(school.clerk, school.ann)
-    accepted = registrar().post("/replacements/1/accept", "")
+    accepted = accept_offers(registrar(), 1)
     expect accepted.text_at("lines.0.waiting_for.0.type") == "hold"
-    expect registrar().post("/replacements/1/accept", "").text_at("code") == "already_ordered"
+    expect accept_offers(registrar(), 1).text_at("code") == "already_ordered"
     expect registrar().get("/replacements").json_at("items.0.to_order") == "[]"
 
     // Canceling the line leaves the offer open.
     _ = school.clerk.client.delete(campus.line_path(accepted, 0))
     expect registrar().get("/replacements").json_at("items.0.to_order") == `["transcript"]`
-    expect registrar().post("/replacements/1/accept", "").status() == 201
-    expect mail(since: 2) == []
+    expect accept_offers(registrar(), 1).status() == 201
+    expect envelopes_made(since: 2) == []
     _ = lift_hold(school.clerk, school.ann, hold)
-    expect mail(since: 2) == ["Yale: 5"]
+    expect envelopes_made(since: 2) == ["Yale: 5"]
   })
 }
 
@@ -71,7 +71,7 @@ test "only the office declines, and another student sees nothing" {
     bo = new_person("Bo", "student")
     expect bo.client.get("/replacements").int_at("items.size") == 0
     expect registrar().get("/replacements?student_id={bo.id}").int_at("items.size") == 0
-    expect bo.client.post("/replacements/1/accept", "").status() == 404
+    expect accept_offers(bo.client, 1).status() == 404
     expect decline_offers(school.ann.client, 1, offers_made: 2).status() == 403
     expect decline_offers(school.clerk.client, 1, offers_made: 2).status() == 204
     expect decline_offers(school.clerk.client, 1, offers_made: 2).status() == 409
@@ -117,10 +117,10 @@ test "only the office cancels a line that accepting ordered" {
     _ = order_and_mail(ann, [line("Yale", now)])
     _ = correct_grade(school.history.client, ann, school.rome, "F")
     hold = place_hold(school.clerk, ann)
-    path = campus.line_path(ann.client.post("/replacements/1/accept", ""), 0)
+    path = campus.line_path(accept_offers(ann.client, 1), 0)
     expect ann.client.delete(path).status() == 403
     expect new_person("Bo", "student").client.delete(path).status() == 404
-    again = ann.client.post("/replacements/1/accept", "")
+    again = accept_offers(ann.client, 1)
     expect again.status() == 409 and again.text_at("code") == "already_ordered"
 
     expect clerk.delete(path).status() == 204
@@ -129,11 +129,11 @@ test "only the office cancels a line that accepting ordered" {
     ordinary = campus.line_path(order(ann, [line("Yale", now)]), 0)
     expect ann.client.delete(ordinary).status() == 204
 
-    by_office = campus.line_path(clerk.post("/replacements/1/accept", ""), 0)
+    by_office = campus.line_path(accept_offers(clerk, 1), 0)
     expect ann.client.delete(by_office).status() == 403
     _ = lift_hold(school.clerk, ann, hold)
     mail_all()
-    expect mail() == ["Yale: 1", "Yale: 2"]
+    expect envelopes_made() == ["Yale: 1", "Yale: 2"]
     expect ann.client.delete(by_office).status() == 403 and clerk.delete(by_office).status() == 409
   })
 }
@@ -144,9 +144,9 @@ test "a recipient is listed until a replacement is mailed, and two copies can re
     _ = grade(registrar(), ann, school.rome, "A")
     _ = order_and_mail(ann, [line("Yale", now)])
     corrected = correct_grade(registrar(), ann, school.rome, "B")
-    expect ann.client.post("/replacements/1/accept", "").status() == 201
+    expect accept_offers(ann.client, 1).status() == 201
     expect offers_of(corrected) == ["Yale 1 open"] and campus.to_order() == "[]"
-    expect is_conflict(ann.client.post("/replacements/1/accept", ""), "already_ordered")
+    expect is_conflict(accept_offers(ann.client, 1), "already_ordered")
 
     _ = order(ann, [line("Yale", now)])
     for number in [2, 3] {
@@ -183,7 +183,7 @@ test "a replacement in the mail room doesn't cover a copy that's outdated later"
     _ = grade(registrar(), ann, school.rome, "A")
     _ = order_and_mail(ann, [line("Yale", now)])
     _ = correct_grade(registrar(), ann, school.rome, "B")
-    _ = ann.client.post("/replacements/1/accept", "")
+    _ = accept_offers(ann.client, 1)
     _ = grade(registrar(), ann, school.algebra, "A")
     _ = order(ann, [line("Yale", now)])
     _ = campus.mail_envelope(registrar(), 3)
@@ -204,7 +204,7 @@ test "a replacement in the mail room covers only its own document" {
     expect campus.replacements() == ["Yale copies [2, 3] corrections [1] made 2"]
     expect campus.to_order() == `["transcript"]`
 
-    accepted = ann.client.post("/replacements/1/accept", "")
+    accepted = accept_offers(ann.client, 1)
     expect accepted.int_at("lines.size") == 1 and accepted.int_at("lines.0.copy_number") == 5
     expect ann.client.get("/copies/5").json_at("replaces") == "[2]"
   })
@@ -217,7 +217,7 @@ test "a replacement doesn't take the deadline of the line that it replaces" {
     _ = order_and_mail(ann, [line("Yale", now, deadline: "2027-03-02")])
     _ = correct_grade(history, ann, school.rome, "B")
     _ = place_hold(school.clerk, ann)
-    expect ann.client.post("/replacements/1/accept", "").json_at("lines.0.deadline") == "null"
+    expect accept_offers(ann.client, 1).json_at("lines.0.deadline") == "null"
     expect registrar().get("/deadlines").int_at("items.size") == 0
     expect campus.replacements() == ["Yale copies [1] corrections [1] made 1"]
     expect campus.to_order() == "[]"
@@ -231,16 +231,16 @@ test "a replacement can't be accepted for a corrected address, until that's orde
     (ann, clerk) = (school.ann, school.clerk.client)
     _ = resend_envelope(clerk, 1, ("Yale", "2 Elm St"))
     mail_all()
-    expect is_conflict(clerk.post("/replacements/1/accept", ""), "no_offer")
+    expect is_conflict(accept_offers(clerk, 1), "no_offer")
     corrected = correct_grade(school.history.client, ann, school.rome, "F")
     expect offers_of(corrected) == ["Yale 1 open", "Yale 2 open"]
     for client in [ann.client, clerk] {
-      expect is_conflict(client.post("/replacements/1/accept", ""), "address_corrected")
+      expect is_conflict(accept_offers(client, 1), "address_corrected")
     }
 
     expect resent_to() == [(1, 2), (2, none)] and campus.to_order() == "[]"
     expect not clerk.get("/replacements").json_at("items.1").contains("resent_to")
-    expect ann.client.post("/replacements/2/accept", "").status() == 201
+    expect accept_offers(ann.client, 2).status() == 201
 
     _ = order(ann, [line("Yale", now, "degree_verification")])
     expect resent_to() == [(1, none), (2, none)] and campus.to_order() == `["transcript"]`
@@ -252,11 +252,11 @@ test "a corrected address can be declined, and its earlier lines still go out" {
     (ann, clerk) = (school.ann, school.clerk.client)
     _ = correct_grade(school.history.client, ann, school.rome, "F")
     hold = place_hold(school.clerk, ann)
-    _ = ann.client.post("/replacements/1/accept", "")
+    _ = accept_offers(ann.client, 1)
     _ = resend_envelope(clerk, 1, ("Duke", "2 Elm St"))
-    expect is_conflict(clerk.post("/replacements/1/accept", ""), "address_corrected")
+    expect is_conflict(accept_offers(clerk, 1), "address_corrected")
     _ = lift_hold(school.clerk, ann, hold)
-    expect mail(since: 1) == ["Yale: 2", "Duke: 3"] and resent_to() == [(1, 2)]
+    expect envelopes_made(since: 1) == ["Yale: 2", "Duke: 3"] and resent_to() == [(1, 2)]
     expect decline_offers(clerk, 1, offers_made: 1).status() == 204 and resent_to() == []
   })
 }

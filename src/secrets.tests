@@ -32,7 +32,7 @@ test "a department can't tell who was sent a grade, or who is waiting for one" {
     _ = grade(history, ann, school.rome, "A")
     try_to_mail(school, 2)
     _ = correct_grade(math, ann, school.algebra, none)
-    _ = ann.client.post("/replacements/1/accept", "")
+    _ = campus.accept_offers(ann.client, 1)
     try_to_mail(school, 3)
     _ = grade(math, ann, school.algebra, "D")
     for department in [math, history] { _ = department.delete("/orders/1/lines/3") }
@@ -77,7 +77,7 @@ test "a student can't tell another's grades, or whom they wrote to" {
     _ = order(bo, [line("Yale", now), line("Duke", after_grades(school.spring))])
     try_to_mail(school, 2)
     _ = bo.client.delete("/orders/1/lines/1")
-    _ = bo.client.post("/replacements/1/accept", "")
+    _ = campus.accept_offers(bo.client, 1)
   })
 }
 

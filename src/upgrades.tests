@@ -6,7 +6,7 @@ import unicode
 import server/db { Schema }
 import server/scenarios
 import server/test_db
-import ./campus { Person, correct_grade, grade, line, mail, now, order, registrar }
+import ./campus { Person, correct_grade, envelopes_made, grade, line, now, order, registrar }
 import ./contents { Contents, Entry }
 import ./database { Migrations }
 import ./database/history
@@ -141,7 +141,7 @@ test "the later rules are added to a database whose lines wait for each thing" {
   with_stored_ann(first_build, stored_algebra("incomplete") + stored_yale() + waiting, _ => {
     expect refusal("delete from hold").contains("ready_line_goes_out")
     expect registrar().delete("/students/4/holds/1").status() == 204
-    expect mail() == ["Duke: 1"]
+    expect envelopes_made() == ["Duke: 1"]
   })
 }
 
@@ -212,7 +212,7 @@ test "a resend that an earlier build stored corrects its address" {
   with_stored_a(resent_elsewhere(), ann => {
     _ = correct_grade(registrar(), ann, 1, "F")
     expect campus.resent_to() == [(1, 2), (2, none)]
-    expect campus.is_conflict(ann.client.post("/replacements/1/accept", ""), "address_corrected")
+    expect campus.is_conflict(campus.accept_offers(ann.client, 1), "address_corrected")
   })
 }
 
@@ -296,8 +296,8 @@ test "a stored name that would now be refused is still listed, resent and mailed
     office = registrar()
     expect campus.resend_envelope(office, 1).text_at("lines.0.recipient.name") == name
     expect campus.mail_envelope(office, 2).status() == 204
-    expect mail() == ["{name}: 1", "{name}: 2"]
+    expect envelopes_made() == ["{name}: 1", "{name}: 2"]
     _ = correct_grade(office, ann, 1, "F")
-    expect ann.client.post("/replacements/1/accept", "").status() == 201
+    expect campus.accept_offers(ann.client, 1).status() == 201
   })
 }
