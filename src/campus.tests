@@ -296,7 +296,7 @@ pub fn with_one_course(scene: fn(Campus)) {
 // envelope and the copy are each number 1.
 pub fn with_an_a_at_yale(scene: fn(Campus)) {
   with_one_course(school => {
-    _ = grade(school.history.client, school.ann, school.rome, "A")
+    expect grade(school.history.client, school.ann, school.rome, "A").status() == 204
     _ = order_and_mail(school.ann, [line("Yale", now)])
     scene(school)
   })

@@ -232,18 +232,16 @@ test "a decline that races another correction of the same grade never hides it" 
 }
 
 test "a replacement that races a grade has either the grade or a follow-up" {
-  with_campus(school => {
-    (ann, math) = (school.ann, school.math.client)
-    _ = grade(math, ann, school.algebra, "A")
-    _ = order_and_mail(ann, [line("Yale", now)])
-    _ = correct_grade(math, ann, school.algebra, none)
+  campus.with_an_a_at_yale(school => {
+    (ann, history) = (school.ann, school.history.client)
+    _ = correct_grade(history, ann, school.rome, none)
     statuses = simulate(only: [], () => tasks.map_index(2, i => {
       if i == 0 {
         accepted = accept_offers(ann.client, 1)
         _ = campus.mail_envelope(school.clerk.client, 2)
         accepted.status()
       } else {
-        grade(math, ann, school.algebra, "F").status()
+        grade(history, ann, school.rome, "F").status()
       }
     }))
 
@@ -258,17 +256,15 @@ test "a replacement that races a grade has either the grade or a follow-up" {
 }
 
 test "a blank replacement whose mailing races the grade is either void, or mailed and followed up" {
-  with_campus(school => {
-    (ann, math) = (school.ann, school.math.client)
-    _ = grade(math, ann, school.algebra, "A")
-    _ = order_and_mail(ann, [line("Yale", now)])
-    _ = correct_grade(math, ann, school.algebra, none)
+  campus.with_an_a_at_yale(school => {
+    (ann, history) = (school.ann, school.history.client)
+    _ = correct_grade(history, ann, school.rome, none)
     _ = accept_offers(ann.client, 1)
     statuses = simulate(only: [], () => tasks.map_index(2, i => {
       if i == 0 {
         campus.mail_envelope(school.clerk.client, 2).status()
       } else {
-        grade(math, ann, school.algebra, "F").status()
+        grade(history, ann, school.rome, "F").status()
       }
     }))
 

@@ -3,7 +3,7 @@ import server/scenarios
 import ./campus {
   accept_offers, after_degree, after_grades, correct_grade, envelope_statuses, envelopes_made,
   grade, is_conflict, lift_hold, line, mail_envelope, now, offers_of, order, order_and_mail,
-  place_hold, registrar, replacements, with_one_course,
+  place_hold, registrar, replacements, with_an_a_at_yale, with_one_course,
 }
 
 with scenarios
@@ -99,10 +99,8 @@ test "a correction voids what's in the mail room, and offers to replace what was
 }
 
 test "a replacement that's corrected in the mail room is issued again" {
-  with_one_course(school => {
+  with_an_a_at_yale(school => {
     (ann, history, clerk) = (school.ann, school.history.client, school.clerk.client)
-    _ = grade(history, ann, school.rome, "A")
-    _ = order_and_mail(ann, [line("Yale", now)])
     first = correct_grade(history, ann, school.rome, "B")
     _ = accept_offers(ann.client, 1)
     expect issued(2).json_at("replaces") == "[1]"
@@ -135,10 +133,8 @@ test "a correction voids a large envelope once" {
 // ## A grade or a degree is posted again
 
 test "a grade voids a blank copy only if its recipient was mailed one before" {
-  with_one_course(school => {
+  with_an_a_at_yale(school => {
     (ann, history) = (school.ann, school.history.client)
-    _ = grade(history, ann, school.rome, "A")
-    _ = order_and_mail(ann, [line("Yale", now)])
     _ = correct_grade(history, ann, school.rome, none)
     _ = accept_offers(ann.client, 1)
     campus.mail_all()

@@ -76,10 +76,8 @@ test "a recipient whose replacement went out blank is offered the grade that fol
 }
 
 test "a line that the same grade releases replaces the blank copy" {
-  with_one_course(school => {
+  with_an_a_at_yale(school => {
     (ann, history) = (school.ann, school.history.client)
-    _ = grade(history, ann, school.rome, "A")
-    _ = order_and_mail(ann, [line("Yale", now)])
     _ = correct_grade(history, ann, school.rome, none)
     _ = order_and_mail(ann, [line("Yale", now), line("Yale", after_grades(school.spring))])
     expect ann.client.get("/copies/2").json_at("replaces") == "[1]"
@@ -115,10 +113,8 @@ test "a degree is followed up each time that it's awarded again" {
 }
 
 test "any earlier grade calls for a follow-up, and posting the same one twice makes no second" {
-  with_one_course(school => {
+  with_an_a_at_yale(school => {
     (ann, history) = (school.ann, school.history.client)
-    _ = grade(history, ann, school.rome, "A")
-    _ = order_and_mail(ann, [line("Yale", now)])
     _ = correct_grade(history, ann, school.rome, "B")
     expect offers_of(correct_grade(history, ann, school.rome, none)) == []
     _ = accept_offers(ann.client, 1)

@@ -111,10 +111,8 @@ test "declining closes nothing if an offer was made after the list was read" {
 }
 
 test "only the office cancels a line that accepting ordered" {
-  campus.with_one_course(school => {
+  with_an_a_at_yale(school => {
     (ann, clerk) = (school.ann, school.clerk.client)
-    _ = grade(school.history.client, ann, school.rome, "A")
-    _ = order_and_mail(ann, [line("Yale", now)])
     _ = correct_grade(school.history.client, ann, school.rome, "F")
     hold = place_hold(school.clerk, ann)
     path = campus.line_path(accept_offers(ann.client, 1), 0)
@@ -139,10 +137,8 @@ test "only the office cancels a line that accepting ordered" {
 }
 
 test "a recipient is listed until a replacement is mailed, and two copies can replace the same one" {
-  with_campus(school => {
+  with_an_a_at_yale(school => {
     (ann, clerk) = (school.ann, school.clerk.client)
-    _ = grade(registrar(), ann, school.rome, "A")
-    _ = order_and_mail(ann, [line("Yale", now)])
     corrected = correct_grade(registrar(), ann, school.rome, "B")
     expect accept_offers(ann.client, 1).status() == 201
     expect offers_of(corrected) == ["Yale 1 open"] and campus.to_order() == "[]"
