@@ -17,11 +17,19 @@ table Recipient | title: Str | address: Str {
   duke          | "Duke Law" | "1 Main St"
 }
 
-type Wait = nothing | spring | autumn | degree
+// Days are counted from the scene's first.
+type Day = Int
+
+table Term | id: Int | grades_due: Day {
+  spring   | 1       | 80
+  autumn   | 2       | 120
+}
+
+type Wait = nothing | grades(Term) | degree
 type Letter = a | b | i
 
 // These are in the order that a transcript has.
-table Course | id: Int | term: Wait | department: Str {
+table Course | id: Int | term: Term | department: Str {
   algebra    | 1       | :spring    | "Mathematics"
   rome       | 2       | :spring    | "History"
   logic      | 3       | :autumn    | "Mathematics"
@@ -29,12 +37,6 @@ table Course | id: Int | term: Wait | department: Str {
 
 // Each course's title, as it is now.
 type Titles = Map<Course, Text>
-
-// Days are counted from the scene's first.
-type Day = Int
-
-const spring_due = 80
-const autumn_due = 120
 
 fn date_of(day: Day) -> Text {
   date = Date { year: 2027, month: 3, day: 1 }.plus_days(day) else panic("too far off")
@@ -127,7 +129,7 @@ fn Model.entry(self, course: Course) -> Entry {
 fn Model.courses(self) -> List<Course> { Course.all.filter(course => @taking.has(course)) }
 fn Model.name_of(self, to: Recipient) -> Text { @spellings.get(to) else panic("never ordered") }
 
-fn Model.unfinished(self, term: Wait) -> List<Course> {
+fn Model.unfinished(self, term: Term) -> List<Course> {
   @courses().filter(course => course.term == term and @grades.get(course) is none | some(:i))
 }
 
@@ -142,8 +144,7 @@ fn Model.is_ready(self, wait: Wait) -> Bool { @holds.is_empty() and @has_results
 fn Model.has_results(self, wait: Wait) -> Bool {
   match wait {
     :nothing => true
-    :spring | :autumn =>
-      @courses().any(course => course.term == wait) and @unfinished(wait).is_empty()
+    :grades(term) => @courses().any(course => course.term == term) and @unfinished(term).is_empty()
     :degree => @degree is not none
   }
 }
@@ -313,8 +314,7 @@ fn Model.expected_day(self, wait: Wait) -> Day? {
   if @has_results(wait) { return none }
   match wait {
     :nothing => none
-    :spring => spring_due
-    :autumn => autumn_due
+    :grades(term) => term.grades_due
     :degree => @degree_due
   }
 }
@@ -322,7 +322,7 @@ fn Model.expected_day(self, wait: Wait) -> Day? {
 fn Model.threatened(self, today: Day) -> List<Threatened> {
   (@waiting + @unmailed().map(sent => sent.line)).filter_map(line => {
     wait: Wait = if @waiting.has(line) { line.wanted.wait } else { :nothing }
-    (deadline, missing, expected) = (try line.deadline, @unfinished(wait), @expected_day(wait))
+    (deadline, expected) = (try line.deadline, @expected_day(wait))
     threat = if deadline < today {
       "overdue"
     } else if expected is some(day) and day > deadline {
@@ -335,6 +335,7 @@ fn Model.threatened(self, today: Day) -> List<Threatened> {
       return none
     }
 
+    missing: List<Course> = if wait is :grades(term) { @unfinished(term) } else { [] }
     departments = missing.map(course => copy course.department)
     Threatened {
       deadline: date_of(deadline),
@@ -352,7 +353,7 @@ fn expect_offers(corrected: scenarios.Reply, expected: List<Text>) {
   expect campus.offers_of(corrected).map(offer => copy offer.cut_last(' ').0) == expected
 }
 
-const autumn_id = 2
+const waits: List<Wait> = [:nothing, :grades(:spring), :grades(:autumn), :degree]
 
 fn Model.add_line(
   edit self,
@@ -369,7 +370,7 @@ fn Model.add_line(
 
 // Most are on or beside a day that decides something.
 fn some_deadline(model: Model, edit rng: random.Rng, today: Day) -> Day? {
-  days = [today, today + 7, spring_due, autumn_due, model.degree_due]
+  days = [today, today + 7, Term.spring.grades_due, Term.autumn.grades_due, model.degree_due]
   (try days.get(rng.below(6))) + rng.below(3) - 1
 }
 
@@ -382,15 +383,14 @@ fn respell(text: Str, edit rng: random.Rng) -> Text {
   }
 }
 
-fn order(edit model: Model, edit rng: random.Rng, school: Campus, today: Day) {
+fn order(edit model: Model, edit rng: random.Rng, today: Day) {
   var wanted = List<(Wanted, Day?)>(), lines = List<Text>()
   for _ in 0..=rng.below(3) {
     to = Recipient.all[rng.below(3)]
-    line = Wanted { to, is_transcript: rng.below(4) > 0, wait: Wait.all[rng.below(4)] }
+    line = Wanted { to, is_transcript: rng.below(4) > 0, wait: waits[rng.below(4)] }
     send = match line.wait {
       :nothing => copy campus.now
-      :spring => campus.after_grades(school.spring)
-      :autumn => campus.after_grades(autumn_id)
+      :grades(term) => campus.after_grades(term.id)
       :degree => campus.after_degree(model.degree_id)
     }
 
@@ -595,7 +595,7 @@ fn take_a_step(
   edit titles: Titles,
 ) {
   match step {
-    :order => order(edit model, edit rng, school, today)
+    :order => order(edit model, edit rng, today)
     :grade => {
       grades: List<Letter?> = [:a, :a, :b, :b, :i, none]
       set_grade(edit model, school, Course.all[rng.below(3)], grades[rng.below(6)])
@@ -725,8 +725,9 @@ fn expect_copy(model: Model, sent: Issued, body: Str) {
 fn compare_on_a_history(seed: u64, active: Int, how_often: fn(Step) -> Int) {
   steps = Step.all.flat_map(step => List.filled(how_often(step), step))
   with_campus(school => {
-    expect campus.new_term("Autumn 2027", date_of(autumn_due)) == autumn_id
-    logic = campus.new_course(autumn_id, school.math, "LOGIC")
+    autumn = campus.new_term("Autumn 2027", date_of(Term.autumn.grades_due))
+    expect Term.all.map(term => term.id) == [school.spring, autumn]
+    logic = campus.new_course(autumn, school.math, "LOGIC")
     expect Course.all.map(course => course.id) == [school.algebra, school.rome, logic]
     bo = campus.new_person("Bo", "student")
     bos_degree = campus.new_degree(bo, "Bachelor of Arts", expected_on: date_of(40))
