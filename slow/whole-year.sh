@@ -5,4 +5,4 @@ stet build
 data=$(mktemp -d)
 trap 'rm -rf "$data"' EXIT
 unset DATABASE_URL
-DATA=$data PORT=${PORT:-18080} PROGRAM=tmp/main kit/bin/with-database test/largest.py whole-year
+DATA=$data PORT=${PORT:-18080} PROGRAM=tmp/main PYTHONPATH=test kit/bin/with-database python3 slow/whole_year.py
