@@ -14,13 +14,16 @@ pub type Status = open | replaced | withdrawn | declined
 pub Status is Json
 pub Status is Row
 
+// The part of a copy's contents that the rules look at.
+data Printed is Json { entries: List<Entry> }
+
 data StoredCopy is Row {
   number: Int,
   envelope_number: Int,
   status: envelopes.Status,
   recipient_id: Int,
   document: Document,
-  entries: AsText<List<Entry>>,
+  contents: AsText<Printed>,
 }
 
 fn StoredCopy.issued(self) -> IssuedCopy {
@@ -30,14 +33,15 @@ fn StoredCopy.issued(self) -> IssuedCopy {
     status: @status,
     recipient_id: @recipient_id,
     document: @document,
-    entries: @entries.value,
+    entries: @contents.value.entries,
   }
 }
 
+// `contents` is selected whole. Asked for a part of it, Postgres would unpack every copy's before
+// it applied a limit.
 fn live_copies(lock: Lock) -> sql.Rows<StoredCopy> {
   """
-    select issued_copy.number, issued_copy.envelope_number, envelope.status, issued_copy.recipient_id,
-      issued_copy.document, issued_copy.contents -> 'entries' as entries
+    select issued_copy.*, envelope.status
     from {lock.reader().copies()}
     join {lock.reader().envelopes()} on envelope.number = issued_copy.envelope_number
     where envelope.status <> 'void'
@@ -81,13 +85,12 @@ fn columns_of(subject: Subject) -> (Int?, Int?) {
 pub fn follow_up_or_void(edit tx: Tx, lock: Lock, subject: Subject) {
   make_again_or_withdraw(edit tx, lock, subject)
 
-  // The rules need all of the copies at once, so each is read with only its entry about the
-  // subject. No copy can have shown that unless a correction took it back, so most postings read
-  // none.
+  // The rules need all the copies at once, so each is read with only its entry about the subject.
+  // No copy can have shown that unless a correction took it back, so most postings read none.
   issued = tx.all<StoredCopy>("""
-    select number, envelope_number, status, recipient_id, document, to_jsonb(array(
-      select entry from jsonb_array_elements(live.entries) entry
-      where entry @> {AsText(subject)})) as entries
+    select number, envelope_number, status, recipient_id, document, jsonb_build_object('entries', array(
+      select entry from jsonb_array_elements(live.contents -> 'entries') entry
+      where entry @> {AsText(subject)})) as contents
     from {live_copies(lock)} live
     where exists (select 1 from {lock.corrections()} where correction.old_entry @> {AsText(subject)})
     """)
