@@ -15,7 +15,7 @@
 12. Accepting never orders a copy for a recipient whose address stands corrected.
 
 ## Other rules
-Days begin and end in UTC. Among copies, "earlier", "later" and "latest" go by number, and not by when they were mailed.
+README.md explains the terms. Days begin and end in UTC. Among copies, "earlier", "later" and "latest" go by number, and not by when they were mailed.
 
 ### The record
 - An incomplete (I) is printed, but isn't a final grade. It counts as posted, so changing it is a correction.

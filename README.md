@@ -1,17 +1,28 @@
 # Transcript orders that wait
 
-A registrar's HTTP service, on Postgres. A student orders documents for several recipients, and each line of the order goes out now, after a term's final grades, or once a degree is awarded. Lines that are ready together for one recipient share an envelope, and every copy has a number. Until an envelope is mailed, a hold or a correction can void it, and one that's lost afterward can be resent. The registrar sees which deadlines are threatened, whose grade is missing, and who needs a replacement after a correction. NOTES.md has the rules, and what was decided where the spec is silent.
+This is an HTTP service for a registrar's office, and it keeps its data in Postgres. A student orders transcripts for several recipients at once, and says when each should go: now, after a term's final grades, or once a degree is awarded. The service holds each one until it's ready, and gives it a number. It shows the office which deadlines are threatened and whose grade is missing. When a grade or a degree is corrected, it finds the recipients who were sent the old one.
+
+## How it works
+
+- An order has a *line* for each document and recipient. A line waits for its grades or degree, and for any *hold* that a clerk has placed on the student.
+- A line that's ready is *released* as a numbered *copy*, which never changes. Each course or degree that's printed on it is an *entry*. Copies that are released together for one recipient share an *envelope*.
+- An envelope waits in the mail room until a clerk mails it. If a hold or a change to the record spoils it before then, it's *voided*, and its lines wait again.
+- A *correction* changes a posted grade or an awarded degree. Each mailed copy with the old entry gets an *offer* of a replacement. Accepting the offer orders a fresh copy, and the office may decline it instead. If a grade or a degree was taken back and is then posted again, a recipient whose latest copy lacks it gets an offer too, which is called a *follow-up*.
+- To *make an offer again* is to open it, if it was closed, and to add one to its recipient's `offers_made`. That happens when its grade or degree changes once more, or when its replacement is lost and resent. A clerk has to give that count to decline, so a decline never covers a change that the clerk hasn't seen.
+- The office can *resend* a lost envelope. If it's resent to another name or address, the old address *stands corrected* until a later order or resend has a line for it. Meanwhile, no replacement can be accepted for that address.
+
+NOTES.md has the rules that must always hold, and the finer ones that this page leaves out.
 
 ## Running it
 
-Build it with `stet build`, which writes tmp/main. It needs Postgres 14 or later, and adds its own tables.
+You need Stet, Postgres 14 or later, and curl 7.82 or later for the example. From the project's top, these commands build the service, start it on a development database, and wait until it's listening on http://127.0.0.1:8080. `ADMIN_TOKEN` is the first registrar's token.
 
+    stet build
     export ADMIN_TOKEN=$(openssl rand -hex 16)
     kit/bin/with-database tmp/main &
+    until curl -s -o /dev/null 127.0.0.1:8080/healthz; do sleep 1; done
 
-That serves http://127.0.0.1:8080 on a development database. Set `DATABASE_URL` to use your own, `HOST` and `PORT` to listen elsewhere, and `HOSTS` to the names that it's called by. Several servers can share a database, but stop any whose build can't make an offer again before you start this one. Such a build won't start on that database again. `ADMIN_TOKEN` is the first registrar's token, and only changes with that setting.
-
-On a new database, once it's listening, this orders a transcript, mails it and replaces it:
+In the same shell, this orders a transcript, mails it and replaces it. Its ids are those of a new database.
 
     api() { curl -s -w '\n' -H "Authorization: Bearer ${TOKEN:-$ADMIN_TOKEN}" -X "$1" "127.0.0.1:8080$2" --json "${3:-}"; }
     api POST /accounts '{"name": "Ann", "role": "student"}'
@@ -32,6 +43,12 @@ On a new database, once it's listening, this orders a transcript, mails it and r
     api POST /replacements/1/accept   # Copy 2 replaces copy 1.
     api POST /envelopes/2/mail        # Yale Law leaves the list.
 
+Stop the service with `kill $!`.
+
+To use a database of your own, set `DATABASE_URL`, and the service adds its tables there. Several servers can share one. Set `HOST` and `PORT` to listen elsewhere, and `HOSTS` to the names that the service is called by.
+
+To upgrade, stop all of the old servers, and then start the new build, which brings the database up to date. Back the database up first, since an older build may refuse to start on it afterward.
+
 ## Routes
 
 An account is a `student`, a `department`, a `clerk` or a `registrar`. The *office* is the clerks and registrars. A student reaches only what's their own, and a department only its own courses.
@@ -40,7 +57,7 @@ An account is a `student`, a `department`, a `clerk` or a `registrar`. The *offi
 |-|-|-|
 | `POST /accounts` | registrar | `name`, `role` |
 | `GET /accounts` | registrar | Each one's `id`, `name` and `role`, in order of `id`. It takes a `role`, to list only those |
-| `POST /accounts/:id/token` | registrar | A new token, which ends the last. Not for account 1, whose token is `ADMIN_TOKEN` |
+| `POST /accounts/:id/token` | registrar | A new token, which ends the last. Not for account 1, whose token only changes with `ADMIN_TOKEN` |
 | `POST /terms` | registrar | `name`, `grades_due_on` |
 | `GET /terms` | any account | |
 | `POST /courses` | registrar | `term_id`, `department_id`, `code`, `title` |
@@ -63,7 +80,7 @@ An account is a `student`, a `department`, a `clerk` or a `registrar`. The *offi
 | `GET /copies/:number` | student, office | A copy, as it was issued, and its `envelope_status` |
 | `GET /deadlines?within_days=7` | office | Waiting or unmailed lines that are `overdue`, `expected_too_late`, `near` or `running_late`, earliest first |
 | `GET /corrections`, `GET /corrections/:id` | student, office | A correction has its offers |
-| `GET /replacements` | student, office | Recipients who have open offers, from a correction or as a follow-up to a grade or degree that's posted again. They stay until a replacement is mailed. `offers_made` counts each time that one was made, or made again. A recipient whose address stands corrected has an empty `to_order`, and the new recipient's id from the latest such resend as `resent_to` |
+| `GET /replacements` | student, office | Recipients who have open offers. They stay until a replacement is mailed. `to_order` has the documents that accepting would order, and `offers_made` counts each time that an offer was made, or made again. If the address stands corrected, `to_order` is empty, and `resent_to` is the new recipient's id from the latest such resend |
 | `POST /replacements/:recipient_id/accept` | student, office | The order for the replacements, or 409 `no_offer`, `address_corrected` or `already_ordered` |
 | `POST /replacements/:recipient_id/decline` | office | `offers_made`, from the list. Closes the open offers until their grade or degree changes again, or gets 409 `offers_changed` if that isn't the count now, or `no_offer` if none is open |
 | `GET /healthz` | anyone | Whether the server is up. It doesn't ask the database |
@@ -71,7 +88,7 @@ An account is a `student`, a `department`, a `clerk` or a `registrar`. The *offi
 - A `document` is a `transcript`, or a `degree_verification`, which lists only the awarded degrees. `send` is `{"when": "now"}`, `{"when": "after_grades", "term_id": 1}` or `{"when": "after_degree", "degree_id": 1}`. A `deadline` is optional.
 - A student's lines have the same recipient if their names and addresses differ only in case or spacing. A capital can't show which i was meant, so I, ı, İ and i count as one letter.
 - A list has up to 100 `items`, or `limit`. Pass its `next` as `after` until there's none, since a page of deadlines can be short or empty. The lists of orders, envelopes, corrections and replacements take a `student_id`.
-- A write that's repeated with the same `Idempotency-Key` header within a day is done once, except that each request for a token makes a new one.
+- A write that's repeated with the same `Idempotency-Key` header within a day is done once, and the repeat gets the first reply. If that reply was over 1 MiB, the repeat gets 409 `already_done` instead. Each request for a token makes a new one, whatever its key.
 - An order has up to 50 lines, unless it resends a larger envelope, and a student up to 300 lines a year and 300 courses. Names and titles have up to 200 characters, addresses and reasons 500, and terms' names and courses' codes 40.
 - Every name, title, code, address and reason needs a character that isn't a space, a control character or one of Unicode's format characters. It may have no control characters but tabs and line breaks. Otherwise it gets 400.
 - An account's name, a term, and a course's code, term and department can't be edited once they're added.
@@ -86,7 +103,7 @@ The proofs cover what's decided, given a student's record, lines and copies. The
 - **What's printed.** A transcript has each of the record's courses once, in order, with its term, code, title and grade. Then it has each awarded degree once, and nothing else. A degree verification has only the degrees.
 - **Offers.** A correction makes one offer for each mailed copy with the old entry, to that copy's recipient, and no others. A copy has a course's entry if it shows that grade in that course, under any title.
 - **Follow-ups.** When a grade is posted, a recipient's latest mailed copy of a document gets a follow-up exactly if it has no grade for that course, and an earlier mailed one had any. The same goes for awarding a degree.
-- **Making offers again.** A request that does so does it before it releases anything. Which offers it makes again is only tested.
+- **Withdrawing offers, and making them again.** A request does those before it releases anything. Which offers it chooses is only tested.
 - **Voiding.** An unmailed envelope is chosen for voiding in just three cases:
   - One of its lines would now have to wait.
   - One of its copies has a correction's old entry.
@@ -96,7 +113,7 @@ The proofs cover what's decided, given a student's record, lines and copies. The
 - **Deadlines.** A waiting line is called `overdue`, `expected_too_late`, `near`, `running_late` or nothing exactly as NOTES.md says. That a line in the mail room is judged by its deadline alone is only tested.
 
 ### Checked by the database
-It checks these at every commit, whichever route or program made it. A request that would break one gets a 500, and changes nothing. The tests break each on purpose, except the keys that keep numbers apart.
+The database checks these at every commit, whichever route or program made it. Its rules are in src/database/rules.stet. A request that would break one gets a 500, and changes nothing. The tests break each on purpose, except the keys that keep numbers apart.
 - No issued copy is changed or deleted, no number is used twice, and no line has two copies that aren't void.
 - An envelope is mailed or voided once, and nothing else of it changes.
 - No copy is issued or mailed under a hold, or ahead of its grades or degree. It's left to the code to hold a line for a term in which the student has no course.
@@ -115,4 +132,6 @@ It checks these at every commit, whichever route or program made it. A request t
 - **Fixing a title:** that it's then shown and printed, by each later request, and that it sends nothing and stops nothing.
 - **The rest:** that nothing is added to an envelope once it's made, that a released line names the envelope that it's waiting in, that a copy is printed from the stored record, that lines which are ready together are saved in one envelope, that numbers have no gaps, which recipients are the same, when an offer is withdrawn, declined, replaced or made again, that declining never closes an offer that was made, or made again, after the list was read, and who may cancel a replacement.
 
-The tests compare the server with a plain version on random histories of one or two students, with orders, grades, courses that are added, dropped and retitled, degrees, holds, corrections, follow-ups, mailing, voiding, resending, answers from a list that was read earlier, respelled recipients and passing days. They also race requests against each other, crash the server and retry, and run the largest student and two servers on a real database. slow/whole-year.sh, which the gate doesn't run, voids and resends the largest envelope.
+The tests compare the server with a plain version on random histories of one or two students, with orders, grades, courses that are added, dropped and retitled, degrees, holds, corrections, follow-ups, mailing, voiding, resending, answers from a list that was read earlier, respelled recipients and passing days. They also race requests against each other, crash the server and retry, and upgrade databases that earlier builds left. The scripts in test/ run the largest student, and a race through two servers, on a real database.
+
+To run all of that, use `stet prove --thorough` and then `stet test --thorough --scripts`. Those leave out slow/whole-year.sh, which voids and resends the largest envelope.
